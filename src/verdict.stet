@@ -1,0 +1,183 @@
+// Weighs the evidence on one lock. Nothing here reads the system, and nothing here knows what time
+// it is now, so a lock's age can't count against it.
+
+// Linux never gives out a larger process number.
+pub type Pid = Int where 1 <= it <= 4_194_304
+
+pub type SinceBoot = Duration where it >= 0s
+
+// The coarsest step of a file's times, which is FAT's.
+const file_time_step = 2s
+
+// How much earlier than a boot or a process's start a lock has to be, for the order to be sure.
+pub type Margin = Duration where it >= file_time_step, "must be at least 2s"
+
+// What a lock says about its owner.
+pub data Signature { pid: Pid? = none, host: Text? = none, time: Moment? = none }
+
+pub type Contents =
+  | signed(Signature)
+  | empty(lacks_host: Bool)  // `lacks_host` is true if a finished lock would have named its host.
+  | unrecognized
+
+pub type ProcessState = running(started: SinceBoot) | zombie | hidden
+
+// A process that has the lock's number, either here or inside a container on this machine.
+pub data Suspect { state: ProcessState, is_in_container: Bool = false }
+
+pub data Machine {
+  host: Text,
+  boot: Moment,           // by the clock as it reads now
+  earliest_boot: Moment,  // by the clock as it read before it was set forward, if it was
+  has_local_disk: Bool,   // whether the lock's folder is on a disk of this machine's own
+} where earliest_boot <= boot
+
+pub data Evidence {
+  machine: Machine,
+  contents: Contents,
+  modified: Moment,
+  changed: Moment,  // Unlike `modified`, no program can set this back.
+  has_kernel_lock: Bool = false,
+  is_open_for_writing: Bool = false,
+  suspects: List<Suspect> = [],
+}
+
+pub type Verdict = live | dead | uncertain
+
+pub table Reason | verdict: Verdict | explanation: Str {
+  owner_running  | :live            | "its process is running, and was when it was written"
+  kernel_lock    | :live            | "a process holds a kernel lock on it"
+  before_boot    | :dead            | "it was last touched before this machine booted"
+  process_gone   | :dead            | "its process has ended"
+  number_reused  | :dead            | "its process number now belongs to a process that started later"
+  other_host     | :uncertain       | "it comes from another host"
+  unknown_host   | :uncertain       | "it doesn't say which host it comes from, and may be another's"
+  unrecognized   | :uncertain       | "it isn't what its rule describes"
+  being_written  | :uncertain       | "a process has it open for writing"
+  empty          | :uncertain       | "it's empty, and may still be getting written"
+  no_process     | :uncertain       | "it names no process, and no reboot rules its owner out"
+  possible_owner | :uncertain       | "a process has its number, and may or may not be its owner"
+}
+
+// The lock was made on this machine: it names this host, or only this machine could have made it.
+spec fn is_from_here(evidence: Evidence) -> Bool {
+  machine = evidence.machine
+  match evidence.contents {
+    :signed(Signature { host: some(host), .. }) => host.lower_ascii() == machine.host.lower_ascii()
+      and (machine.has_local_disk or host.lower_ascii() != "localhost")
+    :signed(_) | :empty(false) => machine.has_local_disk
+    :empty(true) | :unrecognized => false
+  }
+}
+
+// Each of the lock's times is more than the margin before `event`, and one is by our own clock.
+spec fn is_older_than(evidence: Evidence, event: Moment, margin: Duration) -> Bool {
+  evidence.modified + margin < event
+    and evidence.changed + margin < event
+    and match evidence.contents {
+      :signed(Signature { time: some(time), .. }) => time + margin < event
+      else => evidence.machine.has_local_disk
+    }
+}
+
+// The lock names a process, and whatever has that number now is a zombie or started later.
+spec fn has_lost_its_process(evidence: Evidence, margin: Duration) -> Bool {
+  evidence.contents is :signed(Signature { pid: some(_), .. })
+    and every suspect in evidence.suspects {
+      match suspect.state {
+        :running(started) =>
+          is_older_than(evidence, evidence.machine.earliest_boot + started, margin)
+        :zombie => true
+        :hidden => false
+      }
+    }
+}
+
+pub spec fn is_provably_gone(evidence: Evidence, margin: Duration) -> Bool {
+  is_from_here(evidence)
+    and not evidence.has_kernel_lock
+    and not evidence.is_open_for_writing
+    and (is_older_than(evidence, evidence.machine.earliest_boot, margin)
+      or has_lost_its_process(evidence, margin))
+}
+
+pub fn judge(evidence: Evidence, margin: Margin) -> Reason {
+  // A lock is dead exactly when its owner is provably gone.
+  claim (result.verdict == :dead) == is_provably_gone(evidence, margin)
+
+  // A lock from another host is always uncertain.
+  claim if evidence.contents is :signed(Signature { host: some(host), .. })
+      and host.lower_ascii() != evidence.machine.host.lower_ascii() {
+    result.verdict == :uncertain
+  }
+
+  // However old it is, a lock isn't taken from a process that was running when it was touched.
+  claim every suspect in evidence.suspects {
+    if suspect.state is :running(started)
+        and evidence.machine.earliest_boot + started <= evidence.changed + margin {
+      result.verdict != :dead
+    }
+  }
+
+  // A lock that names no process, as an empty one can't, is safe if it was touched since the boot.
+  claim if evidence.contents is not :signed(Signature { pid: some(_), .. })
+      and evidence.machine.earliest_boot <= evidence.changed + margin {
+    result.verdict != :dead
+  }
+
+  // Nothing is taken from a process that is writing it or holds a kernel lock on it.
+  claim if evidence.is_open_for_writing or evidence.has_kernel_lock { result.verdict != :dead }
+
+  if evidence.doubt_about_origin() is some(reason) { return reason }
+  if evidence.has_kernel_lock { return :kernel_lock }
+  if evidence.suspects.any(suspect => evidence.is_owner(suspect)) { return :owner_running }
+  if evidence.is_open_for_writing { return :being_written }
+  if evidence.predates(0s, margin) { return :before_boot }
+  :signed(signature) = evidence.contents else return :empty
+  if signature.pid is none { return :no_process }
+  if evidence.suspects.all(suspect => suspect.state is :zombie) { return :process_gone }
+  if evidence.suspects.all(suspect => evidence.rules_out(suspect, margin)) { return :number_reused }
+  :possible_owner
+}
+
+// This machine's boot and processes say nothing about a lock unless it was made here.
+fn Evidence.doubt_about_origin(self) -> Reason? {
+  is_private = @machine.has_local_disk
+  match @contents {
+    :unrecognized => :unrecognized
+    :empty(lacks_host) => if lacks_host or not is_private { :empty } else { none }
+    :signed(signature) => {
+      host = signature.host else return if is_private { none } else { :unknown_host }
+      if host.lower_ascii() != @machine.host.lower_ascii() { return :other_host }
+
+      // Any number of machines go by this name.
+      if not is_private and host.lower_ascii() == "localhost" { :unknown_host } else { none }
+    }
+  }
+}
+
+fn Evidence.stated_time(self) -> Moment? {
+  if @contents is :signed(signature) { signature.time } else { none }
+}
+
+fn Evidence.written(self) -> Moment { max(@modified, @stated_time() else @modified) }
+
+// Whether the lock was surely last touched before the machine had been up for that long.
+fn Evidence.predates(self, uptime: SinceBoot, margin: Margin) -> Bool {
+  // A network disk's times come from its server's clock, so there the lock has to state one too.
+  has_own_time = @machine.has_local_disk or @stated_time() is not none
+  has_own_time and max(@written(), @changed) + margin < @machine.earliest_boot + uptime
+}
+
+fn Evidence.is_owner(self, suspect: Suspect) -> Bool {
+  :running(started) = suspect.state else return false
+  not suspect.is_in_container and @machine.boot + started <= @written() + file_time_step
+}
+
+fn Evidence.rules_out(self, suspect: Suspect, margin: Margin) -> Bool {
+  match suspect.state {
+    :running(started) => @predates(started, margin)
+    :zombie => true
+    :hidden => false
+  }
+}
