@@ -1,0 +1,72 @@
+fn reading(template: Str, contents: Str) -> Signature? { Template.parse(template).read(contents) }
+
+const noon = Moment.from_seconds(1_799_236_800)
+
+test "the locks of well-known applications" {
+  expect reading(`{pid}`, "       812\n") == Signature { pid: 812 }  // UUCP and X11
+  expect reading(`{pid} {*}`, "812\n/var/lib/postgresql\n5432\n") == Signature { pid: 812 }
+  expect reading(`{host}-{pid}`, "web-1-812") == Signature { pid: 812, host: "web-1" }  // Chromium
+  expect reading(`{*}@{host}.{pid}:{*}`, "zoë@db1.example.812:1799236800")              // Emacs
+    == Signature { pid: 812, host: "db1.example" }
+  expect reading(`{"pid": {pid}, {*}}`, `{"pid": 812, "job": 4}`) == Signature { pid: 812 }
+}
+
+test "a time is seconds since 1970, or RFC 3339" {
+  stamp = each("1799236800", "1799236800.25", "2027-01-06T12:00:00Z", "2027-01-06T13:00:00+01:00")
+  expect reading(`{host} {time}`, "db1\n{stamp}\n") == Signature { host: "db1", time: noon }
+}
+
+test "a time without a zone, or in milliseconds, isn't guessed at" {
+  stamp = each("2027-01-06T12:00:00", "1799236800000", "1799236800.T", "-5", "")
+  expect reading(`{host} {time}`, "db1 {stamp}") is none
+}
+
+test "only a number that a process can have is a process number" {
+  expect reading(`{pid}`, "4194304") == Signature { pid: 4_194_304 }
+  contents = each("0", "-1", "+7", "4194305", "99999999999999999999999", "7 7", "7x", "7\0")
+  expect reading(`{pid}`, contents) is none
+}
+
+test "contents that fit in two ways say nothing" {
+  expect reading(`{*} {pid} {*}`, "job 7 on") == Signature { pid: 7 }
+  expect reading(`{*} {pid} {*}`, "job 7 812 on") is none
+  expect reading(`{*}.{host} {pid}`, "a.db1.example 7") is none
+}
+
+test "a number is never cut in two" { expect reading(`{pid}2`, "812") is none }
+
+test "mistakes in a template" {
+  expect Template.parse(each(`{pdi}`, `{PID}`, `{anything}`)) fails Problem.unknown_field
+  expect Template.parse(`{pid} {pid}`) fails Problem.repeated_field
+  expect Template.parse(`{host}{pid}`) fails Problem.adjacent_fields
+}
+
+table Separator | text: Str {
+  colon         | ":"
+  dash          | "-"
+  dot           | "."
+  space         | " "
+}
+
+table HostPart | text: Str {
+  letter       | "a"
+  digit        | "7"
+  dash         | "-"
+  dot          | "."
+}
+
+test "what an application writes is read back" (
+  pid: Pid,
+  between: Separator,
+  parts: List<HostPart>,
+) {
+  host = "h" + parts.first_items(max_host_bytes - 1).map(part => part.text).join("")
+  expect reading("\{host}{between.text}\{pid}", "{host}{between.text}{pid}\n")
+    == Signature { pid, host }
+  expect reading("\{pid}{between.text}\{host}", "{pid}{between.text}{host}\n")
+    == Signature { pid, host }
+}
+
+test "any template can be tried on any contents" (pieces: List<Piece>, contents: List<u8>) {
+  _ = Template { pieces }.read(contents)
+}
