@@ -1,0 +1,87 @@
+// Parses the files in /proc, as proc(5) describes them.
+import ./verdict { Pid, ProcessState, SinceBoot }
+
+// The unit of a process's start time. USER_HZ is 100 wherever Stet runs.
+const tick = 10ms
+
+// Kinds of file system that only the machine which has mounted them can write. Any other, such as
+// NFS, FUSE or one that's yet to be invented, may be shared.
+const local_file_systems: List<Text> = [
+  "bcachefs", "btrfs", "devtmpfs", "exfat", "ext2", "ext3", "ext4", "f2fs", "jfs", "nilfs2",
+  "ntfs3", "overlay", "ramfs", "reiserfs", "rootfs", "tmpfs", "ubifs", "vfat", "xfs", "zfs",
+]
+
+pub data Device { major: Int, minor: Int }
+pub data Mount { id: Int, device: Device, file_system: Text }
+
+// Splits a file's device number as makedev(3) joins it.
+pub fn Device.of(number: Int) -> Device {
+  Device { major: (number >> 8) & 0xfff, minor: (number & 0xff) | ((number >> 12) & 0xf_ff00) }
+}
+
+pub fn Mount.is_local(self) -> Bool { local_file_systems.has(@file_system) }
+
+// Reads /proc/PID/stat.
+pub fn process_state(stat: [u8]) -> ProcessState? {
+  // A process chooses its own name, which may have spaces and parentheses in it.
+  (_, after_name) = stat.cut_last(')')
+  fields = (try after_name).words().list()
+  ticks = try (try fields.get(19)).parse_digits(10)
+  threads = try fields[17].parse_digits(10)
+
+  // A process whose first thread has ended shows as a zombie, though its others still run.
+  if fields[0].utf8() is some("Z" | "X") and threads <= 1 { return :zombie }
+  :running(try SinceBoot.of(tick * ticks))
+}
+
+// Reads /proc/PID/status, and returns the numbers that the process has inside containers.
+pub fn container_pids(status: [u8]) -> List<Pid> {
+  line = status.split('\n').first_where(line => line.starts_with("NSpid:")) else return []
+  var pids = List<Pid>()
+  for index, word in line.words().list() {
+    if index >= 2 and word.parse_digits(10) is some(number) and Pid.of(number) is some(pid) {
+      pids.push(pid)
+    }
+  }
+
+  pids
+}
+
+// Reads /proc/self/mountinfo.
+pub fn mounts(mountinfo: [u8]) -> List<Mount> { mountinfo.split('\n').filter_map(parse_mount) }
+
+fn parse_mount(line: [u8]) -> Mount? {
+  (details, source) = line.cut_bytes(" - ")
+  [id, _, numbers, ..] = details.words().list() else return none
+  (major, minor) = numbers.cut(':')
+  Mount {
+    id: try id.parse_digits(10),
+    device: Device { major: try major.parse_digits(10), minor: try (try minor).parse_digits(10) },
+    file_system: (try (try source).words().first()).utf8_lossy(),
+  }
+}
+
+// Reads /proc/locks, and returns the inodes on `device` that have an flock or an fcntl lock. If the
+// device isn't known, it returns those on every device.
+pub fn locked_inodes(locks: [u8], device: Device?) -> Set<Int> {
+  var inodes = Set<Int>()
+  for line in locks.split('\n') {
+    if parse_lock(line) is some((on, inode)) and (device is none or device == on) {
+      inodes.add(inode)
+    }
+  }
+
+  inodes
+}
+
+fn parse_lock(line: [u8]) -> (Device, Int)? {
+  [_, kind, _, _, _, file, ..] = line.words().list() else return none
+
+  // A lease isn't a claim to the file. Asking whether a file has a writer takes one for a moment.
+  if kind.utf8() is not some("FLOCK" | "POSIX" | "OFDLCK") { return none }
+  [major, minor, inode] = file.split(':').list() else return none
+  device = Device { major: try major.parse_digits(16), minor: try minor.parse_digits(16) }
+
+  // A file's metadata has its inode as an Int with the same bits.
+  (device, Int.wrap(try inode.to_u64()))
+}
