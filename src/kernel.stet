@@ -1,0 +1,93 @@
+// Asks Linux about this machine: when it booted, what's running, and which files are locked.
+import file_details
+import io
+import unix { FileInfo, Process }
+import ./procfs { Mount }
+import ./verdict { Machine, Pid, ProcessState, Suspect }
+
+pub table Unavailable | message: Str {
+  host_name           | "this machine's host name can't be read"
+  foreign_proc        | "/proc belongs to another PID namespace, so its process numbers aren't ours"
+}
+
+// Returns the mount that holds `folder`, or none if it isn't listed, as in a chroot.
+pub fn mount_of(folder: io.Folder) -> Mount? {
+  mounts = procfs.mounts(io.read("/proc/self/mountinfo"))
+  if FileInfo.id_of(folder.handle) is :ok(identity) {
+    return copy try mounts.first_where(mount => mount.id == identity.mount)
+  }
+
+  // Linux before 5.8 gives only the device.
+  device = procfs.Device.of(folder.stat()?.device else return none)
+  copy try mounts.first_where(mount => mount.device == device)
+}
+
+pub fn describe_machine(mount: Mount?) -> Machine {
+  :ok(host) = Process.host_name() else fail Unavailable.host_name
+  boot = Clock.now() - Duration.from_ms(Process.read_clock(:since_boot) / 1_000_000)
+  Machine {
+    host,
+    boot,
+    earliest_boot: min(boot, boot_by_first_clock()),
+    has_local_disk: mount?.is_local() else false,
+  }
+}
+
+// Linux works out the boot time from the present one, so setting the clock forward makes the boot
+// and every process's start look later, and live locks look stale. But /proc keeps the time that
+// the clock showed when it was mounted, which is just after the first process started.
+fn boot_by_first_clock() -> Moment {
+  metadata = file_details.metadata("/proc", true) else fail io.error("/proc", :missing)
+  mounted = metadata.changed.moment()
+  if state_of(1) is some(:running(started)) { mounted - started } else { mounted }
+}
+
+pub fn locked_inodes(mount: Mount?) -> Set<Int> {
+  procfs.locked_inodes(io.read("/proc/locks"), mount?.device)
+}
+
+// Returns none only if the kernel says that no process has that number. /proc alone can't show
+// that, since it may be mounted to hide other users' processes.
+fn state_of(pid: Pid) -> ProcessState? {
+  claim (result is none) == Process.is_alive(pid) returned false
+
+  stat = io.read("/proc/{pid}/stat") catch io.Error(_) {
+    return if Process.is_alive(pid) { :hidden } else { none }
+  }
+
+  procfs.process_state(stat) else :hidden
+}
+
+// The processes in this machine's containers, by the numbers that they have there and would write
+// in a lock. Take it after reading the locks, or it may miss a new lock's owner.
+pub type Census { outer_pids: Map<Pid, List<Pid>> }
+
+pub fn Census.new() -> Census {
+  if not procfs.container_pids(io.read("/proc/self/status")).is_empty() {
+    fail Unavailable.foreign_proc
+  }
+
+  var outer_pids = Map<Pid, List<Pid>>()
+  for name in io.list_names("/proc") {
+    pid = Pid.of(name.parse_digits(10) else continue) else continue
+    status = io.read("/proc/{pid}/status") catch e {
+      if e.reason is :missing | :denied or not Process.is_alive(pid) { continue }
+      fail e
+    }
+
+    for inner in procfs.container_pids(status) { outer_pids.get_or_insert(inner, []).push(pid) }
+  }
+
+  Census { outer_pids }
+}
+
+// Returns every process that has this number.
+pub fn Census.suspects(self, pid: Pid) -> List<Suspect> {
+  var suspects = List<Suspect>()
+  if state_of(pid) is some(state) { suspects.push(Suspect { state }) }
+  for outer in @outer_pids.get(pid) else [] {
+    if state_of(outer) is some(state) { suspects.push(Suspect { state, is_in_container: true }) }
+  }
+
+  suspects
+}

@@ -1,0 +1,67 @@
+import io
+import system { FakeDisk }
+import tasks
+import unix { FakeProcess }
+
+with Fs, Disk, FileInfo, FileControl = FakeDisk.new(), Process = FakeProcess.new()
+
+fn add_process(pid: Int, ticks: Int, numbers: Str) {
+  io.make_folders("/proc/{pid}")
+  io.save("/proc/{pid}/stat", "{pid} (app) S {"0 ".repeat(16)}1 0 {ticks} 0 0\n")
+  io.save("/proc/{pid}/status", "NSpid:\t{numbers}\n")
+}
+
+fn mount_proc(own_numbers: Str = "4242") {
+  io.make_folders("/proc/self")
+  io.save("/proc/self/status", "NSpid:\t{own_numbers}\n")
+}
+
+test "a number's suspects include the processes in containers" {
+  mount_proc()
+  add_process(7, 100, "7")
+  add_process(900, 200, "900\t7")
+  add_process(901, 300, "901\t8")
+  expect Census().suspects(7)
+    == [Suspect { state: :running(1s) }, Suspect { state: :running(2s), is_in_container: true }]
+  expect Census().suspects(9) == []
+}
+
+test "a process that /proc hides or garbles isn't taken for gone" {
+  mount_proc()
+  Process.live_pids = [7]
+  expect Census().suspects(7) == [Suspect { state: :hidden }]
+
+  add_process(8, 100, "8")
+  io.save("/proc/8/stat", "8 (app)")
+  expect Census().suspects(8) == [Suspect { state: :hidden }]
+}
+
+test "another namespace's /proc is refused" {
+  mount_proc("4242\t2")
+  expect Census() fails Unavailable.foreign_proc
+}
+
+test "a clock that was set forward after the boot is noticed" {
+  boot = Clock.now().round_down(1s)
+
+  // The clock was a day slow when the first process mounted /proc, 3 s after the boot.
+  Fs.time = (boot - 24h + 3s).micros() * 1000
+  add_process(1, 300, "1")
+  _ = tasks.sleep(1h)
+  machine = describe_machine(none)
+  expect machine.boot.round_down(1s) == boot
+  expect machine.earliest_boot.round_down(1s) == boot - 24h
+}
+
+test "a disk is local only if its mount is listed and says so" {
+  mount_proc()
+  folder = io.Folder.open_or_create("locks")
+  (mountinfo, is_local) = each(
+    ("1 0 0:1 / / rw - ext4 /dev/vda rw", true),
+    ("1 0 0:1 / / rw - nfs files:/ rw", false),
+    ("99 0 0:99 / /mnt rw - ext4 /dev/vda rw", false),
+  )
+
+  io.save("/proc/self/mountinfo", mountinfo)
+  expect describe_machine(mount_of(folder)).has_local_disk == is_local
+}
