@@ -1,0 +1,106 @@
+// Looks at one lock on the disk. Others may write its folder, so no link is ever followed.
+import file_details
+import io
+import system { FileKind, FileTime }
+import unix { Metadata }
+
+// Anything larger isn't read, so that a huge file with a lock's name can't exhaust the memory.
+pub const max_lock_bytes = 65_536
+
+// How often to look at a lock that keeps changing.
+const max_attempts = 3
+
+// The lock itself, whose `name` is empty, or an entry of a lock that's a directory.
+pub data Part { name: Text, kind: FileKind, device: Int, inode: Int, size: Int, modified: FileTime }
+
+// What tells a lock from one that has replaced it, and stays the same when it's moved. The inode
+// isn't enough, since a new file often gets the number of one that was just removed.
+pub data Fingerprint {
+  parts: List<Part>,
+  owner_file: Text?,    // the entry that holds a directory's contents
+  contents: List<u8>?,  // none if they're too large, or in a thing such as a pipe
+}
+
+pub data Snapshot { fingerprint: Fingerprint, changed: FileTime, is_open_for_writing: Bool }
+
+// Returns none if there's no such lock. Fails with `changed` if it won't keep still.
+pub fn of(folder: io.Folder, name: Str, owner_file: Text?) -> Snapshot? {
+  for _ in 0..max_attempts {
+    (parts, changed) = try list_parts(folder, name)
+    snapshot = read_parts(folder, name, owner_file, parts, changed) catch e {
+      if list_parts(folder, name) == (parts, changed) { fail e }
+      continue
+    }
+
+    if list_parts(folder, name) == (parts, changed) { return snapshot }
+  }
+
+  fail folder.error(name, :changed)
+}
+
+// Returns the lock's parts, and the last time that any of them changed.
+fn list_parts(folder: io.Folder, name: Str) -> (List<Part>, FileTime)? {
+  metadata = try file_details.metadata_in(folder, name)
+  var parts: List<Part> = [Part.of("", metadata)], changed = metadata.changed
+  if metadata.kind is :folder {
+    entries = folder.list_names(name) catch io.Error { reason: :missing, .. } { return none }
+    for entry in entries {
+      inner = file_details.metadata_in(folder, "{name}/{entry}") else continue
+      parts.push(Part.of(entry, inner))
+      if inner.changed > changed { changed = inner.changed }
+    }
+  }
+
+  (parts, changed)
+}
+
+fn Part.of(name: Str, metadata: Metadata) -> Part {
+  Metadata { kind, device, inode, size, modified, .. } = metadata
+  Part { name, kind, device, inode, size, modified }
+}
+
+fn Part.path(self, lock: Str) -> Text {
+  if @name.is_empty() { lock } else { "{lock}/{@name}" }
+}
+
+fn read_parts(
+  folder: io.Folder,
+  name: Str,
+  owner_file: Text?,
+  parts: [Part],
+  changed: FileTime,
+) -> Snapshot {
+  // This comes before the read, so that a writer who finishes in between isn't missed.
+  is_open_for_writing =
+    parts.any(part => part.kind is :file and folder.is_open_for_writing(part.path(name)) == true)
+
+  contents: List<u8>? = match parts[0].kind {
+    :link => file_details.link_target_in(folder, name)
+    :folder => match parts.first_where(part => owner_file == part.name) {
+      some(part) => read_file(folder, name, part)
+      none => List<u8>()
+    }
+    else => read_file(folder, name, parts[0])
+  }
+
+  Snapshot {
+    fingerprint: Fingerprint { parts, owner_file, contents },
+    changed,
+    is_open_for_writing,
+  }
+}
+
+fn read_file(folder: io.Folder, lock: Str, part: Part) -> List<u8>? {
+  if part.kind is not :file or part.size > max_lock_bytes { return none }
+  folder.read(part.path(lock), max_lock_bytes)
+}
+
+pub fn Snapshot.kind(self) -> FileKind { @fingerprint.parts[0].kind }
+
+pub fn Snapshot.modified(self) -> Moment {
+  @fingerprint.parts.map(part => part.modified.moment()).max() else panic("a lock is its own part")
+}
+
+pub fn Snapshot.is_among(self, inodes: Set<Int>) -> Bool {
+  @fingerprint.parts.any(part => inodes.has(part.inode))
+}
