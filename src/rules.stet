@@ -8,7 +8,7 @@ import system { FileKind }
 import ./template { Template }
 
 pub type Shape =
-  | bare(FileKind)  // It says nothing about its owner, so whatever it holds isn't read.
+  | bare(FileKind)  // It says nothing about its owner, so whatever it holds is ignored.
   | file(Template)
   | link(Template)
   | directory(owner_file: Text, Template)

@@ -1,0 +1,134 @@
+import server/scenarios { CommandResult, main_host, move_clock, run_command, wait, write_file }
+import ./scene { hold_kernel_lock, make_directory, make_link, reboot, start_process }
+
+fn on_machine(steps: fn()) {
+  scenarios.run(main, autostart: false, files: scene.files, steps)
+}
+
+// Each lock's verdict and name, as in "dead a.pid".
+fn verdicts(options: Str = "") -> List<Text> {
+  result = run_command("check rules locks {options}")
+  expect result.exit_code == 0
+  lines = result.stdout.lines()
+  lines[..lines.size - 1].map(line => line.words().list()[..2].join(" "))
+}
+
+test "each kind of lock gets a verdict and a reason" with scenarios {
+  on_machine(() => {
+    write_file("locks/backup.lease", "server 1803891600\n")
+    make_directory("cache.mutex")
+    reboot()
+    start_process(7)
+    write_file("locks/cron.pid", "7\n")
+    write_file("locks/db.d/pid", "8\n")
+    make_link("editor.link", "laptop:9")
+    write_file("locks/ftp.pid", "")
+    write_file("locks/game.pid", "high score")
+    write_file("locks/http.pid", "10\n")
+    write_file("locks/import.lease", "server 2027-03-01T00:00:00Z\n")
+    wait(10m)
+    start_process(10)
+    expect run_command("check rules locks") == CommandResult {
+      stdout: """
+        dead       backup.lease  it was last touched before this machine booted (host server)
+        dead       cache.mutex   it was last touched before this machine booted
+        live       cron.pid      its process is running, and was when it was written (process 7)
+        dead       db.d          its process has ended (process 8)
+        uncertain  editor.link   it comes from another host (process 9, host laptop)
+        uncertain  ftp.pid       it's empty, and may still be getting written
+        uncertain  game.pid      it isn't what its rule describes
+        dead       http.pid      its process number now belongs to a process that started later (process 10)
+        uncertain  import.lease  it names no process, and no reboot rules its owner out (host server)
+        1 live, 4 dead, 4 uncertain
+
+        """,
+    }
+  })
+}
+
+test "a year's wait condemns nothing" with scenarios {
+  on_machine(() => {
+    start_process(7)
+    write_file("locks/a.pid", "7\n")
+    write_file("locks/b.pid", "")
+    write_file("locks/c.lease", "server 5\n")
+    make_directory("d.d")
+    if each(true, false) { wait(8760h) } else { move_clock(8760h) }
+    expect verdicts().size == 4
+    expect not verdicts().any(line => line.starts_with("dead"))
+  })
+}
+
+test "the margin decides how much later a reused number has to be" with scenarios {
+  on_machine(() => {
+    write_file("locks/a.pid", "7\n")
+    wait(30s)
+    start_process(7)
+    expect verdicts() == ["uncertain a.pid"]
+    expect verdicts("--margin 10s") == ["dead a.pid"]
+  })
+}
+
+test "a kernel lock keeps a lock alive after its writer has gone" with scenarios {
+  on_machine(() => {
+    write_file("locks/a.pid", "7\n")
+    write_file("locks/b.d/pid", "7\n")
+    hold_kernel_lock("locks/b.d/pid")
+    expect verdicts() == ["dead a.pid", "live b.d"]
+  })
+}
+
+test "on a network disk, only a lock that names this host can be dead" with scenarios {
+  on_machine(() => {
+    write_file("/proc/self/mountinfo", "1 0 0:1 / / rw - nfs4 files:/ rw\n")
+    write_file("locks/a.pid", "7\n")
+    make_link("b.link", "server:7")
+    expect verdicts() == ["uncertain a.pid", "dead b.link"]
+  })
+}
+
+test "a lock of the wrong kind is uncertain, even after a reboot" with scenarios {
+  on_machine(() => {
+    make_link("a.pid", "7")
+    write_file("locks/b.mutex", "")
+    reboot()
+    expect verdicts() == ["uncertain a.pid", "uncertain b.mutex"]
+  })
+}
+
+test "a lock that can't be read doesn't stop the others from being judged" with scenarios {
+  on_machine(() => {
+    write_file("locks/a.pid", "7\n")
+    write_file("locks/b.pid", "7\n")
+    main_host().edit_disk(disk => disk.denied = ["locks/a.pid"])
+    expect run_command("check rules locks") == CommandResult {
+      exit_code: 1,
+      stdout: """
+        dead       b.pid  its process has ended (process 7)
+        uncertain  a.pid  it can't be read: access is denied
+        0 live, 1 dead, 1 uncertain
+
+        """,
+    }
+  })
+}
+
+fn failure(message: Str) -> CommandResult {
+  CommandResult { exit_code: 2, stderr: "lockjudge: {message}\n" }
+}
+
+test "a run that can't start exits with 2" with scenarios {
+  on_machine(() => {
+    write_file("bad", "# mine\n*.pid pipe\n")
+    write_file("blank", "# mine\n")
+    expect run_command("check bad locks")
+      == failure("bad:2: expected file, link or directory after the pattern")
+    expect run_command("check blank locks") == failure("blank: there are no rules in it")
+    expect run_command("check rules nowhere") == failure("nowhere: no such file or folder")
+    expect run_command("check rules locks --margin 1s").exit_code == 2
+
+    // Without /proc, every process would seem to be gone.
+    scenarios.remove_file("/proc/self/status")
+    expect run_command("check rules locks") == failure("/proc/self/status: no such file or folder")
+  })
+}

@@ -1,0 +1,56 @@
+// A simulated Linux machine named "server", for tests that run the whole program.
+import file_details
+import io
+import server/scenarios { main_host, move_clock, write_file }
+
+const rules = """
+  *.pid    file           \{pid}
+  *.lease  file           \{host} \{time}
+  *.link   link           \{host}:\{pid}
+  *.d      directory/pid  \{pid}
+  *.mutex  directory
+  """
+
+pub const files: [(Str, [u8])] = [
+  ("rules", rules),
+  ("locks/notes.txt", "This isn't a lock."),
+  ("/proc/locks", ""),
+  ("/proc/self/status", "NSpid:\t99\n"),
+  ("/proc/self/mountinfo", "1 0 0:1 / / rw - ext4 /dev/vda rw\n"),
+]
+
+// Starts a process with that number now.
+pub fn start_process(pid: Int) {
+  ticks = scenarios.now() / 10
+  write_file("/proc/{pid}/stat", "{pid} (app) S {"0 ".repeat(16)}1 0 {ticks} 0 0\n")
+  write_file("/proc/{pid}/status", "NSpid:\t{pid}\n")
+}
+
+// Makes the machine's boot an hour later than all that has been written.
+pub fn reboot() {
+  move_clock(Duration.from_ms(scenarios.now()) + 1h)
+  main_host().run_function(() => {
+    io.remove_tree("/proc")
+    io.make_folders("/proc/self")
+  })
+
+  for (path, contents) in files {
+    if path.starts_with("/proc/") { write_file(path, contents) }
+  }
+}
+
+pub fn make_link(name: Str, target: Str) {
+  main_host().run_function(() => {
+    file_details.make_symlink_below(io.Folder.open_to_edit("locks"), name, target)
+  })
+}
+
+pub fn make_directory(name: Str) {
+  main_host().run_function(() => io.make_folders("locks/{name}"))
+}
+
+// Has some process take an flock on that file.
+pub fn hold_kernel_lock(path: Path) {
+  stat = main_host().run_function(() => io.stat(path)) else panic("there's no such file")
+  write_file("/proc/locks", "1: FLOCK  ADVISORY  WRITE 5 00:01:{stat.inode} 0 EOF\n")
+}
