@@ -3,7 +3,7 @@ import cli
 import io
 import system
 import ./kernel
-import ./report
+import ./report { Entry }
 import ./rules { Rule }
 import ./survey
 import ./verdict { Margin }
@@ -11,13 +11,17 @@ import ./verdict { Margin }
 // Rules each lock in a folder live, dead or uncertain.
 data Options {
   margin: Margin = 60s,  // how far apart two times must be for their order to count
+  evidence: Bool,        // show the evidence below each verdict
+  json: Bool,            // print a line of JSON for each lock
   command: Command,
 }
 
 type Command =
   | check(rules: cli.File, folder: cli.File)  // give the verdicts, and change nothing
 
-Options is cli.Cli { margin as "--margin DURATION", command as "COMMAND" }
+Options is cli.Cli {
+  margin as "--margin DURATION", evidence as "-e --evidence", command as "COMMAND"
+}
 
 const exit_incomplete: u8 = 1
 const exit_failed: u8 = 2
@@ -36,12 +40,18 @@ fn load_rules(file: cli.File) -> List<Rule> {
   parsed
 }
 
+fn print(entries: [Entry], options: Options) {
+  io.write_stdout(
+    if options.json { report.as_json(entries) } else { report.as_table(entries, options.evidence) }
+  )
+}
+
 fn check(rules_file: cli.File, folder: Path, options: Options) -> u8 {
   claim never uses files except [files.read]
 
   all_rules = load_rules(rules_file)
   found = survey.of(io.Folder.open_to_read(folder), all_rules, options.margin)
-  io.write_stdout(report.table(found))
+  print(found.cases.map(Entry.of) + found.unreadable.map(Entry.of_unreadable), options)
   if found.unreadable.is_empty() { 0 } else { exit_incomplete }
 }
 

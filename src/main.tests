@@ -1,5 +1,7 @@
+import json
 import server/scenarios { CommandResult, main_host, move_clock, run_command, wait, write_file }
 import ./scene { hold_kernel_lock, make_directory, make_link, reboot, start_process }
+import ./verdict { Verdict }
 
 fn on_machine(steps: fn()) {
   scenarios.run(main, autostart: false, files: scene.files, steps)
@@ -110,6 +112,43 @@ test "a lock that can't be read doesn't stop the others from being judged" with 
 
         """,
     }
+  })
+}
+
+test "the evidence is shown on request" with scenarios {
+  on_machine(() => {
+    start_process(7)
+    wait(500ms)
+    write_file("locks/a.pid", "7\n")
+    wait(10m)
+    start_process(7)
+    move_clock(1m)
+    expect run_command("check rules locks --evidence").stdout == """
+      dead  a.pid  its process number now belongs to a process that started later (process 7)
+          its rule is: *.pid file \{pid}
+          it was modified at 2027-03-01T09:00:00Z
+          its inode last changed at 2027-03-01T09:00:00Z
+          process 7 started at 2027-03-01T09:11:00Z
+          this machine is server, and booted at 2027-03-01T09:01:00Z
+          the disk is local
+          times within 60s of each other count as a tie
+          the clock has been set forward by 60s since the boot
+      0 live, 1 dead, 0 uncertain
+
+      """
+  })
+}
+
+test "a name can't forge a line of the report" with scenarios {
+  on_machine(() => {
+    name = "a\nlive \u{1b}[2J.pid"
+    write_file("locks/{name}", "")
+    expect run_command("check rules locks").stdout.lines().size == 2
+
+    output = run_command("check rules locks --json").stdout
+    [line] = output.lines() else panic("expected one line")
+    entry = json.decode<Entry>(line)
+    expect (entry.name, entry.verdict, entry.reason) == (name, Verdict.uncertain, "empty")
   })
 }
 

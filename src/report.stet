@@ -1,29 +1,111 @@
-// Puts verdicts into words.
+// Puts verdicts and their evidence into words.
+import json { Json }
+import printf
+import time
 import unicode
-import ./survey { Case, Survey }
-import ./verdict { Verdict }
+import ./survey { Case, Unreadable }
+import ./verdict { Evidence, Suspect, Verdict }
 
-// The reason for the verdict, with the owner that the lock names.
-fn summary(case: Case) -> Text {
-  :signed(signature) = case.evidence.contents else return case.reason.explanation
+pub data Entry is Json {
+  name: Text,
+  verdict: Verdict,
+  reason: Text,
+  explanation: Text,
+  evidence: List<Text> = [],
+}
+
+pub fn Entry.of(case: Case) -> Entry {
+  Entry {
+    name: case.lock.name,
+    verdict: case.reason.verdict,
+    reason: case.reason.name,
+    explanation: case.reason.explanation + named_owner(case.evidence),
+    evidence: lock_facts(case) + process_facts(case.evidence) + machine_facts(case),
+  }
+}
+
+pub fn Entry.of_unreadable(lock: Unreadable) -> Entry {
+  Entry {
+    name: lock.name,
+    verdict: :uncertain,
+    reason: "unreadable",
+    explanation: "it can't be read: {lock.error.reason}",
+  }
+}
+
+fn named_owner(evidence: Evidence) -> Text {
+  :signed(signature) = evidence.contents else return ""
   var owner = List<Text>()
   if signature.pid is some(pid) { owner.push("process {pid}") }
   if signature.host is some(host) { owner.push("host {host}") }
-  if owner.is_empty() { return case.reason.explanation }
-  "{case.reason.explanation} ({owner.join(", ")})"
+  if owner.is_empty() { "" } else { " ({owner.join(", ")})" }
+}
+
+fn to_second(moment: Moment) -> Text { "{time.Timestamp.of(moment.round_down(1s))}" }
+
+fn lock_facts(case: Case) -> List<Text> {
+  evidence = case.evidence
+  var facts: List<Text> = [
+    "its rule is: {case.lock.rule}",
+    "it was modified at {to_second(evidence.modified)}",
+    "its inode last changed at {to_second(evidence.changed)}",
+  ]
+
+  if evidence.contents is :signed(signature) and signature.time is some(stated) {
+    facts.push("it gives the time {to_second(stated)}")
+  }
+
+  if evidence.has_kernel_lock { facts.push("it has a kernel lock") }
+  if evidence.is_open_for_writing { facts.push("it's open for writing") }
+  facts
+}
+
+fn process_facts(evidence: Evidence) -> List<Text> {
+  :signed(signature) = evidence.contents else return []
+  pid = signature.pid else return []
+  if evidence.suspects.is_empty() { return ["no process on this machine has the number {pid}"] }
+  evidence.suspects.map(suspect => process_fact(pid, suspect, evidence.machine.boot))
+}
+
+fn process_fact(pid: Int, suspect: Suspect, boot: Moment) -> Text {
+  process = if suspect.is_in_container { "a container's process {pid}" } else { "process {pid}" }
+  match suspect.state {
+    :running(started) => "{process} started at {to_second(boot + started)}"
+    :zombie => "{process} is a zombie"
+    :hidden => "{process} exists, but its start time is hidden"
+  }
+}
+
+fn machine_facts(case: Case) -> List<Text> {
+  machine = case.evidence.machine
+  var facts: List<Text> = [
+    "this machine is {machine.host}, and booted at {to_second(machine.boot)}",
+    if machine.has_local_disk { "the disk is local" } else { "other machines may share the disk" },
+    "times within {case.margin} of each other count as a tie",
+  ]
+
+  jump = machine.boot - machine.earliest_boot
+  if jump >= 1s {
+    facts.push("the clock has been set forward by {jump.seconds()}s since the boot")
+  }
+
+  facts
 }
 
 // A line for each lock, and then the totals.
-pub fn table(found: Survey) -> Text {
-  var rows = List<List<Text>>()
-  for case in found.cases {
-    rows.push([case.reason.verdict.name, case.lock.name, summary(case)])
+pub fn as_table(entries: [Entry], shows_evidence: Bool) -> Text {
+  rows: List<List<Text>> = entries.map(entry => [entry.verdict.name, entry.name, entry.explanation])
+  aligned = unicode.format_table(rows, [])
+  var text = ""
+  for index, line in aligned.lines() {
+    text.add("{line}\n")
+    if not shows_evidence { continue }
+    for fact in entries[index].evidence { text.add("    {printf.replace_control_chars(fact)}\n") }
   }
 
-  for lock in found.unreadable {
-    rows.push([Verdict.uncertain.name, lock.name, "it can't be read: {lock.error.reason}"])
-  }
-
-  totals = Verdict.all.map(kind => "{rows.count(row => row[0] == kind.name)} {kind.name}")
-  "{unicode.format_table(rows, [])}{totals.join(", ")}\n"
+  totals = Verdict.all.map(kind => "{entries.count(entry => entry.verdict == kind)} {kind.name}")
+  "{text}{totals.join(", ")}\n"
 }
+
+// A line of JSON for each lock.
+pub fn as_json(entries: [Entry]) -> Text { entries.map(entry => "{json.encode(entry)}\n").join("") }

@@ -19,7 +19,7 @@ pub const files: [(Str, [u8])] = [
   ("/proc/self/mountinfo", "1 0 0:1 / / rw - ext4 /dev/vda rw\n"),
 ]
 
-// Starts a process with that number now.
+// Starts a process with that number now, in place of any that had it.
 pub fn start_process(pid: Int) {
   ticks = scenarios.now() / 10
   write_file("/proc/{pid}/stat", "{pid} (app) S {"0 ".repeat(16)}1 0 {ticks} 0 0\n")
