@@ -1,7 +1,10 @@
 // lockjudge check RULES FOLDER
+// lockjudge clear RULES FOLDER
 import cli
 import io
 import system
+import ./archive
+import ./clear
 import ./kernel
 import ./report { Entry }
 import ./rules { Rule }
@@ -18,6 +21,7 @@ data Options {
 
 type Command =
   | check(rules: cli.File, folder: cli.File)  // give the verdicts, and change nothing
+  | clear(rules: cli.File, folder: cli.File)  // give the verdicts, and set the dead locks aside
 
 Options is cli.Cli {
   margin as "--margin DURATION", evidence as "-e --evidence", command as "COMMAND"
@@ -40,28 +44,32 @@ fn load_rules(file: cli.File) -> List<Rule> {
   parsed
 }
 
-fn print(entries: [Entry], options: Options) {
+fn check(folder: Path, all_rules: [Rule], margin: Margin) -> List<Entry> {
+  claim never uses files except [files.read]
+
+  found = survey.of(io.Folder.open_to_read(folder), all_rules, margin)
+  found.cases.map(Entry.of) + found.unreadable.map(Entry.of_unreadable)
+}
+
+fn run(options: Options) -> u8 {
+  entries = match options.command {
+    :check(rules_file, folder) => check(folder.path(), load_rules(rules_file), options.margin)
+    :clear(rules_file, folder) => clear.run(folder.path(), load_rules(rules_file), options.margin)
+  }
+
   io.write_stdout(
     if options.json { report.as_json(entries) } else { report.as_table(entries, options.evidence) }
   )
-}
 
-fn check(rules_file: cli.File, folder: Path, options: Options) -> u8 {
-  claim never uses files except [files.read]
-
-  all_rules = load_rules(rules_file)
-  found = survey.of(io.Folder.open_to_read(folder), all_rules, options.margin)
-  print(found.cases.map(Entry.of) + found.unreadable.map(Entry.of_unreadable), options)
-  if found.unreadable.is_empty() { 0 } else { exit_incomplete }
+  if entries.any(entry => entry.error is not none) { exit_incomplete } else { 0 }
 }
 
 fn main() -> u8 {
   options = cli.read<Options>("lockjudge") catch e { return cli.report(e) }
-  match options.command {
-    :check(rules_file, folder) => check(rules_file, folder.path(), options)
-  } catch e {
+  run(options) catch e {
     message = match e {
       BadRules(bad) => bad.message
+      archive.Untrusted(untrusted) => "{untrusted.path}: another user owns it or can write to it"
       kernel.Unavailable(what) => copy what.message
       io.Error(error) => error.unquoted()
     }

@@ -1,6 +1,9 @@
+import file_details
 import json
-import server/scenarios { CommandResult, main_host, move_clock, run_command, wait, write_file }
-import ./scene { hold_kernel_lock, make_directory, make_link, reboot, start_process }
+import server/scenarios {
+  CommandResult, main_host, move_clock, read_file, run_command, wait, write_file,
+}
+import ./scene { hold_kernel_lock, make_directory, make_link, names_in, reboot, start_process }
 import ./verdict { Verdict }
 
 fn on_machine(steps: fn()) {
@@ -107,7 +110,8 @@ test "a lock that can't be read doesn't stop the others from being judged" with 
       exit_code: 1,
       stdout: """
         dead       b.pid  its process has ended (process 7)
-        uncertain  a.pid  it can't be read: access is denied
+        uncertain  a.pid  it can't be read
+            error: locks/a.pid: access is denied
         0 live, 1 dead, 1 uncertain
 
         """,
@@ -169,5 +173,69 @@ test "a run that can't start exits with 2" with scenarios {
     // Without /proc, every process would seem to be gone.
     scenarios.remove_file("/proc/self/status")
     expect run_command("check rules locks") == failure("/proc/self/status: no such file or folder")
+  })
+}
+
+test "clearing sets the dead aside with their evidence, and leaves the rest" with scenarios {
+  on_machine(() => {
+    start_process(7)
+    write_file("locks/a.pid", "7\n")
+    write_file("locks/b.pid", "8\n")
+    write_file("locks/c.d/pid", "8\n")
+    make_link("d.link", "server:8")
+    write_file("locks/e.pid", "")
+    expect run_command("clear rules locks") == CommandResult {
+      stdout: """
+        live       a.pid   its process is running, and was when it was written (process 7)
+        dead       b.pid   its process has ended (process 8)
+            set aside in .set-aside/0001-b.pid
+        dead       c.d     its process has ended (process 8)
+            set aside in .set-aside/0002-c.d
+        dead       d.link  its process has ended (process 8, host server)
+            set aside in .set-aside/0003-d.link
+        uncertain  e.pid   it's empty, and may still be getting written
+        1 live, 3 dead, 1 uncertain
+
+        """,
+    }
+
+    expect names_in("locks") == [".set-aside", "a.pid", "e.pid", "notes.txt"]
+    expect read_file("locks/.set-aside/0001-b.pid/lock") == "8\n"
+    expect read_file("locks/.set-aside/0002-c.d/lock/pid") == "8\n"
+    expect names_in("locks/.set-aside/0003-d.link") == ["evidence.json", "lock"]
+    evidence = read_file("locks/.set-aside/0001-b.pid/evidence.json") else ""
+    expect evidence.contains("no process on this machine has the number 8")
+  })
+}
+
+test "a name can be set aside again, and the archive is never taken for a lock" with scenarios {
+  on_machine(() => {
+    write_file("all", "* file \{pid}\n* directory\n")
+    for pid in 8..=9 {
+      write_file("locks/a", "{pid}")
+      reboot()
+      expect run_command("clear all locks").exit_code == 0
+    }
+
+    expect names_in("locks/.set-aside") == ["0001-a", "0002-a", "turn"]
+    expect read_file("locks/.set-aside/0001-a/lock") == "8"
+  })
+}
+
+test "an archive that someone else could have planted is refused" with scenarios {
+  on_machine(() => {
+    write_file("locks/a.pid", "8\n")
+    make_directory(".set-aside")
+    main_host().run_function(() => {
+      if each(true, false) {
+        file_details.chown("locks/.set-aside", 1000, none)
+      } else {
+        file_details.chmod("locks/.set-aside", 0o777)
+      }
+    })
+
+    expect run_command("clear rules locks")
+      == failure("locks/.set-aside: another user owns it or can write to it")
+    expect read_file("locks/a.pid") == "8\n"
   })
 }

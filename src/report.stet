@@ -12,6 +12,8 @@ pub data Entry is Json {
   reason: Text,
   explanation: Text,
   evidence: List<Text> = [],
+  set_aside_in: Text? = none,
+  error: Text? = none,
 }
 
 pub fn Entry.of(case: Case) -> Entry {
@@ -29,7 +31,8 @@ pub fn Entry.of_unreadable(lock: Unreadable) -> Entry {
     name: lock.name,
     verdict: :uncertain,
     reason: "unreadable",
-    explanation: "it can't be read: {lock.error.reason}",
+    explanation: "it can't be read",
+    error: lock.error.unquoted(),
   }
 }
 
@@ -92,6 +95,14 @@ fn machine_facts(case: Case) -> List<Text> {
   facts
 }
 
+fn Entry.details(self, shows_evidence: Bool) -> List<Text> {
+  var lines = List<Text>()
+  if shows_evidence { lines.extend(@evidence) }
+  if @set_aside_in is some(path) { lines.push("set aside in {path}") }
+  if @error is some(message) { lines.push("error: {message}") }
+  lines
+}
+
 // A line for each lock, and then the totals.
 pub fn as_table(entries: [Entry], shows_evidence: Bool) -> Text {
   rows: List<List<Text>> = entries.map(entry => [entry.verdict.name, entry.name, entry.explanation])
@@ -99,8 +110,9 @@ pub fn as_table(entries: [Entry], shows_evidence: Bool) -> Text {
   var text = ""
   for index, line in aligned.lines() {
     text.add("{line}\n")
-    if not shows_evidence { continue }
-    for fact in entries[index].evidence { text.add("    {printf.replace_control_chars(fact)}\n") }
+    for detail in entries[index].details(shows_evidence) {
+      text.add("    {printf.replace_control_chars(detail)}\n")
+    }
   }
 
   totals = Verdict.all.map(kind => "{entries.count(entry => entry.verdict == kind)} {kind.name}")

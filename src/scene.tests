@@ -54,3 +54,7 @@ pub fn hold_kernel_lock(path: Path) {
   stat = main_host().run_function(() => io.stat(path)) else panic("there's no such file")
   write_file("/proc/locks", "1: FLOCK  ADVISORY  WRITE 5 00:01:{stat.inode} 0 EOF\n")
 }
+
+pub fn names_in(folder: Path) -> List<Text> {
+  main_host().run_function(() => io.list_names(folder))
+}

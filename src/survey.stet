@@ -1,5 +1,6 @@
 // Gathers the evidence on each lock in a folder, and has it judged.
 import io
+import ./archive
 import ./kernel
 import ./rules { Rule, Shape }
 import ./snapshot { Snapshot }
@@ -23,6 +24,7 @@ pub data Survey { cases: List<Case>, unreadable: List<Unreadable> }
 pub fn of(folder: io.Folder, all_rules: [Rule], margin: Margin) -> Survey {
   var locks = List<(Lock, Contents)>(), unreadable = List<Unreadable>()
   for name in folder.list_names() {
+    if name == archive.folder_name { continue }
     found = read_lock(folder, name, all_rules) catch error {
       unreadable.push(Unreadable { name, error })
       continue

@@ -1,0 +1,132 @@
+// Sets dead locks aside. This is the only module that changes anything, and it keeps:
+//
+//     .set-aside/turn                      what cleaners lock, to take turns
+//     .set-aside/pending/                  the case that's being put together
+//     .set-aside/0001-NAME/lock            a dead lock, as it was
+//     .set-aside/0001-NAME/evidence.json   why it was ruled dead
+import file_details
+import io
+import json { Json }
+import unix { Process }
+import ./kernel
+import ./procfs { Mount }
+import ./report { Entry }
+import ./snapshot { Fingerprint, Snapshot }
+import ./survey { Case, Lock }
+
+pub const folder_name = ".set-aside"
+
+// Leaves room for a case's number in the 255 bytes that a name may have.
+const max_name_bytes = 200
+
+data Dossier { set_aside_at: Moment, finding: Entry, fingerprint: Fingerprint }
+
+Dossier is Json { is_saved = true }
+
+// An open archive is this cleaner's turn: no other cleaner has one for the same folder.
+pub type Archive {
+  pub readonly locks: io.Folder,
+  store: io.Folder,
+  turn: io.File,
+  mount: Mount?,
+  last_number: Int,
+}
+
+pub type Outcome =
+  | set_aside(path: Text)
+  | changed            // It's no longer the lock that was judged, so it stays.
+  | refused(io.Error)  // The system won't move it.
+
+// The archive's folder could have been planted, or tampered with, by another user.
+pub data Untrusted { path: Text }
+
+// Waits until no other cleaner is at work in `path`.
+pub fn Archive.open(path: Path) -> Archive {
+  claim if succeeds { io.File.lock(shared: false) returned _ }
+
+  locks = io.Folder.open_to_edit(path)
+  mount = kernel.mount_of(locks)
+  locks.make_folders(folder_name, mode: 0o700)
+  store = locks.subfolder(folder_name)
+  metadata = file_details.metadata_of(store)
+  if metadata.user != Process.user() or (metadata.mode & 0o022) != 0 {
+    fail Untrusted { path: store.name }
+  }
+
+  // A lock on a file, unlike one on a folder, also holds between the clients of a network disk.
+  turn = store.open_to_write("turn", mode: 0o600, durable: false)
+  turn.lock()
+  last_number = store.list_names().filter_map(case_number).max() else 0
+  Archive { locks, store, turn, mount, last_number }
+}
+
+fn case_number(name: Text) -> Int? { Int(try u32.of(try name.cut('-').0.parse_digits(10))) }
+
+pub fn Archive.set_aside(edit self, case: Case) -> Outcome {
+  @write_dossier(case)
+  pending = @store.subfolder("pending")
+  has_moved = @move_if_unchanged(case.lock, pending) catch e {
+    @discard_pending()
+    return :refused(e)
+  }
+
+  if not has_moved {
+    @discard_pending()
+    return :changed
+  }
+
+  :set_aside(@file_pending(pending, case.lock.name))
+}
+
+// The evidence is on the disk before the lock moves, so that the lock is never there without it.
+fn Archive.write_dossier(self, case: Case) {
+  dossier = Dossier {
+    set_aside_at: Clock.now(),
+    finding: Entry.of(case),
+    fingerprint: case.lock.snapshot.fingerprint,
+  }
+
+  @store.make_folders("pending", mode: 0o700)
+  file = @store.create_new("pending/evidence.json", none)
+  file.add(json.pretty(json.encode(dossier)) + "\n")
+  file.sync()
+  @store.sync("pending")
+}
+
+fn Archive.move_if_unchanged(self, lock: Lock, pending: io.Folder) -> Bool {
+  if not @is_unchanged(lock) { return false }
+
+  // A durable rename would first sync the lock, and give it time to be replaced.
+  @locks.rename_new(
+    lock.name,
+    "lock",
+    durable: false,
+    into: pending,
+  ) catch io.Error { reason: :missing, .. } {
+    return false
+  }
+
+  true
+}
+
+fn Archive.is_unchanged(self, lock: Lock) -> Bool {
+  // Reading the kernel's locks takes milliseconds, so the look at the lock itself comes last.
+  not lock.snapshot.is_among(kernel.locked_inodes(@mount))
+    and snapshot.of(@locks, lock.name, lock.snapshot.fingerprint.owner_file) == lock.snapshot
+}
+
+// Gives the pending case its lasting name, and returns its path in the folder of locks.
+fn Archive.file_pending(edit self, pending: io.Folder, lock_name: Str) -> Text {
+  pending.sync()
+  @locks.sync()
+  name = "{(@last_number + 1).zero_pad(4)}-{lock_name.first_bytes(max_name_bytes)}"
+  @store.rename_new("pending", name)
+  @last_number += 1
+  "{folder_name}/{name}"
+}
+
+// This can't remove a lock, since the folder goes only if it's empty.
+fn Archive.discard_pending(self) {
+  @store.remove("pending/evidence.json")
+  if not @store.remove_folder_if_empty("pending") { fail @store.error("pending", :not_empty) }
+}

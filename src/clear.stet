@@ -1,0 +1,45 @@
+// Judges a folder's locks during this cleaner's turn, and sets the dead ones aside.
+import io
+import ./archive { Archive, Outcome }
+import ./report { Entry }
+import ./rules { Rule }
+import ./survey { Case }
+import ./verdict { Margin }
+
+pub fn run(folder: Path, all_rules: [Rule], margin: Margin) -> List<Entry> {
+  var store = Archive.open(folder), entries = List<Entry>()
+  found = survey.of(store.locks, all_rules, margin)
+
+  // After a failure in the archive itself, a case may be half made, so no other is begun.
+  var failure: io.Error? = none
+  for case in found.cases {
+    entry = Entry.of(case)
+    if case.reason.verdict != :dead {
+      entries.push(entry)
+    } else if failure is some(error) {
+      entries.push(with_outcome(entry, :refused(error)))
+    } else {
+      outcome = store.set_aside(case) catch e {
+        failure = e
+        Outcome.refused(e)
+      }
+
+      entries.push(with_outcome(entry, outcome))
+    }
+  }
+
+  entries + found.unreadable.map(Entry.of_unreadable)
+}
+
+fn with_outcome(take entry: Entry, outcome: Outcome) -> Entry {
+  match outcome {
+    :set_aside(path) => Entry { ..entry, set_aside_in: path }
+    :refused(error) => Entry { ..entry, error: "it couldn't be set aside: {error.unquoted()}" }
+    :changed => Entry {
+      name: entry.name,
+      verdict: :uncertain,
+      reason: "changed",
+      explanation: "it changed after it was judged, so it was left alone",
+    }
+  }
+}
