@@ -34,8 +34,9 @@ pub type Archive {
 
 pub type Outcome =
   | set_aside(path: Text)
-  | changed            // It's no longer the lock that was judged, so it stays.
-  | refused(io.Error)  // The system won't move it.
+  | changed                // It's no longer the lock that was judged, so it stays.
+  | displaced(path: Text)  // A fresh lock was moved by mistake, and its name has been taken since.
+  | refused(io.Error)      // The system won't move it.
 
 // The archive's folder could have been planted, or tampered with, by another user.
 pub data Untrusted { path: Text }
@@ -75,7 +76,7 @@ pub fn Archive.set_aside(edit self, case: Case) -> Outcome {
     return :changed
   }
 
-  :set_aside(@file_pending(pending, case.lock.name))
+  @settle(pending, case.lock.name, case.lock.snapshot.fingerprint)
 }
 
 // The evidence is on the disk before the lock moves, so that the lock is never there without it.
@@ -113,6 +114,44 @@ fn Archive.is_unchanged(self, lock: Lock) -> Bool {
   // Reading the kernel's locks takes milliseconds, so the look at the lock itself comes last.
   not lock.snapshot.is_among(kernel.locked_inodes(@mount))
     and snapshot.of(@locks, lock.name, lock.snapshot.fingerprint.owner_file) == lock.snapshot
+}
+
+// An application takes no turns, so it may have replaced its lock, or opened it, between the last
+// look and the move. This keeps what was moved only if it's the lock that was judged.
+fn Archive.settle(edit self, pending: io.Folder, name: Str, judged: Fingerprint) -> Outcome {
+  is_dead = @holds_judged_lock(pending, judged) catch e {
+    return @put_back(pending, name, if e.reason is :changed { :changed } else { :refused(e) })
+  }
+
+  if is_dead {
+    :set_aside(@file_pending(pending, name))
+  } else {
+    @put_back(pending, name, :changed)
+  }
+}
+
+fn Archive.holds_judged_lock(self, pending: io.Folder, judged: Fingerprint) -> Bool {
+  moved = snapshot.of(pending, "lock", judged.owner_file) else return false
+  moved.fingerprint == judged
+    and not moved.is_open_for_writing
+    and not moved.is_among(kernel.locked_inodes(@mount))
+}
+
+// Returns `outcome`, unless yet another lock has taken the name meanwhile.
+fn Archive.put_back(edit self, pending: io.Folder, name: Str, take outcome: Outcome) -> Outcome {
+  pending.rename_new(
+    "lock",
+    name,
+    durable: false,
+    into: @locks,
+  ) catch io.Error { reason: :exists, .. } {
+    return :displaced(@file_pending(pending, "displaced-{name}"))
+  }
+
+  @locks.sync()
+  pending.sync()
+  @discard_pending()
+  outcome
 }
 
 // Gives the pending case its lasting name, and returns its path in the folder of locks.

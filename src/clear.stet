@@ -35,11 +35,19 @@ fn with_outcome(take entry: Entry, outcome: Outcome) -> Entry {
   match outcome {
     :set_aside(path) => Entry { ..entry, set_aside_in: path }
     :refused(error) => Entry { ..entry, error: "it couldn't be set aside: {error.unquoted()}" }
-    :changed => Entry {
-      name: entry.name,
-      verdict: :uncertain,
-      reason: "changed",
-      explanation: "it changed after it was judged, so it was left alone",
+    :changed => changed(entry.name)
+    :displaced(path) => Entry {
+      ..changed(entry.name),
+      error: "a fresh lock was moved to {path}, and another took its name before it could go back",
     }
+  }
+}
+
+fn changed(name: Str) -> Entry {
+  Entry {
+    name,
+    verdict: :uncertain,
+    reason: "changed",
+    explanation: "it changed after it was judged",
   }
 }

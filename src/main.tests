@@ -78,7 +78,7 @@ test "a kernel lock keeps a lock alive after its writer has gone" with scenarios
   on_machine(() => {
     write_file("locks/a.pid", "7\n")
     write_file("locks/b.d/pid", "7\n")
-    hold_kernel_lock("locks/b.d/pid")
+    hold_kernel_lock(scene.inode_of("locks/b.d/pid"))
     expect verdicts() == ["dead a.pid", "live b.d"]
   })
 }

@@ -49,12 +49,21 @@ pub fn make_directory(name: Str) {
   main_host().run_function(() => io.make_folders("locks/{name}"))
 }
 
+pub fn inode_of(path: Path) -> Int {
+  main_host().run_function(() => io.stat(path))?.inode else panic("there's no such file")
+}
+
 // Has some process take an flock on that file.
-pub fn hold_kernel_lock(path: Path) {
-  stat = main_host().run_function(() => io.stat(path)) else panic("there's no such file")
-  write_file("/proc/locks", "1: FLOCK  ADVISORY  WRITE 5 00:01:{stat.inode} 0 EOF\n")
+pub fn hold_kernel_lock(inode: Int) {
+  write_file("/proc/locks", "1: FLOCK  ADVISORY  WRITE 5 00:01:{inode} 0 EOF\n")
 }
 
 pub fn names_in(folder: Path) -> List<Text> {
   main_host().run_function(() => io.list_names(folder))
+}
+
+// The contents of each lock file in the archive.
+pub fn set_aside_locks() -> List<Text> {
+  names_in("locks/.set-aside")
+    .filter_map(name => scenarios.read_file("locks/.set-aside/{name}/lock"))
 }

@@ -1,0 +1,118 @@
+// Runs cleaners and applications at the same time.
+import sim
+import tasks
+import server/scenarios { check_concurrent, main_host, read_file, run_command, write_file }
+import ./main
+import ./scene { hold_kernel_lock, names_in, set_aside_locks, start_process }
+
+const clear = "clear rules locks"
+const stale = "8\n"
+const fresh = "7\n"
+
+// More than a cleaner needs for one lock, which each test that uses this checks.
+const max_operations = 150
+
+// Long enough for the others to do all they can, but not for a stalled read to time out.
+const stall = 5s
+
+fn with_stale_lock(steps: fn()) {
+  scenarios.run(main.main, autostart: false, files: scene.files, () => {
+    start_process(7)
+    write_file("locks/a.pid", stale)
+    steps()
+  })
+}
+
+// Runs a cleaner, and `meanwhile` just before one of its file operations, each in turn. Returns
+// false if the cleaner had finished by then.
+fn interrupt_cleaner(meanwhile: concurrent fn()) -> Bool {
+  operation = each(1..=max_operations)
+  (result, other) =
+    sim.pause_at_file_operation(operation, stall, () => run_command(clear), _ => meanwhile())
+  if operation == max_operations { expect other is none }
+  expect result.exit_code == 0
+  other is not none
+}
+
+test "a lock that its application replaces at any moment stays" with scenarios {
+  with_stale_lock(() => {
+    was_replaced = interrupt_cleaner(() => main_host().edit_disk(disk => {
+      _ = disk.files.swap_remove("locks/a.pid")
+      disk.write_file("locks/a.pid", fresh)
+    }))
+
+    if was_replaced { expect read_file("locks/a.pid") == fresh }
+    expect set_aside_locks().all(lock => lock == stale)
+  })
+}
+
+test "a lock that its application rewrites in place at any moment stays" with scenarios {
+  with_stale_lock(() => {
+    was_rewritten = interrupt_cleaner(() => write_file("locks/a.pid", fresh))
+    if was_rewritten { expect read_file("locks/a.pid") == fresh }
+    expect set_aside_locks().all(lock => lock == stale)
+  })
+}
+
+test "a lock that gains a kernel lock before it moves stays" with scenarios {
+  with_stale_lock(() => {
+    inode = scene.inode_of("locks/a.pid")
+    _ = interrupt_cleaner(() => if read_file("locks/a.pid") is not none { hold_kernel_lock(inode) })
+    is_held = read_file("/proc/locks") != ""
+    expect (read_file("locks/a.pid") == stale) == is_held
+  })
+}
+
+// Takes the lock as soon as it's free, as an application that never breaks a lock does.
+fn acquire() {
+  scenarios.wait_for(10m, () => main_host().edit_disk(disk => {
+    is_free = not disk.files.has("locks/a.pid")
+    if is_free { disk.write_file("locks/a.pid", fresh) }
+    is_free
+  }))
+}
+
+fn expect_one_clean_removal(reports: [Text]) {
+  expect read_file("locks/a.pid") == fresh
+  expect set_aside_locks() == [stale]
+  expect reports.count(report => report.starts_with("dead")) == 1
+
+  // No cleaner so much as mistook the fresh lock for the stale one.
+  expect reports.all(report => not report.starts_with("uncertain"))
+}
+
+test "a stalled cleaner never moves the lock that followed another's work" with scenarios {
+  with_stale_lock(() => {
+    operation = each(1..=max_operations)
+    (first, second) = sim.pause_at_file_operation(
+      operation,
+      stall,
+      () => run_command(clear),
+      _ => {
+        (result, _) = tasks.all(() => run_command(clear), acquire)
+        result
+      },
+    )
+
+    if operation == max_operations { expect second is none }
+    if second is some(result) { expect_one_clean_removal([first.stdout, result.stdout]) }
+  })
+}
+
+test "three cleaners and an application, in any order" with scenarios {
+  with_stale_lock(() => {
+    (results, _) = simulate(
+      only: [],
+      () => tasks.all(() => tasks.map_index(3, _ => run_command(clear)), acquire),
+    )
+    expect results.all(result => result.exit_code == 0)
+    expect_one_clean_removal(results.map(result => result.stdout))
+  })
+}
+
+test "two cleaners act as if one ran after the other" with scenarios {
+  with_stale_lock(() => {
+    write_file("locks/b.d/pid", stale)
+    check_concurrent(clear, clear, reads: ["check rules locks"])
+  })
+}
