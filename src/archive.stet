@@ -41,6 +41,9 @@ pub type Outcome =
 // The archive's folder could have been planted, or tampered with, by another user.
 pub data Untrusted { path: Text }
 
+// The pending case has a lock, but nothing says where it came from.
+pub data Damaged { path: Text }
+
 // Waits until no other cleaner is at work in `path`.
 pub fn Archive.open(path: Path) -> Archive {
   claim if succeeds { io.File.lock(shared: false) returned _ }
@@ -62,6 +65,25 @@ pub fn Archive.open(path: Path) -> Archive {
 }
 
 fn case_number(name: Text) -> Int? { Int(try u32.of(try name.cut('-').0.parse_digits(10))) }
+
+// Finishes or undoes the case that an interrupted cleaner left. If that cleaner had moved a lock,
+// this returns what it had found, and what has now become of the lock.
+pub fn Archive.recover(edit self) -> (Entry, Outcome)? {
+  @store.sync()  // That cleaner may have made its last change, and not synced it.
+  if not @store.exists("pending") { return none }
+  pending = @store.subfolder("pending")
+  if not pending.exists("lock") {
+    @discard_pending()
+    return none
+  }
+
+  dossier = json.decode_saved<Dossier>(pending.read("evidence.json")) catch json.Error(_) {
+    fail Damaged { path: pending.name }
+  }
+
+  outcome = @settle(pending, dossier.finding.name, dossier.fingerprint)
+  (dossier.finding, outcome)
+}
 
 pub fn Archive.set_aside(edit self, case: Case) -> Outcome {
   @write_dossier(case)
@@ -145,13 +167,25 @@ fn Archive.put_back(edit self, pending: io.Folder, name: Str, take outcome: Outc
     durable: false,
     into: @locks,
   ) catch io.Error { reason: :exists, .. } {
-    return :displaced(@file_pending(pending, "displaced-{name}"))
+    if not @is_back(pending, name) {
+      return :displaced(@file_pending(pending, "displaced-{name}"))
+    }
+
+    @locks.sync()
+    pending.remove("lock")
   }
 
   @locks.sync()
   pending.sync()
   @discard_pending()
   outcome
+}
+
+// Whether the lock has both names, as a move can leave it if it's interrupted on NFS, or by a power
+// cut on a disk with no journal.
+fn Archive.is_back(self, pending: io.Folder, name: Str) -> Bool {
+  moved = pending.stat("lock") else return false
+  @locks.stat(name)?.is_same_file(moved) else false
 }
 
 // Gives the pending case its lasting name, and returns its path in the folder of locks.

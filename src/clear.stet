@@ -8,6 +8,7 @@ import ./verdict { Margin }
 
 pub fn run(folder: Path, all_rules: [Rule], margin: Margin) -> List<Entry> {
   var store = Archive.open(folder), entries = List<Entry>()
+  if store.recover() is some((entry, outcome)) { entries.push(with_outcome(entry, outcome)) }
   found = survey.of(store.locks, all_rules, margin)
 
   // After a failure in the archive itself, a case may be half made, so no other is begun.

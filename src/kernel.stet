@@ -46,16 +46,23 @@ pub fn locked_inodes(mount: Mount?) -> Set<Int> {
   procfs.locked_inodes(io.read("/proc/locks"), mount?.device)
 }
 
-// Returns none only if the kernel says that no process has that number. /proc alone can't show
-// that, since it may be mounted to hide other users' processes.
+// Returns none only if /proc lacks the process and a signal can't find it either. /proc alone can't
+// show that it's gone, since it may be mounted to hide other users' processes.
 fn state_of(pid: Pid) -> ProcessState? {
-  claim (result is none) == Process.is_alive(pid) returned false
+  claim if succeeds and result is none { Process.is_alive(pid) returned false }
 
-  stat = io.read("/proc/{pid}/stat") catch io.Error(_) {
+  stat = io.read("/proc/{pid}/stat") catch e {
+    if e.reason is :denied { return :hidden }
+    if not is_absent(pid, e) { fail e }
     return if Process.is_alive(pid) { :hidden } else { none }
   }
 
   procfs.process_state(stat) else :hidden
+}
+
+// A read that begins just as the process ends fails with another error than `missing`.
+fn is_absent(pid: Pid, failure: io.Error) -> Bool {
+  failure.reason is :missing or not io.exists("/proc/{pid}")
 }
 
 // The processes in this machine's containers, by the numbers that they have there and would write
@@ -71,7 +78,7 @@ pub fn Census.new() -> Census {
   for name in io.list_names("/proc") {
     pid = Pid.of(name.parse_digits(10) else continue) else continue
     status = io.read("/proc/{pid}/status") catch e {
-      if e.reason is :missing | :denied or not Process.is_alive(pid) { continue }
+      if e.reason is :denied or is_absent(pid, e) { continue }
       fail e
     }
 

@@ -36,6 +36,14 @@ test "a process that /proc hides or garbles isn't taken for gone" {
   expect Census().suspects(8) == [Suspect { state: :hidden }]
 }
 
+test "a failed read doesn't show that a process is gone" {
+  mount_proc()
+  add_process(7, 100, "7")
+  census = Census()
+  Fs.read.answer_next(:failed(:other))
+  expect census.suspects(7) fails io.Error { reason: :other, .. }
+}
+
 test "another namespace's /proc is refused" {
   mount_proc("4242\t2")
   expect Census() fails Unavailable.foreign_proc

@@ -70,6 +70,7 @@ fn main() -> u8 {
     message = match e {
       BadRules(bad) => bad.message
       archive.Untrusted(untrusted) => "{untrusted.path}: another user owns it or can write to it"
+      archive.Damaged(damaged) => "{damaged.path}: its evidence is damaged, so move it by hand"
       kernel.Unavailable(what) => copy what.message
       io.Error(error) => error.unquoted()
     }

@@ -11,10 +11,11 @@ pub const max_lock_bytes = 65_536
 const max_attempts = 3
 
 // The lock itself, whose `name` is empty, or an entry of a lock that's a directory.
-pub data Part { name: Text, kind: FileKind, device: Int, inode: Int, size: Int, modified: FileTime }
+pub data Part { name: Text, kind: FileKind, inode: Int, size: Int, modified: FileTime }
 
 // What tells a lock from one that has replaced it, and stays the same when it's moved. The inode
-// isn't enough, since a new file often gets the number of one that was just removed.
+// isn't enough, since a new file often gets the number of one that was just removed. The device is
+// left out, since a reboot may renumber it.
 pub data Fingerprint {
   parts: List<Part>,
   owner_file: Text?,    // the entry that holds a directory's contents
@@ -55,8 +56,8 @@ fn list_parts(folder: io.Folder, name: Str) -> (List<Part>, FileTime)? {
 }
 
 fn Part.of(name: Str, metadata: Metadata) -> Part {
-  Metadata { kind, device, inode, size, modified, .. } = metadata
-  Part { name, kind, device, inode, size, modified }
+  Metadata { kind, inode, size, modified, .. } = metadata
+  Part { name, kind, inode, size, modified }
 }
 
 fn Part.path(self, lock: Str) -> Text {
