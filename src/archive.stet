@@ -86,6 +86,11 @@ pub fn Archive.recover(edit self) -> (Entry, Outcome)? {
 }
 
 pub fn Archive.set_aside(edit self, case: Case) -> Outcome {
+  // It moves only this case's lock, and only once the evidence has been synced.
+  claim before Archive.move_if_unchanged(_, lock, _) {
+    lock.name == case.lock.name and lock.snapshot == case.lock.snapshot and io.File.sync returned _
+  }
+
   @write_dossier(case)
   pending = @store.subfolder("pending")
   has_moved = @move_if_unchanged(case.lock, pending) catch e {
@@ -117,6 +122,10 @@ fn Archive.write_dossier(self, case: Case) {
 }
 
 fn Archive.move_if_unchanged(self, lock: Lock, pending: io.Folder) -> Bool {
+  claim before io.Folder.rename_new(_, from, _, _, _) {
+    from == lock.name and last snapshot.of(_, from, _) returned seen and seen == lock.snapshot
+  }
+
   if not @is_unchanged(lock) { return false }
 
   // A durable rename would first sync the lock, and give it time to be replaced.
@@ -141,6 +150,12 @@ fn Archive.is_unchanged(self, lock: Lock) -> Bool {
 // An application takes no turns, so it may have replaced its lock, or opened it, between the last
 // look and the move. This keeps what was moved only if it's the lock that was judged.
 fn Archive.settle(edit self, pending: io.Folder, name: Str, judged: Fingerprint) -> Outcome {
+  claim if succeeds and result is :set_aside(_) {
+    last snapshot.of returned some(moved)
+      and moved.fingerprint == judged
+      and not moved.is_open_for_writing
+  }
+
   is_dead = @holds_judged_lock(pending, judged) catch e {
     return @put_back(pending, name, if e.reason is :changed { :changed } else { :refused(e) })
   }

@@ -7,6 +7,9 @@ import ./survey { Case }
 import ./verdict { Margin }
 
 pub fn run(folder: Path, all_rules: [Rule], margin: Margin) -> List<Entry> {
+  // No other cleaner can act between this one's reading a lock and its moving it.
+  claim before survey.of(_, _, _) { Archive.open returned _ }
+
   var store = Archive.open(folder), entries = List<Entry>()
   if store.recover() is some((entry, outcome)) { entries.push(with_outcome(entry, outcome)) }
   found = survey.of(store.locks, all_rules, margin)

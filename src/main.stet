@@ -11,6 +11,41 @@ import ./rules { Rule }
 import ./survey
 import ./verdict { Margin }
 
+// A lock is set aside only if its owner is provably gone, and nothing else moves one out.
+claim before archive.Archive.set_aside(_, case) {
+  verdict.is_provably_gone(case.evidence, case.margin)
+}
+
+claim never uses files except [
+  files.read,
+  archive.Archive.open,
+  archive.Archive.recover,
+  archive.Archive.set_aside,
+]
+
+claim never uses archive.Archive.move_if_unchanged except [archive.Archive.set_aside]
+
+// No tree is removed and no rename replaces anything. A name is removed only if it's unneeded
+// evidence, or after a lock has been found to have two.
+claim never uses files except [
+  files.read,
+  io.Folder.open_to_edit,
+  io.Folder.make_folders,
+  io.Folder.open_to_write,
+  io.Folder.create_new,
+  io.File.add,
+  io.File.lock,
+  io.File.sync,
+  io.Folder.sync,
+  io.Folder.rename_new,
+  io.Folder.remove,
+  io.Folder.remove_folder_if_empty,
+]
+
+claim before io.Folder.remove(_, path, _) {
+  path == "pending/evidence.json" or last archive.Archive.is_back returned true
+}
+
 // Rules each lock in a folder live, dead or uncertain.
 data Options {
   margin: Margin = 60s,  // how far apart two times must be for their order to count
