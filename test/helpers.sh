@@ -1,0 +1,42 @@
+# Shared by the scripts beside it, which start in an empty folder.
+
+children=
+trap 'kill $children 2> /dev/null || true' EXIT
+
+# Starts a process that ends with the script at the latest, and sets $child to its number.
+start() {
+  "$@" > /dev/null 2>&1 &
+  child=$!
+  children="$children $child"
+}
+
+fail() {
+  echo "$*"
+  exit 1
+}
+
+# Waits up to 20 s for a command to succeed.
+wait_until() {
+  for _ in $(seq 200); do
+    if "$@"; then return; fi
+    sleep 0.1
+  done
+  fail "timed out waiting for: $*"
+}
+
+# expect_reason NAME REASON checks a lock's line in the file report, which --json wrote.
+expect_reason() {
+  grep -F "{\"name\":\"$1\"," report | grep -qF "\"reason\":\"$2\"" ||
+    fail "expected $2 for $1, but got: $(cat report)"
+}
+
+# Linux's limit on process numbers is at most this, and the limit itself is never given out.
+no_such_pid=4194304
+
+mkdir locks
+cat > rules <<'RULES'
+*.pid    file           {pid}
+*.lease  file           {host} {time}
+*.link   link           {host}:{pid}
+*.d      directory/pid  {pid}
+RULES
