@@ -3,8 +3,11 @@
 ## Open questions
 - **Can a lock that names no host come from somewhere this machine can't see?** On a network disk
   it can, so there it's uncertain. On a local disk it's taken to be this machine's. That's wrong if
-  the disk is exported to other machines, or if the judge runs in a container and the owner runs
-  outside it. Nothing in such a lock could show that, so those applications need a `{host}`.
+  the disk is exported to other machines. Nothing in such a lock could show that, so applications
+  that share a folder in that way need a `{host}`.
+- **Which folders does a container share?** A judge in a container can't see the processes outside.
+  It takes a bind-mounted folder to be shared with them, and the container's root and a whole
+  mounted disk to be its own. Run it on the host if such a disk is shared.
 - **How far can the clock be trusted?** A reboot or a reused number is shown by comparing times.
   A clock that has been set forward since boot is detected and allowed for, and there's a margin
   besides. One that was set back by more than the margin, and then forward again, leaves no trace.

@@ -2,17 +2,15 @@
 import io
 import ./archive { Archive, Outcome }
 import ./report { Entry }
-import ./rules { Rule }
-import ./survey { Case }
-import ./verdict { Margin }
+import ./survey { Terms }
 
-pub fn run(folder: Path, all_rules: [Rule], margin: Margin) -> List<Entry> {
+pub fn run(folder: Path, terms: Terms) -> List<Entry> {
   // No other cleaner can act between this one's reading a lock and its moving it.
-  claim before survey.of(_, _, _) { Archive.open returned _ }
+  claim before survey.of(_, _) { Archive.open returned _ }
 
   var store = Archive.open(folder), entries = List<Entry>()
   if store.recover() is some((entry, outcome)) { entries.push(with_outcome(entry, outcome)) }
-  found = survey.of(store.locks, all_rules, margin)
+  found = survey.of(store.locks, terms)
 
   // After a failure in the archive itself, a case may be half made, so no other is begun.
   var failure: io.Error? = none

@@ -22,7 +22,8 @@ pub fn mount_of(folder: io.Folder) -> Mount? {
   copy try mounts.first_where(mount => mount.device == device)
 }
 
-pub fn describe_machine(mount: Mount?) -> Machine {
+// `is_container_only` is the administrator's word that nothing outside this container locks there.
+pub fn describe_machine(mount: Mount?, is_container_only: Bool = false) -> Machine {
   :ok(host) = Process.host_name() else fail Unavailable.host_name
   boot = Clock.now() - Duration.from_ms(Process.read_clock(:since_boot) / 1_000_000)
   Machine {
@@ -30,7 +31,18 @@ pub fn describe_machine(mount: Mount?) -> Machine {
     boot,
     earliest_boot: min(boot, boot_by_first_clock()),
     has_local_disk: mount?.is_local() else false,
+    sees_all_processes: not is_in_container() or is_container_only or mount?.is_volume == false,
   }
+}
+
+// The kernel's own threads, of which the first is process 2, can be seen only outside containers.
+fn is_in_container() -> Bool {
+  stat = io.read("/proc/2/stat") catch e {
+    if e.reason is :denied or is_absent(2, e) { return true }
+    fail e
+  }
+
+  not procfs.is_kernel_thread(stat)
 }
 
 // Linux works out the boot time from the present one, so setting the clock forward makes the boot

@@ -7,8 +7,8 @@ import ./archive
 import ./clear
 import ./kernel
 import ./report { Entry }
-import ./rules { Rule }
-import ./survey
+import ./rules
+import ./survey { Terms }
 import ./verdict { Margin }
 
 // A lock is set aside only if its owner is provably gone, and nothing else moves one out.
@@ -51,6 +51,7 @@ data Options {
   margin: Margin = 60s,  // how far apart two times must be for their order to count
   evidence: Bool,        // show the evidence below each verdict
   json: Bool,            // print a line of JSON for each lock
+  container_only: Bool,  // in a container, trust that nothing outside it uses the folder
   command: Command,
 }
 
@@ -67,7 +68,7 @@ const exit_failed: u8 = 2
 
 type BadRules { message: Text }
 
-fn load_rules(file: cli.File) -> List<Rule> {
+fn load_terms(file: cli.File, options: Options) -> Terms {
   parsed = rules.parse(io.read_text(file.path())) catch rules.Mistake(mistake) {
     fail BadRules { message: "{file.text()}:{mistake.line_number}: {mistake.message}" }
   }
@@ -76,20 +77,20 @@ fn load_rules(file: cli.File) -> List<Rule> {
     fail BadRules { message: "{file.text()}: there are no rules in it" }
   }
 
-  parsed
+  Terms { rules: parsed, margin: options.margin, is_container_only: options.container_only }
 }
 
-fn check(folder: Path, all_rules: [Rule], margin: Margin) -> List<Entry> {
+fn check(folder: Path, terms: Terms) -> List<Entry> {
   claim never uses files except [files.read]
 
-  found = survey.of(io.Folder.open_to_read(folder), all_rules, margin)
+  found = survey.of(io.Folder.open_to_read(folder), terms)
   found.cases.map(Entry.of) + found.unreadable.map(Entry.of_unreadable)
 }
 
 fn run(options: Options) -> u8 {
   entries = match options.command {
-    :check(rules_file, folder) => check(folder.path(), load_rules(rules_file), options.margin)
-    :clear(rules_file, folder) => clear.run(folder.path(), load_rules(rules_file), options.margin)
+    :check(rules_file, folder) => check(folder.path(), load_terms(rules_file, options))
+    :clear(rules_file, folder) => clear.run(folder.path(), load_terms(rules_file, options))
   }
 
   io.write_stdout(

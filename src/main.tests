@@ -92,6 +92,25 @@ test "on a network disk, only a lock that names this host can be dead" with scen
   })
 }
 
+test "in a container, a lock on a volume may belong to a process outside" with scenarios {
+  on_machine(() => {
+    kernel_thread = "2 (kthreadd) S 0 0 0 0 -1 2129984 0\n"
+    impostor = "2 (kthreadd) S 1 2 2 0 -1 4194560 0\n"
+    (process_2, root_and_mount_point, expected) = each(
+      (impostor, "/srv/locks /locks", "uncertain a.pid"),
+      (impostor, "/ /locks", "dead a.pid"),
+      (impostor, "/containers/7 /", "dead a.pid"),
+      (kernel_thread, "/srv/locks /locks", "dead a.pid"),
+    )
+
+    write_file("/proc/self/mountinfo", "1 0 0:1 {root_and_mount_point} rw - ext4 /dev/vda rw\n")
+    write_file("/proc/2/stat", process_2)
+    write_file("locks/a.pid", "7\n")
+    expect verdicts() == [expected]
+    expect verdicts("--container-only") == ["dead a.pid"]
+  })
+}
+
 test "a lock of the wrong kind is uncertain, even after a reboot" with scenarios {
   on_machine(() => {
     make_link("a.pid", "7")

@@ -4,6 +4,8 @@ import ./verdict { Pid, ProcessState, SinceBoot }
 // The unit of a process's start time. USER_HZ is 100 wherever Stet runs.
 const tick = 10ms
 
+const kernel_thread_flag = 0x20_0000  // PF_KTHREAD
+
 // Kinds of file system that only the machine which has mounted them can write. Any other, such as
 // NFS, FUSE or one that's yet to be invented, may be shared.
 const local_file_systems: List<Text> = [
@@ -12,7 +14,13 @@ const local_file_systems: List<Text> = [
 ]
 
 pub data Device { major: Int, minor: Int }
-pub data Mount { id: Int, device: Device, file_system: Text }
+
+pub data Mount {
+  id: Int,
+  device: Device,
+  file_system: Text,
+  is_volume: Bool,  // It's a folder from another mount, as one that's lent to a container is.
+}
 
 // Splits a file's device number as makedev(3) joins it.
 pub fn Device.of(number: Int) -> Device {
@@ -21,11 +29,18 @@ pub fn Device.of(number: Int) -> Device {
 
 pub fn Mount.is_local(self) -> Bool { local_file_systems.has(@file_system) }
 
+// Returns what follows the name in /proc/PID/stat. A process chooses its own name, which may have
+// spaces and parentheses in it.
+fn stat_fields(stat: [u8]) -> List<[u8]> { (stat.cut_last(')').1 else []).words().list() }
+
+pub fn is_kernel_thread(stat: [u8]) -> Bool {
+  flags = stat_fields(stat).get(6)?.parse_digits(10) else return false
+  (flags & kernel_thread_flag) != 0
+}
+
 // Reads /proc/PID/stat.
 pub fn process_state(stat: [u8]) -> ProcessState? {
-  // A process chooses its own name, which may have spaces and parentheses in it.
-  (_, after_name) = stat.cut_last(')')
-  fields = (try after_name).words().list()
+  fields = stat_fields(stat)
   ticks = try (try fields.get(19)).parse_digits(10)
   threads = try fields[17].parse_digits(10)
 
@@ -52,12 +67,13 @@ pub fn mounts(mountinfo: [u8]) -> List<Mount> { mountinfo.split('\n').filter_map
 
 fn parse_mount(line: [u8]) -> Mount? {
   (details, source) = line.cut_bytes(" - ")
-  [id, _, numbers, ..] = details.words().list() else return none
+  [id, _, numbers, root, mount_point, ..] = details.words().list() else return none
   (major, minor) = numbers.cut(':')
   Mount {
     id: try id.parse_digits(10),
     device: Device { major: try major.parse_digits(10), minor: try (try minor).parse_digits(10) },
     file_system: (try (try source).words().first()).utf8_lossy(),
+    is_volume: root != "/".bytes and mount_point != "/".bytes,
   }
 }
 

@@ -6,6 +6,9 @@ import ./rules { Rule, Shape }
 import ./snapshot { Snapshot }
 import ./verdict { Contents, Evidence, Margin, Reason, Signature, judge }
 
+// What the administrator has said about the locks.
+pub data Terms { rules: List<Rule>, margin: Margin, is_container_only: Bool }
+
 pub data Lock { name: Text, rule: Text, snapshot: Snapshot }
 
 pub type Case {
@@ -21,11 +24,11 @@ pub data Unreadable { name: Text, error: io.Error }
 
 pub data Survey { cases: List<Case>, unreadable: List<Unreadable> }
 
-pub fn of(folder: io.Folder, all_rules: [Rule], margin: Margin) -> Survey {
+pub fn of(folder: io.Folder, terms: Terms) -> Survey {
   var locks = List<(Lock, Contents)>(), unreadable = List<Unreadable>()
   for name in folder.list_names() {
     if name == archive.folder_name { continue }
-    found = read_lock(folder, name, all_rules) catch error {
+    found = read_lock(folder, name, terms.rules) catch error {
       unreadable.push(Unreadable { name, error })
       continue
     }
@@ -37,7 +40,7 @@ pub fn of(folder: io.Folder, all_rules: [Rule], margin: Margin) -> Survey {
   mount = kernel.mount_of(folder)
   census = kernel.Census()
   locked_inodes = kernel.locked_inodes(mount)
-  machine = kernel.describe_machine(mount)
+  machine = kernel.describe_machine(mount, terms.is_container_only)
   var cases = List<Case>()
   for (lock, contents) in take locks {
     suspects = match contents {
@@ -55,7 +58,7 @@ pub fn of(folder: io.Folder, all_rules: [Rule], margin: Margin) -> Survey {
       suspects,
     }
 
-    cases.push(Case { reason: judge(evidence, margin), lock, evidence, margin })
+    cases.push(Case { reason: judge(evidence, terms.margin), lock, evidence, margin: terms.margin })
   }
 
   Survey { cases, unreadable }

@@ -27,9 +27,10 @@ pub data Suspect { state: ProcessState, is_in_container: Bool = false }
 
 pub data Machine {
   host: Text,
-  boot: Moment,           // by the clock as it reads now
-  earliest_boot: Moment,  // by the clock as it read before it was set forward, if it was
-  has_local_disk: Bool,   // whether the lock's folder is on a disk of this machine's own
+  boot: Moment,                     // by the clock as it reads now
+  earliest_boot: Moment,            // by the clock as it read before it was set forward, if it was
+  has_local_disk: Bool,             // whether the lock's folder is on a disk of this machine's own
+  sees_all_processes: Bool = true,  // false in a container that shares the folder with others
 } where earliest_boot <= boot
 
 pub data Evidence {
@@ -56,6 +57,7 @@ pub table Reason | verdict: Verdict | explanation: Str {
   being_written  | :uncertain       | "a process has it open for writing"
   empty          | :uncertain       | "it's empty, and may still be getting written"
   no_process     | :uncertain       | "it names no process, and no reboot rules its owner out"
+  out_of_sight   | :uncertain       | "its process may be outside this container"
   possible_owner | :uncertain       | "a process has its number, and may or may not be its owner"
 }
 
@@ -83,6 +85,7 @@ spec fn is_older_than(evidence: Evidence, event: Moment, margin: Duration) -> Bo
 // The lock names a process, and whatever has that number now is a zombie or started later.
 spec fn has_lost_its_process(evidence: Evidence, margin: Duration) -> Bool {
   evidence.contents is :signed(Signature { pid: some(_), .. })
+    and evidence.machine.sees_all_processes
     and every suspect in evidence.suspects {
       match suspect.state {
         :running(started) =>
@@ -135,6 +138,7 @@ pub fn judge(evidence: Evidence, margin: Margin) -> Reason {
   if evidence.predates(0s, margin) { return :before_boot }
   :signed(signature) = evidence.contents else return :empty
   if signature.pid is none { return :no_process }
+  if not evidence.machine.sees_all_processes { return :out_of_sight }
   if evidence.suspects.all(suspect => suspect.state is :zombie) { return :process_gone }
   if evidence.suspects.all(suspect => evidence.rules_out(suspect, margin)) { return :number_reused }
   :possible_owner

@@ -36,6 +36,13 @@ test "a process in a container may be the owner" {
   expect lock_at(1h).beside(:running(2h), true).reason() == :number_reused
 }
 
+test "a judge that can't see every process goes only by the boot" {
+  machine = Machine { ..here, sees_all_processes: false }
+  expect Evidence { ..lock_at(1h), machine }.reason() == :out_of_sight
+  expect Evidence { ..lock_at(1h), machine }.beside(:running(2h)).reason() == :out_of_sight
+  expect Evidence { ..lock_at(-1h), machine }.reason() == :before_boot
+}
+
 test "a reboot ends every owner" {
   expect lock_at(-61s).beside(:running(0s)).beside(:hidden).reason() == :before_boot
   expect lock_at(-61s, Signature {}).reason() == :before_boot

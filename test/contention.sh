@@ -7,7 +7,7 @@ for number in $(seq 100); do echo $no_such_pid > locks/$number.pid; done
 
 cleaners=
 for cleaner in 1 2 3 4; do
-  (for _ in 1 2 3; do "$PROGRAM" clear rules locks --json; done > report.$cleaner) &
+  (for _ in 1 2 3; do lockjudge clear rules locks --json; done > report.$cleaner) &
   cleaners="$cleaners $!"
 done
 

@@ -33,6 +33,11 @@ expect_reason() {
 # Linux's limit on process numbers is at most this, and the limit itself is never given out.
 no_such_pid=4194304
 
+# Nothing else uses this folder, which the judge has to be told if the tests run in a container.
+options=
+grep -qs kthreadd /proc/2/comm || options=--container-only
+lockjudge() { timeout 50 "$PROGRAM" "$@" $options; }
+
 mkdir locks
 cat > rules <<'RULES'
 *.pid    file           {pid}

@@ -9,5 +9,5 @@ for number in $(seq 10); do
   yes 1. | tr -d '\n' | head -c 65535 > locks/$number.hard
 done
 
-timeout 50 "$PROGRAM" check rules locks > report
+lockjudge check rules locks > report
 [ "$(tail -n 1 report)" = "0 live, 20000 dead, 10 uncertain" ] || fail "$(tail -n 1 report)"

@@ -38,7 +38,7 @@ mkdir locks/empty.d
 mkfifo locks/pipe.pid
 truncate -s 100G locks/huge.pid
 
-"$PROGRAM" check rules locks --json > report
+lockjudge check rules locks --json > report
 [ ! -e locks/.set-aside ] || fail "check made an archive"
 expect_reason running.pid owner_running
 expect_reason running.link owner_running
@@ -56,7 +56,7 @@ expect_reason empty.d empty
 expect_reason pipe.pid unrecognized
 expect_reason huge.pid unrecognized
 
-"$PROGRAM" clear rules locks > report
+lockjudge clear rules locks > report
 [ "$(echo $(LC_ALL=C ls locks/.set-aside))" = \
   "0001-ended.d 0002-ended.link 0003-ended.pid 0004-zombie.pid turn" ] || fail "$(cat report)"
 [ "$(ls locks | wc -l)" = 11 ] || fail "wrong locks are left: $(ls locks)"
@@ -66,6 +66,6 @@ grep -qF "process $(cat locks/.set-aside/0004-zombie.pid/lock) is a zombie" \
 
 # Once they're let go, the two that were in use are dead too.
 exec 8<&- 9>&-
-"$PROGRAM" check rules locks --json > report
+lockjudge check rules locks --json > report
 expect_reason flocked.pid process_gone
 expect_reason unfinished.pid process_gone

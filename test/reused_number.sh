@@ -18,7 +18,7 @@ for _ in 1 2 3; do
 done
 
 echo "$child.pid file {pid}" > rules
-"$PROGRAM" check rules locks --json --margin 1h > report
+lockjudge check rules locks --json --margin 1h > report
 expect_reason $child.pid possible_owner
 
 # Where the clock has been set forward since the boot, a few seconds prove nothing.
@@ -27,7 +27,7 @@ if grep -q 'set forward' report; then
   exit 0
 fi
 
-"$PROGRAM" clear rules locks --json --margin 2s > report
+lockjudge clear rules locks --json --margin 2s > report
 expect_reason $child.pid number_reused
 [ ! -e locks/$child.pid ]
 kill -0 $child

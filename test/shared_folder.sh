@@ -22,11 +22,11 @@ ln -s ../../outside locks/planted.d/pid
 mkdir elsewhere
 ln -s ../elsewhere locks/.set-aside
 code=0
-"$PROGRAM" clear rules locks > report 2>&1 || code=$?
+lockjudge clear rules locks > report 2>&1 || code=$?
 [ $code = 2 ] && [ -z "$(ls elsewhere)" ] || fail "a planted archive was used: $(cat report)"
 rm locks/.set-aside
 
-"$PROGRAM" clear rules locks > report || fail "$(cat report)"
+lockjudge clear rules locks > report || fail "$(cat report)"
 [ "$(tail -n 1 report)" = "0 live, 8 dead, 2 uncertain" ] || fail "$(cat report)"
 [ "$(echo $(ls locks))" = "planted.d planted.pid" ] || fail "wrong locks are left: $(ls locks)"
 [ -f outside ]
