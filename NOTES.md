@@ -25,3 +25,29 @@
 6. No lock is ever destroyed. A dead one is set aside with its evidence, even if the cleaner is
    killed or the power fails.
 7. Checking changes nothing.
+
+## Other rules
+- A lock was last touched at the latest of its modification time, its inode's change time and the
+  time that it states. A directory's entries count too. So `touch -d` can't age a lock, and a chmod
+  or a move back from the archive makes it recent.
+- After the clock has been set forward since the boot, a lock has to be older by that much more. On
+  a machine that boots in 1970, only a process that has ended can condemn a lock.
+- Host names are compared whole, ignoring case, so `db1` isn't `db1.example`. On a network disk,
+  `localhost` names no host.
+- A disk is local only if its file system is a known local kind. Any other counts as a network disk.
+  File times there come from another clock, so they condemn a lock only if its own `{time}` agrees.
+- A lock is empty if it has only blanks, or is a directory that lacks its file. It's dead only if it
+  predates the boot, on a local disk, and its rule has no `{host}`.
+- A lock is uncertain if it's of the wrong kind, or doesn't fit its template in exactly one way.
+  More than 64 KiB fits no template. A rule with no template ignores the contents.
+- A process that /proc hides, or that has the number only inside a container, makes a lock
+  uncertain, and never live. One that's both hidden and in a container can't be found.
+- Linux says whether a file is open for writing only to its owner or root, and on a local disk.
+  Otherwise the lock is judged without that evidence.
+- A lock that changes between its verdict and its move stays, and is reported as uncertain.
+- If a fresh lock was moved by mistake and its name has been taken again, it's kept in
+  `.set-aside/NUMBER-displaced-NAME`, with its predecessor's evidence, and the run exits with 1.
+- `clear` always makes `.set-aside`, and refuses one that is a link, or that another user owns or
+  can write to. It never empties it.
+- `clear` first finishes or undoes what an interrupted run left in `.set-aside/pending`, and gives
+  that lock a line of its own. On a disk with no journal, a lock may then be set aside twice.
