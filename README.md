@@ -71,19 +71,20 @@ fine points, and the cases that no evidence can settle.
 
 ## What's proved, and what's tested
 Proved, for any evidence:
-- A lock is ruled dead exactly when the evidence shows what's listed above, by more than the margin.
+- A lock is ruled dead exactly when the evidence shows what's listed above, allowing for the margin,
+  and for the doubts about network disks and containers that NOTES.md gives.
 - A lock that names another host is uncertain.
 - However old it is, a lock isn't ruled dead if a process with its number has been running since it
   was last touched. Nor is one that names no process, such as an empty one, if it was touched since
   the boot.
 - `clear` sets aside only locks that were ruled dead, and reads them only after it has taken its
-  turn. It moves one only after syncing the evidence file and seeing the lock unchanged, and reports
-  it as set aside only if it was still the same after the move.
+  turn. It moves one only after syncing the evidence file and seeing the lock unchanged.
 - `check` only reads. `clear` never removes a tree, or asks for a rename that replaces anything.
 
 Only tested:
 - Gathering the evidence: templates, file times, /proc, and a clock that was set forward. Reboots,
   network disks and containers are simulated. The rest is also tried on real processes.
-- That a fresh lock stays when cleaners race, or when an application replaces its lock at any step.
+- That a fresh lock stays when cleaners race, or is put back if its application replaced the stale
+  one at the very moment of the move.
 - That a kill, a power cut or a failing disk loses no lock, and the next run finishes the work.
 - Size. Checking 20,000 locks takes about a second, and clearing 1,000 about two.
