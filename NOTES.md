@@ -28,8 +28,11 @@
 
 ## Other rules
 - A lock was last touched at the latest of its modification time, its inode's change time and the
-  time that it states. A directory's entries count too. So `touch -d` can't age a lock, and a chmod
-  or a move back from the archive makes it recent.
+  time that it states. So `touch -d` can't age a lock, and a chmod or a move back from the archive
+  makes it recent.
+- Everything in a directory lock counts, at any depth: its times, its kernel locks and its writers.
+  One that can't be seen whole is uncertain, and the run exits with 1. That's so if it has a part
+  that can't be listed, another disk mounted in it, over 10,000 entries or over 32 levels.
 - After the clock has been set forward since the boot, a lock has to be older by that much more. On
   a machine that boots in 1970, only a process that has ended can condemn a lock.
 - Host names are compared whole, ignoring case, so `db1` isn't `db1.example`. On a network disk,

@@ -46,9 +46,9 @@ run as a whole failed.
 
 ## Rules
 A line has a shell pattern, a kind and a template. The first line that fits a name and its kind
-applies. Other names are ignored, and subfolders aren't searched. The template describes a `file`'s
-contents, a `link`'s target, or the file NAME in a `directory/NAME`. Leave it out if the lock says
-nothing about its owner.
+applies. Other names are ignored, and subfolders aren't searched for locks. The template describes a
+`file`'s contents, a `link`'s target, or the file NAME in a `directory/NAME`. Leave it out if the
+lock says nothing about its owner.
 
 | In a template | Matches |
 |-|-|

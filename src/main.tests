@@ -83,6 +83,21 @@ test "a kernel lock keeps a lock alive after its writer has gone" with scenarios
   })
 }
 
+test "a directory stays if something deep in it is locked or recent" with scenarios {
+  on_machine(() => {
+    write_file("locks/a.mutex/sub/x", "1")
+    write_file("locks/b.mutex/sub/x", "1")
+    write_file("locks/c.mutex/sub/x", "1")
+    reboot()
+    hold_kernel_lock(scene.inode_of("locks/a.mutex/sub/x"))
+    write_file("locks/b.mutex/sub/x", "2")
+    expect verdicts() == ["live a.mutex", "uncertain b.mutex", "dead c.mutex"]
+    expect run_command("clear rules locks").exit_code == 0
+    expect names_in("locks") == [".set-aside", "a.mutex", "b.mutex", "notes.txt"]
+    expect read_file("locks/.set-aside/0001-c.mutex/lock/sub/x") == "1"
+  })
+}
+
 test "on a network disk, only a lock that names this host can be dead" with scenarios {
   on_machine(() => {
     write_file("/proc/self/mountinfo", "1 0 0:1 / / rw - nfs4 files:/ rw\n")

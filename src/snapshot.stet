@@ -7,10 +7,14 @@ import unix { Metadata }
 // Anything larger isn't read, so that a huge file with a lock's name can't exhaust the memory.
 pub const max_lock_bytes = 65_536
 
+// Nor is a directory that's larger or deeper than this, which could keep a cleaner busy for hours.
+pub const max_entries = 10_000
+pub const max_levels = 32
+
 // How often to look at a lock that keeps changing.
 const max_attempts = 3
 
-// The lock itself, whose `name` is empty, or an entry of a lock that's a directory.
+// The lock itself, whose `name` is empty, or something at any depth in a lock that's a directory.
 pub data Part { name: Text, kind: FileKind, inode: Int, size: Int, modified: FileTime }
 
 // What tells a lock from one that has replaced it, and stays the same when it's moved. The inode
@@ -39,20 +43,39 @@ pub fn of(folder: io.Folder, name: Str, owner_file: Text?) -> Snapshot? {
   fail folder.error(name, :changed)
 }
 
-// Returns the lock's parts, and the last time that any of them changed.
+// Returns the lock's parts at every depth, and the last time that any of them changed. A tree that
+// can't be seen whole is a failure, since what's left out may be in use.
 fn list_parts(folder: io.Folder, name: Str) -> (List<Part>, FileTime)? {
-  metadata = try file_details.metadata_in(folder, name)
-  var parts: List<Part> = [Part.of("", metadata)], changed = metadata.changed
-  if metadata.kind is :folder {
-    entries = folder.list_names(name) catch io.Error { reason: :missing, .. } { return none }
-    for entry in entries {
-      inner = file_details.metadata_in(folder, "{name}/{entry}") else continue
+  top = try file_details.metadata_in(folder, name)
+  var parts: List<Part> = [Part.of("", top)], changed = top.changed, next = 0
+  while next < parts.size {
+    for entry in entries_of(folder, name, parts[next]) {
+      path = "{name}/{entry}"
+      inner = file_details.metadata_in(folder, path) else continue
+      if parts.size > max_entries or entry.count("/") >= max_levels {
+        fail folder.error(name, :too_large)
+      }
+
+      // The kernel's locks are looked up for just one disk.
+      if inner.kind is :folder and inner.device != top.device {
+        fail folder.error(path, :cross_device)
+      }
+
       parts.push(Part.of(entry, inner))
       if inner.changed > changed { changed = inner.changed }
     }
+
+    next += 1
   }
 
   (parts, changed)
+}
+
+// Returns the paths, from the top of the lock, of what's directly in `part`.
+fn entries_of(folder: io.Folder, lock: Str, part: Part) -> List<Text> {
+  if part.kind is not :folder { return [] }
+  names = folder.list_names(part.path(lock)) catch io.Error { reason: :missing, .. } { return [] }
+  if part.name.is_empty() { names } else { names.map(name => "{part.name}/{name}") }
 }
 
 fn Part.of(name: Str, metadata: Metadata) -> Part {

@@ -36,19 +36,48 @@ test "a pipe, a huge file and a planted link aren't read" {
   expect text_of(folder, each("pipe", "huge", "directory")) is none
 }
 
-test "a directory is as recent as anything in it" {
+test "a directory is as recent as anything in it, at any depth" {
   folder = io.Folder.open_or_create("locks")
-  folder.make_folders("lock")
-  folder.save("lock/heartbeat", "1")
+  heartbeat = each("lock/heartbeat", "lock/a/heartbeat", "lock/a/b/heartbeat")
+  folder.make_folders("lock/a/b")
+  folder.save(heartbeat, "1")
   before = look(folder, "lock")
   _ = tasks.sleep(1h)
-  file = folder.open_to_write("lock/heartbeat")
+  file = folder.open_to_write(heartbeat)
   file.write_at(0, "2")
 
   after = look(folder, "lock")
   expect after.modified() - before.modified() >= 1h
   expect after.changed.moment() - before.changed.moment() >= 1h
   expect after.is_open_for_writing and not before.is_open_for_writing
+  expect after.fingerprint != before.fingerprint
+}
+
+test "a directory's links aren't followed, and only its own file names its owner" {
+  folder = io.Folder.open_or_create("locks")
+  folder.make_folders("lock/sub")
+  folder.save("lock/sub/pid", "8\n")
+  file_details.make_symlink_below(folder, "lock/sub/loop", ".")
+  expect look(folder, "lock").fingerprint.parts.map(part => part.name)
+    == ["", "sub", "sub/loop", "sub/pid"]
+  expect text_of(folder, "lock") == ""
+}
+
+test "a directory that can't be seen whole isn't judged" {
+  folder = io.Folder.open_or_create("locks")
+  folder.make_folders("deepest" + "/a".repeat(max_levels))
+  expect look(folder, "deepest").fingerprint.parts.size == max_levels + 1
+
+  folder.make_folders("deeper" + "/a".repeat(max_levels + 1))
+  expect look(folder, "deeper") fails io.Error { reason: :too_large, .. }
+
+  folder.make_folders("mounted/a/disk")
+  Fs.mount("locks/mounted/a/disk")
+  expect look(folder, "mounted") fails io.Error { reason: :cross_device, .. }
+
+  folder.make_folders("private/a/b")
+  Fs.denied = ["locks/private/a/b"]
+  expect look(folder, "private") fails io.Error { reason: :denied, .. }
 }
 
 test "a fingerprint survives a move, but not a replacement" {
