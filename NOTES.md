@@ -15,6 +15,12 @@
   move a name only if it's still the same file. So the cleaner looks just before the move and just
   after it, and puts back what it shouldn't have taken. The name is free for that instant.
 
+- **May checking take a lease on a lock that looks dead?** Linux shows that a file has a writer only
+  by refusing a lease on it, and without that a half-written number could condemn a live lock. While
+  the lease lasts, some microseconds, an `open` for writing waits, or with `O_NONBLOCK` fails with
+  `EAGAIN`. So only a lock that all other evidence condemns is leased. An application that reopens
+  its own stale lock at that instant can still notice, which falls short of rule 7.
+
 ## Rules that always hold
 1. A lock is cleared only if its owner is provably gone: the machine has rebooted since, or no
    process has its number, or every process that has it started after the lock was last touched.
@@ -46,8 +52,11 @@
 - A process that /proc hides, or that has the number only inside a container, makes a lock
   uncertain, and never live. One that's both hidden and in a container can't be found.
 - Linux says whether a file is open for writing only to its owner or root, and on a local disk.
-  Otherwise the lock is judged without that evidence.
-- A lock that changes between its verdict and its move stays, and is reported as uncertain.
+  Otherwise the lock is judged without that evidence. A writer is looked for, and so reported, only
+  if the lock would otherwise be dead.
+- A lock that looks dead, but changes before the search for a writer or before its move, stays and
+  is reported as uncertain.
+- Reading a lock may update its access time, as any reader does.
 - If a fresh lock was moved by mistake and its name has been taken again, it's kept in
   `.set-aside/NUMBER-displaced-NAME`, with its predecessor's evidence, and the run exits with 1.
 - `clear` always makes `.set-aside`, and refuses one that is a link, or that another user owns or

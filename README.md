@@ -34,6 +34,10 @@ The last command prints, with your own process numbers:
 That folder holds the lock, as `lock`, and `evidence.json`. To undo it, move the lock back. Any
 number of cleaners may run at once, as one user, and they take turns. Root sees the most evidence.
 
+To see whether a lock that looks dead has a writer, both commands take a lease on it for an instant.
+An application that opens it for writing just then waits, or with `O_NONBLOCK` gets `EAGAIN`. A lock
+that other evidence leaves live or uncertain is only read.
+
 | Option | Effect |
 |-|-|
 | `-e`, `--evidence` | Shows the evidence below each verdict |

@@ -123,7 +123,10 @@ fn Archive.write_dossier(self, case: Case) {
 
 fn Archive.move_if_unchanged(self, lock: Lock, pending: io.Folder) -> Bool {
   claim before io.Folder.rename_new(_, from, _, _, _) {
-    from == lock.name and last snapshot.of(_, from, _) returned seen and seen == lock.snapshot
+    from == lock.name
+      and last snapshot.look_again(_, from, lock.snapshot) returned :idle
+      and last snapshot.of(_, from, _) returned seen
+      and seen == lock.snapshot
   }
 
   if not @is_unchanged(lock) { return false }
@@ -144,7 +147,7 @@ fn Archive.move_if_unchanged(self, lock: Lock, pending: io.Folder) -> Bool {
 fn Archive.is_unchanged(self, lock: Lock) -> Bool {
   // Reading the kernel's locks takes milliseconds, so the look at the lock itself comes last.
   not lock.snapshot.is_among(kernel.locked_inodes(@mount))
-    and snapshot.of(@locks, lock.name, lock.snapshot.fingerprint.owner_file) == lock.snapshot
+    and snapshot.look_again(@locks, lock.name, lock.snapshot) is :idle
 }
 
 // An application takes no turns, so it may have replaced its lock, or opened it, between the last
@@ -153,7 +156,7 @@ fn Archive.settle(edit self, pending: io.Folder, name: Str, judged: Fingerprint)
   claim if succeeds and result is :set_aside(_) {
     last snapshot.of returned some(moved)
       and moved.fingerprint == judged
-      and not moved.is_open_for_writing
+      and last snapshot.look_again returned :idle
   }
 
   is_dead = @holds_judged_lock(pending, judged) catch e {
@@ -170,7 +173,7 @@ fn Archive.settle(edit self, pending: io.Folder, name: Str, judged: Fingerprint)
 fn Archive.holds_judged_lock(self, pending: io.Folder, judged: Fingerprint) -> Bool {
   moved = snapshot.of(pending, "lock", judged.owner_file) else return false
   moved.fingerprint == judged
-    and not moved.is_open_for_writing
+    and snapshot.look_again(pending, "lock", moved) is :idle
     and not moved.is_among(kernel.locked_inodes(@mount))
 }
 

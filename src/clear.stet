@@ -30,26 +30,17 @@ pub fn run(folder: Path, terms: Terms) -> List<Entry> {
     }
   }
 
-  entries + found.unreadable.map(Entry.of_unreadable)
+  entries + report.unjudged(found)
 }
 
 fn with_outcome(take entry: Entry, outcome: Outcome) -> Entry {
   match outcome {
     :set_aside(path) => Entry { ..entry, set_aside_in: path }
     :refused(error) => Entry { ..entry, error: "it couldn't be set aside: {error.unquoted()}" }
-    :changed => changed(entry.name)
+    :changed => Entry.of_changed(entry.name)
     :displaced(path) => Entry {
-      ..changed(entry.name),
+      ..Entry.of_changed(entry.name),
       error: "a fresh lock was moved to {path}, and another took its name before it could go back",
     }
-  }
-}
-
-fn changed(name: Str) -> Entry {
-  Entry {
-    name,
-    verdict: :uncertain,
-    reason: "changed",
-    explanation: "it changed after it was judged",
   }
 }

@@ -3,6 +3,7 @@
 import cli
 import io
 import system
+import unix { FileInfo }
 import ./archive
 import ./clear
 import ./kernel
@@ -83,8 +84,11 @@ fn load_terms(file: cli.File, options: Options) -> Terms {
 fn check(folder: Path, terms: Terms) -> List<Entry> {
   claim never uses files except [files.read]
 
+  // Asking for a writer takes a lease, which an application could notice.
+  claim never uses FileInfo.has_writer_in except [survey.weigh]
+
   found = survey.of(io.Folder.open_to_read(folder), terms)
-  found.cases.map(Entry.of) + found.unreadable.map(Entry.of_unreadable)
+  found.cases.map(Entry.of) + report.unjudged(found)
 }
 
 fn run(options: Options) -> u8 {

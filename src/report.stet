@@ -3,7 +3,7 @@ import json { Json }
 import printf
 import time
 import unicode
-import ./survey { Case, Unreadable }
+import ./survey { Case, Survey, Unreadable }
 import ./verdict { Evidence, Suspect, Verdict }
 
 pub data Entry is Json {
@@ -26,7 +26,21 @@ pub fn Entry.of(case: Case) -> Entry {
   }
 }
 
-pub fn Entry.of_unreadable(lock: Unreadable) -> Entry {
+pub fn Entry.of_changed(name: Str) -> Entry {
+  Entry {
+    name,
+    verdict: :uncertain,
+    reason: "changed",
+    explanation: "it changed after it was judged",
+  }
+}
+
+// The locks that the survey couldn't make a case of.
+pub fn unjudged(found: Survey) -> List<Entry> {
+  found.changed.map(name => Entry.of_changed(name)) + found.unreadable.map(Entry.of_unreadable)
+}
+
+fn Entry.of_unreadable(lock: Unreadable) -> Entry {
   Entry {
     name: lock.name,
     verdict: :uncertain,

@@ -26,21 +26,43 @@ pub data Fingerprint {
   contents: List<u8>?,  // none if they're too large, or in a thing such as a pipe
 }
 
-pub data Snapshot { fingerprint: Fingerprint, changed: FileTime, is_open_for_writing: Bool }
+pub data Snapshot { fingerprint: Fingerprint, changed: FileTime }
+
+pub type SecondLook =
+  | idle  // It's just as it was, and nobody is seen to have it open for writing.
+  | being_written
+  | changed
 
 // Returns none if there's no such lock. Fails with `changed` if it won't keep still.
 pub fn of(folder: io.Folder, name: Str, owner_file: Text?) -> Snapshot? {
   for _ in 0..max_attempts {
     (parts, changed) = try list_parts(folder, name)
-    snapshot = read_parts(folder, name, owner_file, parts, changed) catch e {
+    contents = read_contents(folder, name, owner_file, parts) catch e {
       if list_parts(folder, name) == (parts, changed) { fail e }
       continue
     }
 
-    if list_parts(folder, name) == (parts, changed) { return snapshot }
+    if list_parts(folder, name) == (parts, changed) {
+      return Snapshot { fingerprint: Fingerprint { parts, owner_file, contents }, changed }
+    }
   }
 
   fail folder.error(name, :changed)
+}
+
+// Linux shows whether a file has a writer only by granting a lease on it. For that instant, an
+// application's `open` for writing waits, or with O_NONBLOCK fails. So this is only for a lock that
+// all other evidence condemns, and it first makes sure that no other has taken that one's place.
+pub fn look_again(folder: io.Folder, name: Str, seen: Snapshot) -> SecondLook {
+  if list_parts(folder, name) != (seen.fingerprint.parts, seen.changed) { return :changed }
+  for part in seen.fingerprint.parts {
+    if part.kind is :file and folder.is_open_for_writing(part.path(name)) == true {
+      return :being_written
+    }
+  }
+
+  // The read comes last, so that a writer who has just finished isn't missed.
+  if of(folder, name, seen.fingerprint.owner_file) == seen { :idle } else { :changed }
 }
 
 // Returns the lock's parts at every depth, and the last time that any of them changed. A tree that
@@ -87,30 +109,14 @@ fn Part.path(self, lock: Str) -> Text {
   if @name.is_empty() { lock } else { "{lock}/{@name}" }
 }
 
-fn read_parts(
-  folder: io.Folder,
-  name: Str,
-  owner_file: Text?,
-  parts: [Part],
-  changed: FileTime,
-) -> Snapshot {
-  // This comes before the read, so that a writer who finishes in between isn't missed.
-  is_open_for_writing =
-    parts.any(part => part.kind is :file and folder.is_open_for_writing(part.path(name)) == true)
-
-  contents: List<u8>? = match parts[0].kind {
+fn read_contents(folder: io.Folder, name: Str, owner_file: Text?, parts: [Part]) -> List<u8>? {
+  match parts[0].kind {
     :link => file_details.link_target_in(folder, name)
     :folder => match parts.first_where(part => owner_file == part.name) {
       some(part) => read_file(folder, name, part)
       none => List<u8>()
     }
     else => read_file(folder, name, parts[0])
-  }
-
-  Snapshot {
-    fingerprint: Fingerprint { parts, owner_file, contents },
-    changed,
-    is_open_for_writing,
   }
 }
 

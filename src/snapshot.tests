@@ -1,5 +1,6 @@
 import system { FakeDisk }
 import tasks
+import unix { FileInfo }
 
 with Fs, Disk, FileInfo, FileControl = FakeDisk.new()
 
@@ -49,8 +50,30 @@ test "a directory is as recent as anything in it, at any depth" {
   after = look(folder, "lock")
   expect after.modified() - before.modified() >= 1h
   expect after.changed.moment() - before.changed.moment() >= 1h
-  expect after.is_open_for_writing and not before.is_open_for_writing
   expect after.fingerprint != before.fingerprint
+}
+
+test "a second look finds a writer at any depth, or a change" {
+  folder = io.Folder.open_or_create("locks")
+  path = each("lock/pid", "lock/a/b/x")
+  folder.make_folders("lock/a/b")
+  folder.save(path, "1")
+  seen = look(folder, "lock")
+  expect look_again(folder, "lock", seen) == :idle
+
+  file = folder.open_to_write(path)
+  expect look_again(folder, "lock", seen) == :being_written
+  file.write_at(0, "22")
+  expect look_again(folder, "lock", seen) == :changed
+}
+
+test "no lease is taken by a first look, or on a lock's successor" {
+  folder = io.Folder.open_or_create("locks")
+  folder.save("lock", "8\n")
+  seen = look(folder, "lock")
+  folder.save("lock", "7\n")
+  expect look_again(folder, "lock", seen) == :changed
+  expect FileInfo.has_writer_in never called
 }
 
 test "a directory's links aren't followed, and only its own file names its owner" {
