@@ -36,6 +36,9 @@
 - A lock was last touched at the latest of its modification time, its inode's change time and the
   time that it states. So `touch -d` can't age a lock, and a chmod or a move back from the archive
   makes it recent.
+- A lock was written at the later of its modification time and the time that it states, but on a
+  local disk no later than its inode's change time. A process that started up to 2 s after that
+  counts as already running, since some disks keep times no finer.
 - Everything in a directory lock counts, at any depth: its times, its kernel locks and its writers.
   One that can't be seen whole is uncertain, and the run exits with 1. That's so if it has a part
   that can't be listed, another disk mounted in it, over 10,000 entries or over 32 levels.

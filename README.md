@@ -77,7 +77,8 @@ fine points, and the cases that no evidence can settle.
 Proved, for any evidence:
 - A lock is ruled dead exactly when the evidence shows what's listed above, allowing for the margin,
   and for the doubts about network disks and containers that NOTES.md gives.
-- A lock that names another host is uncertain.
+- It's ruled live exactly when the evidence shows what's said above, give or take 2 s. So every
+  other lock is uncertain, including any that names another host.
 - However old it is, a lock isn't ruled dead if a process with its number has been running since it
   was last touched. Nor is one that names no process, such as an empty one, if it was touched since
   the boot.

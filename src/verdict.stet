@@ -104,9 +104,44 @@ pub spec fn is_provably_gone(evidence: Evidence, margin: Duration) -> Bool {
       or has_lost_its_process(evidence, margin))
 }
 
+// The lock was written no earlier than `event`, as nearly as a file's times can show. A
+// modification time or a stated one may lie in the future, but a local inode's change time can't.
+spec fn was_written_since(evidence: Evidence, event: Moment) -> Bool {
+  earliest = event - 2s
+  is_stated_since =
+    evidence.contents is :signed(Signature { time: some(time), .. }) and time >= earliest
+  (evidence.modified >= earliest or is_stated_since)
+    and (evidence.changed >= earliest or not evidence.machine.has_local_disk)
+}
+
+// The lock names a process outside any container, which was already running when it was written.
+spec fn names_its_running_owner(evidence: Evidence) -> Bool {
+  evidence.contents is :signed(Signature { pid: some(_), .. })
+    and any suspect in evidence.suspects {
+      suspect.state is :running(started)
+        and not suspect.is_in_container
+        and was_written_since(evidence, evidence.machine.boot + started)
+    }
+}
+
+pub spec fn is_evidently_held(evidence: Evidence) -> Bool {
+  is_from_here(evidence) and (evidence.has_kernel_lock or names_its_running_owner(evidence))
+}
+
 pub fn judge(evidence: Evidence, margin: Margin) -> Reason {
   // A lock is dead exactly when its owner is provably gone.
   claim (result.verdict == :dead) == is_provably_gone(evidence, margin)
+
+  // A lock is live exactly when it's from here, and has a kernel lock or names its running owner.
+  claim (result.verdict == :live) == is_evidently_held(evidence)
+
+  // Nobody is told to wait for a process that started after a local lock last changed.
+  claim if result == :owner_running and evidence.machine.has_local_disk {
+    any suspect in evidence.suspects {
+      suspect.state is :running(started)
+        and evidence.machine.boot + started <= evidence.changed + 2s
+    }
+  }
 
   // A lock from another host is always uncertain.
   claim if evidence.contents is :signed(Signature { host: some(host), .. })
@@ -175,7 +210,11 @@ fn Evidence.predates(self, uptime: SinceBoot, margin: Margin) -> Bool {
 
 fn Evidence.is_owner(self, suspect: Suspect) -> Bool {
   :running(started) = suspect.state else return false
-  not suspect.is_in_container and @machine.boot + started <= @written() + file_time_step
+  if @contents is not :signed(Signature { pid: some(_), .. }) { return false }
+
+  // A lock may bear a date in the future, but it wasn't written after its inode last changed.
+  written = if @machine.has_local_disk { min(@written(), @changed) } else { @written() }
+  not suspect.is_in_container and @machine.boot + started <= written + file_time_step
 }
 
 fn Evidence.rules_out(self, suspect: Suspect, margin: Margin) -> Bool {

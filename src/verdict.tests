@@ -30,10 +30,21 @@ test "a process number is weighed against the process that has it now" {
   expect lock.beside(:running(1h + 61s)).reason() == :number_reused
 }
 
+test "a date in the future doesn't make a later process the owner" {
+  lock = each(Evidence { ..lock_at(1h), modified: boot + 876_000h }, lock_at(1h, Signature {
+    pid: 700,
+    time: boot + 24h,
+  }))
+
+  expect lock.beside(:running(5s)).reason() == :owner_running
+  expect lock.beside(:running(2h)).reason() == :possible_owner
+}
+
 test "a process in a container may be the owner" {
   expect lock_at(1h).beside(:running(5s), true).reason() == :possible_owner
   expect lock_at(1h).beside(:running(2h)).beside(:running(5s), true).reason() == :possible_owner
   expect lock_at(1h).beside(:running(2h), true).reason() == :number_reused
+  expect lock_at(1h).beside(:zombie).beside(:running(2h), true).reason() == :number_reused
 }
 
 test "a judge that can't see every process goes only by the boot" {
