@@ -84,7 +84,8 @@ Proved, for any evidence:
   the boot.
 - `clear` sets aside only locks that were ruled dead, and reads them only after it has taken its
   turn. It moves one only after syncing the evidence file and seeing the lock unchanged.
-- `check` only reads. `clear` never removes a tree, or asks for a rename that replaces anything.
+- `check` only reads. `clear` never removes a tree. Each rename either refuses to replace
+  anything, or is the one move into a folder that has just been made.
 
 Only tested:
 - Gathering the evidence: templates, file times, /proc, and a clock that was set forward. Reboots,

@@ -91,6 +91,14 @@ pub fn Archive.set_aside(edit self, case: Case) -> Outcome {
     lock.name == case.lock.name and lock.snapshot == case.lock.snapshot and io.File.sync returned _
   }
 
+  // The move has nothing to replace, since it's the only one into a folder that wasn't there.
+  claim before io.Folder.rename(_, _, to, _, _) {
+    to == "lock"
+      and io.Folder.exists(old @store, "pending") returned false
+      and io.Folder.rename never called
+  }
+
+  if @store.exists("pending") { fail @store.error("pending", :exists) }
   @write_dossier(case)
   pending = @store.subfolder("pending")
   has_moved = @move_if_unchanged(case.lock, pending) catch e {
@@ -122,7 +130,7 @@ fn Archive.write_dossier(self, case: Case) {
 }
 
 fn Archive.move_if_unchanged(self, lock: Lock, pending: io.Folder) -> Bool {
-  claim before io.Folder.rename_new(_, from, _, _, _) {
+  claim before io.Folder.rename(_, from, _, _, _) {
     from == lock.name
       and last snapshot.look_again(_, from, lock.snapshot) returned :idle
       and last snapshot.of(_, from, _) returned seen
@@ -131,8 +139,9 @@ fn Archive.move_if_unchanged(self, lock: Lock, pending: io.Folder) -> Bool {
 
   if not @is_unchanged(lock) { return false }
 
-  // A durable rename would first sync the lock, and give it time to be replaced.
-  @locks.rename_new(
+  // A durable rename would first sync the lock, and give it time to be replaced. On NFS,
+  // `rename_new` links and then removes, which would destroy a lock that came in between.
+  @locks.rename(
     lock.name,
     "lock",
     durable: false,

@@ -26,8 +26,11 @@ claim never uses files except [
 
 claim never uses archive.Archive.move_if_unchanged except [archive.Archive.set_aside]
 
-// No tree is removed and no rename replaces anything. A name is removed only if it's unneeded
-// evidence, or after a lock has been found to have two.
+// No tree is removed, and the only rename that could replace something is a lock's move into an
+// empty case. A name is removed only if it's unneeded evidence, or after a lock has been found to
+// have two.
+claim never uses io.Folder.rename except [archive.Archive.move_if_unchanged]
+
 claim never uses files except [
   files.read,
   io.Folder.open_to_edit,
@@ -38,6 +41,7 @@ claim never uses files except [
   io.File.lock,
   io.File.sync,
   io.Folder.sync,
+  io.Folder.rename,
   io.Folder.rename_new,
   io.Folder.remove,
   io.Folder.remove_folder_if_empty,
