@@ -73,7 +73,7 @@ pub fn Archive.recover(edit self) -> (Entry, Outcome)? {
   if not @store.exists("pending") { return none }
   pending = @store.subfolder("pending")
   if not pending.exists("lock") {
-    @discard_pending()
+    @discard_pending(pending)
     return none
   }
 
@@ -101,14 +101,18 @@ pub fn Archive.set_aside(edit self, case: Case) -> Outcome {
   if @store.exists("pending") { fail @store.error("pending", :exists) }
   @write_dossier(case)
   pending = @store.subfolder("pending")
-  has_moved = @move_if_unchanged(case.lock, pending) catch e {
-    @discard_pending()
-    return :refused(e)
+  refusal: Outcome? = (if @move_if_unchanged(case.lock, pending) {
+    none
+  } else {
+    :changed
+  }) catch e {
+    Outcome.refused(e)
   }
 
-  if not has_moved {
-    @discard_pending()
-    return :changed
+  // A move that reports a failure may still have been made, as on a network disk.
+  if refusal is some(outcome) and not pending.exists("lock") {
+    @discard_pending(pending)
+    return outcome
   }
 
   @settle(pending, case.lock.name, case.lock.snapshot.fingerprint)
@@ -202,9 +206,7 @@ fn Archive.put_back(edit self, pending: io.Folder, name: Str, take outcome: Outc
     pending.remove("lock")
   }
 
-  @locks.sync()
-  pending.sync()
-  @discard_pending()
+  @discard_pending(pending)
   outcome
 }
 
@@ -226,7 +228,11 @@ fn Archive.file_pending(edit self, pending: io.Folder, lock_name: Str) -> Text {
 }
 
 // This can't remove a lock, since the folder goes only if it's empty.
-fn Archive.discard_pending(self) {
+fn Archive.discard_pending(self, pending: io.Folder) {
+  // A lock that has just left, even in a run that was then killed, mustn't return in a power cut.
+  @locks.sync()
+  pending.sync()
+  if pending.exists("lock") { fail @store.error("pending", :not_empty) }
   @store.remove("pending/evidence.json")
   if not @store.remove_folder_if_empty("pending") { fail @store.error("pending", :not_empty) }
 }

@@ -1,5 +1,5 @@
 // Has things happen in the middle of a move, where a paused cleaner can't be caught.
-import system { FakeDisk, OpenFile }
+import system { At, FakeDisk, Fs, FsError, OpenFile }
 import unix { FakeProcess, FileControl }
 import ./clear
 import ./rules
@@ -9,6 +9,7 @@ with Fs, Disk, FileInfo, FileControl = FakeDisk.new(), Process = FakeProcess.new
 
 const stale = "8\n"
 const fresh = "7\n"
+const third = "9\n"
 
 fn leave_stale_lock() {
   io.make_folders("/proc/self")
@@ -90,4 +91,83 @@ test "a lock leaves in one step, so that its successor isn't removed in its plac
 
   // The application got its chance only if a link was made.
   expect io.exists("locks/a.pid") == (FileControl.link_in.calls.size > 0)
+}
+
+// Surrounds a lock's move with an application's acts. A network disk may also move the lock and
+// then report an error, as when it's asked a second time because its reply was lost.
+type Meddler { is_replaced_before: Bool, is_taken_after: Bool, error: FsError? }
+
+Meddler is Fs {
+  forward begin, list, list_with_stat, mkdir, mkdir_above, prefetch, read, remove, stat_path, write
+
+  fn rename(self, from: At, to: At) -> Fs.rename {
+    if @is_replaced_before { replace_lock(fresh) }
+    outcome = Fs.rename(from, to)
+    if @is_taken_after { replace_lock(third) }
+    if @error is some(error) { :failed(error) } else { outcome }
+  }
+}
+
+// Each lock's path in the folder, and what it holds.
+fn all_locks() -> List<Text> {
+  io.Folder.open_to_read("locks")
+    .walk(enter: _ => true)
+    .filter(entry => entry.name == "a.pid" or entry.name.ends_with("/lock"))
+    .map(entry => "{entry.name} {io.Folder.open_to_read("locks").read_text(entry.name).trim()}")
+}
+
+test "whatever happens as a lock moves, each lock is kept, and with its evidence" {
+  leave_stale_lock()
+  (is_replaced_before, is_taken_after, expected) = each<(Bool, Bool, List<Text>)>(
+    (false, false, [".set-aside/0001-a.pid/lock 8"]),
+    (false, true, [".set-aside/0001-a.pid/lock 8", "a.pid 9"]),
+    (true, false, ["a.pid 7"]),
+    (true, true, [".set-aside/0001-displaced-a.pid/lock 7", "a.pid 9"]),
+  )
+
+  error = each<FsError?>(none, :other, :missing)
+  entries = with Fs = Meddler { is_replaced_before, is_taken_after, error } { run_cleaner() }
+  expect all_locks() == expected
+  [entry] = entries else panic("expected one entry")
+  expect (entry.set_aside_in is not none) == not is_replaced_before
+  expect (entry.error is not none) == (is_replaced_before and is_taken_after)
+  for case in io.list_names("locks/.set-aside") {
+    if case == "turn" { continue }
+    expect io.list_names("locks/.set-aside/{case}") == ["evidence.json", "lock"]
+  }
+}
+
+test "a lock that the system won't move stays, and leaves no case behind" {
+  leave_stale_lock()
+  Fs.rename.answer_next(:failed(:denied))
+  expect run_cleaner().map(entry => entry.error is not none) == [true]
+  expect all_locks() == ["a.pid 8"]
+  expect io.list_names("locks/.set-aside") == ["turn"]
+}
+
+// Leaves what a cleaner does if it's killed just after it has moved a fresh lock by mistake.
+fn interrupt_after_moving_fresh_lock() -> (io.Folder, io.Folder) {
+  leave_stale_lock()
+  _ = run_cleaner()
+  io.rename("locks/.set-aside/0001-a.pid", "locks/.set-aside/pending")
+  io.save("locks/.set-aside/pending/lock", fresh)
+  (io.Folder.open_to_edit("locks"), io.Folder.open_to_edit("locks/.set-aside/pending"))
+}
+
+test "a lock that was put back but not synced survives the next run and a power cut" {
+  (locks, pending) = interrupt_after_moving_fresh_lock()
+  pending.rename_new("lock", "a.pid", durable: false, into: locks)
+  var store = Archive.open("locks")
+  expect store.recover() is none
+  Disk.restart(each(0..40))
+  expect all_locks() == ["a.pid 7"]
+}
+
+test "a lock that was left with both its names keeps the one outside" {
+  (locks, _) = interrupt_after_moving_fresh_lock()
+  file_details.make_hard_link_in(locks, ".set-aside/pending/lock", "a.pid")
+  var store = Archive.open("locks")
+  expect store.recover() is some((_, :changed))
+  expect all_locks() == ["a.pid 7"]
+  expect io.list_names("locks/.set-aside") == ["turn"]
 }
