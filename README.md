@@ -82,8 +82,10 @@ Proved, for any evidence:
 - However old it is, a lock isn't ruled dead if a process with its number has been running since it
   was last touched. Nor is one that names no process, such as an empty one, if it was touched since
   the boot.
-- `clear` sets aside only locks that were ruled dead, and reads them only after it has taken its
-  turn. It moves one only after syncing the evidence file and seeing the lock unchanged.
+- `clear` sets aside only locks that were ruled dead, and tries them all unless the archive fails.
+- A cleaner holds the folder's turn, alone, from before it reads a lock until after it has moved it.
+  It moves one only after syncing the evidence file and seeing the lock unchanged and idle.
+- It then looks at what it moved. Anything but the judged lock goes back, unless its name is taken.
 - `check` only reads. `clear` never removes a tree. Each rename either refuses to replace
   anything, or is the one move into a folder that has just been made.
 

@@ -31,6 +31,10 @@ pub type Archive {
   mount: Mount?,
   last_number: Int,
 }
+  // The turn lasts as long as the archive, and is always for the same folder.
+  claim every method {
+    @turn == old @turn and @locks == old @locks and @store == old @store
+  }
 
 pub type Outcome =
   | set_aside(path: Text)
@@ -46,7 +50,13 @@ pub data Damaged { path: Text }
 
 // Waits until no other cleaner is at work in `path`.
 pub fn Archive.open(path: Path) -> Archive {
-  claim if succeeds { io.File.lock(shared: false) returned _ }
+  // Every cleaner of a folder locks the same file, alone, and keeps it open.
+  claim if succeeds {
+    io.Folder.open_to_edit(path) returned result.locks
+      and io.Folder.subfolder(result.locks, folder_name) returned result.store
+      and io.Folder.open_to_write(result.store, "turn") returned result.turn
+      and io.File.lock(result.turn, shared: false) returned _
+  }
 
   locks = io.Folder.open_to_edit(path)
   mount = kernel.mount_of(locks)
@@ -98,6 +108,12 @@ pub fn Archive.set_aside(edit self, case: Case) -> Outcome {
       and io.Folder.rename never called
   }
 
+  // Whatever has moved is looked at again, and compared with the lock that was judged.
+  claim if succeeds {
+    last io.Folder.exists(_, "lock") returned false and io.Folder.rename never returned _
+      or Archive.settle(_, _, case.lock.name, case.lock.snapshot.fingerprint) returned result
+  }
+
   if @store.exists("pending") { fail @store.error("pending", :exists) }
   @write_dossier(case)
   pending = @store.subfolder("pending")
@@ -134,11 +150,15 @@ fn Archive.write_dossier(self, case: Case) {
 }
 
 fn Archive.move_if_unchanged(self, lock: Lock, pending: io.Folder) -> Bool {
-  claim before io.Folder.rename(_, from, _, _, _) {
-    from == lock.name
-      and last snapshot.look_again(_, from, lock.snapshot) returned :idle
-      and last snapshot.of(_, from, _) returned seen
+  // The last look was at the very name that moves, and found the lock as it was judged, and idle.
+  claim before io.Folder.rename(folder, from, _, _, _) {
+    folder == @locks
+      and from == lock.name
+      and last snapshot.look_again(folder, from, lock.snapshot) returned :idle
+      and last snapshot.of(folder, from, _) returned seen
       and seen == lock.snapshot
+      and last kernel.locked_inodes returned inodes
+      and every part in lock.snapshot.fingerprint.parts { not inodes.has(part.inode) }
   }
 
   if not @is_unchanged(lock) { return false }
@@ -167,9 +187,26 @@ fn Archive.is_unchanged(self, lock: Lock) -> Bool {
 // look and the move. This keeps what was moved only if it's the lock that was judged.
 fn Archive.settle(edit self, pending: io.Folder, name: Str, judged: Fingerprint) -> Outcome {
   claim if succeeds and result is :set_aside(_) {
-    last snapshot.of returned some(moved)
+    last snapshot.of(pending, "lock", _) returned some(moved)
       and moved.fingerprint == judged
-      and last snapshot.look_again returned :idle
+      and last snapshot.look_again(pending, "lock", _) returned :idle
+      and last kernel.locked_inodes returned inodes
+      and every part in judged.parts { not inodes.has(part.inode) }
+  }
+
+  // Any other goes back to its name. Only if that's taken does it stay, and then the run says so.
+  claim before io.Folder.rename_new(folder, from, to, _, into) {
+    from == "pending"
+      or (folder == pending and from == "lock" and to == name and into == old @locks)
+  }
+
+  claim if succeeds and result is :changed | :refused(_) {
+    io.Folder.rename_new(pending, "lock", name) returned _
+      or last Archive.is_back(_, pending, name) returned true
+  }
+
+  claim if succeeds and result is :displaced(_) {
+    io.Folder.rename_new(pending, "lock", name) failed io.Error { reason: :exists, .. }
   }
 
   is_dead = @holds_judged_lock(pending, judged) catch e {

@@ -7,6 +7,17 @@ import ./survey { Terms }
 pub fn run(folder: Path, terms: Terms) -> List<Entry> {
   // No other cleaner can act between this one's reading a lock and its moving it.
   claim before survey.of(_, _) { Archive.open returned _ }
+  claim Archive.open.calls.size <= 1
+  claim before Archive.set_aside(store, case) {
+    any survey.of(surveyed, _) returned found { surveyed == store.locks and found.cases.has(case) }
+  }
+
+  // No dead lock is passed over, unless the archive has failed.
+  claim if succeeds and Archive.set_aside never failed {
+    last survey.of returned surveyed and every case in surveyed.cases {
+      if case.reason.verdict == :dead { Archive.set_aside(_, case) returned _ }
+    }
+  }
 
   var store = Archive.open(folder), entries = List<Entry>()
   if store.recover() is some((entry, outcome)) { entries.push(with_outcome(entry, outcome)) }
@@ -14,7 +25,13 @@ pub fn run(folder: Path, terms: Terms) -> List<Entry> {
 
   // After a failure in the archive itself, a case may be half made, so no other is begun.
   var failure: io.Error? = none
-  for case in found.cases {
+  for at, case in found.cases {
+    invariant if Archive.set_aside never failed {
+      failure is none and every done in found.cases[..at] {
+        if done.reason.verdict == :dead { Archive.set_aside(_, done) returned _ }
+      }
+    }
+
     entry = Entry.of(case)
     if case.reason.verdict != :dead {
       entries.push(entry)

@@ -26,6 +26,10 @@ claim never uses files except [
 
 claim never uses archive.Archive.move_if_unchanged except [archive.Archive.set_aside]
 
+// A cleaner's turn is neither given up nor shared before its archive closes.
+claim never uses io.File.unlock
+claim never uses io.File.lock except [archive.Archive.open]
+
 // No tree is removed, and the only rename that could replace something is a lock's move into an
 // empty case. A name is removed only if it's unneeded evidence, or after a lock has been found to
 // have two.
