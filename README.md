@@ -86,8 +86,9 @@ Proved, for any evidence:
 - A cleaner holds the folder's turn, alone, from before it reads a lock until after it has moved it.
   It moves one only after syncing the evidence file and seeing the lock unchanged and idle.
 - It then looks at what it moved. Anything but the judged lock goes back, unless its name is taken.
-- `check` only reads. `clear` never removes a tree. Each rename either refuses to replace
-  anything, or is the one move into a folder that has just been made.
+- `check` only reads. `clear` writes only to files that it has just created. Each rename either
+  refuses to replace anything, or is the one move into a folder that has just been made. It removes
+  only the pending case's empty folder, evidence whose lock isn't there, or a lock's second name.
 
 Only tested:
 - Gathering the evidence: templates, file times, /proc, and a clock that was set forward. Reboots,

@@ -36,6 +36,8 @@ pub type Archive {
     @turn == old @turn and @locks == old @locks and @store == old @store
   }
 
+pub spec fn Archive.is_kept_in(self, folder: io.Folder) -> Bool { @store == folder }
+
 pub type Outcome =
   | set_aside(path: Text)
   | changed                // It's no longer the lock that was judged, so it stays.
@@ -101,6 +103,19 @@ pub fn Archive.set_aside(edit self, case: Case) -> Outcome {
     lock.name == case.lock.name and lock.snapshot == case.lock.snapshot and io.File.sync returned _
   }
 
+  // Both the evidence's bytes and its name are on the disk by then.
+  claim before io.Folder.rename(_, _, _, _, into) {
+    into is some(pending)
+      and io.Folder.subfolder(old @store, "pending") returned pending
+      and any io.Folder.create_new(folder, path) returned file {
+        folder == old @store
+          and path == "pending/evidence.json"
+          and io.File.add(file, _) returned _
+          and after io.File.add returned _ { io.File.sync(file) returned _ }
+      }
+      and after io.Folder.create_new returned _ { io.Folder.sync(old @store, "pending") returned _ }
+  }
+
   // The move has nothing to replace, since it's the only one into a folder that wasn't there.
   claim before io.Folder.rename(_, _, to, _, _) {
     to == "lock"
@@ -136,6 +151,14 @@ pub fn Archive.set_aside(edit self, case: Case) -> Outcome {
 
 // The evidence is on the disk before the lock moves, so that the lock is never there without it.
 fn Archive.write_dossier(self, case: Case) {
+  // It says where the lock came from, and how to know it again.
+  claim before io.File.add(_, bytes) {
+    last json.encode<Dossier>(dossier) returned encoded
+      and dossier.finding.name == case.lock.name
+      and dossier.fingerprint == case.lock.snapshot.fingerprint
+      and bytes == (json.pretty(encoded) + "\n").bytes
+  }
+
   dossier = Dossier {
     set_aside_at: Clock.now(),
     finding: Entry.of(case),
@@ -229,6 +252,11 @@ fn Archive.holds_judged_lock(self, pending: io.Folder, judged: Fingerprint) -> B
 
 // Returns `outcome`, unless yet another lock has taken the name meanwhile.
 fn Archive.put_back(edit self, pending: io.Folder, name: Str, take outcome: Outcome) -> Outcome {
+  // A lock loses its second name only once the first would survive a power cut.
+  claim before io.Folder.remove(_, _, _) {
+    after io.Folder.rename_new failed _ { io.Folder.sync(old @locks, "") returned _ }
+  }
+
   pending.rename_new(
     "lock",
     name,
@@ -250,6 +278,15 @@ fn Archive.put_back(edit self, pending: io.Folder, name: Str, take outcome: Outc
 // Whether the lock has both names, as a move can leave it if it's interrupted on NFS, or by a power
 // cut on a disk with no journal.
 fn Archive.is_back(self, pending: io.Folder, name: Str) -> Bool {
+  claim if succeeds and result {
+    any io.Folder.stat(folder, path) returned some(inside) {
+      folder == pending
+        and path == "lock"
+        and last io.Folder.stat(@locks, name) returned some(outside)
+        and (inside.device, inside.inode) == (outside.device, outside.inode)
+    }
+  }
+
   moved = pending.stat("lock") else return false
   @locks.stat(name)?.is_same_file(moved) else false
 }
@@ -267,9 +304,13 @@ fn Archive.file_pending(edit self, pending: io.Folder, lock_name: Str) -> Text {
 // This can't remove a lock, since the folder goes only if it's empty.
 fn Archive.discard_pending(self, pending: io.Folder) {
   // A lock that has just left, even in a run that was then killed, mustn't return in a power cut.
+  claim before io.Folder.remove(_, _, _) {
+    io.Folder.sync(@locks, "") returned _ and io.Folder.sync(pending, "") returned _
+  }
+
   @locks.sync()
   pending.sync()
   if pending.exists("lock") { fail @store.error("pending", :not_empty) }
-  @store.remove("pending/evidence.json")
+  pending.remove("evidence.json")
   if not @store.remove_folder_if_empty("pending") { fail @store.error("pending", :not_empty) }
 }

@@ -30,11 +30,8 @@ claim never uses archive.Archive.move_if_unchanged except [archive.Archive.set_a
 claim never uses io.File.unlock
 claim never uses io.File.lock except [archive.Archive.open]
 
-// No tree is removed, and the only rename that could replace something is a lock's move into an
-// empty case. A name is removed only if it's unneeded evidence, or after a lock has been found to
-// have two.
-claim never uses io.Folder.rename except [archive.Archive.move_if_unchanged]
-
+// No lock is destroyed. These are the only ways in which anything on the disk is changed, and the
+// rules below keep each one that could do harm away from the locks.
 claim never uses files except [
   files.read,
   io.Folder.open_to_edit,
@@ -51,8 +48,35 @@ claim never uses files except [
   io.Folder.remove_folder_if_empty,
 ]
 
-claim before io.Folder.remove(_, path, _) {
-  path == "pending/evidence.json" or last archive.Archive.is_back returned true
+// The only rename that could replace something is a lock's move into an empty case.
+claim never uses io.Folder.rename except [archive.Archive.move_if_unchanged]
+
+spec fn is_archive(folder: io.Folder) -> Bool {
+  any archive.Archive.open returned opened { opened.is_kept_in(folder) }
+}
+
+spec fn is_pending_case(folder: io.Folder) -> Bool {
+  any io.Folder.subfolder(parent, path) returned found {
+    found == folder and path == "pending" and is_archive(parent)
+  }
+}
+
+// A file is removed only from the pending case. It's evidence whose lock isn't there, or the second
+// name of a lock that's back in its place.
+claim before io.Folder.remove(folder, path, _) {
+  is_pending_case(folder)
+    and ((path == "evidence.json" and last io.Folder.exists(folder, "lock") returned false)
+      or (path == "lock" and last archive.Archive.is_back(_, folder, _) returned true))
+}
+
+// An empty directory can be a lock too.
+claim before io.Folder.remove_folder_if_empty(folder, path, _) {
+  is_archive(folder) and path == "pending"
+}
+
+// Nothing is written but a file that has just been created.
+claim before io.File.add(file, _) {
+  any io.Folder.create_new returned created { created == file }
 }
 
 // Rules each lock in a folder live, dead or uncertain.
