@@ -20,6 +20,45 @@ pub type Case {
 }
   // Nobody can make up a verdict.
   claim (@reason.verdict == :dead) == verdict.is_provably_gone(@evidence, @margin)
+  // The evidence has this lock's contents and times.
+  claim describes(@evidence, @lock)
+
+spec fn describes(evidence: Evidence, lock: Lock) -> Bool {
+  parts = lock.snapshot.fingerprint.parts
+  evidence.contents == lock.contents
+    and evidence.changed == lock.snapshot.changed.moment()
+    and every part in parts { part.modified.moment() <= evidence.modified }
+    and any part in parts { part.modified.moment() == evidence.modified }
+}
+
+// The lock is what was seen under its name, and its contents are what a rule for that name made of
+// those very bytes.
+spec fn was_read(folder: io.Folder, lock: Lock) -> Bool {
+  snapshot.of(folder, lock.name, _) returned some(lock.snapshot)
+    and any rules.find(_, name, _) returned some(rule) {
+      name == lock.name and interpret(lock.snapshot, rule.shape) returned lock.contents
+    }
+}
+
+// The rest of the evidence is what the kernel said of this lock's inodes and of the number in it.
+// If it's dead, it was then seen again, unchanged and with no writer.
+pub spec fn was_gathered(folder: io.Folder, case: Case) -> Bool {
+  evidence = case.evidence
+  was_read(folder, case.lock)
+    and kernel.describe_machine returned evidence.machine
+    and any kernel.locked_inodes returned inodes {
+      evidence.has_kernel_lock
+        == any part in case.lock.snapshot.fingerprint.parts { inodes.has(part.inode) }
+    }
+    and match evidence.contents {
+      :signed(Signature { pid: some(pid), .. }) =>
+        kernel.Census.suspects(_, pid) returned evidence.suspects
+      else => evidence.suspects.is_empty()
+    }
+    and if case.reason.verdict == :dead {
+      snapshot.look_again(folder, case.lock.name, case.lock.snapshot) returned :idle
+    }
+}
 
 pub data Unreadable { name: Text, error: io.Error }
 
@@ -33,8 +72,20 @@ pub data Survey {
 data Surroundings { machine: Machine, census: kernel.Census, locked_inodes: Set<Int> }
 
 pub fn of(folder: io.Folder, terms: Terms) -> Survey {
+  claim if succeeds {
+    every case in result.cases { was_gathered(folder, case) and case.margin == terms.margin }
+  }
+
+  // The locks are read first, so that each one's owner, if it's alive, is among what's seen later.
+  claim before read_lock(_, _, _) {
+    kernel.Census.new never called and kernel.locked_inodes never called
+  }
+
   var locks = List<Lock>(), found = Survey {}
   for name in folder.list_names() {
+    invariant found.cases.is_empty()
+    invariant every lock in locks { was_read(folder, lock) }
+
     if name == archive.folder_name { continue }
     lock = read_lock(folder, name, terms.rules) catch error {
       found.unreadable.push(Unreadable { name, error })
@@ -44,9 +95,13 @@ pub fn of(folder: io.Folder, terms: Terms) -> Survey {
     locks.push(lock else continue)
   }
 
-  // The locks were read first, so that each one's owner, if it's alive, is among what's seen now.
   surroundings = Surroundings.of(folder, terms)
   for lock in locks {
+    invariant every lock in locks { was_read(folder, lock) }
+    invariant every case in found.cases {
+      was_gathered(folder, case) and case.margin == terms.margin
+    }
+
     evidence = surroundings.evidence_on(lock)
     weighed = weigh(folder, lock, evidence, terms.margin) catch error {
       found.unreadable.push(Unreadable { name: lock.name, error })
@@ -60,6 +115,13 @@ pub fn of(folder: io.Folder, terms: Terms) -> Survey {
 }
 
 fn Surroundings.of(folder: io.Folder, terms: Terms) -> Surroundings {
+  // The kernel is asked about the disk that this folder is on.
+  claim if succeeds {
+    last kernel.mount_of(folder) returned mount
+      and kernel.locked_inodes(mount) returned result.locked_inodes
+      and kernel.describe_machine(mount, terms.is_container_only) returned result.machine
+  }
+
   mount = kernel.mount_of(folder)
   Surroundings {
     census: kernel.Census(),
@@ -86,6 +148,8 @@ fn Surroundings.evidence_on(self, lock: Lock) -> Evidence {
 // Looks for a writer if nothing else saves the lock, and gives the verdict. Returns none if the
 // lock has changed, so that the evidence is no longer about it.
 fn weigh(folder: io.Folder, lock: Lock, take evidence: Evidence, margin: Margin) -> Case? {
+  proved require describes(evidence, lock)
+
   // A lock that other evidence leaves live or uncertain is never leased.
   claim never uses FileInfo.has_writer_in except [snapshot.look_again]
   claim before snapshot.look_again(_, name, seen) {
