@@ -83,7 +83,8 @@ Proved, for any evidence:
   was last touched. Nor is one that names no process, such as an empty one, if it was touched since
   the boot.
 - The evidence is about the lock that's moved: its times, its contents, the kernel locks on its
-  inodes, its writers, and the processes with the number in it.
+  inodes, its writers, and the processes with the number in it. In a directory, that covers all that
+  a listing shows, at every depth.
 - `clear` sets aside only locks that were ruled dead, and tries them all unless the archive fails.
 - A cleaner holds the folder's turn, alone, from before it reads a lock until after it has moved it.
   It moves one only after syncing the evidence file and seeing the lock unchanged and idle.

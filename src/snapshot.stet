@@ -35,6 +35,16 @@ pub type SecondLook =
 
 // Returns none if there's no such lock. Fails with `changed` if it won't keep still.
 pub fn of(folder: io.Folder, name: Str, owner_file: Text?) -> Snapshot? {
+  // The contents were read from these parts, which were still the same afterward.
+  claim if succeeds and result is some(seen) {
+    last list_parts(folder, name) returned some((parts, changed))
+      and parts == seen.fingerprint.parts
+      and changed == seen.changed
+      and seen.fingerprint.owner_file == owner_file
+      and last read_contents(folder, name, owner_file, parts) returned contents
+      and contents == seen.fingerprint.contents
+  }
+
   for _ in 0..max_attempts {
     (parts, changed) = try list_parts(folder, name)
     contents = read_contents(folder, name, owner_file, parts) catch e {
@@ -50,13 +60,38 @@ pub fn of(folder: io.Folder, name: Str, owner_file: Text?) -> Snapshot? {
   fail folder.error(name, :changed)
 }
 
+// The path of something in a lock, where an empty name stands for the lock itself.
+spec fn path_of(lock: Str, name: Str) -> [u8] {
+  if name.is_empty() { lock.bytes } else { lock.bytes + "/".bytes + name.bytes }
+}
+
+spec fn has_no_known_writer(folder: io.Folder, lock: Str, part: Part) -> Bool {
+  part.kind is not :file or any io.Folder.is_open_for_writing(asked, path) returned answer {
+    asked == folder and path.bytes == path_of(lock, part.name) and answer != true
+  }
+}
+
 // Linux shows whether a file has a writer only by granting a lease on it. For that instant, an
 // application's `open` for writing waits, or with O_NONBLOCK fails. So this is only for a lock that
 // all other evidence condemns, and it first makes sure that no other has taken that one's place.
 pub fn look_again(folder: io.Folder, name: Str, seen: Snapshot) -> SecondLook {
+  // An idle lock is unchanged, and Linux was asked about each of its files and saw no writer.
+  claim if succeeds and result is :idle {
+    last of(folder, name, _) returned some(now)
+      and now == seen
+      and every part in seen.fingerprint.parts { has_no_known_writer(folder, name, part) }
+  }
+
+  // A lock that has been seen to replace the judged one isn't leased.
+  claim before io.Folder.is_open_for_writing(_, _) {
+    last list_parts(folder, name) returned some((parts, _)) and parts == seen.fingerprint.parts
+  }
+
   if list_parts(folder, name) != (seen.fingerprint.parts, seen.changed) { return :changed }
-  for part in seen.fingerprint.parts {
-    if part.kind is :file and folder.is_open_for_writing(part.path(name)) == true {
+  for at, part in seen.fingerprint.parts {
+    invariant every done in seen.fingerprint.parts[..at] { has_no_known_writer(folder, name, done) }
+
+    if part.kind is :file and folder.is_open_for_writing(path_in(name, part.name)) == true {
       return :being_written
     }
   }
@@ -65,14 +100,58 @@ pub fn look_again(folder: io.Folder, name: Str, seen: Snapshot) -> SecondLook {
   if of(folder, name, seen.fingerprint.owner_file) == seen { :idle } else { :changed }
 }
 
+spec fn was_examined(folder: io.Folder, lock: Str, entry: Text) -> Bool {
+  any file_details.metadata_in(asked, path) returned _ {
+    asked == folder and path.bytes == path_of(lock, entry)
+  }
+}
+
+spec fn was_searched(folder: io.Folder, lock: Str, part: Part) -> Bool {
+  any entries_of(asked, within, listed) returned entries {
+    (asked == folder and within == lock and listed == part)
+      and every entry in entries { was_examined(folder, lock, entry) }
+  }
+}
+
+spec fn includes_all_found(lock: Str, parts: [Part], changed: FileTime) -> Bool {
+  every file_details.metadata_in(_, path) returned answer {
+    if answer is some(found) {
+      found.changed <= changed and any part in parts {
+        path_of(lock, part.name) == path.bytes
+          and (part.kind, part.inode, part.modified) == (found.kind, found.inode, found.modified)
+      }
+    }
+  }
+}
+
 // Returns the lock's parts at every depth, and the last time that any of them changed. A tree that
 // can't be seen whole is a failure, since what's left out may be in use.
 fn list_parts(folder: io.Folder, name: Str) -> (List<Part>, FileTime)? {
+  // Each folder among the parts was listed, and each entry was examined.
+  claim if succeeds and result is some((parts, _)) {
+    every part in parts { was_searched(folder, name, part) }
+  }
+
+  // All that was found is a part, and changed no later than the time that's returned.
+  claim if succeeds and result is some((parts, changed)) {
+    includes_all_found(name, parts, changed)
+  }
+
   top = try file_details.metadata_in(folder, name)
   var parts: List<Part> = [Part.of("", top)], changed = top.changed, next = 0
   while next < parts.size {
-    for entry in entries_of(folder, name, parts[next]) {
-      path = "{name}/{entry}"
+    invariant next <= parts.size and includes_all_found(name, parts, changed)
+    invariant every part in parts[..next] { was_searched(folder, name, part) }
+
+    spec searched = parts[..next + 1]
+    entries = entries_of(folder, name, parts[next])
+    for at, entry in entries {
+      invariant next < parts.size and parts[..next + 1] == searched
+      invariant includes_all_found(name, parts, changed)
+      invariant every part in parts[..next] { was_searched(folder, name, part) }
+      invariant every done in entries[..at] { was_examined(folder, name, done) }
+
+      path = path_in(name, entry)
       inner = file_details.metadata_in(folder, path) else continue
       if parts.size > max_entries or entry.count("/") >= max_levels {
         fail folder.error(name, :too_large)
@@ -95,8 +174,28 @@ fn list_parts(folder: io.Folder, name: Str) -> (List<Part>, FileTime)? {
 
 // Returns the paths, from the top of the lock, of what's directly in `part`.
 fn entries_of(folder: io.Folder, lock: Str, part: Part) -> List<Text> {
+  claim if succeeds and part.kind is :folder {
+    io.Folder.list_names failed io.Error { reason: :missing, .. }
+      or any io.Folder.list_names(asked, path) returned names {
+        asked == folder
+          and path.bytes == path_of(lock, part.name)
+          and result.size == names.size
+          and every at in 0..names.size {
+            result[at].bytes
+              == if part.name.is_empty() {
+                names[at].bytes
+              } else {
+                part.name.bytes + "/".bytes + names[at].bytes
+              }
+          }
+      }
+  }
+
   if part.kind is not :folder { return [] }
-  names = folder.list_names(part.path(lock)) catch io.Error { reason: :missing, .. } { return [] }
+  names = folder.list_names(path_in(lock, part.name)) catch io.Error { reason: :missing, .. } {
+    return []
+  }
+
   if part.name.is_empty() { names } else { names.map(name => "{part.name}/{name}") }
 }
 
@@ -105,11 +204,31 @@ fn Part.of(name: Str, metadata: Metadata) -> Part {
   Part { name, kind, inode, size, modified }
 }
 
-fn Part.path(self, lock: Str) -> Text {
-  if @name.is_empty() { lock } else { "{lock}/{@name}" }
+fn path_in(lock: Str, name: Str) -> Text {
+  if name.is_empty() { lock } else { "{lock}/{name}" }
+}
+
+spec fn was_read(folder: io.Folder, path: [u8], bytes: [u8]) -> Bool {
+  any io.Folder.read(asked, file, _) returned contents {
+    asked == folder and file.bytes == path and contents == bytes
+  }
 }
 
 fn read_contents(folder: io.Folder, name: Str, owner_file: Text?, parts: [Part]) -> List<u8>? {
+  // They come from this lock and nowhere else. Only a directory that lacks its file has none to
+  // read.
+  claim if succeeds and result is some(bytes) {
+    match parts[0].kind {
+      :link => file_details.link_target_in(folder, name) returned bytes
+      :folder => if parts.any(part => owner_file == part.name) {
+        owner_file is some(file) and was_read(folder, path_of(name, file), bytes)
+      } else {
+        bytes.is_empty()
+      }
+      else => was_read(folder, path_of(name, parts[0].name), bytes)
+    }
+  }
+
   match parts[0].kind {
     :link => file_details.link_target_in(folder, name)
     :folder => match parts.first_where(part => owner_file == part.name) {
@@ -122,7 +241,7 @@ fn read_contents(folder: io.Folder, name: Str, owner_file: Text?, parts: [Part])
 
 fn read_file(folder: io.Folder, lock: Str, part: Part) -> List<u8>? {
   if part.kind is not :file or part.size > max_lock_bytes { return none }
-  folder.read(part.path(lock), max_lock_bytes)
+  folder.read(path_in(lock, part.name), max_lock_bytes)
 }
 
 pub fn Snapshot.kind(self) -> FileKind { @fingerprint.parts[0].kind }
