@@ -102,6 +102,23 @@ pub fn Census.new() -> Census {
 
 // Returns every process that has this number.
 pub fn Census.suspects(self, pid: Pid) -> List<Suspect> {
+  // The number is looked up here and in each container that has it.
+  claim if succeeds {
+    state_of(pid) returned _
+      and every outer in @outer_pids.get(pid) else [] { state_of(outer) returned _ }
+  }
+
+  // No process that's found is left out, so only a failed signal can clear a number entirely.
+  claim if succeeds {
+    every state_of(_) returned found {
+      if found is some(state) {
+        any suspect in result { suspect.state == state }
+      }
+    }
+  }
+
+  claim if succeeds and result.is_empty() { Process.is_alive(pid) returned false }
+
   var suspects = List<Suspect>()
   if state_of(pid) is some(state) { suspects.push(Suspect { state }) }
   for outer in @outer_pids.get(pid) else [] {

@@ -180,6 +180,23 @@ fn read_lock(folder: io.Folder, name: Str, all_rules: [Rule]) -> Lock? {
 }
 
 fn interpret(seen: Snapshot, shape: Shape) -> Contents {
+  // Only the lock's own bytes, read by its rule's template, can name an owner.
+  claim if result is :signed(signature) {
+    match shape {
+      :bare(_) => signature == Signature {}
+      :file(template) | :link(template) | :directory(_, template) => seen.fingerprint.contents
+          is some(bytes)
+        and not bytes.trim().is_empty()
+        and template.read(bytes) == signature
+    }
+  }
+
+  // If its rule has a host, a lock is never taken for one that needs none.
+  claim if shape is :file(template) | :link(template) | :directory(_, template)
+      and template.names_host() {
+    result is :signed(Signature { host: some(_), .. }) | :empty(true) | :unrecognized
+  }
+
   if seen.kind() != shape.kind() { return :unrecognized }
   match shape {
     :bare(_) => :signed(Signature {})

@@ -59,6 +59,9 @@ pub fn Template.names_host(self) -> Bool { @pieces.has(:field(:host)) }
 // Returns what a lock says. It's none unless the contents fit the template in exactly one way,
 // since a guess at the process number could condemn a live lock.
 pub fn Template.read(self, contents: [u8]) -> Signature? {
+  // A host that the template asks for is never dropped, which could make a foreign lock look local.
+  claim if result is some(signature) and @names_host() { signature.host is not none }
+
   text = contents.trim()
   var signature = Signature {}, start = 0
   for index, end in try @only_division(text) {
@@ -87,6 +90,8 @@ fn parse_time(text: [u8]) -> Moment? {
 // Returns where each piece ends, if there's just one way to divide `text` among the pieces. Anyone
 // may have written the text, so this counts the ways and doesn't try them one by one.
 fn Template.only_division(self, text: [u8]) -> List<Size>? {
+  claim if result is some(ends) { ends.size == @pieces.size }
+
   // ways[i][at] is the number of ways in which pieces[i..] fit text[at..], and 2 stands for more.
   var ways = List.filled(@pieces.size + 1, List.filled(text.size + 1, u8(0)))
   ways[@pieces.size][text.size] = 1
