@@ -34,6 +34,10 @@ test "a process that /proc hides or garbles isn't taken for gone" {
   add_process(8, 100, "8")
   io.save("/proc/8/stat", "8 (app)")
   expect Census().suspects(8) == [Suspect { state: :hidden }]
+
+  add_process(9, 100, "9")
+  Fs.denied = ["/proc/9/stat", "/proc/9/status"]
+  expect Census().suspects(9) == [Suspect { state: :hidden }]
 }
 
 test "a failed read doesn't show that a process is gone" {

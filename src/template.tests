@@ -70,3 +70,66 @@ test "what an application writes is read back" (
 test "any template can be tried on any contents" (pieces: List<Piece>, contents: List<u8>) {
   _ = Template { pieces }.read(contents)
 }
+
+// Whether `piece` can be just text[start..end], by README.md's table.
+fn fits(piece: Piece, text: [u8], start: Size, end: Size) -> Bool {
+  part = text[start..end]
+  neighbors = text[..start].last_items(1) + text[end..].first_items(1)
+  match piece {
+    :literal(byte) => part == [byte]
+    :blank => not part.is_empty() and part.all(c => c == ' ') and not neighbors.has(' ')
+    :field(:pid) =>
+      not part.is_empty() and part.all(c => c.is_digit()) and not neighbors.any(c => c.is_digit())
+    :field(:host) => not part.is_empty() and not part.has(' ')
+    :field(:time) => not part.is_empty() and not part.has(' ') and not part.has('a')
+    :field(:anything) => true
+  }
+}
+
+// Tries every way to divide the text from `start` on, and returns where the pieces end in each.
+fn all_divisions(pieces: [Piece], text: [u8], start: Size) -> List<List<Size>> {
+  var divisions = List<List<Size>>()
+  if pieces.is_empty() {
+    if start == text.size { divisions.push([]) }
+    return divisions
+  }
+
+  for end in start..=text.size {
+    if not fits(pieces[0], text, start, end) { continue }
+    for rest in all_divisions(pieces[1..], text, end) { divisions.push([end] + rest) }
+  }
+
+  divisions
+}
+
+// Every text of up to five characters, each a digit, a letter, a dot or a space.
+fn small_texts() -> List<Text> {
+  var texts: List<Text> = [""], next = 0
+  while texts[next].size < 5 {
+    for character in ["7", "a", ".", " "] { texts.push(texts[next] + character) }
+    next += 1
+  }
+
+  texts
+}
+
+test "contents are divided just when a plain search finds one way" {
+  template = Template.parse(
+    each(
+      `{pid}`,
+      `{pid} {*}`,
+      `{*}.{pid}`,
+      `{*} {pid} {*}`,
+      `{*}.{pid}.{*}`,
+      `{host}.{pid}`,
+      `{pid}a{host}`,
+      `{host}.{time}`,
+      `{*}7{*}`,
+    )
+  )
+
+  for text in small_texts() {
+    ways = all_divisions(template.pieces, text, 0)
+    expect template.only_division(text) == if ways.size == 1 { ways[0] } else { none }
+  }
+}
