@@ -100,3 +100,29 @@ test "a moved lock whose evidence is damaged is left for the administrator" with
     expect set_aside_locks() == [stale]
   })
 }
+
+test "whatever fails, a directory or a link is kept whole, and with its evidence" with scenarios {
+  with_stale_lock(() => {
+    scenarios.remove_file("locks/a.pid")
+    write_file("locks/b.d/pid", stale)
+    write_file("locks/b.d/sub/x", "1")
+    scene.make_link("c.link", "server:8")
+    _ = simulate(() => run_command(clear))
+    expect run_command(clear).exit_code == 0
+    expect names_in("locks") == [".set-aside", "notes.txt"]
+
+    var kept = List<Text>()
+    for case in names_in("locks/.set-aside") {
+      if case == "turn" { continue }
+      expect names_in("locks/.set-aside/{case}") == ["evidence.json", "lock"]
+      name = case.cut('-').1 else panic("a case has a number and a name")
+      kept.push_unique(name)
+      if name == "b.d" {
+        expect read_file("locks/.set-aside/{case}/lock/pid") == stale
+        expect read_file("locks/.set-aside/{case}/lock/sub/x") == "1"
+      }
+    }
+
+    expect kept.sorted() == ["b.d", "c.link"]
+  })
+}

@@ -64,6 +64,19 @@ test "a year's wait condemns nothing" with scenarios {
   })
 }
 
+test "checking tries no change to the disk, whatever it finds" with scenarios {
+  on_machine(() => {
+    start_process(7)
+    write_file("locks/a.pid", "7\n")
+    write_file("locks/b.pid", "8\n")
+    write_file("locks/c.d/sub/x", "")
+    make_link("d.link", "server:8")
+    changes = main_host().edit_disk(disk => disk.changes_tried)
+    expect verdicts() == ["live a.pid", "dead b.pid", "uncertain c.d", "dead d.link"]
+    expect main_host().edit_disk(disk => disk.changes_tried) == changes
+  })
+}
+
 test "the margin decides how much later a reused number has to be" with scenarios {
   on_machine(() => {
     write_file("locks/a.pid", "7\n")

@@ -25,11 +25,11 @@ fn with_stale_lock(steps: fn()) {
 
 // Runs a cleaner, and `meanwhile` just before one of its file operations, each in turn. Returns
 // false if the cleaner had finished by then.
-fn interrupt_cleaner(meanwhile: concurrent fn()) -> Bool {
-  operation = each(1..=max_operations)
+fn interrupt_cleaner(meanwhile: concurrent fn(), limit: Int = max_operations) -> Bool {
+  operation = each(1..=limit)
   (result, other) =
     sim.pause_at_file_operation(operation, stall, () => run_command(clear), _ => meanwhile())
-  if operation == max_operations { expect other is none }
+  if operation == limit { expect other is none }
   expect result.exit_code == 0
   other is not none
 }
@@ -60,6 +60,40 @@ test "a lock that gains a kernel lock before it moves stays" with scenarios {
     _ = interrupt_cleaner(() => if read_file("locks/a.pid") is not none { hold_kernel_lock(inode) })
     is_held = read_file("/proc/locks") != ""
     expect (read_file("locks/a.pid") == stale) == is_held
+  })
+}
+
+test "a directory that's used deep inside at any moment before it moves stays" with scenarios {
+  with_stale_lock(() => {
+    scenarios.remove_file("locks/a.pid")
+    write_file("locks/b.d/pid", stale)
+    write_file("locks/b.d/sub/x", "1")
+    inode = scene.inode_of("locks/b.d/sub/x")
+    _ = interrupt_cleaner(
+      () => if read_file("locks/b.d/pid") is not none { hold_kernel_lock(inode) },
+      limit: 250,
+    )
+
+    is_held = read_file("/proc/locks") != ""
+    expect (read_file("locks/b.d/sub/x") == "1") == is_held
+  })
+}
+
+test "a check that meets a lock's replacement never calls the fresh one dead" with scenarios {
+  with_stale_lock(() => {
+    operation = each(1..=max_operations)
+    (result, other) = sim.pause_at_file_operation(
+      operation,
+      stall,
+      () => run_command("check rules locks"),
+      _ => write_file("locks/a.pid", fresh),
+    )
+
+    if operation == max_operations { expect other is none }
+    expect result.exit_code == 0
+    expect result.stdout.lines()[0] is "live  a.pid  its process is running, and was when it was written (process 7)"
+      | "uncertain  a.pid  it changed after it was judged"
+      | "dead  a.pid  its process has ended (process 8)"
   })
 }
 

@@ -42,6 +42,7 @@ pub fn reboot() {
 pub fn make_link(name: Str, target: Str) {
   main_host().run_function(() => {
     file_details.make_symlink_below(io.Folder.open_to_edit("locks"), name, target)
+    io.sync("locks")  // Otherwise a power cut could take the link before any cleaner has run.
   })
 }
 
