@@ -53,6 +53,7 @@ pub data Damaged { path: Text }
 // Waits until no other cleaner is at work in `path`.
 pub fn Archive.open(path: Path) -> Archive {
   // Every cleaner of a folder locks the same file, alone, and keeps it open.
+  claim io.File.lock.calls.size <= 1
   claim if succeeds {
     io.Folder.open_to_edit(path) returned result.locks
       and io.Folder.subfolder(result.locks, folder_name) returned result.store
@@ -125,25 +126,23 @@ pub fn Archive.set_aside(edit self, case: Case) -> Outcome {
 
   // Whatever has moved is looked at again, and compared with the lock that was judged.
   claim if succeeds {
-    last io.Folder.exists(_, "lock") returned false and io.Folder.rename never returned _
+    (last io.Folder.exists(_, "lock") returned false and io.Folder.rename never returned _)
       or Archive.settle(_, _, case.lock.name, case.lock.snapshot.fingerprint) returned result
   }
 
   if @store.exists("pending") { fail @store.error("pending", :exists) }
   @write_dossier(case)
   pending = @store.subfolder("pending")
-  refusal: Outcome? = (if @move_if_unchanged(case.lock, pending) {
-    none
-  } else {
-    :changed
-  }) catch e {
-    Outcome.refused(e)
+  var refusal = Outcome.changed
+  has_moved = @move_if_unchanged(case.lock, pending) catch e {
+    refusal = :refused(e)
+    false
   }
 
   // A move that reports a failure may still have been made, as on a network disk.
-  if refusal is some(outcome) and not pending.exists("lock") {
+  if not has_moved and not pending.exists("lock") {
     @discard_pending(pending)
-    return outcome
+    return refusal
   }
 
   @settle(pending, case.lock.name, case.lock.snapshot.fingerprint)

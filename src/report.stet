@@ -17,6 +17,8 @@ pub data Entry is Json {
 }
 
 pub fn Entry.of(case: Case) -> Entry {
+  claim result.name == case.lock.name and result.verdict == case.reason.verdict
+
   Entry {
     name: case.lock.name,
     verdict: case.reason.verdict,

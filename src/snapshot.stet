@@ -172,6 +172,10 @@ fn list_parts(folder: io.Folder, name: Str) -> (List<Part>, FileTime)? {
   (parts, changed)
 }
 
+spec fn entry_of(part: Part, name: Str) -> [u8] {
+  if part.name.is_empty() { name.bytes } else { part.name.bytes + "/".bytes + name.bytes }
+}
+
 // Returns the paths, from the top of the lock, of what's directly in `part`.
 fn entries_of(folder: io.Folder, lock: Str, part: Part) -> List<Text> {
   claim if succeeds and part.kind is :folder {
@@ -180,14 +184,7 @@ fn entries_of(folder: io.Folder, lock: Str, part: Part) -> List<Text> {
         asked == folder
           and path.bytes == path_of(lock, part.name)
           and result.size == names.size
-          and every at in 0..names.size {
-            result[at].bytes
-              == if part.name.is_empty() {
-                names[at].bytes
-              } else {
-                part.name.bytes + "/".bytes + names[at].bytes
-              }
-          }
+          and every at, name in names { result[at].bytes == entry_of(part, name) }
       }
   }
 
@@ -215,8 +212,7 @@ spec fn was_read(folder: io.Folder, path: [u8], bytes: [u8]) -> Bool {
 }
 
 fn read_contents(folder: io.Folder, name: Str, owner_file: Text?, parts: [Part]) -> List<u8>? {
-  // They come from this lock and nowhere else. Only a directory that lacks its file has none to
-  // read.
+  // They're read from this very lock, unless it's a directory that lacks its file.
   claim if succeeds and result is some(bytes) {
     match parts[0].kind {
       :link => file_details.link_target_in(folder, name) returned bytes

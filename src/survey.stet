@@ -20,6 +20,7 @@ pub type Case {
 }
   // Nobody can make up a verdict.
   claim (@reason.verdict == :dead) == verdict.is_provably_gone(@evidence, @margin)
+  claim (@reason.verdict == :live) == verdict.is_evidently_held(@evidence)
   // The evidence has this lock's contents and times.
   claim describes(@evidence, @lock)
 
@@ -181,14 +182,12 @@ fn read_lock(folder: io.Folder, name: Str, all_rules: [Rule]) -> Lock? {
 
 fn interpret(seen: Snapshot, shape: Shape) -> Contents {
   // Only the lock's own bytes, read by its rule's template, can name an owner.
-  claim if result is :signed(signature) {
-    match shape {
-      :bare(_) => signature == Signature {}
-      :file(template) | :link(template) | :directory(_, template) => seen.fingerprint.contents
-          is some(bytes)
-        and not bytes.trim().is_empty()
-        and template.read(bytes) == signature
-    }
+  claim if result is :signed(signature) and shape is :bare(_) { signature == Signature {} }
+  claim if result is :signed(signature)
+      and shape is :file(template) | :link(template) | :directory(_, template) {
+    seen.fingerprint.contents is some(bytes)
+      and not bytes.trim().is_empty()
+      and template.read(bytes) == signature
   }
 
   // If its rule has a host, a lock is never taken for one that needs none.
