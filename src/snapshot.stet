@@ -140,13 +140,8 @@ fn list_parts(folder: io.Folder, name: Str) -> (List<Part>, FileTime)? {
   top = try file_details.metadata_in(folder, name)
   var parts: List<Part> = [Part.of("", top)], changed = top.changed, next = 0
   while next < parts.size {
-    invariant next <= parts.size and includes_all_found(name, parts, changed)
-    invariant every part in parts[..next] { was_searched(folder, name, part) }
-
-    spec searched = parts[..next + 1]
     entries = entries_of(folder, name, parts[next])
     for at, entry in entries {
-      invariant next < parts.size and parts[..next + 1] == searched
       invariant includes_all_found(name, parts, changed)
       invariant every part in parts[..next] { was_searched(folder, name, part) }
       invariant every done in entries[..at] { was_examined(folder, name, done) }

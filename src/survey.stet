@@ -84,7 +84,7 @@ pub fn of(folder: io.Folder, terms: Terms) -> Survey {
 
   var locks = List<Lock>(), found = Survey {}
   for name in folder.list_names() {
-    invariant found.cases.is_empty()
+    invariant found.cases.is_empty()  // Nothing is judged until every lock has been read.
     invariant every lock in locks { was_read(folder, lock) }
 
     if name == archive.folder_name { continue }
