@@ -20,6 +20,10 @@
   the lease lasts, some microseconds, an `open` for writing waits, or with `O_NONBLOCK` fails with
   `EAGAIN`. So only a lock that all other evidence condemns is leased. An application that reopens
   its own stale lock at that instant can still notice, which falls short of rule 7.
+- **Can a kernel lock go unseen?** Linux can't list them all at one instant, and skips some when
+  others are released meanwhile. So the list is read in overlapping pieces, up to ten times if there
+  are signs of a gap, and again before and after a move. That makes a miss very unlikely, but not
+  impossible. In a container, the list also leaves out the locks of processes outside it.
 
 ## Rules that always hold
 1. A lock is cleared only if its owner is provably gone: the machine has rebooted since, or no

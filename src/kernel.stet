@@ -5,6 +5,13 @@ import unix { FileInfo, Process }
 import ./procfs { Mount }
 import ./verdict { Machine, Pid, ProcessState, Suspect }
 
+// Less than a page, so that the kernel fills it in one go.
+const window_bytes = 3072
+const spare_bytes = 4096 - window_bytes
+
+// How often to read the kernel's locks, if each reading may have skipped some.
+const max_readings = 10
+
 pub table Unavailable | message: Str {
   host_name           | "this machine's host name can't be read"
   foreign_proc        | "/proc belongs to another PID namespace, so its process numbers aren't ours"
@@ -54,8 +61,40 @@ fn boot_by_first_clock() -> Moment {
   if state_of(1) is some(:running(started)) { mounted - started } else { mounted }
 }
 
+// A lock counts if any reading shows it.
 pub fn locked_inodes(mount: Mount?) -> Set<Int> {
-  procfs.locked_inodes(io.read("/proc/locks"), mount?.device)
+  var lines = List<u8>()
+  for reading in 0..max_readings {
+    if read_kernel_locks(edit lines, seeks: reading > 0) { break }
+  }
+
+  procfs.locked_inodes(lines, mount?.device)
+}
+
+// Each read of /proc/locks goes on from a position in a list that keeps changing, so a lock that's
+// held all along is skipped if an earlier one is released between two reads. So this reads windows
+// that overlap by half, and adds them to `lines`. It returns false if it may still have a gap.
+//
+// Two readers that take turns never have to seek, which is quick. But both may skip a lock whose
+// waiters overflow the page. A seek doesn't, since it walks the list from its start in one go.
+fn read_kernel_locks(edit lines: List<u8>, seeks: Bool) -> Bool {
+  readers = [io.open("/proc/locks"), io.open("/proc/locks")]
+  var buffer = List.filled(window_bytes, u8(0)), previous = List<u8>(), is_whole = true, turn = 0
+  loop {
+    start = turn * window_bytes / 2
+    size = readers[if seeks { 0 } else { turn % 2 }].read_at(start, edit buffer)
+    window = procfs.whole_lines(buffer[..size], turn == 0)
+    if turn > 0 and not procfs.have_lock_in_common(previous, window) { is_whole = false }
+    lines.extend(window)
+
+    // If such a lock was skipped, the list goes on well past where it seemed to end.
+    if size < window_bytes {
+      return is_whole and readers[0].read_at(start + size + spare_bytes / 2, edit buffer) == 0
+    }
+
+    previous = copy window
+    turn += 1
+  }
 }
 
 // Returns none only if /proc lacks the process and a signal can't find it either. /proc alone can't

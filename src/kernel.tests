@@ -77,3 +77,11 @@ test "a disk is local only if its mount is listed and says so" {
   io.save("/proc/self/mountinfo", mountinfo)
   expect describe_machine(mount_of(folder)).has_local_disk == is_local
 }
+
+test "every kernel lock is found, wherever the windows end" {
+  count = each(0..200)
+  io.make_folders("/proc")
+  lines = List.filled_by(count, at => "{at + 1}: FLOCK  ADVISORY  WRITE 5 00:01:{at} 0 EOF\n")
+  io.save("/proc/locks", lines.join(""))
+  expect locked_inodes(none).keys() == List.filled_by(count, at => at)
+}

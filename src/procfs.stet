@@ -90,8 +90,23 @@ pub fn locked_inodes(locks: [u8], device: Device?) -> Set<Int> {
   inodes
 }
 
+// Leaves out the lines that may have been cut at either end of a piece of a file.
+pub fn whole_lines(piece: [u8], is_first: Bool) -> [u8] {
+  end = (piece.find_last('\n') else return []) + 1
+  if is_first { piece[..end] } else { piece[..end].cut('\n').1 else [] }
+}
+
+// Whether two pieces of /proc/locks list the same lock, whatever its place in the list. Those who
+// wait for a lock don't count, since the kernel lists them all in one step.
+pub fn have_lock_in_common(first: [u8], second: [u8]) -> Bool {
+  first.split('\n').any(line => {
+    line.cut(':').1 is some(lock) and not lock.contains("->") and second.contains(lock)
+  })
+}
+
 fn parse_lock(line: [u8]) -> (Device, Int)? {
-  [_, kind, _, _, _, file, ..] = line.words().list() else return none
+  // A waiter's line, which has an arrow, shows a lock too, in case its holder's was missed.
+  [_, kind, _, _, _, file, ..] = line.words().filter(word => word != "->".bytes) else return none
 
   // A lease isn't a claim to the file. Asking whether a file has a writer takes one for a moment.
   if kind.utf8() is not some("FLOCK" | "POSIX" | "OFDLCK") { return none }

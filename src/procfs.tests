@@ -42,8 +42,9 @@ test "kernel locks are found by device and inode" {
     3: OFDLCK ADVISORY  WRITE -1 fe:00:18446744073709551615 0 EOF
     4: LEASE  ACTIVE    READ 815 fe:00:14 0 EOF
     5: FLOCK  ADVISORY  WRITE 816 00:1b:15 0 EOF
+    6:   -> POSIX  ADVISORY  WRITE 817 fe:00:16 0 EOF
     """
 
-  expect locked_inodes(locks, Device { major: 254, minor: 0 }).keys() == [11, 12, -1]
-  expect locked_inodes(locks, none).keys() == [11, 12, -1, 15]
+  expect locked_inodes(locks, Device { major: 254, minor: 0 }).keys() == [11, 12, -1, 16]
+  expect locked_inodes(locks, none).keys() == [11, 12, -1, 15, 16]
 }

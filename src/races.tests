@@ -11,6 +11,7 @@ const fresh = "7\n"
 
 // More than a cleaner needs for one lock, which each test that uses this checks.
 const max_operations = 150
+const max_check_operations = 80
 
 // Long enough for the others to do all they can, but not for a stalled read to time out.
 const stall = 5s
@@ -76,6 +77,34 @@ test "a directory that's used deep inside at any moment before it moves stays" w
 
     is_held = read_file("/proc/locks") != ""
     expect (read_file("locks/b.d/sub/x") == "1") == is_held
+  })
+}
+
+// What /proc/locks has when these inodes are locked.
+fn kernel_locks(inodes: [Int]) -> Text {
+  var text = ""
+  for at, inode in inodes {
+    text.add("{at + 1}: FLOCK  ADVISORY  WRITE 5 00:01:{inode} 0 EOF\n")
+  }
+
+  text
+}
+
+test "a kernel lock is seen, however many others are released during the search" with scenarios {
+  with_stale_lock(() => {
+    others = List.filled_by(200, at => 1_000_000 + at)
+    inodes = others[..100] + [scene.inode_of("locks/a.pid")] + others[100..]
+    write_file("/proc/locks", kernel_locks(inodes))
+    (released, operation) = (each(1, 90), each(1..=max_check_operations))
+    (result, other) = sim.pause_at_file_operation(
+      operation,
+      stall,
+      () => run_command("check rules locks"),
+      _ => write_file("/proc/locks", kernel_locks(inodes[released..])),
+    )
+
+    if operation == max_check_operations { expect other is none }
+    expect result.stdout.starts_with("live")
   })
 }
 

@@ -15,6 +15,13 @@ fail() {
   exit 1
 }
 
+need_python() {
+  if ! command -v python3 > /dev/null; then
+    echo "it needs python3" > "$SKIP_FILE"
+    exit 0
+  fi
+}
+
 # Waits up to 20 s for a command to succeed.
 wait_until() {
   for _ in $(seq 200); do

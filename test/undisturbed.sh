@@ -3,11 +3,7 @@
 # lease on any of them would make some of those calls fail.
 set -eu
 . "$(dirname "$0")/helpers.sh"
-
-if ! command -v python3 > /dev/null; then
-  echo "it needs python3" > "$SKIP_FILE"
-  exit 0
-fi
+need_python
 
 mkdir -p locks/live.d/sub
 echo $$ | tee locks/live.pid locks/live.d/pid > locks/live.d/sub/x
