@@ -13,8 +13,8 @@
   besides. One that was set back by more than the margin, and then forward again, leaves no trace.
 - **What about an application that breaks its own stale lock just as a cleaner does?** Linux can't
   move a name only if it's still the same file. So the cleaner looks just before the move and just
-  after it, and puts back what it shouldn't have taken. The name is free for that instant.
-
+  after it, and puts back what it shouldn't have taken. The name is free for that instant. On NFS,
+  a directory that's put back can also replace an empty one that's made at the same moment.
 - **May checking take a lease on a lock that looks dead?** Linux shows that a file has a writer only
   by refusing a lease on it, and without that a half-written number could condemn a live lock. While
   the lease lasts, some microseconds, an `open` for writing waits, or with `O_NONBLOCK` fails with
@@ -66,6 +66,7 @@
 - Reading a lock may update its access time, as any reader does.
 - If a fresh lock was moved by mistake and its name has been taken again, it's kept in
   `.set-aside/NUMBER-displaced-NAME`, with its predecessor's evidence, and the run exits with 1.
+- If a move reports a failure but was made, as on a network disk, it's treated as any other move.
 - `clear` always makes `.set-aside`, and refuses one that is a link, or that another user owns or
   can write to. It never empties it.
 - `clear` first finishes or undoes what an interrupted run left in `.set-aside/pending`, and gives

@@ -74,29 +74,49 @@ was already running when it was written. Anything else is **uncertain**, and sta
 fine points, and the cases that no evidence can settle.
 
 ## What's proved, and what's tested
-Proved, for any evidence:
+**The verdict** is proved for any evidence:
 - A lock is ruled dead exactly when the evidence shows what's listed above, allowing for the margin,
   and for the doubts about network disks and containers that NOTES.md gives.
-- It's ruled live exactly when the evidence shows what's said above, give or take 2 s. So every
-  other lock is uncertain, including any that names another host.
+- It's ruled live exactly when the evidence shows what's said above, give or take 2 s, of a process
+  outside any container. Every other lock is uncertain, including any that names another host.
 - However old it is, a lock isn't ruled dead if a process with its number has been running since it
   was last touched. Nor is one that names no process, such as an empty one, if it was touched since
   the boot.
-- The evidence is about the lock that's moved: its times, its contents, the kernel locks on its
-  inodes, its writers, and the processes with the number in it. In a directory, that covers all that
-  a listing shows, at every depth.
-- `clear` sets aside only locks that were ruled dead, and tries them all unless the archive fails.
-- A cleaner holds the folder's turn, alone, from before it reads a lock until after it has moved it.
-  It moves one only after syncing the evidence file and seeing the lock unchanged and idle.
-- It then looks at what it moved. Anything but the judged lock goes back, unless its name is taken.
-- `check` only reads. `clear` writes only to files that it has just created. Each rename either
-  refuses to replace anything, or is the one move into a folder that has just been made. It removes
-  only the pending case's empty folder, evidence whose lock isn't there, or a lock's second name.
 
-Only tested:
-- Gathering the evidence: templates, file times, /proc, and a clock that was set forward. Reboots,
-  network disks and containers are simulated. The rest is also tried on real processes.
-- That a fresh lock stays when cleaners race, or is put back if its application replaced the stale
-  one at the very moment of the move.
-- That a kill, a power cut or a failing disk loses no lock, and the next run finishes the work.
-- Size. Checking 20,000 locks takes about a second, and clearing 1,000 about two.
+**The evidence** is proved to be about the lock that's judged and moved:
+- Its times and contents were read under that lock's name. In a directory, the times cover all that
+  the listings showed, at every depth.
+- The kernel locks are those on its inodes, and the processes are those with the number in it. Both
+  were looked up after it was read. A dead lock was then seen again, unchanged and with no writer.
+- Blank contents never name an owner, and a lock whose rule has a `{host}` is never judged as one
+  that needs none.
+
+Choosing the rule, matching its template, reading /proc and the clock, and wording the report are
+only tested. Reboots, network disks and containers are simulated. The rest is also tried on real
+processes, and while other kernel locks come and go.
+
+**A fresh lock** is protected by three things, which are proved of each cleaner:
+- It locks the folder's `.set-aside/turn`, alone, before it reads a lock, and keeps that until it
+  has finished.
+- It moves only a lock that it ruled dead in that turn, and only if its last look at that name found
+  it unchanged and idle. It tries every dead lock, unless the archive fails.
+- It then looks at what it moved, and files it as dead only if it's that same lock. Anything else
+  goes back, unless its name has been taken or the disk fails.
+
+That cleaners therefore can't harm each other's successors rests on flock(2), and on a replacement
+having other contents, times or inodes. It's tested by racing them, in simulation and for real.
+
+**That no lock is lost** is proved of each step, and so holds wherever a cleaner is killed:
+- It writes only to files that it has created. Each rename either refuses to replace anything,
+  or is the one move into a folder that wasn't there before.
+- It removes only the pending case's empty folder, evidence whose lock isn't there, or the second
+  name of a lock that's back in its place.
+- A lock moves only after its evidence, with its name, has been written and synced.
+
+The proofs stop at these calls. What a power cut or a failing disk then leaves, and that the next
+run finishes the work, are only tested.
+
+**Checking** is proved only to read, and to lease only a lock that all other evidence condemns. That
+the owner of any other lock notices nothing, from `check` or `clear`, is tested on real files.
+
+**Size** is only tested. Checking 20,000 locks takes under a second, and clearing 1,000 about two.
