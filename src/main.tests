@@ -139,6 +139,16 @@ test "in a container, a lock on a volume may belong to a process outside" with s
   })
 }
 
+test "a container that's lent the whole of /run/lock leaves the host's locks" with scenarios {
+  on_machine(() => {
+    write_file("/proc/2/stat", "2 (sh) S 1 2 2 0 -1 4194560 0\n")
+    write_file("/proc/self/mountinfo", "1 0 0:1 / /run/lock rw - tmpfs tmpfs rw\n")
+    write_file("locks/a.pid", "7\n")
+    expect run_command("clear rules locks").exit_code == 0
+    expect read_file("locks/a.pid") == "7\n"
+  })
+}
+
 test "a lock of the wrong kind is uncertain, even after a reboot" with scenarios {
   on_machine(() => {
     make_link("a.pid", "7")
