@@ -31,6 +31,12 @@ pub fn mount_of(folder: io.Folder) -> Mount? {
 
 // `is_container_only` is the administrator's word that nothing outside this container locks there.
 pub fn describe_machine(mount: Mount?, is_container_only: Bool = false) -> Machine {
+  // A process that can't be found counts as gone only where even the kernel's threads can be seen,
+  // or on the administrator's word.
+  claim if succeeds {
+    result.sees_all_processes == (is_container_only or procfs.is_kernel_thread returned true)
+  }
+
   :ok(host) = Process.host_name() else fail Unavailable.host_name
   boot = Clock.now() - Duration.from_ms(Process.read_clock(:since_boot) / 1_000_000)
   Machine {
