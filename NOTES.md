@@ -6,8 +6,8 @@
   the disk is exported to other machines. Nothing in such a lock could show that, so applications
   that share a folder in that way need a `{host}`.
 - **Which folders does a container share?** A judge in a container can't see the processes outside.
-  It takes a bind-mounted folder to be shared with them, and the container's root and a whole
-  mounted disk to be its own. Run it on the host if such a disk is shared.
+  Any folder may be shared with them, even its root, so a missing process condemns nothing there
+  without `--container-only`. The same goes for a /proc that hides other users' processes.
 - **How far can the clock be trusted?** A reboot or a reused number is shown by comparing times.
   A clock that has been set forward since boot is detected and allowed for, and there's a margin
   besides. One that was set back by more than the margin, and then forward again, leaves no trace.
@@ -57,7 +57,7 @@
 - A lock is uncertain if it's of the wrong kind, or doesn't fit its template in exactly one way.
   More than 64 KiB fits no template. A rule with no template ignores the contents.
 - A process that /proc hides, or that has the number only inside a container, makes a lock
-  uncertain, and never live. One that's both hidden and in a container can't be found.
+  uncertain, and never live.
 - Linux says whether a file is open for writing only to its owner or root, and on a local disk.
   Otherwise the lock is judged without that evidence. A writer is looked for, and so reported, only
   if the lock would otherwise be dead.

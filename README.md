@@ -43,7 +43,7 @@ that other evidence leaves live or uncertain is only read.
 | `-e`, `--evidence` | Shows the evidence below each verdict |
 | `--json` | Prints a line of JSON for each lock |
 | `--margin 60s` | How far apart two times must be for their order to count, from `2s` up |
-| `--container-only` | In a container, trusts that nothing outside it uses the folder |
+| `--container-only` | In a container, or if /proc hides processes, trusts that none out of sight uses the folder |
 
 It exits with 0 whatever the verdicts, with 1 if a lock couldn't be read or moved, and with 2 if the
 run as a whole failed.

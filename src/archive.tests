@@ -13,7 +13,9 @@ const third = "9\n"
 
 fn leave_stale_lock() {
   io.make_folders("/proc/self")
+  io.make_folders("/proc/2")
   io.make_folders("locks")
+  io.save("/proc/2/stat", "2 (kthreadd) S 0 0 0 0 -1 2129984 0\n")
   io.save("/proc/locks", "")
   io.save("/proc/self/status", "NSpid:\t99\n")
   io.save("/proc/self/mountinfo", "1 0 0:1 / / rw - ext4 /dev/vda rw\n")

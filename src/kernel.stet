@@ -44,11 +44,12 @@ pub fn describe_machine(mount: Mount?, is_container_only: Bool = false) -> Machi
     boot,
     earliest_boot: min(boot, boot_by_first_clock()),
     has_local_disk: mount?.is_local() else false,
-    sees_all_processes: not is_in_container() or is_container_only or mount?.is_volume == false,
+    sees_all_processes: not is_in_container() or is_container_only,
   }
 }
 
 // The kernel's own threads, of which the first is process 2, can be seen only outside containers.
+// A /proc that hides other users' processes counts as one too.
 fn is_in_container() -> Bool {
   stat = io.read("/proc/2/stat") catch e {
     if e.reason is :denied or is_absent(2, e) { return true }

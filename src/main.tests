@@ -120,14 +120,14 @@ test "on a network disk, only a lock that names this host can be dead" with scen
   })
 }
 
-test "in a container, a lock on a volume may belong to a process outside" with scenarios {
+test "in a container, a lock on any disk may belong to a process outside" with scenarios {
   on_machine(() => {
     kernel_thread = "2 (kthreadd) S 0 0 0 0 -1 2129984 0\n"
     impostor = "2 (kthreadd) S 1 2 2 0 -1 4194560 0\n"
     (process_2, root_and_mount_point, expected) = each(
       (impostor, "/srv/locks /locks", "uncertain a.pid"),
-      (impostor, "/ /locks", "dead a.pid"),
-      (impostor, "/containers/7 /", "dead a.pid"),
+      (impostor, "/ /locks", "uncertain a.pid"),
+      (impostor, "/containers/7 /", "uncertain a.pid"),
       (kernel_thread, "/srv/locks /locks", "dead a.pid"),
     )
 
@@ -146,6 +146,20 @@ test "a container that's lent the whole of /run/lock leaves the host's locks" wi
     write_file("locks/a.pid", "7\n")
     expect run_command("clear rules locks").exit_code == 0
     expect read_file("locks/a.pid") == "7\n"
+  })
+}
+
+test "where /proc hides processes, one in a container may have the number" with scenarios {
+  on_machine(() => {
+    write_file("locks/a.pid", "7\n")
+    if each(true, false) {
+      scenarios.remove_file("/proc/2/stat")
+    } else {
+      main_host().edit_disk(disk => disk.denied = ["/proc/2/stat"])
+    }
+
+    expect verdicts() == ["uncertain a.pid"]
+    expect verdicts("--container-only") == ["dead a.pid"]
   })
 }
 

@@ -15,12 +15,7 @@ const local_file_systems: List<Text> = [
 
 pub data Device { major: Int, minor: Int }
 
-pub data Mount {
-  id: Int,
-  device: Device,
-  file_system: Text,
-  is_volume: Bool,  // It's a folder from another mount, as one that's lent to a container is.
-}
+pub data Mount { id: Int, device: Device, file_system: Text }
 
 // Splits a file's device number as makedev(3) joins it.
 pub fn Device.of(number: Int) -> Device {
@@ -67,13 +62,12 @@ pub fn mounts(mountinfo: [u8]) -> List<Mount> { mountinfo.split('\n').filter_map
 
 fn parse_mount(line: [u8]) -> Mount? {
   (details, source) = line.cut_bytes(" - ")
-  [id, _, numbers, root, mount_point, ..] = details.words().list() else return none
+  [id, _, numbers, ..] = details.words().list() else return none
   (major, minor) = numbers.cut(':')
   Mount {
     id: try id.parse_digits(10),
     device: Device { major: try major.parse_digits(10), minor: try (try minor).parse_digits(10) },
     file_system: (try (try source).words().first()).utf8_lossy(),
-    is_volume: root != "/".bytes and mount_point != "/".bytes,
   }
 }
 

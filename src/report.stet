@@ -82,7 +82,7 @@ fn lock_facts(case: Case) -> List<Text> {
 fn process_facts(evidence: Evidence) -> List<Text> {
   :signed(signature) = evidence.contents else return []
   pid = signature.pid else return []
-  place = if evidence.machine.sees_all_processes { "on this machine" } else { "in this container" }
+  place = if evidence.machine.sees_all_processes { "on this machine" } else { "in sight" }
   if evidence.suspects.is_empty() { return ["no process {place} has the number {pid}"] }
   evidence.suspects.map(suspect => process_fact(pid, suspect, evidence.machine.boot))
 }

@@ -14,6 +14,7 @@ const rules = """
 pub const files: [(Str, [u8])] = [
   ("rules", rules),
   ("locks/notes.txt", "This isn't a lock."),
+  ("/proc/2/stat", "2 (kthreadd) S 0 0 0 0 -1 2129984 0\n"),
   ("/proc/locks", ""),
   ("/proc/self/status", "NSpid:\t99\n"),
   ("/proc/self/mountinfo", "1 0 0:1 / / rw - ext4 /dev/vda rw\n"),

@@ -30,7 +30,7 @@ pub data Machine {
   boot: Moment,                     // by the clock as it reads now
   earliest_boot: Moment,            // by the clock as it read before it was set forward, if it was
   has_local_disk: Bool,             // whether the lock's folder is on a disk of this machine's own
-  sees_all_processes: Bool = true,  // false in a container that shares the folder with others
+  sees_all_processes: Bool = true,  // false in a container, or if /proc hides some
 } where earliest_boot <= boot
 
 pub data Evidence {
@@ -57,7 +57,7 @@ pub table Reason | verdict: Verdict | explanation: Str {
   being_written  | :uncertain       | "a process has it open for writing"
   empty          | :uncertain       | "it's empty, and may still be getting written"
   no_process     | :uncertain       | "it names no process, and no reboot rules its owner out"
-  out_of_sight   | :uncertain       | "its process may be outside this container"
+  out_of_sight   | :uncertain       | "its process may be hidden, or outside this container"
   possible_owner | :uncertain       | "a process has its number, and may or may not be its owner"
 }
 
