@@ -64,6 +64,16 @@ test "a year's wait condemns nothing" with scenarios {
   })
 }
 
+test "a /proc that was mounted after the clock was set doesn't show a reboot" with scenarios {
+  on_machine(() => {
+    start_process(7)
+    write_file("locks/a.pid", "7\n")
+    move_clock(24h)
+    scene.mount_private_proc()
+    expect verdicts() == ["uncertain a.pid"]
+  })
+}
+
 test "checking tries no change to the disk, whatever it finds" with scenarios {
   on_machine(() => {
     start_process(7)

@@ -14,6 +14,7 @@ const rules = """
 pub const files: [(Str, [u8])] = [
   ("rules", rules),
   ("locks/notes.txt", "This isn't a lock."),
+  ("/proc/1/mountinfo", "2 1 0:1 / /proc rw - proc proc rw\n"),
   ("/proc/2/stat", "2 (kthreadd) S 0 0 0 0 -1 2129984 0\n"),
   ("/proc/locks", ""),
   ("/proc/self/status", "NSpid:\t99\n"),
@@ -38,6 +39,12 @@ pub fn reboot() {
   for (path, contents) in files {
     if path.starts_with("/proc/") { write_file(path, contents) }
   }
+}
+
+// Gives the judge a new /proc of its own, as systemd does for a hardened service.
+pub fn mount_private_proc() {
+  write_file("/proc/1/mountinfo", "2 1 0:24 / /proc rw - proc proc rw\n")
+  main_host().run_function(() => file_details.chmod("/proc", 0o755))  // This renews its time.
 }
 
 pub fn make_link(name: Str, target: Str) {
