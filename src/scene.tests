@@ -41,10 +41,13 @@ pub fn reboot() {
   }
 }
 
+// A newly mounted /proc bears the present time.
+pub fn mount_proc() { main_host().run_function(() => file_details.chmod("/proc", 0o755)) }
+
 // Gives the judge a new /proc of its own, as systemd does for a hardened service.
 pub fn mount_private_proc() {
   write_file("/proc/1/mountinfo", "2 1 0:24 / /proc rw - proc proc rw\n")
-  main_host().run_function(() => file_details.chmod("/proc", 0o755))  // This renews its time.
+  mount_proc()
 }
 
 pub fn make_link(name: Str, target: Str) {
