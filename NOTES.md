@@ -6,7 +6,7 @@
   the disk is exported to other machines. Nothing in such a lock could show that, so applications
   that share a folder in that way need a `{host}`.
 - **Which folders does a container share?** A judge in a container can't see the processes outside.
-  Any folder may be shared with them, even its root, so a missing process condemns nothing there
+  Any folder may be shared with them, even its root, so nothing is ruled dead there
   without `--container-only`. The same goes for a /proc that hides other users' processes.
 - **How far can the clock be trusted?** A reboot or a reused number is shown by comparing times.
   A clock that has been set forward since boot is detected and allowed for, and there's a margin
@@ -48,6 +48,8 @@
   that can't be listed, another disk mounted in it, over 10,000 entries or over 32 levels.
 - After the clock has been set forward since the boot, a lock has to be older by that much more. On
   a machine that boots in 1970, only a process that has ended can condemn a lock.
+- A judge whose /proc isn't the first process's, as in a hardened service or a chroot, can't see
+  whether the clock was set. There too, only a process that has ended can condemn a lock.
 - Host names are compared whole, ignoring case, so `db1` isn't `db1.example`. On a network disk,
   `localhost` names no host.
 - A disk is local only if its file system is a known local kind. Any other counts as a network disk.

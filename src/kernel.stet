@@ -1,7 +1,7 @@
 // Asks Linux about this machine: when it booted, what's running, and which files are locked.
 import file_details
 import io
-import unix { FileInfo, Process }
+import unix { FileInfo, Metadata, Process }
 import ./procfs { Mount }
 import ./verdict { Machine, Pid, ProcessState, Suspect }
 
@@ -39,12 +39,17 @@ pub fn describe_machine(mount: Mount?, is_container_only: Bool = false) -> Machi
 
   :ok(host) = Process.host_name() else fail Unavailable.host_name
   boot = Clock.now() - Duration.from_ms(Process.read_clock(:since_boot) / 1_000_000)
+  sees_all_processes = not is_in_container() or is_container_only
+
+  // A /proc knows nothing of the clock before it was mounted, when processes outside its container
+  // or its service were already running.
+  knows_clock = sees_all_processes and has_original_proc()
   Machine {
     host,
     boot,
-    earliest_boot: min(boot, boot_by_first_clock()),
+    earliest_boot: if knows_clock { min(boot, boot_by_first_clock()) } else { none },
     has_local_disk: mount?.is_local() else false,
-    sees_all_processes: not is_in_container() or is_container_only,
+    sees_all_processes,
   }
 }
 
@@ -59,12 +64,27 @@ fn is_in_container() -> Bool {
   not procfs.is_kernel_thread(stat)
 }
 
+fn proc_metadata() -> Metadata {
+  file_details.metadata("/proc", true) else fail io.error("/proc", :missing)
+}
+
+// Whether our /proc is the one that the first process mounted. Each new one has its own device.
+fn has_original_proc() -> Bool {
+  mountinfo = io.read("/proc/1/mountinfo") catch io.Error { reason: :missing | :denied, .. } {
+    return false
+  }
+
+  mounts = procfs.mounts(mountinfo)
+  original = mounts.first_where(mount => mount.path == "/proc") else return false
+  original.device == procfs.Device.of(proc_metadata().device)
+}
+
 // Linux works out the boot time from the present one, so setting the clock forward makes the boot
 // and every process's start look later, and live locks look stale. But /proc keeps the time that
-// the clock showed when it was mounted, which is just after the first process started.
+// the clock showed when it was mounted. That's after the first process started, by as long as the
+// kernel took to set itself up, which the margin has to cover.
 fn boot_by_first_clock() -> Moment {
-  metadata = file_details.metadata("/proc", true) else fail io.error("/proc", :missing)
-  mounted = metadata.changed.moment()
+  mounted = proc_metadata().changed.moment()
   if state_of(1) is some(:running(started)) { mounted - started } else { mounted }
 }
 

@@ -59,10 +59,17 @@ test "a clock that was set forward after the boot is noticed" {
   // The clock was a day slow when the first process mounted /proc, 3 s after the boot.
   Fs.time = (boot - 24h + 3s).micros() * 1000
   add_process(1, 300, "1")
+  io.save("/proc/1/mountinfo", "2 1 0:1 / /proc rw - proc proc rw\n")
+  io.make_folders("/proc/2")
+  io.save("/proc/2/stat", "2 (kthreadd) S 0 0 0 0 -1 2129984 0\n")
   _ = tasks.sleep(1h)
   machine = describe_machine(none)
   expect machine.boot.round_down(1s) == boot
-  expect machine.earliest_boot.round_down(1s) == boot - 24h
+  expect machine.earliest_boot?.round_down(1s) == boot - 24h
+
+  // A chroot's /proc is among the first process's mounts too, but was mounted later.
+  io.save("/proc/1/mountinfo", "2 1 0:24 / /proc rw - proc\n3 1 0:1 / /jail/proc rw - proc\n")
+  expect describe_machine(none).earliest_boot is none
 }
 
 test "a disk is local only if its mount is listed and says so" {

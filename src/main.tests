@@ -159,6 +159,16 @@ test "a container that's lent the whole of /run/lock leaves the host's locks" wi
   })
 }
 
+test "a container that has a folder to itself can go by its own clock" with scenarios {
+  on_machine(() => {
+    make_directory("a.mutex")
+    reboot()
+    start_process(2)
+    expect verdicts() == ["uncertain a.mutex"]
+    expect verdicts("--container-only") == ["dead a.mutex"]
+  })
+}
+
 test "where /proc hides processes, one in a container may have the number" with scenarios {
   on_machine(() => {
     write_file("locks/a.pid", "7\n")

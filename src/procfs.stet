@@ -15,7 +15,7 @@ const local_file_systems: List<Text> = [
 
 pub data Device { major: Int, minor: Int }
 
-pub data Mount { id: Int, device: Device, file_system: Text }
+pub data Mount { id: Int, device: Device, path: Text, file_system: Text }
 
 // Splits a file's device number as makedev(3) joins it.
 pub fn Device.of(number: Int) -> Device {
@@ -62,11 +62,12 @@ pub fn mounts(mountinfo: [u8]) -> List<Mount> { mountinfo.split('\n').filter_map
 
 fn parse_mount(line: [u8]) -> Mount? {
   (details, source) = line.cut_bytes(" - ")
-  [id, _, numbers, ..] = details.words().list() else return none
+  [id, _, numbers, _, path, ..] = details.words().list() else return none
   (major, minor) = numbers.cut(':')
   Mount {
     id: try id.parse_digits(10),
     device: Device { major: try major.parse_digits(10), minor: try (try minor).parse_digits(10) },
+    path: path.utf8_lossy(),
     file_system: (try (try source).words().first()).utf8_lossy(),
   }
 }

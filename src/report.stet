@@ -104,9 +104,11 @@ fn machine_facts(case: Case) -> List<Text> {
     "times within {case.margin} of each other count as a tie",
   ]
 
-  jump = machine.boot - machine.earliest_boot
-  if jump >= 1s {
-    facts.push("the clock has been set forward by {jump.seconds()}s since the boot")
+  match machine.earliest_boot.map(earliest => machine.boot - earliest) {
+    none => facts.push("whether the clock has been set forward since the boot can't be seen here")
+    some(jump) => if jump >= 1s {
+      facts.push("the clock has been set forward by {jump.seconds()}s since the boot")
+    }
   }
 
   facts

@@ -42,7 +42,9 @@ pub fn reboot() {
 }
 
 // A newly mounted /proc bears the present time.
-pub fn mount_proc() { main_host().run_function(() => file_details.chmod("/proc", 0o755)) }
+pub fn mount_proc() {
+  main_host().run_function(() => file_details.chmod("/proc", 0o755))
+}
 
 // Gives the judge a new /proc of its own, as systemd does for a hardened service.
 pub fn mount_private_proc() {

@@ -28,10 +28,10 @@ pub data Suspect { state: ProcessState, is_in_container: Bool = false }
 pub data Machine {
   host: Text,
   boot: Moment,                     // by the clock as it reads now
-  earliest_boot: Moment,            // by the clock as it read before it was set forward, if it was
+  earliest_boot: Moment?,           // by the clock before it was set forward, if that can be known
   has_local_disk: Bool,             // whether the lock's folder is on a disk of this machine's own
   sees_all_processes: Bool = true,  // false in a container, or if /proc hides some
-} where earliest_boot <= boot
+} where (earliest_boot else boot) <= boot
 
 pub data Evidence {
   machine: Machine,
@@ -82,14 +82,18 @@ spec fn is_older_than(evidence: Evidence, event: Moment, margin: Duration) -> Bo
     }
 }
 
+// That's so of the time when the machine had been up for `uptime`, however its clock was set later.
+spec fn is_from_before(evidence: Evidence, uptime: Duration, margin: Duration) -> Bool {
+  evidence.machine.earliest_boot is some(boot) and is_older_than(evidence, boot + uptime, margin)
+}
+
 // The lock names a process, and whatever has that number now is a zombie or started later.
 spec fn has_lost_its_process(evidence: Evidence, margin: Duration) -> Bool {
   evidence.contents is :signed(Signature { pid: some(_), .. })
     and evidence.machine.sees_all_processes
     and every suspect in evidence.suspects {
       match suspect.state {
-        :running(started) =>
-          is_older_than(evidence, evidence.machine.earliest_boot + started, margin)
+        :running(started) => is_from_before(evidence, started, margin)
         :zombie => true
         :hidden => false
       }
@@ -100,8 +104,7 @@ pub spec fn is_provably_gone(evidence: Evidence, margin: Duration) -> Bool {
   is_from_here(evidence)
     and not evidence.has_kernel_lock
     and not evidence.is_open_for_writing
-    and (is_older_than(evidence, evidence.machine.earliest_boot, margin)
-      or has_lost_its_process(evidence, margin))
+    and (is_from_before(evidence, 0s, margin) or has_lost_its_process(evidence, margin))
 }
 
 // The lock was written no earlier than `event`, as nearly as a file's times can show. A
@@ -152,15 +155,23 @@ pub fn judge(evidence: Evidence, margin: Margin) -> Reason {
   // However old it is, a lock isn't taken from a process that was running when it was touched.
   claim every suspect in evidence.suspects {
     if suspect.state is :running(started)
-        and evidence.machine.earliest_boot + started <= evidence.changed + margin {
+        and evidence.machine.earliest_boot is some(boot)
+        and boot + started <= evidence.changed + margin {
       result.verdict != :dead
     }
   }
 
   // A lock that names no process, as an empty one can't, is safe if it was touched since the boot.
   claim if evidence.contents is not :signed(Signature { pid: some(_), .. })
-      and evidence.machine.earliest_boot <= evidence.changed + margin {
+      and evidence.machine.earliest_boot is some(boot)
+      and boot <= evidence.changed + margin {
     result.verdict != :dead
+  }
+
+  // If the clock may have been set unseen, only a process that has ended condemns a lock.
+  claim if evidence.machine.earliest_boot is none and result.verdict == :dead {
+    evidence.contents is :signed(Signature { pid: some(_), .. })
+      and every suspect in evidence.suspects { suspect.state is :zombie }
   }
 
   // Nothing is taken from a process that is writing it or holds a kernel lock on it.
@@ -203,9 +214,11 @@ fn Evidence.written(self) -> Moment { max(@modified, @stated_time() else @modifi
 
 // Whether the lock was surely last touched before the machine had been up for that long.
 fn Evidence.predates(self, uptime: SinceBoot, margin: Margin) -> Bool {
+  boot = @machine.earliest_boot else return false
+
   // A network disk's times come from its server's clock, so there the lock has to state one too.
   has_own_time = @machine.has_local_disk or @stated_time() is not none
-  has_own_time and max(@written(), @changed) + margin < @machine.earliest_boot + uptime
+  has_own_time and max(@written(), @changed) + margin < boot + uptime
 }
 
 fn Evidence.is_owner(self, suspect: Suspect) -> Bool {

@@ -21,9 +21,9 @@ echo "$child.pid file {pid}" > rules
 lockjudge check rules locks --json --margin 1h > report
 expect_reason $child.pid possible_owner
 
-# Where the clock has been set forward since the boot, a few seconds prove nothing.
+# Where the clock may have been set forward since the boot, a few seconds prove nothing.
 if grep -q 'set forward' report; then
-  echo "this machine's clock has been set forward since it booted" > "$SKIP_FILE"
+  echo "this machine's clock may have been set forward since it booted" > "$SKIP_FILE"
   exit 0
 fi
 
