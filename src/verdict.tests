@@ -101,6 +101,18 @@ test "on a network disk, a lock needs its own host and time" {
   expect nameless.reason() == :unknown_host
 }
 
+// A lock on a network disk that names `host`, as does the machine that judges it.
+fn lock_of_namesake(host: Str) -> Evidence {
+  Evidence {
+    ..lock_at(1h, Signature { pid: 700, host }),
+    machine: Machine { ..on_network_disk, host },
+  }
+}
+
+test "two machines that were never named don't clear each other's locks" {
+  expect lock_of_namesake("localhost.localdomain").reason() == :unknown_host
+}
+
 test "an empty lock is dead only if its writer was here, before the boot" {
   expect Evidence { ..lock_at(1h), contents: :empty(false) }.reason() == :empty
   expect Evidence { ..lock_at(-1h), contents: :empty(true) }.reason() == :empty
