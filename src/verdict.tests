@@ -113,6 +113,20 @@ test "two machines that were never named don't clear each other's locks" {
   expect lock_of_namesake("localhost.localdomain").reason() == :unknown_host
 }
 
+test "on a network disk, no spelling of a loopback name identifies a host" {
+  name = each("localhost", "LocalHost", "localhost4", "localhost6", "ip6-localhost")
+  lock = lock_of_namesake(name + each("", ".", ".localdomain", ".localdomain6", ".example.com"))
+  expect lock.reason() == :unknown_host
+
+  machine = Machine { ..lock.machine, has_local_disk: true }
+  expect Evidence { ..lock, machine }.reason() == :process_gone
+}
+
+test "a name that only resembles a loopback name identifies its host" {
+  host = each("db1", "db1.localdomain", "localhosting", "my-localhost")
+  expect lock_of_namesake(host).reason() == :process_gone
+}
+
 test "an empty lock is dead only if its writer was here, before the boot" {
   expect Evidence { ..lock_at(1h), contents: :empty(false) }.reason() == :empty
   expect Evidence { ..lock_at(-1h), contents: :empty(true) }.reason() == :empty
