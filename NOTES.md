@@ -51,7 +51,7 @@
 - A judge whose /proc isn't the first process's, as in a hardened service or a chroot, can't see
   whether the clock was set. There too, only a process that has ended can condemn a lock.
 - Host names are compared whole, ignoring case, so `db1` isn't `db1.example`. On a network disk,
-  `localhost` names no host.
+  `localhost`, `localhost4`, `localhost6` and `ip6-localhost` name no host, whatever domain follows.
 - A disk is local only if its file system is a known local kind. Any other counts as a network disk.
   File times there come from another clock, so they condemn a lock only if its own `{time}` agrees.
 - A lock is empty if it has only blanks, or is a directory that lacks its file. It's dead only if it

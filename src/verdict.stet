@@ -12,6 +12,11 @@ const file_time_step = 2s
 // How much earlier than a boot or a process's start a lock has to be, for the order to be sure.
 pub type Margin = Duration where it >= file_time_step, "must be at least 2s"
 
+// Any number of machines go by these names, with or without a domain.
+const loopback_names: List<Text> = ["localhost", "localhost4", "localhost6", "ip6-localhost"]
+
+fn is_loopback(host: Str) -> Bool { loopback_names.has(host.cut('.').0.lower_ascii()) }
+
 // What a lock says about its owner.
 pub data Signature { pid: Pid? = none, host: Text? = none, time: Moment? = none }
 
@@ -66,7 +71,7 @@ spec fn is_from_here(evidence: Evidence) -> Bool {
   machine = evidence.machine
   match evidence.contents {
     :signed(Signature { host: some(host), .. }) => host.lower_ascii() == machine.host.lower_ascii()
-      and (machine.has_local_disk or host.lower_ascii() != "localhost")
+      and (machine.has_local_disk or not is_loopback(host))
     :signed(_) | :empty(false) => machine.has_local_disk
     :empty(true) | :unrecognized => false
   }
@@ -199,9 +204,7 @@ fn Evidence.doubt_about_origin(self) -> Reason? {
     :signed(signature) => {
       host = signature.host else return if is_private { none } else { :unknown_host }
       if host.lower_ascii() != @machine.host.lower_ascii() { return :other_host }
-
-      // Any number of machines go by this name.
-      if not is_private and host.lower_ascii() == "localhost" { :unknown_host } else { none }
+      if not is_private and is_loopback(host) { :unknown_host } else { none }
     }
   }
 }
