@@ -183,6 +183,14 @@ test "where /proc hides processes, one in a container may have the number" with 
   })
 }
 
+test "a half-written number condemns nothing, even if its writer can't be seen" with scenarios {
+  on_machine(() => {
+    start_process(812)
+    scene.write_foreign_file("a.pid", "81")
+    expect verdicts() == ["uncertain a.pid"]
+  })
+}
+
 test "a lock of the wrong kind is uncertain, even after a reboot" with scenarios {
   on_machine(() => {
     make_link("a.pid", "7")

@@ -63,6 +63,17 @@ pub fn make_directory(name: Str) {
   main_host().run_function(() => io.make_folders("locks/{name}"))
 }
 
+// Makes a file that belongs to another user, so that Linux won't say whether it has a writer.
+pub fn write_foreign_file(name: Str, contents: [u8]) {
+  write_file("locks/{name}", contents)
+  main_host().edit_disk(disk => disk.user = 0)
+  main_host().run_function(() => {
+    file_details.set_metadata(io.Folder.open_to_edit("locks"), name, user: 1234)
+  })
+
+  main_host().edit_disk(disk => disk.user = 1000)
+}
+
 pub fn inode_of(path: Path) -> Int {
   main_host().run_function(() => io.stat(path))?.inode else panic("there's no such file")
 }
