@@ -191,6 +191,48 @@ test "a half-written number condemns nothing, even if its writer can't be seen" 
   })
 }
 
+test "no part of a held lock is dead, however much an unseen writer has written" with scenarios {
+  on_machine(() => {
+    (template, whole) = each(
+      (`{pid}`, "  812\n"),
+      (`{pid} {*}`, "812\n/var\n"),
+      (`{*} {pid}`, "job 7 812\n"),
+      (`{pid}@{host}`, "9@server2\n"),
+      (`[{pid}]`, "[812]"),
+    )
+
+    write_file("rules", "a file {template}\na directory/pid {template}\n")
+    start_process(812)
+    path = each("a", "a/pid")
+    for size in 0..=whole.size {
+      scene.write_foreign_file(path, whole.bytes[..size])
+      expect verdicts() is ["live a" | "uncertain a"]
+    }
+  })
+}
+
+test "a writer that can't be ruled out saves only a lock that may be unfinished" with scenarios {
+  on_machine(() => {
+    write_file("rules", "*.pid file \{pid}\n*.json file [\{pid}]\n")
+    write_file("locks/empty.pid", "")
+    write_file("locks/old.pid", "8")
+    reboot()
+    write_file("locks/line.pid", "8\n")
+    write_file("locks/list.json", "[8]")
+    write_file("locks/new.pid", "8")
+    expect verdicts().all(line => line.starts_with("dead"))
+
+    main_host().edit_disk(disk => disk.file_system = 0x6969)  // NFS, which grants no leases.
+    expect verdicts() == [
+      "uncertain empty.pid",
+      "dead line.pid",
+      "dead list.json",
+      "uncertain new.pid",
+      "dead old.pid",
+    ]
+  })
+}
+
 test "a lock of the wrong kind is uncertain, even after a reboot" with scenarios {
   on_machine(() => {
     make_link("a.pid", "7")
