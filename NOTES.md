@@ -61,8 +61,9 @@
 - A process that /proc hides, or that has the number only inside a container, makes a lock
   uncertain, and never live.
 - Linux says whether a file is open for writing only to its owner or root, and on a local disk.
-  Otherwise the lock is judged without that evidence. A writer is looked for, and so reported, only
-  if the lock would otherwise be dead.
+  Otherwise an empty lock is uncertain, and one that ends in its number, host or time with no line
+  break is dead only if it predates the boot. Any other is judged without that evidence. A writer is
+  looked for, and so reported, only if the lock would otherwise be dead.
 - A lock that looks dead, but changes before the search for a writer or before its move, stays and
   is reported as uncertain.
 - Reading a lock may update its access time, as any reader does.

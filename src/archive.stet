@@ -176,7 +176,7 @@ fn Archive.move_if_unchanged(self, lock: Lock, pending: io.Folder) -> Bool {
   claim before io.Folder.rename(folder, from, _, _, _) {
     folder == @locks
       and from == lock.name
-      and last snapshot.look_again(folder, from, lock.snapshot) returned :idle
+      and last snapshot.look_again(folder, from, lock.snapshot) returned :idle(_)
       and last snapshot.of(folder, from, _) returned seen
       and seen == lock.snapshot
       and last kernel.locked_inodes returned inodes
@@ -202,7 +202,7 @@ fn Archive.move_if_unchanged(self, lock: Lock, pending: io.Folder) -> Bool {
 fn Archive.is_unchanged(self, lock: Lock) -> Bool {
   // Reading the kernel's locks takes milliseconds, so the look at the lock itself comes last.
   not lock.snapshot.is_among(kernel.locked_inodes(@mount))
-    and snapshot.look_again(@locks, lock.name, lock.snapshot) is :idle
+    and snapshot.look_again(@locks, lock.name, lock.snapshot) is :idle(_)
 }
 
 // An application takes no turns, so it may have replaced its lock, or opened it, between the last
@@ -211,7 +211,7 @@ fn Archive.settle(edit self, pending: io.Folder, name: Str, judged: Fingerprint)
   claim if succeeds and result is :set_aside(_) {
     last snapshot.of(pending, "lock", _) returned some(moved)
       and moved.fingerprint == judged
-      and last snapshot.look_again(pending, "lock", _) returned :idle
+      and last snapshot.look_again(pending, "lock", _) returned :idle(_)
       and last kernel.locked_inodes returned inodes
       and every part in judged.parts { not inodes.has(part.inode) }
   }
@@ -245,7 +245,7 @@ fn Archive.settle(edit self, pending: io.Folder, name: Str, judged: Fingerprint)
 fn Archive.holds_judged_lock(self, pending: io.Folder, judged: Fingerprint) -> Bool {
   moved = snapshot.of(pending, "lock", judged.owner_file) else return false
   moved.fingerprint == judged
-    and snapshot.look_again(pending, "lock", moved) is :idle
+    and snapshot.look_again(pending, "lock", moved) is :idle(_)
     and not moved.is_among(kernel.locked_inodes(@mount))
 }
 

@@ -222,7 +222,7 @@ test "a writer that can't be ruled out saves only a lock that may be unfinished"
     write_file("locks/new.pid", "8")
     expect verdicts().all(line => line.starts_with("dead"))
 
-    main_host().edit_disk(disk => disk.file_system = 0x6969)  // NFS, which grants no leases.
+    main_host().edit_disk(disk => disk.user = 1000)
     expect verdicts() == [
       "uncertain empty.pid",
       "dead line.pid",

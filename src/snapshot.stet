@@ -29,7 +29,9 @@ pub data Fingerprint {
 pub data Snapshot { fingerprint: Fingerprint, changed: FileTime }
 
 pub type SecondLook =
-  | idle  // It's just as it was, and nobody is seen to have it open for writing.
+  // It's just as it was, and nobody is seen to have it open for writing. That's sure only for this
+  // user's own files on a local disk, or for anyone's if this is root.
+  | idle(is_sure: Bool)
   | being_written
   | changed
 
@@ -65,9 +67,11 @@ spec fn path_of(lock: Str, name: Str) -> [u8] {
   if name.is_empty() { lock.bytes } else { lock.bytes + "/".bytes + name.bytes }
 }
 
-spec fn has_no_known_writer(folder: io.Folder, lock: Str, part: Part) -> Bool {
+spec fn has_no_known_writer(folder: io.Folder, lock: Str, part: Part, is_sure: Bool) -> Bool {
   part.kind is not :file or any io.Folder.is_open_for_writing(asked, path) returned answer {
-    asked == folder and path.bytes == path_of(lock, part.name) and answer != true
+    asked == folder
+      and path.bytes == path_of(lock, part.name)
+      and (answer == false or (answer is none and not is_sure))
   }
 }
 
@@ -76,10 +80,10 @@ spec fn has_no_known_writer(folder: io.Folder, lock: Str, part: Part) -> Bool {
 // all other evidence condemns, and it first makes sure that no other has taken that one's place.
 pub fn look_again(folder: io.Folder, name: Str, seen: Snapshot) -> SecondLook {
   // An idle lock is unchanged, and Linux was asked about each of its files and saw no writer.
-  claim if succeeds and result is :idle {
+  claim if succeeds and result is :idle(is_sure) {
     last of(folder, name, _) returned some(now)
       and now == seen
-      and every part in seen.fingerprint.parts { has_no_known_writer(folder, name, part) }
+      and every part in seen.fingerprint.parts { has_no_known_writer(folder, name, part, is_sure) }
   }
 
   // A lock that has been seen to replace the judged one isn't leased.
@@ -88,16 +92,20 @@ pub fn look_again(folder: io.Folder, name: Str, seen: Snapshot) -> SecondLook {
   }
 
   if list_parts(folder, name) != (seen.fingerprint.parts, seen.changed) { return :changed }
+  var is_sure = true
   for at, part in seen.fingerprint.parts {
-    invariant every done in seen.fingerprint.parts[..at] { has_no_known_writer(folder, name, done) }
-
-    if part.kind is :file and folder.is_open_for_writing(path_in(name, part.name)) == true {
-      return :being_written
+    invariant every done in seen.fingerprint.parts[..at] {
+      has_no_known_writer(folder, name, done, is_sure)
     }
+
+    if part.kind is not :file { continue }
+    has_writer = folder.is_open_for_writing(path_in(name, part.name))
+    if has_writer == true { return :being_written }
+    if has_writer is none { is_sure = false }
   }
 
   // The read comes last, so that a writer who has just finished isn't missed.
-  if of(folder, name, seen.fingerprint.owner_file) == seen { :idle } else { :changed }
+  if of(folder, name, seen.fingerprint.owner_file) == seen { :idle(is_sure) } else { :changed }
 }
 
 spec fn was_examined(folder: io.Folder, lock: Str, entry: Text) -> Bool {

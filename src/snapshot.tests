@@ -59,7 +59,7 @@ test "a second look finds a writer at any depth, or a change" {
   folder.make_folders("lock/a/b")
   folder.save(path, "1")
   seen = look(folder, "lock")
-  expect look_again(folder, "lock", seen) == :idle
+  expect look_again(folder, "lock", seen) == :idle(true)
 
   file = folder.open_to_write(path)
   expect look_again(folder, "lock", seen) == :being_written

@@ -10,7 +10,7 @@ import ./verdict { Contents, Evidence, Machine, Margin, Reason, Signature, judge
 // What the administrator has said about the locks.
 pub data Terms { rules: List<Rule>, margin: Margin, is_container_only: Bool }
 
-pub data Lock { name: Text, rule: Text, snapshot: Snapshot, contents: Contents }
+pub data Lock { name: Text, rule: Text, snapshot: Snapshot, contents: Contents, could_go_on: Bool }
 
 pub type Case {
   pub readonly lock: Lock,
@@ -37,12 +37,15 @@ spec fn describes(evidence: Evidence, lock: Lock) -> Bool {
 spec fn was_read(folder: io.Folder, lock: Lock) -> Bool {
   snapshot.of(folder, lock.name, _) returned some(lock.snapshot)
     and any rules.find(_, name, _) returned some(rule) {
-      name == lock.name and interpret(lock.snapshot, rule.shape) returned lock.contents
+      name == lock.name
+        and interpret(lock.snapshot, rule.shape) returned lock.contents
+        and could_go_on(lock.snapshot, rule.shape) returned lock.could_go_on
     }
 }
 
 // The rest of the evidence is what the kernel said of this lock's inodes and of the number in it.
-// If it's dead, it was then seen again, unchanged and with no writer.
+// If it's dead, it was then seen again, unchanged and with no writer, and any doubt about that was
+// weighed.
 pub spec fn was_gathered(folder: io.Folder, case: Case) -> Bool {
   evidence = case.evidence
   was_read(folder, case.lock)
@@ -57,7 +60,9 @@ pub spec fn was_gathered(folder: io.Folder, case: Case) -> Bool {
       else => evidence.suspects.is_empty()
     }
     and if case.reason.verdict == :dead {
-      snapshot.look_again(folder, case.lock.name, case.lock.snapshot) returned :idle
+      snapshot.look_again(folder, case.lock.name, case.lock.snapshot) returned :idle(true)
+        or (snapshot.look_again(folder, case.lock.name, case.lock.snapshot) returned :idle(false)
+          and evidence.may_be_unfinished == case.lock.could_go_on)
     }
 }
 
@@ -159,7 +164,7 @@ fn weigh(folder: io.Folder, lock: Lock, take evidence: Evidence, margin: Margin)
 
   if judge(evidence, margin).verdict == :dead {
     match snapshot.look_again(folder, lock.name, lock.snapshot) {
-      :idle => {}
+      :idle(is_sure) => evidence.may_be_unfinished = lock.could_go_on and not is_sure
       :being_written => evidence.is_open_for_writing = true
       :changed => return none
     }
@@ -177,7 +182,23 @@ fn read_lock(folder: io.Folder, name: Str, all_rules: [Rule]) -> Lock? {
 
   seen = try snapshot.of(folder, name, owner_file)
   rule = rules.find(all_rules, name, seen.kind()) else panic("a rule was found for this name")
-  Lock { name, rule: rule.text, snapshot: seen, contents: interpret(seen, rule.shape) }
+  Lock {
+    name,
+    rule: rule.text,
+    snapshot: seen,
+    contents: interpret(seen, rule.shape),
+    could_go_on: could_go_on(seen, rule.shape),
+  }
+}
+
+// Whether a writer could have more to add about the lock's owner.
+fn could_go_on(seen: Snapshot, shape: Shape) -> Bool {
+  bytes = seen.fingerprint.contents else return false
+  match shape {
+    :file(template) | :directory(_, template) =>
+      bytes.trim().is_empty() or template.could_go_on(bytes)
+    :bare(_) | :link(_) => false
+  }
 }
 
 fn interpret(seen: Snapshot, shape: Shape) -> Contents {

@@ -56,6 +56,11 @@ fn first_piece(text: [u8]) -> (Piece, Size) {
 
 pub fn Template.names_host(self) -> Bool { @pieces.has(:field(:host)) }
 
+// Whether contents that fit could be just the start of another owner's, as 81 is of 812.
+pub fn Template.could_go_on(self, contents: [u8]) -> Bool {
+  @pieces.last() is some(:field(:pid | :host | :time)) and not contents.ends_with("\n")
+}
+
 // Returns what a lock says. It's none unless the contents fit the template in exactly one way,
 // since a guess at the process number could condemn a live lock.
 pub fn Template.read(self, contents: [u8]) -> Signature? {

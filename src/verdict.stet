@@ -45,6 +45,7 @@ pub data Evidence {
   changed: Moment,  // Unlike `modified`, no program can set this back.
   has_kernel_lock: Bool = false,
   is_open_for_writing: Bool = false,
+  may_be_unfinished: Bool = false,  // It could go on, and Linux won't say if it has a writer.
   suspects: List<Suspect> = [],
 }
 
@@ -61,6 +62,7 @@ pub table Reason | verdict: Verdict | explanation: Str {
   unrecognized   | :uncertain       | "it isn't what its rule describes"
   being_written  | :uncertain       | "a process has it open for writing"
   empty          | :uncertain       | "it's empty, and may still be getting written"
+  unfinished     | :uncertain       | "it may be half written, and a writer can't be ruled out"
   no_process     | :uncertain       | "it names no process, and no reboot rules its owner out"
   out_of_sight   | :uncertain       | "its process may be hidden, or outside this container"
   possible_owner | :uncertain       | "a process has its number, and may or may not be its owner"
@@ -95,6 +97,7 @@ spec fn is_from_before(evidence: Evidence, uptime: Duration, margin: Duration) -
 // The lock names a process, and whatever has that number now is a zombie or started later.
 spec fn has_lost_its_process(evidence: Evidence, margin: Duration) -> Bool {
   evidence.contents is :signed(Signature { pid: some(_), .. })
+    and not evidence.may_be_unfinished
     and evidence.machine.sees_all_processes
     and every suspect in evidence.suspects {
       match suspect.state {
@@ -109,6 +112,7 @@ pub spec fn is_provably_gone(evidence: Evidence, margin: Duration) -> Bool {
   is_from_here(evidence)
     and not evidence.has_kernel_lock
     and not evidence.is_open_for_writing
+    and not (evidence.may_be_unfinished and evidence.contents is :empty(_))
     and (is_from_before(evidence, 0s, margin) or has_lost_its_process(evidence, margin))
 }
 
@@ -182,13 +186,20 @@ pub fn judge(evidence: Evidence, margin: Margin) -> Reason {
   // Nothing is taken from a process that is writing it or holds a kernel lock on it.
   claim if evidence.is_open_for_writing or evidence.has_kernel_lock { result.verdict != :dead }
 
+  // What a half-written lock says is never held against it, and an empty one is left alone.
+  claim if evidence.may_be_unfinished and result.verdict == :dead {
+    result == :before_boot and evidence.contents is :signed(_)
+  }
+
   if evidence.doubt_about_origin() is some(reason) { return reason }
   if evidence.has_kernel_lock { return :kernel_lock }
   if evidence.suspects.any(suspect => evidence.is_owner(suspect)) { return :owner_running }
   if evidence.is_open_for_writing { return :being_written }
+  if evidence.may_be_unfinished and evidence.contents is :empty(_) { return :empty }
   if evidence.predates(0s, margin) { return :before_boot }
   :signed(signature) = evidence.contents else return :empty
   if signature.pid is none { return :no_process }
+  if evidence.may_be_unfinished { return :unfinished }
   if not evidence.machine.sees_all_processes { return :out_of_sight }
   if evidence.suspects.all(suspect => suspect.state is :zombie) { return :process_gone }
   if evidence.suspects.all(suspect => evidence.rules_out(suspect, margin)) { return :number_reused }
