@@ -162,6 +162,28 @@ test "a stalled cleaner never moves the lock that followed another's work" with 
   })
 }
 
+test "cleaners still take turns if the archive's files are tidied away" with scenarios {
+  with_stale_lock(() => {
+    operation = each(1..=max_operations)
+    (first, second) = sim.pause_at_file_operation(
+      operation,
+      stall,
+      () => run_command(clear),
+      _ => {
+        _ = main_host().edit_disk(disk => disk.files.swap_remove("locks/.set-aside/turn"))
+        (result, _) = tasks.all(() => run_command(clear), acquire)
+        result
+      },
+    )
+
+    if operation == max_operations { expect second is none }
+    if second is some(result) {
+      expect (first.exit_code, result.exit_code) == (0, 0)
+      expect_one_clean_removal([first.stdout, result.stdout])
+    }
+  })
+}
+
 test "three cleaners and an application, in any order" with scenarios {
   with_stale_lock(() => {
     (results, _) = simulate(
