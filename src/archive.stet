@@ -61,6 +61,9 @@ pub fn Archive.open(path: Path) -> Archive {
       and io.File.lock(result.turn, shared: false) returned _
   }
 
+  // It also locks the archive itself, which is the same for as long as it has a case in it.
+  claim if succeeds { io.Folder.lock(result.store, shared: false) returned _ }
+
   locks = io.Folder.open_to_edit(path)
   mount = kernel.mount_of(locks)
   locks.make_folders(folder_name, mode: 0o700)
