@@ -27,13 +27,17 @@ Dossier is Json { is_saved = true }
 pub type Archive {
   pub readonly locks: io.Folder,
   store: io.Folder,
+  store_lock: io.Lock,
   turn: io.File,
   mount: Mount?,
   last_number: Int,
 }
   // The turn lasts as long as the archive, and is always for the same folder.
   claim every method {
-    @turn == old @turn and @locks == old @locks and @store == old @store
+    @turn == old @turn
+      and @store_lock == old @store_lock
+      and @locks == old @locks
+      and @store == old @store
   }
 
 pub spec fn Archive.is_kept_in(self, folder: io.Folder) -> Bool { @store == folder }
@@ -62,7 +66,9 @@ pub fn Archive.open(path: Path) -> Archive {
   }
 
   // It also locks the archive itself, which is the same for as long as it has a case in it.
-  claim if succeeds { io.Folder.lock(result.store, shared: false) returned _ }
+  claim if succeeds {
+    io.Folder.lock(result.store, shared: false) returned result.store_lock
+  }
 
   locks = io.Folder.open_to_edit(path)
   mount = kernel.mount_of(locks)
@@ -73,11 +79,14 @@ pub fn Archive.open(path: Path) -> Archive {
     fail Untrusted { path: store.name }
   }
 
+  // This one holds even if `turn` is removed, as it may be when the archive is emptied.
+  store_lock = store.lock()
+
   // A lock on a file, unlike one on a folder, also holds between the clients of a network disk.
   turn = store.open_to_write("turn", mode: 0o600, durable: false)
   turn.lock()
   last_number = store.list_names().filter_map(case_number).max() else 0
-  Archive { locks, store, turn, mount, last_number }
+  Archive { locks, store, store_lock, turn, mount, last_number }
 }
 
 fn case_number(name: Text) -> Int? { Int(try u32.of(try name.cut('-').0.parse_digits(10))) }

@@ -30,6 +30,7 @@ claim never uses archive.Archive.move_if_unchanged except [archive.Archive.set_a
 // A cleaner's turn is neither given up nor shared before its archive closes.
 claim never uses io.File.unlock
 claim never uses io.File.lock except [archive.Archive.open]
+claim never uses io.Folder.lock except [archive.Archive.open]
 
 // No lock is destroyed. These are the only ways in which anything on the disk is changed, and the
 // rules below keep each one that could do harm away from the locks.
@@ -41,6 +42,7 @@ claim never uses files except [
   io.Folder.create_new,
   io.File.add,
   io.File.lock,
+  io.Folder.lock,
   io.File.sync,
   io.Folder.sync,
   io.Folder.rename,
