@@ -81,31 +81,38 @@ test "a directory that's used deep inside at any moment before it moves stays" w
 }
 
 // What /proc/locks has when these inodes are locked.
-fn kernel_locks(inodes: [Int]) -> Text {
+fn kernel_locks(kind: Str, inodes: [Int]) -> Text {
   var text = ""
-  for at, inode in inodes {
-    text.add("{at + 1}: FLOCK  ADVISORY  WRITE 5 00:01:{inode} 0 EOF\n")
-  }
+  for at, inode in inodes { text.add("{at + 1}: {kind} 00:01:{inode} 0 EOF\n") }
 
   text
 }
 
-test "a kernel lock is seen, however many others are released during the search" with scenarios {
+// Lists the stale lock's kernel lock in the middle of 200 others, and releases some that precede
+// it.
+fn expect_kernel_lock_among(kind: Str, others: [Int]) {
   with_stale_lock(() => {
-    others = List.filled_by(200, at => 1_000_000 + at)
     inodes = others[..100] + [scene.inode_of("locks/a.pid")] + others[100..]
-    write_file("/proc/locks", kernel_locks(inodes))
+    write_file("/proc/locks", kernel_locks(kind, inodes))
     (released, operation) = (each(1, 90), each(1..=max_check_operations))
     (result, other) = sim.pause_at_file_operation(
       operation,
       stall,
       () => run_command("check rules locks"),
-      _ => write_file("/proc/locks", kernel_locks(inodes[released..])),
+      _ => write_file("/proc/locks", kernel_locks(kind, inodes[released..])),
     )
 
     if operation == max_check_operations { expect other is none }
     expect result.stdout.starts_with("live")
   })
+}
+
+test "a kernel lock is seen, however many others are released during the search" with scenarios {
+  expect_kernel_lock_among("FLOCK  ADVISORY  WRITE 5", List.filled_by(200, at => 1_000_000 + at))
+}
+
+test "a kernel lock is seen among shared ones that all look the same" with scenarios {
+  expect_kernel_lock_among("OFDLCK ADVISORY  READ -1", List.filled(200, 1_000_000))
 }
 
 test "a check that meets a lock's replacement never calls the fresh one dead" with scenarios {
