@@ -48,3 +48,29 @@ test "kernel locks are found by device and inode" {
   expect locked_inodes(locks, Device { major: 254, minor: 0 }).keys() == [11, 12, -1, 16]
   expect locked_inodes(locks, none).keys() == [11, 12, -1, 15, 16]
 }
+
+// Any number of open files can have a shared flock or OFD lock, and their lines are all the same.
+table Held     | line: Str                     | has_twins: Bool {
+  flock        | "FLOCK  ADVISORY  WRITE 5"    | false
+  shared_flock | "FLOCK  ADVISORY  READ 5"     | true
+  ofd          | "OFDLCK ADVISORY  WRITE -1"   | false
+  shared_ofd   | "OFDLCK ADVISORY  READ -1"    | true
+  posix        | "POSIX  ADVISORY  WRITE 5"    | false
+  shared_posix | "POSIX  ADVISORY  READ 5"     | false
+  lease        | "LEASE  ACTIVE    READ 5"     | true
+  waiter       | "-> FLOCK  ADVISORY  WRITE 5" | true
+}
+
+test "two pieces of the list are joined only by a lock that's really in both" (
+  earlier: List<Held>,
+  later: List<Held>,
+) {
+  var lines = List<Text>()
+  for at, held in earlier + later {
+    lines.push("{at + 1}: {held.line} 00:01:{if held.has_twins { 0 } else { at }} 0 EOF\n")
+  }
+
+  first = lines[..earlier.size].join("")
+  expect not have_lock_in_common(first, lines[earlier.size..].join(""))
+  expect have_lock_in_common(first, lines.join("")) == earlier.any(held => not held.has_twins)
+}
