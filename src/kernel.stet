@@ -88,11 +88,17 @@ fn boot_by_first_clock() -> Moment {
   if state_of(1) is some(:running(started)) { mounted - started } else { mounted }
 }
 
+type Reading = whole | unjoined | too_short
+
 // A lock counts if any reading shows it.
 pub fn locked_inodes(mount: Mount?) -> Set<Int> {
-  var lines = List<u8>()
-  for reading in 0..max_readings {
-    if read_kernel_locks(edit lines, seeks: reading > 0) { break }
+  var lines = List<u8>(), seeks = false
+  for _ in 0..max_readings {
+    match read_kernel_locks(edit lines, seeks) {
+      :whole => break
+      :unjoined => {}
+      :too_short => seeks = true
+    }
   }
 
   procfs.locked_inodes(lines, mount?.device)
@@ -100,11 +106,11 @@ pub fn locked_inodes(mount: Mount?) -> Set<Int> {
 
 // Each read of /proc/locks goes on from a position in a list that keeps changing, so a lock that's
 // held all along is skipped if an earlier one is released between two reads. So this reads windows
-// that overlap by half, and adds them to `lines`. It returns false if it may still have a gap.
+// that overlap by half, and adds them to `lines`. It says if it may still have a gap.
 //
 // Two readers that take turns never have to seek, which is quick. But both may skip a lock whose
 // waiters overflow the page. A seek doesn't, since it walks the list from its start in one go.
-fn read_kernel_locks(edit lines: List<u8>, seeks: Bool) -> Bool {
+fn read_kernel_locks(edit lines: List<u8>, seeks: Bool) -> Reading {
   readers = [io.open("/proc/locks"), io.open("/proc/locks")]
   var buffer = List.filled(window_bytes, u8(0)), previous = List<u8>(), is_whole = true, turn = 0
   loop {
@@ -116,7 +122,8 @@ fn read_kernel_locks(edit lines: List<u8>, seeks: Bool) -> Bool {
 
     // If such a lock was skipped, the list goes on well past where it seemed to end.
     if size < window_bytes {
-      return is_whole and readers[0].read_at(start + size + spare_bytes / 2, edit buffer) == 0
+      if readers[0].read_at(start + size + spare_bytes / 2, edit buffer) > 0 { return :too_short }
+      return if is_whole { :whole } else { :unjoined }
     }
 
     previous = copy window

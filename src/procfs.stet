@@ -91,12 +91,18 @@ pub fn whole_lines(piece: [u8], is_first: Bool) -> [u8] {
   if is_first { piece[..end] } else { piece[..end].cut('\n').1 else [] }
 }
 
-// Whether two pieces of /proc/locks list the same lock, whatever its place in the list. Those who
-// wait for a lock don't count, since the kernel lists them all in one step.
+// Whether two pieces of /proc/locks list the same lock, whatever its place in the list.
 pub fn have_lock_in_common(first: [u8], second: [u8]) -> Bool {
   first.split('\n').any(line => {
-    line.cut(':').1 is some(lock) and not lock.contains("->") and second.contains(lock)
+    line.find(':') is some(at) and is_landmark(line) and second.contains(line[at..])
   })
+}
+
+// Whether no other line can read the same. A waiter's can, which has an arrow before its kind. So
+// can a shared lock's, unless it's a POSIX one, of which a process has one for each range.
+fn is_landmark(line: [u8]) -> Bool {
+  [_, kind, _, access, ..] = line.words().list() else return false
+  kind == "POSIX".bytes or access == "WRITE".bytes
 }
 
 fn parse_lock(line: [u8]) -> (Device, Int)? {

@@ -11,7 +11,6 @@ const fresh = "7\n"
 
 // More than a cleaner needs for one lock, which each test that uses this checks.
 const max_operations = 150
-const max_check_operations = 80
 
 // Long enough for the others to do all they can, but not for a stalled read to time out.
 const stall = 5s
@@ -90,11 +89,11 @@ fn kernel_locks(kind: Str, inodes: [Int]) -> Text {
 
 // Lists the stale lock's kernel lock in the middle of 200 others, and releases some that precede
 // it.
-fn expect_kernel_lock_among(kind: Str, others: [Int]) {
+fn expect_kernel_lock_among(kind: Str, others: [Int], limit: Int = 80) {
   with_stale_lock(() => {
     inodes = others[..100] + [scene.inode_of("locks/a.pid")] + others[100..]
     write_file("/proc/locks", kernel_locks(kind, inodes))
-    (released, operation) = (each(1, 90), each(1..=max_check_operations))
+    (released, operation) = (each(1, 90), each(1..=limit))
     (result, other) = sim.pause_at_file_operation(
       operation,
       stall,
@@ -102,7 +101,7 @@ fn expect_kernel_lock_among(kind: Str, others: [Int]) {
       _ => write_file("/proc/locks", kernel_locks(kind, inodes[released..])),
     )
 
-    if operation == max_check_operations { expect other is none }
+    if operation == limit { expect other is none }
     expect result.stdout.starts_with("live")
   })
 }
@@ -112,7 +111,7 @@ test "a kernel lock is seen, however many others are released during the search"
 }
 
 test "a kernel lock is seen among shared ones that all look the same" with scenarios {
-  expect_kernel_lock_among("OFDLCK ADVISORY  READ -1", List.filled(200, 1_000_000))
+  expect_kernel_lock_among("OFDLCK ADVISORY  READ -1", List.filled(200, 1_000_000), limit: 300)
 }
 
 test "a check that meets a lock's replacement never calls the fresh one dead" with scenarios {
