@@ -121,6 +121,18 @@ test "a directory stays if something deep in it is locked or recent" with scenar
   })
 }
 
+test "a held lock that's mounted from another disk isn't dead" with scenarios {
+  on_machine(() => {
+    write_file("locks/a.pid", "7\n")
+    main_host().edit_disk(disk => disk.mount("locks/a.pid"))
+    stat = main_host().run_function(() => io.stat("locks/a.pid")) else panic("it's there")
+    file = "00:{stat.device.hex(2)}:{stat.inode}"
+    write_file("/proc/locks", "1: FLOCK  ADVISORY  WRITE 5 {file} 0 EOF\n")
+    result = run_command("check rules locks")
+    expect result.stdout.starts_with("uncertain") and result.exit_code == 1
+  })
+}
+
 test "on a network disk, only a lock that names this host can be dead" with scenarios {
   on_machine(() => {
     write_file("/proc/self/mountinfo", "1 0 0:1 / / rw - nfs4 files:/ rw\n")
