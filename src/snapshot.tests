@@ -103,6 +103,27 @@ test "a directory that can't be seen whole isn't judged" {
   expect look(folder, "private") fails io.Error { reason: :denied, .. }
 }
 
+test "a lock isn't judged if any part that could be locked is on another disk" {
+  folder = io.Folder.open_or_create("locks")
+  folder.make_folders("lock/a")
+  folder.make_folders("empty")
+  for file in ["file", "lock/pid", "lock/a/x"] { folder.save(file, "7\n") }
+  mounted = each("file", "empty", "lock", "lock/pid", "lock/a", "lock/a/x")
+  Fs.mount("locks/{mounted}")
+  expect look(folder, mounted.cut('/').0) fails io.Error { reason: :cross_device, .. }
+}
+
+test "a file with another device is judged if its mount is the same, as on an overlay" {
+  folder = io.Folder.open_or_create("locks")
+  folder.save("file", "7\n")
+  Fs.mount("locks/file")
+  for _ in 0..2 {
+    FileInfo.id_of.answer_next(:ok(unix.FileIdentity { mount: 1, created: none }))
+  }
+
+  expect list_parts(folder, "file") is not none
+}
+
 test "a fingerprint survives a move, but not a replacement" {
   folder = io.Folder.open_or_create("locks")
   folder.save("lock", "7\n")
