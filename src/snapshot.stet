@@ -2,7 +2,7 @@
 import file_details
 import io
 import system { FileKind, FileTime }
-import unix { Metadata }
+import unix { FileInfo, Metadata }
 
 // Anything larger isn't read, so that a huge file with a lock's name can't exhaust the memory.
 pub const max_lock_bytes = 65_536
@@ -146,6 +146,7 @@ fn list_parts(folder: io.Folder, name: Str) -> (List<Part>, FileTime)? {
   }
 
   top = try file_details.metadata_in(folder, name)
+  if is_mounted(folder, name, top) { fail folder.error(name, :cross_device) }
   var parts: List<Part> = [Part.of("", top)], changed = top.changed, next = 0
   while next < parts.size {
     entries = entries_of(folder, name, parts[next])
@@ -160,11 +161,7 @@ fn list_parts(folder: io.Folder, name: Str) -> (List<Part>, FileTime)? {
         fail folder.error(name, :too_large)
       }
 
-      // The kernel's locks are looked up for just one disk.
-      if inner.kind is :folder and inner.device != top.device {
-        fail folder.error(path, :cross_device)
-      }
-
+      if is_mounted(folder, path, inner) { fail folder.error(path, :cross_device) }
       parts.push(Part.of(entry, inner))
       if inner.changed > changed { changed = inner.changed }
     }
@@ -173,6 +170,19 @@ fn list_parts(folder: io.Folder, name: Str) -> (List<Part>, FileTime)? {
   }
 
   (parts, changed)
+}
+
+// Whether a file or a folder is on another disk, where its kernel locks aren't looked for.
+fn is_mounted(folder: io.Folder, path: Str, found: Metadata) -> Bool {
+  if found.device == file_details.metadata_of(folder).device { return false }
+  if found.kind is not :file { return found.kind is :folder }
+
+  // An overlay's files may have the devices of its layers, though they're all in one mount.
+  file = folder.open(path) catch io.Error { reason: :missing, .. } { return false }
+  match (FileInfo.id_of(file.handle), FileInfo.id_of(folder.handle)) {
+    (:ok(inner), :ok(outer)) => inner.mount != outer.mount
+    else => true
+  }
 }
 
 spec fn entry_of(part: Part, name: Str) -> [u8] {
