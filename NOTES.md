@@ -5,12 +5,16 @@
   it can, so there it's uncertain. On a local disk it's taken to be this machine's. That's wrong if
   the disk is exported to other machines. Nothing in such a lock could show that, so applications
   that share a folder in that way need a `{host}`.
-- **Which folders does a container share?** A judge in a container can't see the processes outside.
-  Any folder may be shared with them, even its root, so nothing is ruled dead there
-  without `--container-only`. The same goes for a /proc that hides other users' processes.
 - **How far can the clock be trusted?** A reboot or a reused number is shown by comparing times.
-  A clock that has been set forward since boot is detected and allowed for, and there's a margin
-  besides. One that was set back by more than the margin, and then forward again, leaves no trace.
+  A clock that has been set forward since /proc was mounted is allowed for, and there's a margin
+  besides. A live lock can still be cleared in two cases. One is a clock that was set back by more
+  than the margin, and then forward again, which leaves no trace. The other is one that was set
+  forward, if the margin is shorter than the time from the boot until /proc was mounted, as 2 s
+  often is. The alternative is to keep every lock whose number is in use.
+- **Is a lock in use if it's only open for reading?** It isn't taken to be. So an application that
+  has opened a stale lock, and flocks it only after it has moved, holds a file that the next one
+  won't find. Nor does a listening socket in a directory lock count. Seeing either would take a
+  search of every process's open files.
 - **What about an application that breaks its own stale lock just as a cleaner does?** Linux can't
   move a name only if it's still the same file. So the cleaner looks just before the move and just
   after it, and puts back what it shouldn't have taken. The name is free for that instant. On NFS,
@@ -20,10 +24,14 @@
   the lease lasts, some microseconds, an `open` for writing waits, or with `O_NONBLOCK` fails with
   `EAGAIN`. So only a lock that all other evidence condemns is leased. An application that reopens
   its own stale lock at that instant can still notice, which falls short of rule 7.
+- **May checking read a lock that has a write lease?** It does, as any reader would. The holder gets
+  SIGIO, and the run waits until it lets go, by default up to 45 s for each lock. Anyone who can
+  write in the folder can slow a cleaner in that way. The alternative is to leave it unread.
 - **Can a kernel lock go unseen?** Linux can't list them all at one instant, and skips some when
   others are released meanwhile. So the list is read in overlapping pieces, up to ten times if there
   are signs of a gap, and again before and after a move. That makes a miss very unlikely, but not
-  impossible. In a container, the list also leaves out the locks of processes outside it.
+  impossible. After ten doubtful readings it goes by what they showed, since otherwise any user
+  with many shared locks or waiters could stop all clearing.
 
 ## Rules that always hold
 1. A lock is cleared only if its owner is provably gone: the machine has rebooted since, or no
@@ -45,7 +53,10 @@
   counts as already running, since some disks keep times no finer.
 - Everything in a directory lock counts, at any depth: its times, its kernel locks and its writers.
   One that can't be seen whole is uncertain, and the run exits with 1. That's so if it has a part
-  that can't be listed, another disk mounted in it, over 10,000 entries or over 32 levels.
+  that can't be listed, over 10,000 entries or over 32 levels. The same goes for any lock that is,
+  or has in it, a file or a folder mounted from another disk.
+- In a container, any folder may be shared with processes outside, even the root. So nothing is dead
+  there without `--container-only`. The same goes for a /proc that hides other users' processes.
 - After the clock has been set forward since the boot, a lock has to be older by that much more. On
   a machine that boots in 1970, only a process that has ended can condemn a lock.
 - A judge whose /proc isn't the first process's, as in a hardened service or a chroot, can't see
@@ -66,6 +77,8 @@
   looked for, and so reported, only if the lock would otherwise be dead.
 - A lock that looks dead, but changes before the search for a writer or before its move, stays and
   is reported as uncertain.
+- Moving one name of a hard-linked lock touches the others. They stay until the next run, or if only
+  their times condemn them, until the next boot.
 - Reading a lock may update its access time, as any reader does.
 - If a fresh lock was moved by mistake and its name has been taken again, it's kept in
   `.set-aside/NUMBER-displaced-NAME`, with its predecessor's evidence, and the run exits with 1.

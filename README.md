@@ -32,7 +32,9 @@ The last command prints, with your own process numbers:
     1 live, 1 dead, 1 uncertain
 
 That folder holds the lock, as `lock`, and `evidence.json`. To undo it, move the lock back. Any
-number of cleaners may run at once, as one user, and they take turns. Root sees the most evidence.
+number of cleaners may run at once, as one user, and they take turns. Don't rename `.set-aside`
+while one is running. Root on the host sees the most evidence, and in a container nothing is dead
+without `--container-only`.
 
 To see whether a lock that looks dead has a writer, both commands take a lease on it for an instant.
 An application that opens it for writing just then waits, or with `O_NONBLOCK` gets `EAGAIN`. A lock
@@ -42,7 +44,7 @@ that other evidence leaves live or uncertain is only read.
 |-|-|
 | `-e`, `--evidence` | Shows the evidence below each verdict |
 | `--json` | Prints a line of JSON for each lock |
-| `--margin 60s` | How far apart two times must be for their order to count, from `2s` up |
+| `--margin 60s` | How far apart two times must be for their order to count, from `2s` up. Keep it longer than the kernel takes to boot |
 | `--container-only` | In a container, or if /proc hides processes, trusts that none out of sight uses the folder |
 
 It exits with 0 whatever the verdicts, with 1 if a lock couldn't be read or moved, and with 2 if the
@@ -76,7 +78,8 @@ fine points, and the cases that no evidence can settle.
 ## What's proved, and what's tested
 **The verdict** is proved for any evidence:
 - A lock is ruled dead exactly when the evidence shows what's listed above, allowing for the margin,
-  and for the doubts about network disks and containers that NOTES.md gives.
+  and for the doubts that NOTES.md gives about network disks, containers, the clock and half-written
+  locks. Which names count as `localhost`, and which contents as half written, is only tested.
 - It's ruled live exactly when the evidence shows what's said above, give or take 2 s, of a process
   outside any container. Every other lock is uncertain, including any that names another host.
 - However old it is, a lock isn't ruled dead if a process with its number has been running since it
@@ -87,19 +90,22 @@ fine points, and the cases that no evidence can settle.
 - Its times and contents were read under that lock's name. In a directory, the times cover all that
   the listings showed, at every depth.
 - The kernel locks are those on its inodes, and the processes are those with the number in it. Both
-  were looked up after it was read. A dead lock was then seen again, unchanged and with no writer.
+  were looked up after it was read. A dead lock was then seen again, unchanged, and Linux was
+  asked for a writer and reported none. If it couldn't tell, the judge weighed that.
+- The judge takes all processes to be in sight only if it saw a kernel thread, or was told so.
 - Blank contents never name an owner, and a lock whose rule has a `{host}` is never judged as one
   that needs none.
 
-Choosing the rule, matching its template, reading /proc and the clock, and wording the report are
-only tested. Reboots, network disks and containers are simulated. The rest is also tried on real
-processes, and while other kernel locks come and go.
+Finding every lock, choosing its rule, matching its template, reading /proc and the clock, and
+wording the report are only tested. Reboots, changes of the clock, mounts, network disks, containers
+and unseen writers are simulated. The rest is also tried on real processes, and while other kernel
+locks come and go.
 
 **A fresh lock** is protected by three things, which are proved of each cleaner:
-- It locks the folder's `.set-aside/turn`, alone, before it reads a lock, and keeps that until it
-  has finished.
+- It locks the folder's `.set-aside` and `.set-aside/turn`, alone, before it reads a lock, and keeps
+  both until it has finished.
 - It moves only a lock that it ruled dead in that turn, and only if its last look at that name found
-  it unchanged and idle. It tries every dead lock, unless the archive fails.
+  it unchanged and idle. It tries each that it ruled dead, unless the archive fails.
 - It then looks at what it moved, and files it as dead only if it's that same lock. Anything else
   goes back, unless its name has been taken or the disk fails.
 
@@ -117,6 +123,8 @@ The proofs stop at these calls. What a power cut or a failing disk then leaves, 
 run finishes the work, are only tested.
 
 **Checking** is proved only to read, and to lease only a lock that all other evidence condemns. That
-the owner of any other lock notices nothing, from `check` or `clear`, is tested on real files.
+the owner of any other lock notices nothing, from `check` or `clear`, is tested on real files. One
+that holds a write lease does notice the read.
 
-**Size** is only tested. Checking 20,000 locks takes under a second, and clearing 1,000 about two.
+**Size** is only tested. Checking 20,000 locks takes under a second, and clearing 1,000 under two.
+Beside 3,000 shared kernel locks, each move takes about 80 ms.
