@@ -31,6 +31,21 @@ wait_until() {
   fail "timed out waiting for: $*"
 }
 
+# hold WAY PATH... starts a process that holds those paths in one of hold.py's ways, as $child.
+hold() {
+  start python3 "$(dirname "$0")/hold.py" "$@"
+  wait_until [ -e held.$child ]
+}
+
+# Ends a process, and checks that no other signal had ended it first.
+release() {
+  kill "$1" 2> /dev/null || true
+  status=0
+  wait "$1" 2> /dev/null || status=$?
+  [ $status = 143 ] || fail "process $1 had already ended, with $status"
+  rm "held.$1"
+}
+
 # expect_reason NAME REASON checks a lock's line in the file report, which --json wrote.
 expect_reason() {
   grep -F "{\"name\":\"$1\"," report | grep -qF "\"reason\":\"$2\"" ||
