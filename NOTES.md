@@ -24,9 +24,6 @@
   the lease lasts, some microseconds, an `open` for writing waits, or with `O_NONBLOCK` fails with
   `EAGAIN`. So only a lock that all other evidence condemns is leased. An application that reopens
   its own stale lock at that instant can still notice, which falls short of rule 7.
-- **May checking read a lock that has a write lease?** It does, as any reader would. The holder gets
-  SIGIO, and the run waits until it lets go, by default up to 45 s for each lock. Anyone who can
-  write in the folder can slow a cleaner in that way. The alternative is to leave it unread.
 - **Can a kernel lock go unseen?** Linux can't list them all at one instant, and skips some when
   others are released meanwhile. So the list is read in overlapping pieces, up to ten times if there
   are signs of a gap, and again before and after a move. That makes a miss very unlikely, but not
@@ -43,6 +40,8 @@
 6. No lock is ever destroyed. A dead one is set aside with its evidence, even if the cleaner is
    killed or the power fails.
 7. Checking changes nothing.
+8. A lock that another process is seen to hold a write lease on is never set aside.
+9. Judging a lock never signals a process that already held a write lease on it.
 
 ## Other rules
 - A lock was last touched at the latest of its modification time, its inode's change time and the
@@ -75,6 +74,9 @@
   Otherwise an empty lock is uncertain, and one that ends in its number, host or time with no line
   break is dead only if it predates the boot. Any other is judged without that evidence. A writer is
   looked for, and so reported, only if the lock would otherwise be dead.
+- An NFS server's write delegation counts as a write lease. So does any lease that's being broken,
+  since Linux then hides its kind. A lock that's seen to gain one just after it was read is `leased`
+  too. One that can't be seen whole is still an error, even if it has a lease, and goes unread.
 - A lock that looks dead, but changes before the search for a writer or before its move, stays and
   is reported as uncertain.
 - Moving one name of a hard-linked lock touches the others. They stay until the next run, or if only

@@ -9,7 +9,7 @@ import io
 import json { Json }
 import unix { Process }
 import ./kernel
-import ./procfs { Mount }
+import ./procfs { LockTable, Mount }
 import ./report { Entry }
 import ./snapshot { Fingerprint, Snapshot }
 import ./survey { Case, Lock }
@@ -183,6 +183,12 @@ fn Archive.write_dossier(self, case: Case) {
   @store.sync("pending")
 }
 
+spec fn is_unheld(lock: Fingerprint, held: LockTable) -> Bool {
+  every part in lock.parts {
+    not held.locked.has(part.inode) and not held.leases.here.has(part.inode)
+  }
+}
+
 fn Archive.move_if_unchanged(self, lock: Lock, pending: io.Folder) -> Bool {
   // The last look was at the very name that moves, and found the lock as it was judged, and idle.
   claim before io.Folder.rename(folder, from, _, _, _) {
@@ -191,8 +197,8 @@ fn Archive.move_if_unchanged(self, lock: Lock, pending: io.Folder) -> Bool {
       and last snapshot.look_again(folder, from, lock.snapshot) returned :idle(_)
       and last snapshot.of(folder, from, _) returned seen
       and seen == lock.snapshot
-      and last kernel.locked_inodes returned inodes
-      and every part in lock.snapshot.fingerprint.parts { not inodes.has(part.inode) }
+      and last kernel.lock_table returned held
+      and is_unheld(lock.snapshot.fingerprint, held)
   }
 
   if not @is_unchanged(lock) { return false }
@@ -213,8 +219,9 @@ fn Archive.move_if_unchanged(self, lock: Lock, pending: io.Folder) -> Bool {
 
 fn Archive.is_unchanged(self, lock: Lock) -> Bool {
   // Reading the kernel's locks takes milliseconds, so the look at the lock itself comes last.
-  not lock.snapshot.is_among(kernel.locked_inodes(@mount))
-    and snapshot.look_again(@locks, lock.name, lock.snapshot) is :idle(_)
+  held = kernel.lock_table(@mount)
+  not lock.snapshot.is_among(held.locked)
+    and snapshot.look_again(@locks, lock.name, lock.snapshot, held.leases) is :idle(_)
 }
 
 // An application takes no turns, so it may have replaced its lock, or opened it, between the last
@@ -224,8 +231,8 @@ fn Archive.settle(edit self, pending: io.Folder, name: Str, judged: Fingerprint)
     last snapshot.of(pending, "lock", _) returned some(moved)
       and moved.fingerprint == judged
       and last snapshot.look_again(pending, "lock", _) returned :idle(_)
-      and last kernel.locked_inodes returned inodes
-      and every part in judged.parts { not inodes.has(part.inode) }
+      and last kernel.lock_table returned held
+      and is_unheld(judged, held)
   }
 
   // Any other goes back to its name. Only if that's taken does it stay, and then the run says so.
@@ -255,10 +262,11 @@ fn Archive.settle(edit self, pending: io.Folder, name: Str, judged: Fingerprint)
 }
 
 fn Archive.holds_judged_lock(self, pending: io.Folder, judged: Fingerprint) -> Bool {
-  moved = snapshot.of(pending, "lock", judged.owner_file) else return false
+  held = kernel.lock_table(@mount)
+  moved = snapshot.of(pending, "lock", judged.owner_file, held.leases) else return false
   moved.fingerprint == judged
-    and snapshot.look_again(pending, "lock", moved) is :idle(_)
-    and not moved.is_among(kernel.locked_inodes(@mount))
+    and not moved.is_among(held.locked)
+    and snapshot.look_again(pending, "lock", moved, held.leases) is :idle(_)
 }
 
 // Returns `outcome`, unless yet another lock has taken the name meanwhile.

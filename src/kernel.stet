@@ -2,7 +2,7 @@
 import file_details
 import io
 import unix { FileInfo, Metadata, Process }
-import ./procfs { Mount }
+import ./procfs { LockTable, Mount }
 import ./verdict { Machine, Pid, ProcessState, Suspect }
 
 // Less than a page, so that the kernel fills it in one go.
@@ -90,8 +90,8 @@ fn boot_by_first_clock() -> Moment {
 
 type Reading = whole | unjoined | too_short
 
-// A lock counts if any reading shows it.
-pub fn locked_inodes(mount: Mount?) -> Set<Int> {
+// A lock or a lease counts if any reading shows it.
+pub fn lock_table(mount: Mount?) -> LockTable {
   var lines = List<u8>(), seeks = false
   for _ in 0..max_readings {
     match read_kernel_locks(edit lines, seeks) {
@@ -101,7 +101,7 @@ pub fn locked_inodes(mount: Mount?) -> Set<Int> {
     }
   }
 
-  procfs.locked_inodes(lines, mount?.device)
+  procfs.lock_table(lines, mount?.device)
 }
 
 // Each read of /proc/locks goes on from a position in a list that keeps changing, so a lock that's

@@ -90,5 +90,5 @@ test "every kernel lock is found, wherever the windows end" {
   io.make_folders("/proc")
   lines = List.filled_by(count, at => "{at + 1}: FLOCK  ADVISORY  WRITE 5 00:01:{at} 0 EOF\n")
   io.save("/proc/locks", lines.join(""))
-  expect locked_inodes(none).keys() == List.filled_by(count, at => at)
+  expect lock_table(none).locked.keys() == List.filled_by(count, at => at)
 }

@@ -7,8 +7,10 @@ import unix { FileInfo }
 import ./archive
 import ./clear
 import ./kernel
+import ./procfs { Leases }
 import ./report { Entry }
 import ./rules
+import ./snapshot
 import ./survey { Terms }
 import ./verdict { Margin }
 
@@ -26,6 +28,14 @@ claim never uses files except [
 ]
 
 claim never uses archive.Archive.move_if_unchanged except [archive.Archive.set_aside]
+
+// No lock is looked at without the write leases that the kernel last listed.
+claim before snapshot.of(_, _, _, leases) { are_latest(leases) }
+claim before snapshot.look_again(_, _, _, leases) { are_latest(leases) }
+
+spec fn are_latest(leases: Leases) -> Bool {
+  last kernel.lock_table returned held and identical(leases, held.leases)
+}
 
 // A cleaner's turn is neither given up nor shared before its archive closes.
 claim never uses io.File.unlock

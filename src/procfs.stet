@@ -72,17 +72,27 @@ fn parse_mount(line: [u8]) -> Mount? {
   }
 }
 
-// Reads /proc/locks, and returns the inodes on `device` that have an flock or an fcntl lock. If the
-// device isn't known, it returns those on every device.
-pub fn locked_inodes(locks: [u8], device: Device?) -> Set<Int> {
-  var inodes = Set<Int>()
+// The inodes that have a write lease, on the locks' disk and on others. Opening such a file signals
+// the lease's holder, and waits for it to let go.
+pub data Leases { here: Set<Int> = Set(), elsewhere: Set<Int> = Set() }
+
+// `locked` is the inodes on the locks' disk that have an flock or an fcntl lock.
+pub data LockTable { locked: Set<Int> = Set(), leases: Leases = Leases {} }
+
+// Reads /proc/locks. If the locks' device isn't known, every device counts as theirs.
+pub fn lock_table(locks: [u8], device: Device?) -> LockTable {
+  var found = LockTable {}
   for line in locks.split('\n') {
-    if parse_lock(line) is some((on, inode)) and (device is none or device == on) {
-      inodes.add(inode)
+    (hold, on, inode) = parse_lock(line) else continue
+    is_here = device is none or device == on
+    match hold {
+      :lock => if is_here { found.locked.add(inode) }
+      :write_lease if is_here => found.leases.here.add(inode)
+      :write_lease => found.leases.elsewhere.add(inode)
     }
   }
 
-  inodes
+  found
 }
 
 // Leaves out the lines that may have been cut at either end of a piece of a file.
@@ -105,15 +115,28 @@ fn is_landmark(line: [u8]) -> Bool {
   kind == "POSIX".bytes or access == "WRITE".bytes
 }
 
-fn parse_lock(line: [u8]) -> (Device, Int)? {
-  // A waiter's line, which has an arrow, shows a lock too, in case its holder's was missed.
-  [_, kind, _, _, _, file, ..] = line.words().filter(word => word != "->".bytes) else return none
+type Hold = lock | write_lease
 
-  // A lease isn't a claim to the file. Asking whether a file has a writer takes one for a moment.
-  if kind.utf8() is not some("FLOCK" | "POSIX" | "OFDLCK") { return none }
+// A read lease is neither: a reader doesn't disturb it, and asking whether a file has a writer
+// takes one for a moment. A lease that's being broken shows only what it's to become, so it may
+// still be for writing. A delegation is the lease that an NFS server holds for a client.
+fn hold_of(kind: Str, state: Str, access: Str) -> Hold? {
+  match kind {
+    "FLOCK" | "POSIX" | "OFDLCK" => :lock
+    "LEASE" | "DELEG" if state == "BREAKING" or (state == "ACTIVE" and access == "WRITE") =>
+      :write_lease
+    else => none
+  }
+}
+
+fn parse_lock(line: [u8]) -> (Hold, Device, Int)? {
+  // A waiter's line, which has an arrow, shows a lock too, in case its holder's was missed.
+  words = (try line.utf8()).words().filter(word => word != "->")
+  [_, kind, state, access, _, file, ..] = words else return none
+  hold = try hold_of(kind, state, access)
   [major, minor, inode] = file.split(':').list() else return none
   device = Device { major: try major.parse_digits(16), minor: try minor.parse_digits(16) }
 
   // A file's metadata has its inode as an Int with the same bits.
-  (device, Int.wrap(try inode.to_u64()))
+  (hold, device, Int.wrap(try inode.to_u64()))
 }

@@ -45,8 +45,24 @@ test "kernel locks are found by device and inode" {
     6:   -> POSIX  ADVISORY  WRITE 817 fe:00:16 0 EOF
     """
 
-  expect locked_inodes(locks, Device { major: 254, minor: 0 }).keys() == [11, 12, -1, 16]
-  expect locked_inodes(locks, none).keys() == [11, 12, -1, 15, 16]
+  expect lock_table(locks, Device { major: 254, minor: 0 }).locked.keys() == [11, 12, -1, 16]
+  expect lock_table(locks, none).locked.keys() == [11, 12, -1, 15, 16]
+}
+
+test "a lease counts unless it's known to be only for reading" {
+  locks = """
+    1: LEASE  ACTIVE    WRITE 812 fe:00:11 0 EOF
+    2: LEASE  ACTIVE    READ 812 fe:00:12 0 EOF
+    3: LEASE  BREAKING  READ 812 fe:00:13 0 EOF
+    4: LEASE  BREAKING  UNLCK 812 fe:00:14 0 EOF
+    4: -> LEASE  BREAKER   WRITE 813 <none>:0 0 EOF
+    5: DELEG  ACTIVE    WRITE 814 fe:00:15 0 EOF
+    6: DELEG  ACTIVE    READ 814 fe:00:16 0 EOF
+    7: LEASE  ACTIVE    WRITE 812 00:1b:17 0 EOF
+    """
+
+  expect lock_table(locks, Device { major: 254, minor: 0 })
+    == LockTable { leases: Leases { here: Set.of([11, 13, 14, 15]), elsewhere: Set.of([17]) } }
 }
 
 // Any number of open files can have a shared flock or OFD lock, and their lines are all the same.

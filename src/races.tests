@@ -63,6 +63,35 @@ test "a lock that gains a kernel lock before it moves stays" with scenarios {
   })
 }
 
+test "a lock that gains a write lease before it moves stays" with scenarios {
+  with_stale_lock(() => {
+    inode = scene.inode_of("locks/a.pid")
+    _ = interrupt_cleaner(() => if read_file("locks/a.pid") is not none {
+      scene.hold_write_lease(inode)
+    })
+
+    is_held = read_file("/proc/locks") != ""
+    expect (read_file("locks/a.pid") == stale) == is_held
+  })
+}
+
+test "a lock whose write lease ends at any moment is either leased or read" with scenarios {
+  with_stale_lock(() => {
+    scene.hold_write_lease(scene.inode_of("locks/a.pid"))
+    operation = each(1..=max_operations)
+    (result, other) = sim.pause_at_file_operation(
+      operation,
+      stall,
+      () => run_command("check rules locks"),
+      _ => write_file("/proc/locks", ""),
+    )
+
+    if operation == max_operations { expect other is none }
+    expect result.stdout.lines()[0] is "dead  a.pid  its process has ended (process 8)"
+      | "uncertain  a.pid  a process holds a write lease on it, so it wasn't read"
+  })
+}
+
 test "a directory that's used deep inside at any moment before it moves stays" with scenarios {
   with_stale_lock(() => {
     scenarios.remove_file("locks/a.pid")

@@ -74,6 +74,7 @@ fn lock_facts(case: Case) -> List<Text> {
     facts.push("it gives the time {to_second(stated)}")
   }
 
+  if evidence.has_write_lease { facts.push("it has a write lease") }
   if evidence.has_kernel_lock { facts.push("it has a kernel lock") }
   if evidence.is_open_for_writing { facts.push("it's open for writing") }
   if evidence.may_be_unfinished { facts.push("Linux won't say whether it's open for writing") }

@@ -83,6 +83,11 @@ pub fn hold_kernel_lock(inode: Int) {
   write_file("/proc/locks", "1: FLOCK  ADVISORY  WRITE 5 00:01:{inode} 0 EOF\n")
 }
 
+// Has some process take a write lease on that file.
+pub fn hold_write_lease(inode: Int) {
+  write_file("/proc/locks", "1: LEASE  ACTIVE    WRITE 5 00:01:{inode} 0 EOF\n")
+}
+
 pub fn names_in(folder: Path) -> List<Text> {
   main_host().run_function(() => io.list_names(folder))
 }

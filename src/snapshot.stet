@@ -3,6 +3,7 @@ import file_details
 import io
 import system { FileKind, FileTime }
 import unix { FileInfo, Metadata }
+import ./procfs { Leases }
 
 // Anything larger isn't read, so that a huge file with a lock's name can't exhaust the memory.
 pub const max_lock_bytes = 65_536
@@ -23,7 +24,7 @@ pub data Part { name: Text, kind: FileKind, inode: Int, size: Int, modified: Fil
 pub data Fingerprint {
   parts: List<Part>,
   owner_file: Text?,    // the entry that holds a directory's contents
-  contents: List<u8>?,  // none if they're too large, or in a thing such as a pipe
+  contents: List<u8>?,  // none if they're too large, in a thing such as a pipe, or in a leased lock
 }
 
 pub data Snapshot { fingerprint: Fingerprint, changed: FileTime }
@@ -36,7 +37,13 @@ pub type SecondLook =
   | changed
 
 // Returns none if there's no such lock. Fails with `changed` if it won't keep still.
-pub fn of(folder: io.Folder, name: Str, owner_file: Text?) -> Snapshot? {
+pub fn of(folder: io.Folder, name: Str, owner_file: Text?, leases: Leases) -> Snapshot? {
+  // Nothing is read from a lock that has a write lease on any of its parts.
+  claim before io.Folder.read(_, _, _) {
+    last list_parts(folder, name) returned some((parts, _))
+      and every part in parts { not leases.here.has(part.inode) }
+  }
+
   // The contents were read from these parts, which were still the same afterward.
   claim if succeeds and result is some(seen) {
     last list_parts(folder, name) returned some((parts, changed))
@@ -48,13 +55,13 @@ pub fn of(folder: io.Folder, name: Str, owner_file: Text?) -> Snapshot? {
   }
 
   for _ in 0..max_attempts {
-    (parts, changed) = try list_parts(folder, name)
-    contents = read_contents(folder, name, owner_file, parts) catch e {
-      if list_parts(folder, name) == (parts, changed) { fail e }
+    (parts, changed) = try list_parts(folder, name, leases)
+    contents = read_contents(folder, name, owner_file, parts, leases) catch e {
+      if list_parts(folder, name, leases) == (parts, changed) { fail e }
       continue
     }
 
-    if list_parts(folder, name) == (parts, changed) {
+    if list_parts(folder, name, leases) == (parts, changed) {
       return Snapshot { fingerprint: Fingerprint { parts, owner_file, contents }, changed }
     }
   }
@@ -78,7 +85,7 @@ spec fn has_no_known_writer(folder: io.Folder, lock: Str, part: Part, is_sure: B
 // Linux shows whether a file has a writer only by granting a lease on it. For that instant, an
 // application's `open` for writing waits, or with O_NONBLOCK fails. So this is only for a lock that
 // all other evidence condemns, and it first makes sure that no other has taken that one's place.
-pub fn look_again(folder: io.Folder, name: Str, seen: Snapshot) -> SecondLook {
+pub fn look_again(folder: io.Folder, name: Str, seen: Snapshot, leases: Leases) -> SecondLook {
   // An idle lock is unchanged, and Linux was asked about each of its files and saw no writer.
   claim if succeeds and result is :idle(is_sure) {
     last of(folder, name, _) returned some(now)
@@ -91,7 +98,13 @@ pub fn look_again(folder: io.Folder, name: Str, seen: Snapshot) -> SecondLook {
     last list_parts(folder, name) returned some((parts, _)) and parts == seen.fingerprint.parts
   }
 
-  if list_parts(folder, name) != (seen.fingerprint.parts, seen.changed) { return :changed }
+  // Nor is one opened that has gained a write lease.
+  claim before io.Folder.is_open_for_writing(_, _) {
+    every part in seen.fingerprint.parts { not leases.here.has(part.inode) }
+  }
+
+  if seen.is_among(leases.here) { return :changed }
+  if list_parts(folder, name, leases) != (seen.fingerprint.parts, seen.changed) { return :changed }
   var is_sure = true
   for at, part in seen.fingerprint.parts {
     invariant every done in seen.fingerprint.parts[..at] {
@@ -105,7 +118,11 @@ pub fn look_again(folder: io.Folder, name: Str, seen: Snapshot) -> SecondLook {
   }
 
   // The read comes last, so that a writer who has just finished isn't missed.
-  if of(folder, name, seen.fingerprint.owner_file) == seen { :idle(is_sure) } else { :changed }
+  if of(folder, name, seen.fingerprint.owner_file, leases) == seen {
+    :idle(is_sure)
+  } else {
+    :changed
+  }
 }
 
 spec fn was_examined(folder: io.Folder, lock: Str, entry: Text) -> Bool {
@@ -134,7 +151,7 @@ spec fn includes_all_found(lock: Str, parts: [Part], changed: FileTime) -> Bool 
 
 // Returns the lock's parts at every depth, and the last time that any of them changed. A tree that
 // can't be seen whole is a failure, since what's left out may be in use.
-fn list_parts(folder: io.Folder, name: Str) -> (List<Part>, FileTime)? {
+fn list_parts(folder: io.Folder, name: Str, leases: Leases) -> (List<Part>, FileTime)? {
   // Each folder among the parts was listed, and each entry was examined.
   claim if succeeds and result is some((parts, _)) {
     every part in parts { was_searched(folder, name, part) }
@@ -146,7 +163,7 @@ fn list_parts(folder: io.Folder, name: Str) -> (List<Part>, FileTime)? {
   }
 
   top = try file_details.metadata_in(folder, name)
-  if is_mounted(folder, name, top) { fail folder.error(name, :cross_device) }
+  if is_mounted(folder, name, top, leases) { fail folder.error(name, :cross_device) }
   var parts: List<Part> = [Part.of("", top)], changed = top.changed, next = 0
   while next < parts.size {
     entries = entries_of(folder, name, parts[next])
@@ -161,7 +178,7 @@ fn list_parts(folder: io.Folder, name: Str) -> (List<Part>, FileTime)? {
         fail folder.error(name, :too_large)
       }
 
-      if is_mounted(folder, path, inner) { fail folder.error(path, :cross_device) }
+      if is_mounted(folder, path, inner, leases) { fail folder.error(path, :cross_device) }
       parts.push(Part.of(entry, inner))
       if inner.changed > changed { changed = inner.changed }
     }
@@ -173,11 +190,18 @@ fn list_parts(folder: io.Folder, name: Str) -> (List<Part>, FileTime)? {
 }
 
 // Whether a file or a folder is on another disk, where its kernel locks aren't looked for.
-fn is_mounted(folder: io.Folder, path: Str, found: Metadata) -> Bool {
+fn is_mounted(folder: io.Folder, path: Str, found: Metadata, leases: Leases) -> Bool {
+  // A file with a write lease isn't opened to find that out.
+  claim before io.Folder.open(_, _) {
+    not leases.here.has(found.inode) and not leases.elsewhere.has(found.inode)
+  }
+
   if found.device == file_details.metadata_of(folder).device { return false }
   if found.kind is not :file { return found.kind is :folder }
 
   // An overlay's files may have the devices of its layers, though they're all in one mount.
+  if leases.here.has(found.inode) { return false }
+  if leases.elsewhere.has(found.inode) { return true }
   file = folder.open(path) catch io.Error { reason: :missing, .. } { return false }
   match (FileInfo.id_of(file.handle), FileInfo.id_of(folder.handle)) {
     (:ok(inner), :ok(outer)) => inner.mount != outer.mount
@@ -224,7 +248,13 @@ spec fn was_read(folder: io.Folder, path: [u8], bytes: [u8]) -> Bool {
   }
 }
 
-fn read_contents(folder: io.Folder, name: Str, owner_file: Text?, parts: [Part]) -> List<u8>? {
+fn read_contents(
+  folder: io.Folder,
+  name: Str,
+  owner_file: Text?,
+  parts: [Part],
+  leases: Leases,
+) -> List<u8>? {
   // They're read from this very lock, unless it's a directory that lacks its file.
   claim if succeeds and result is some(bytes) {
     match parts[0].kind {
@@ -238,6 +268,7 @@ fn read_contents(folder: io.Folder, name: Str, owner_file: Text?, parts: [Part])
     }
   }
 
+  if parts.any(part => leases.here.has(part.inode)) { return none }
   match parts[0].kind {
     :link => file_details.link_target_in(folder, name)
     :folder => match parts.first_where(part => owner_file == part.name) {

@@ -5,7 +5,7 @@ import unix { FileInfo }
 with Fs, Disk, FileInfo, FileControl = FakeDisk.new()
 
 fn look(folder: io.Folder, name: Str) -> Snapshot {
-  of(folder, name, "pid") else panic("{name} is missing")
+  of(folder, name, "pid", Leases {}) else panic("{name} is missing")
 }
 
 fn text_of(folder: io.Folder, name: Str) -> Text? {
@@ -23,7 +23,7 @@ test "each kind of lock has its contents" {
 
   folder.save("directory/pid", "8\n")
   expect text_of(folder, "directory") == "8\n"
-  expect of(folder, "missing", none) is none
+  expect of(folder, "missing", none, Leases {}) is none
 }
 
 test "a pipe, a huge file and a planted link aren't read" {
@@ -59,12 +59,12 @@ test "a second look finds a writer at any depth, or a change" {
   folder.make_folders("lock/a/b")
   folder.save(path, "1")
   seen = look(folder, "lock")
-  expect look_again(folder, "lock", seen) == :idle(true)
+  expect look_again(folder, "lock", seen, Leases {}) == :idle(true)
 
   file = folder.open_to_write(path)
-  expect look_again(folder, "lock", seen) == :being_written
+  expect look_again(folder, "lock", seen, Leases {}) == :being_written
   file.write_at(0, "22")
-  expect look_again(folder, "lock", seen) == :changed
+  expect look_again(folder, "lock", seen, Leases {}) == :changed
 }
 
 test "no lease is taken by a first look, or on a lock's successor" {
@@ -72,7 +72,7 @@ test "no lease is taken by a first look, or on a lock's successor" {
   folder.save("lock", "8\n")
   seen = look(folder, "lock")
   folder.save("lock", "7\n")
-  expect look_again(folder, "lock", seen) == :changed
+  expect look_again(folder, "lock", seen, Leases {}) == :changed
   expect FileInfo.has_writer_in never called
 }
 
@@ -121,7 +121,22 @@ test "a file with another device is judged if its mount is the same, as on an ov
     FileInfo.id_of.answer_next(:ok(unix.FileIdentity { mount: 1, created: none }))
   }
 
-  expect list_parts(folder, "file") is not none
+  expect list_parts(folder, "file", Leases {}) is not none
+}
+
+test "a leased file with another device isn't opened to find its mount" {
+  folder = io.Folder.open_or_create("locks")
+  folder.save("file", "7\n")
+  Fs.mount("locks/file")
+  leased = Set.of([folder.stat("file")?.inode else panic("it's there")])
+  seen = of(folder, "file", none, Leases { here: leased }) else panic("it's there")
+  expect seen.fingerprint.contents is none
+  expect of(folder, "file", none, Leases { elsewhere: leased }) fails io.Error {
+    reason: :cross_device,
+    ..,
+  }
+
+  expect FileInfo.id_of never called
 }
 
 test "a fingerprint survives a move, but not a replacement" {

@@ -3,6 +3,7 @@ import io
 import unix { FileInfo }
 import ./archive
 import ./kernel
+import ./procfs { Leases, LockTable, Mount }
 import ./rules { Rule, Shape }
 import ./snapshot { Snapshot }
 import ./verdict { Contents, Evidence, Machine, Margin, Reason, Signature, judge }
@@ -50,9 +51,11 @@ pub spec fn was_gathered(folder: io.Folder, case: Case) -> Bool {
   evidence = case.evidence
   was_read(folder, case.lock)
     and kernel.describe_machine returned evidence.machine
-    and any kernel.locked_inodes returned inodes {
-      evidence.has_kernel_lock
-        == any part in case.lock.snapshot.fingerprint.parts { inodes.has(part.inode) }
+    and any kernel.lock_table returned held {
+      parts = case.lock.snapshot.fingerprint.parts
+      evidence.has_kernel_lock == (any part in parts { held.locked.has(part.inode) })
+        and (evidence.has_write_lease
+          or every part in parts { not held.leases.here.has(part.inode) })
     }
     and match evidence.contents {
       :signed(Signature { pid: some(pid), .. }) =>
@@ -75,7 +78,7 @@ pub data Survey {
 }
 
 // What the kernel says, apart from the locks themselves.
-data Surroundings { machine: Machine, census: kernel.Census, locked_inodes: Set<Int> }
+data Surroundings { machine: Machine, census: kernel.Census, held: LockTable }
 
 pub fn of(folder: io.Folder, terms: Terms) -> Survey {
   claim if succeeds {
@@ -83,17 +86,27 @@ pub fn of(folder: io.Folder, terms: Terms) -> Survey {
   }
 
   // The locks are read first, so that each one's owner, if it's alive, is among what's seen later.
-  claim before read_lock(_, _, _) {
-    kernel.Census.new never called and kernel.locked_inodes never called
+  claim before read_lock(_, _, _, _) {
+    kernel.Census.new never called and Surroundings.of never called
   }
 
+  // Only the write leases are looked up sooner, so that a lock that has one goes unread.
+  claim before read_lock(_, _, _, leases) {
+    last kernel.lock_table returned held and identical(leases, held.leases)
+  }
+
+  // The kernel is asked about the disk that this folder is on.
+  claim before kernel.lock_table(asked) { kernel.mount_of(folder) returned asked }
+
+  mount = kernel.mount_of(folder)
+  leases = kernel.lock_table(mount).leases
   var locks = List<Lock>(), found = Survey {}
   for name in folder.list_names() {
     invariant found.cases.is_empty()  // Nothing is judged until every lock has been read.
     invariant every lock in locks { was_read(folder, lock) }
 
     if name == archive.folder_name { continue }
-    lock = read_lock(folder, name, terms.rules) catch error {
+    lock = read_lock(folder, name, terms.rules, leases) catch error {
       found.unreadable.push(Unreadable { name, error })
       continue
     }
@@ -101,15 +114,15 @@ pub fn of(folder: io.Folder, terms: Terms) -> Survey {
     locks.push(lock else continue)
   }
 
-  surroundings = Surroundings.of(folder, terms)
+  surroundings = Surroundings.of(mount, terms)
   for lock in locks {
     invariant every lock in locks { was_read(folder, lock) }
     invariant every case in found.cases {
       was_gathered(folder, case) and case.margin == terms.margin
     }
 
-    evidence = surroundings.evidence_on(lock)
-    weighed = weigh(folder, lock, evidence, terms.margin) catch error {
+    evidence = surroundings.evidence_on(lock, leases)
+    weighed = weigh(folder, lock, evidence, terms.margin, surroundings.held.leases) catch error {
       found.unreadable.push(Unreadable { name: lock.name, error })
       continue
     }
@@ -120,30 +133,30 @@ pub fn of(folder: io.Folder, terms: Terms) -> Survey {
   found
 }
 
-fn Surroundings.of(folder: io.Folder, terms: Terms) -> Surroundings {
-  // The kernel is asked about the disk that this folder is on.
+fn Surroundings.of(mount: Mount?, terms: Terms) -> Surroundings {
+  // The kernel is asked afresh, about that disk.
   claim if succeeds {
-    last kernel.mount_of(folder) returned mount
-      and kernel.locked_inodes(mount) returned result.locked_inodes
+    kernel.lock_table(mount) returned result.held
       and kernel.describe_machine(mount, terms.is_container_only) returned result.machine
   }
 
-  mount = kernel.mount_of(folder)
   Surroundings {
     census: kernel.Census(),
-    locked_inodes: kernel.locked_inodes(mount),
+    held: kernel.lock_table(mount),
     machine: kernel.describe_machine(mount, terms.is_container_only),
   }
 }
 
 // All the evidence that can be had without disturbing the lock's owner.
-fn Surroundings.evidence_on(self, lock: Lock) -> Evidence {
+fn Surroundings.evidence_on(self, lock: Lock, first_leases: Leases) -> Evidence {
   Evidence {
     machine: @machine,
     contents: lock.contents,
     modified: lock.snapshot.modified(),
     changed: lock.snapshot.changed.moment(),
-    has_kernel_lock: lock.snapshot.is_among(@locked_inodes),
+    has_write_lease: lock.snapshot.is_among(first_leases.here)
+      or lock.snapshot.is_among(@held.leases.here),
+    has_kernel_lock: lock.snapshot.is_among(@held.locked),
     suspects: match lock.contents {
       :signed(Signature { pid: some(pid), .. }) => @census.suspects(pid)
       else => []
@@ -153,17 +166,23 @@ fn Surroundings.evidence_on(self, lock: Lock) -> Evidence {
 
 // Looks for a writer if nothing else saves the lock, and gives the verdict. Returns none if the
 // lock has changed, so that the evidence is no longer about it.
-fn weigh(folder: io.Folder, lock: Lock, take evidence: Evidence, margin: Margin) -> Case? {
+fn weigh(
+  folder: io.Folder,
+  lock: Lock,
+  take evidence: Evidence,
+  margin: Margin,
+  leases: Leases,
+) -> Case? {
   proved require describes(evidence, lock)
 
   // A lock that other evidence leaves live or uncertain is never leased.
   claim never uses FileInfo.has_writer_in except [snapshot.look_again]
-  claim before snapshot.look_again(_, name, seen) {
+  claim before snapshot.look_again(_, name, seen, _) {
     name == lock.name and seen == lock.snapshot and verdict.is_provably_gone(evidence, margin)
   }
 
   if judge(evidence, margin).verdict == :dead {
-    match snapshot.look_again(folder, lock.name, lock.snapshot) {
+    match snapshot.look_again(folder, lock.name, lock.snapshot, leases) {
       :idle(is_sure) => evidence.may_be_unfinished = lock.could_go_on and not is_sure
       :being_written => evidence.is_open_for_writing = true
       :changed => return none
@@ -174,13 +193,13 @@ fn weigh(folder: io.Folder, lock: Lock, take evidence: Evidence, margin: Margin)
 }
 
 // Returns none if no rule calls it a lock, or if it has just been released.
-fn read_lock(folder: io.Folder, name: Str, all_rules: [Rule]) -> Lock? {
+fn read_lock(folder: io.Folder, name: Str, all_rules: [Rule], leases: Leases) -> Lock? {
   owner_file: Text? = match (try rules.find(all_rules, name, :folder)).shape {
     :directory(file, _) => file
     :bare(_) | :file(_) | :link(_) => none
   }
 
-  seen = try snapshot.of(folder, name, owner_file)
+  seen = try snapshot.of(folder, name, owner_file, leases)
   rule = rules.find(all_rules, name, seen.kind()) else panic("a rule was found for this name")
   Lock {
     name,

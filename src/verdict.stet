@@ -43,6 +43,7 @@ pub data Evidence {
   contents: Contents,
   modified: Moment,
   changed: Moment,  // Unlike `modified`, no program can set this back.
+  has_write_lease: Bool = false,
   has_kernel_lock: Bool = false,
   is_open_for_writing: Bool = false,
   may_be_unfinished: Bool = false,  // It could go on, and Linux won't say if it has a writer.
@@ -57,6 +58,7 @@ pub table Reason | verdict: Verdict | explanation: Str {
   before_boot    | :dead            | "it was last touched before this machine booted"
   process_gone   | :dead            | "its process has ended"
   number_reused  | :dead            | "its process number now belongs to a process that started later"
+  leased         | :uncertain       | "a process holds a write lease on it, so it wasn't read"
   other_host     | :uncertain       | "it comes from another host"
   unknown_host   | :uncertain       | "it doesn't say which host it comes from, and may be another's"
   unrecognized   | :uncertain       | "it isn't what its rule describes"
@@ -110,6 +112,7 @@ spec fn has_lost_its_process(evidence: Evidence, margin: Duration) -> Bool {
 
 pub spec fn is_provably_gone(evidence: Evidence, margin: Duration) -> Bool {
   is_from_here(evidence)
+    and not evidence.has_write_lease
     and not evidence.has_kernel_lock
     and not evidence.is_open_for_writing
     and not (evidence.may_be_unfinished and evidence.contents is :empty(_))
@@ -137,14 +140,17 @@ spec fn names_its_running_owner(evidence: Evidence) -> Bool {
 }
 
 pub spec fn is_evidently_held(evidence: Evidence) -> Bool {
-  is_from_here(evidence) and (evidence.has_kernel_lock or names_its_running_owner(evidence))
+  is_from_here(evidence)
+    and not evidence.has_write_lease
+    and (evidence.has_kernel_lock or names_its_running_owner(evidence))
 }
 
 pub fn judge(evidence: Evidence, margin: Margin) -> Reason {
   // A lock is dead exactly when its owner is provably gone.
   claim (result.verdict == :dead) == is_provably_gone(evidence, margin)
 
-  // A lock is live exactly when it's from here, and has a kernel lock or names its running owner.
+  // Unless it's leased, a lock is live exactly when it's from here, and has a kernel lock or names
+  // its running owner.
   claim (result.verdict == :live) == is_evidently_held(evidence)
 
   // Nobody is told to wait for a process that started after a local lock last changed.
@@ -186,11 +192,15 @@ pub fn judge(evidence: Evidence, margin: Margin) -> Reason {
   // Nothing is taken from a process that is writing it or holds a kernel lock on it.
   claim if evidence.is_open_for_writing or evidence.has_kernel_lock { result.verdict != :dead }
 
+  // A write lease outweighs all other evidence.
+  claim (result == :leased) == evidence.has_write_lease
+
   // What a half-written lock says is never held against it, and an empty one is left alone.
   claim if evidence.may_be_unfinished and result.verdict == :dead {
     result == :before_boot and evidence.contents is :signed(_)
   }
 
+  if evidence.has_write_lease { return :leased }
   if evidence.doubt_about_origin() is some(reason) { return reason }
   if evidence.has_kernel_lock { return :kernel_lock }
   if evidence.suspects.any(suspect => evidence.is_owner(suspect)) { return :owner_running }
