@@ -2,6 +2,10 @@
 import fcntl, os, signal, sys, time
 
 
+def reading(path):
+    os.open(path, os.O_RDONLY | os.O_NONBLOCK)
+
+
 # SIGIO is left to kill this process, as it does by default.
 def write_lease(path):
     fcntl.fcntl(os.open(path, os.O_RDONLY), fcntl.F_SETLEASE, fcntl.F_WRLCK)
