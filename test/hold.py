@@ -1,9 +1,55 @@
 # hold.py WAY PATH... holds each path in that way, makes the file held.PID, and waits to be killed.
-import fcntl, os, signal, sys, time
+import ctypes, fcntl, os, signal, sys, threading, time
+
+libc = ctypes.CDLL(None)
+CLONE_FILES = 0x400
+ready = os.path.abspath(f"held.{os.getpid()}")
+
+
+def wait():
+    open(ready, "w").close()
+    time.sleep(100)
 
 
 def reading(path):
     os.open(path, os.O_RDONLY | os.O_NONBLOCK)
+
+
+def writing(path):
+    os.open(path, os.O_WRONLY)
+
+
+def path_only(path):
+    os.open(path, os.O_PATH | os.O_NOFOLLOW)
+
+
+def working_directory(path):
+    os.chdir(path)
+
+
+def in_thread_with_own_files(path):
+    def run():
+        libc.unshare(CLONE_FILES)
+        reading(path)
+        wait()
+
+    threading.Thread(target=run).start()
+    sys.exit()
+
+
+def after_first_thread_ends(path):
+    def run():
+        while ") Z" not in open("/proc/self/stat").read():
+            time.sleep(0.01)
+        wait()
+
+    reading(path)
+    threading.Thread(target=run).start()
+    libc.pthread_exit(None)
+
+
+def read_lease(path):
+    fcntl.fcntl(os.open(path, os.O_RDONLY), fcntl.F_SETLEASE, fcntl.F_RDLCK)
 
 
 # SIGIO is left to kill this process, as it does by default.
@@ -37,5 +83,4 @@ def lease_wanted_by_writer(path):
 
 for path in sys.argv[2:]:
     globals()[sys.argv[1]](path)
-open(f"held.{os.getpid()}", "w").close()
-time.sleep(100)
+wait()
