@@ -11,10 +11,12 @@
   than the margin, and then forward again, which leaves no trace. The other is one that was set
   forward, if the margin is shorter than the time from the boot until /proc was mounted, as 2 s
   often is. The alternative is to keep every lock whose number is in use.
-- **Is a lock in use if it's only open for reading?** It isn't taken to be. So an application that
-  has opened a stale lock, and flocks it only after it has moved, holds a file that the next one
-  won't find. Nor does a listening socket in a directory lock count. Seeing either would take a
-  search of every process's open files.
+- **Does a process have a lock open if it has only mapped it into memory?** It isn't taken to, since
+  it can't lock the file without a descriptor. Any descriptor counts, even one opened with `O_PATH`.
+- **Should every thread of a large process be searched for open files?** Threads nearly always share
+  their descriptors, so a search of 1,000 threads with 1,000 each would read a million for nothing.
+  No further thread of a process is searched once 1,000 descriptors have been read. So a lock can be
+  missed in such a process if one of its threads has unshared its descriptors.
 - **What about an application that breaks its own stale lock just as a cleaner does?** Linux can't
   move a name only if it's still the same file. So the cleaner looks just before the move and just
   after it, and puts back what it shouldn't have taken. The name is free for that instant. On NFS,
@@ -40,7 +42,8 @@
 6. No lock is ever destroyed. A dead one is set aside with its evidence, even if the cleaner is
    killed or the power fails.
 7. Checking changes nothing.
-8. A lock that another process is seen to hold a write lease on is never set aside.
+8. A lock that another process is seen to have open, or to hold a write lease on, is never set
+   aside.
 9. Judging a lock never signals a process that already held a write lease on it.
 
 ## Other rules
@@ -77,6 +80,9 @@
 - An NFS server's write delegation counts as a write lease. So does any lease that's being broken,
   since Linux then hides its kind. A lock that's seen to gain one just after it was read is `leased`
   too. One that can't be seen whole is still an error, even if it has a lease, and goes unread.
+- An open file is known by its disk and its inode's number. If Linux doesn't list its mount, as
+  outside its process's chroot, a reader counts by the number alone. There, and between Btrfs
+  subvolumes, another file with the same number can keep a dead lock uncertain.
 - A lock that looks dead, but changes before the search for a writer or before its move, stays and
   is reported as uncertain.
 - Moving one name of a hard-linked lock touches the others. They stay until the next run, or if only
@@ -88,4 +94,5 @@
 - `clear` always makes `.set-aside`, and refuses one that is a link, or that another user owns or
   can write to. It never empties it.
 - `clear` first finishes or undoes what an interrupted run left in `.set-aside/pending`, and gives
-  that lock a line of its own. On a disk with no journal, a lock may then be set aside twice.
+  that lock a line of its own. On a disk with no journal, a lock may then be set aside twice. One
+  that a process has open, or holds a write lease on, goes back.

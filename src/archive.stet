@@ -9,6 +9,7 @@ import io
 import json { Json }
 import unix { Process }
 import ./kernel
+import ./open_files
 import ./procfs { LockTable, Mount }
 import ./report { Entry }
 import ./snapshot { Fingerprint, Snapshot }
@@ -94,6 +95,11 @@ fn case_number(name: Text) -> Int? { Int(try u32.of(try name.cut('-').0.parse_di
 // Finishes or undoes the case that an interrupted cleaner left. If that cleaner had moved a lock,
 // this returns what it had found, and what has now become of the lock.
 pub fn Archive.recover(edit self) -> (Entry, Outcome)? {
+  // It doesn't file a lock that's seen to be open.
+  claim if succeeds and result is some((_, :set_aside(_))) {
+    last open_files.find returned open and open.holders.is_empty()
+  }
+
   @store.sync()  // That cleaner may have made its last change, and not synced it.
   if not @store.exists("pending") { return none }
   pending = @store.subfolder("pending")
@@ -106,7 +112,14 @@ pub fn Archive.recover(edit self) -> (Entry, Outcome)? {
     fail Damaged { path: pending.name }
   }
 
-  outcome = @settle(pending, dossier.finding.name, dossier.fingerprint)
+  // A process may have opened the lock between that cleaner's search and its move.
+  inodes = Set.of(dossier.fingerprint.parts.map(part => part.inode))
+  outcome = if open_files.find(inodes, @mount).holders.is_empty() {
+    @settle(pending, dossier.finding.name, dossier.fingerprint)
+  } else {
+    @put_back(pending, dossier.finding.name, :changed)
+  }
+
   (dossier.finding, outcome)
 }
 

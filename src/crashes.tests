@@ -78,6 +78,17 @@ test "a fresh lock that an interrupted cleaner moved goes back" with scenarios {
   })
 }
 
+test "a lock that an interrupted cleaner moved goes back if a process has it open" with scenarios {
+  with_stale_lock(() => {
+    interrupt_after_moving(stale)
+    scene.hold_open(7, scene.inode_of("locks/.set-aside/pending/lock"))
+    result = run_command(clear)
+    expect result.exit_code == 0 and result.stdout.contains("a process has it open")
+    expect read_file("locks/a.pid") == stale
+    expect names_in("locks/.set-aside") == ["turn"]
+  })
+}
+
 test "a fresh lock never goes back over another, and the run says so" with scenarios {
   with_stale_lock(() => {
     interrupt_after_moving(fresh)

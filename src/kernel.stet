@@ -55,7 +55,7 @@ pub fn describe_machine(mount: Mount?, is_container_only: Bool = false) -> Machi
 
 // The kernel's own threads, of which the first is process 2, can be seen only outside containers.
 // A /proc that hides other users' processes counts as one too.
-fn is_in_container() -> Bool {
+pub fn is_in_container() -> Bool {
   stat = io.read("/proc/2/stat") catch e {
     if e.reason is :denied or is_absent(2, e) { return true }
     fail e

@@ -20,6 +20,8 @@ claim before archive.Archive.set_aside(store, case) {
   verdict.is_provably_gone(case.evidence, case.margin) and survey.was_gathered(store.locks, case)
 }
 
+claim before archive.Archive.set_aside(_, case) { survey.was_found_closed(case.lock) }
+
 claim never uses files except [
   files.read,
   archive.Archive.open,

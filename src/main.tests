@@ -106,6 +106,52 @@ test "a kernel lock keeps a lock alive after its writer has gone" with scenarios
   })
 }
 
+// What `check --json` says of each lock.
+fn findings() -> List<Entry> {
+  result = run_command("check rules locks --json")
+  expect result.exit_code == 0
+  result.stdout.lines().map(line => json.decode<Entry>(line))
+}
+
+test "being open saves a lock from each way to be dead, and changes no other answer"
+    with scenarios {
+  on_machine(() => {
+    write_file("locks/a.pid", "8\n")
+    reboot()
+    write_file("locks/b.pid", "8\n")
+    write_file("locks/c.pid", "7\n")
+    wait(10m)
+    start_process(7)
+    write_file("locks/d.pid", "7\n")
+    write_file("locks/e.pid", "")
+    write_file("locks/f.lease", "laptop 5\n")
+    closed = findings()
+    expect closed[..3].map(entry => entry.reason)
+      == ["before_boot", "process_gone", "number_reused"]
+
+    for name in names_in("locks") { scene.hold_open(7, scene.inode_of("locks/{name}")) }
+    open = findings()
+    expect open[..3].all(
+      entry => entry.reason == "held_open" and entry.evidence.has("process 7 has it open")
+    )
+    expect open[3..] == closed[3..]
+  })
+}
+
+test "each dead lock's evidence says if a process's open files were hidden" with scenarios {
+  on_machine(() => {
+    start_process(7)
+    write_file("locks/a.pid", "8\n")
+    write_file("locks/b.d/pid", "8\n")
+    scene.hold_open(7, scene.inode_of("locks/a.pid"))
+    main_host().edit_disk(disk => disk.denied = ["/proc/7/task/7/fdinfo"])
+    doubt = "Linux won't show some processes' open files, so it was judged without them"
+    expect findings().count(entry => entry.verdict == :dead and entry.evidence.has(doubt)) == 2
+    expect run_command("clear rules locks").exit_code == 0
+    expect read_file("locks/.set-aside/0002-b.d/evidence.json")?.contains(doubt) == true
+  })
+}
+
 test "a directory stays if something deep in it is locked or recent" with scenarios {
   on_machine(() => {
     write_file("locks/a.mutex/sub/x", "1")

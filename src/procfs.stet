@@ -6,6 +6,11 @@ const tick = 10ms
 
 const kernel_thread_flag = 0x20_0000  // PF_KTHREAD
 
+const writing_flags = 0o3  // O_WRONLY and O_RDWR
+
+// O_PATH, and the O_LARGEFILE that open(2) adds otherwise, on x86-64 and on arm64.
+const by_path_flags = 0o10_000_000 | 0o100_000 | 0o400_000
+
 // Kinds of file system that only the machine which has mounted them can write. Any other, such as
 // NFS, FUSE or one that's yet to be invented, may be shared.
 const local_file_systems: List<Text> = [
@@ -55,6 +60,26 @@ pub fn container_pids(status: [u8]) -> List<Pid> {
   }
 
   pids
+}
+
+pub data Descriptor { flags: Int, mount: Int, inode: Int }
+
+// Reads /proc/PID/fdinfo/FD. Returns none on Linux before 5.14, which leaves out the inode.
+pub fn descriptor(fdinfo: [u8]) -> Descriptor? {
+  Descriptor {
+    flags: try (try field(fdinfo, "flags:")).parse_digits(8),
+    mount: try (try field(fdinfo, "mnt_id:")).parse_digits(10),
+    inode: Int.wrap(try (try field(fdinfo, "ino:")).to_u64()),
+  }
+}
+
+fn field(lines: [u8], label: Str) -> [u8]? {
+  (try lines.split('\n').first_where(line => line.starts_with(label)))[label.size..].trim()
+}
+
+// Whether it was opened by a path, as a pipe or a socket isn't, and not for writing.
+pub fn Descriptor.is_reader_by_path(self) -> Bool {
+  (@flags & by_path_flags) != 0 and (@flags & writing_flags) == 0
 }
 
 // Reads /proc/self/mountinfo.

@@ -78,6 +78,8 @@ fn lock_facts(case: Case) -> List<Text> {
   if evidence.has_kernel_lock { facts.push("it has a kernel lock") }
   if evidence.is_open_for_writing { facts.push("it's open for writing") }
   if evidence.may_be_unfinished { facts.push("Linux won't say whether it's open for writing") }
+  for pid in evidence.holders.sorted() { facts.push("process {pid} has it open") }
+  for spot in evidence.blind_spots { facts.push(spot.explanation) }
   facts
 }
 

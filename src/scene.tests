@@ -88,6 +88,14 @@ pub fn hold_write_lease(inode: Int) {
   write_file("/proc/locks", "1: LEASE  ACTIVE    WRITE 5 00:01:{inode} 0 EOF\n")
 }
 
+// Has that process open the file for reading.
+pub fn hold_open(pid: Int, inode: Int) {
+  write_file(
+    "/proc/{pid}/task/{pid}/fdinfo/{inode}",
+    "flags:\t0100000\nmnt_id:\t1\nino:\t{inode}\n",
+  )
+}
+
 pub fn names_in(folder: Path) -> List<Text> {
   main_host().run_function(() => io.list_names(folder))
 }

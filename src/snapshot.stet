@@ -84,7 +84,7 @@ spec fn has_no_known_writer(folder: io.Folder, lock: Str, part: Part, is_sure: B
 
 // Linux shows whether a file has a writer only by granting a lease on it. For that instant, an
 // application's `open` for writing waits, or with O_NONBLOCK fails. So this is only for a lock that
-// all other evidence condemns, and it first makes sure that no other has taken that one's place.
+// looks dead, and it first makes sure that no other has taken that one's place.
 pub fn look_again(folder: io.Folder, name: Str, seen: Snapshot, leases: Leases) -> SecondLook {
   // An idle lock is unchanged, and Linux was asked about each of its files and saw no writer.
   claim if succeeds and result is :idle(is_sure) {

@@ -3,6 +3,7 @@ import io
 import unix { FileInfo }
 import ./archive
 import ./kernel
+import ./open_files { OpenFiles }
 import ./procfs { Leases, LockTable, Mount }
 import ./rules { Rule, Shape }
 import ./snapshot { Snapshot }
@@ -42,6 +43,17 @@ spec fn was_read(folder: io.Folder, lock: Lock) -> Bool {
         and interpret(lock.snapshot, rule.shape) returned lock.contents
         and could_go_on(lock.snapshot, rule.shape) returned lock.could_go_on
     }
+}
+
+// Each part of the lock was looked for among other processes' open files, and none was found.
+pub spec fn was_found_closed(lock: Lock) -> Bool {
+  any open_files.find(inodes, _) returned open { is_closed(lock, inodes, open) }
+}
+
+spec fn is_closed(lock: Lock, sought: Set<Int>, open: OpenFiles) -> Bool {
+  every part in lock.snapshot.fingerprint.parts {
+    sought.has(part.inode) and not open.is_held(part.inode)
+  }
 }
 
 // The rest of the evidence is what the kernel said of this lock's inodes and of the number in it.
@@ -85,9 +97,13 @@ pub fn of(folder: io.Folder, terms: Terms) -> Survey {
     every case in result.cases { was_gathered(folder, case) and case.margin == terms.margin }
   }
 
+  claim if succeeds {
+    every case in result.cases { case.reason.verdict != :dead or was_found_closed(case.lock) }
+  }
+
   // The locks are read first, so that each one's owner, if it's alive, is among what's seen later.
   claim before read_lock(_, _, _, _) {
-    kernel.Census.new never called and Surroundings.of never called
+    kernel.Census.new never called and Surroundings.of never called and open_files.find never called
   }
 
   // Only the write leases are looked up sooner, so that a lock that has one goes unread.
@@ -115,22 +131,62 @@ pub fn of(folder: io.Folder, terms: Terms) -> Survey {
   }
 
   surroundings = Surroundings.of(mount, terms)
+  inodes = inodes_of(locks)
+
+  // The search of every process is slow, so it waits for the first lock that looks dead.
+  var open = OpenFiles {}, has_searched = false
   for lock in locks {
+    invariant if has_searched {
+      last open_files.find(sought, _) returned seen
+        and identical(sought, inodes)
+        and identical(seen, open)
+    }
+
     invariant every lock in locks { was_read(folder, lock) }
     invariant every case in found.cases {
       was_gathered(folder, case) and case.margin == terms.margin
     }
 
+    invariant every case in found.cases {
+      case.reason.verdict != :dead or (has_searched and is_closed(case.lock, inodes, open))
+    }
+
     evidence = surroundings.evidence_on(lock, leases)
-    weighed = weigh(folder, lock, evidence, terms.margin, surroundings.held.leases) catch error {
+    if not has_searched and judge(evidence, terms.margin).verdict == :dead {
+      open = open_files.find(copy inodes, mount)
+      has_searched = true
+    }
+
+    weighed = weigh(
+      folder, lock, evidence, terms.margin, surroundings.held.leases, open,
+    ) catch error {
       found.unreadable.push(Unreadable { name: lock.name, error })
       continue
     }
 
-    if weighed is some(case) { found.cases.push(case) } else { found.changed.push(lock.name) }
+    if weighed is some(case) {
+      prove was_read(folder, case.lock)
+      prove was_gathered(folder, case)
+      found.cases.push(case)
+    } else {
+      found.changed.push(lock.name)
+    }
   }
 
   found
+}
+
+fn inodes_of(locks: [Lock]) -> Set<Int> {
+  claim every lock in locks {
+    every part in lock.snapshot.fingerprint.parts { result.has(part.inode) }
+  }
+
+  var inodes = Set<Int>()
+  for lock in locks {
+    for part in lock.snapshot.fingerprint.parts { inodes.add(part.inode) }
+  }
+
+  inodes
 }
 
 fn Surroundings.of(mount: Mount?, terms: Terms) -> Surroundings {
@@ -164,21 +220,28 @@ fn Surroundings.evidence_on(self, lock: Lock, first_leases: Leases) -> Evidence 
   }
 }
 
-// Looks for a writer if nothing else saves the lock, and gives the verdict. Returns none if the
-// lock has changed, so that the evidence is no longer about it.
+// If the lock looks dead, this looks for a writer and then for any other use of it. It gives the
+// verdict, or none if the lock has changed, so that the evidence is no longer about it.
 fn weigh(
   folder: io.Folder,
   lock: Lock,
   take evidence: Evidence,
   margin: Margin,
   leases: Leases,
+  open: OpenFiles,
 ) -> Case? {
   proved require describes(evidence, lock)
 
-  // A lock that other evidence leaves live or uncertain is never leased.
+  // A lock that the evidence so far leaves live or uncertain is never leased.
   claim never uses FileInfo.has_writer_in except [snapshot.look_again]
   claim before snapshot.look_again(_, name, seen, _) {
     name == lock.name and seen == lock.snapshot and verdict.is_provably_gone(evidence, margin)
+  }
+
+  // It's dead only if it looked dead already, and no part of it was found open.
+  claim if succeeds and result is some(case) and case.reason.verdict == :dead {
+    verdict.is_provably_gone(old evidence, margin)
+      and every part in lock.snapshot.fingerprint.parts { not open.is_held(part.inode) }
   }
 
   if judge(evidence, margin).verdict == :dead {
@@ -187,6 +250,11 @@ fn weigh(
       :being_written => evidence.is_open_for_writing = true
       :changed => return none
     }
+  }
+
+  if judge(evidence, margin).verdict == :dead {
+    evidence.holders = open.holders_of(lock.snapshot.fingerprint.parts)
+    evidence.blind_spots = open.blind_spots
   }
 
   Case { reason: judge(evidence, margin), lock, evidence, margin }

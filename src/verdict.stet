@@ -38,6 +38,12 @@ pub data Machine {
   sees_all_processes: Bool = true,  // false in a container, or if /proc hides some
 } where (earliest_boot else boot) <= boot
 
+// Why a process could have a lock open without being seen to.
+pub table BlindSpot  | explanation: Str {
+  hidden_files       | "Linux won't show some processes' open files, so it was judged without them"
+  unlisted_processes | "it was judged without the open files of any process that's out of sight"
+}
+
 pub data Evidence {
   machine: Machine,
   contents: Contents,
@@ -48,6 +54,8 @@ pub data Evidence {
   is_open_for_writing: Bool = false,
   may_be_unfinished: Bool = false,  // It could go on, and Linux won't say if it has a writer.
   suspects: List<Suspect> = [],
+  holders: List<Pid> = [],  // the other processes that have it, or anything in it, open
+  blind_spots: List<BlindSpot> = [],
 }
 
 pub type Verdict = live | dead | uncertain
@@ -63,6 +71,7 @@ pub table Reason | verdict: Verdict | explanation: Str {
   unknown_host   | :uncertain       | "it doesn't say which host it comes from, and may be another's"
   unrecognized   | :uncertain       | "it isn't what its rule describes"
   being_written  | :uncertain       | "a process has it open for writing"
+  held_open      | :uncertain       | "a process has it open"
   empty          | :uncertain       | "it's empty, and may still be getting written"
   unfinished     | :uncertain       | "it may be half written, and a writer can't be ruled out"
   no_process     | :uncertain       | "it names no process, and no reboot rules its owner out"
@@ -110,13 +119,18 @@ spec fn has_lost_its_process(evidence: Evidence, margin: Duration) -> Bool {
     }
 }
 
-pub spec fn is_provably_gone(evidence: Evidence, margin: Duration) -> Bool {
+// The owner that the lock names is gone, though some other process may still have a use for it.
+pub spec fn looks_dead(evidence: Evidence, margin: Duration) -> Bool {
   is_from_here(evidence)
     and not evidence.has_write_lease
     and not evidence.has_kernel_lock
     and not evidence.is_open_for_writing
     and not (evidence.may_be_unfinished and evidence.contents is :empty(_))
     and (is_from_before(evidence, 0s, margin) or has_lost_its_process(evidence, margin))
+}
+
+pub spec fn is_provably_gone(evidence: Evidence, margin: Duration) -> Bool {
+  looks_dead(evidence, margin) and evidence.holders.is_empty()
 }
 
 // The lock was written no earlier than `event`, as nearly as a file's times can show. A
@@ -192,6 +206,10 @@ pub fn judge(evidence: Evidence, margin: Margin) -> Reason {
   // Nothing is taken from a process that is writing it or holds a kernel lock on it.
   claim if evidence.is_open_for_writing or evidence.has_kernel_lock { result.verdict != :dead }
 
+  // Nor from one that has it open, which is the reason only if the lock would otherwise be dead.
+  claim if not evidence.holders.is_empty() { result.verdict != :dead }
+  claim (result == :held_open) == (looks_dead(evidence, margin) and not evidence.holders.is_empty())
+
   // A write lease outweighs all other evidence.
   claim (result == :leased) == evidence.has_write_lease
 
@@ -199,6 +217,16 @@ pub fn judge(evidence: Evidence, margin: Margin) -> Reason {
   claim if evidence.may_be_unfinished and result.verdict == :dead {
     result == :before_boot and evidence.contents is :signed(_)
   }
+
+  reason = judge_owner(evidence, margin)
+  if reason.verdict != :dead { return reason }
+  if not evidence.holders.is_empty() { return :held_open }
+  reason
+}
+
+// Gives the verdict that stands unless another process may still have a use for a dead lock.
+fn judge_owner(evidence: Evidence, margin: Margin) -> Reason {
+  claim (result.verdict == :dead) == looks_dead(evidence, margin)
 
   if evidence.has_write_lease { return :leased }
   if evidence.doubt_about_origin() is some(reason) { return reason }

@@ -1,0 +1,118 @@
+// Finds the other processes that have certain files open.
+//
+// It reads each descriptor's fdinfo. Following the links in /proc/PID/fd would need leave to read
+// anything, and could hang on another disk whose server is down.
+import io
+import unix { Process }
+import ./kernel
+import ./procfs { Descriptor, Device, Mount }
+import ./snapshot { Part }
+import ./verdict { BlindSpot, Pid }
+
+// A process's threads nearly always share their descriptors, but one may have its own, and the
+// first has none once it has ended. So they're searched in turn, until this many have been read.
+const enough_descriptors = 1000
+
+pub data OpenFiles {
+  holders: Map<Int, List<Pid>> = Map(),  // by inode
+  blind_spots: List<BlindSpot> = [],
+}
+
+pub spec fn OpenFiles.is_held(self, inode: Int) -> Bool {
+  @holders.get(inode) is some(pids) and not pids.is_empty()
+}
+
+// Returns each process that has any of these parts open.
+pub fn OpenFiles.holders_of(self, parts: [Part]) -> List<Pid> {
+  claim every part in parts {
+    every pid in @holders.get(part.inode) else [] { result.has(pid) }
+  }
+
+  claim result.is_empty() == every part in parts { not @is_held(part.inode) }
+
+  var pids = List<Pid>()
+  for part in parts {
+    for pid in @holders.get(part.inode) else [] { pids.push_unique(pid) }
+  }
+
+  pids
+}
+
+type Search {
+  inodes: Set<Int>,
+  mount: Mount?,
+  devices: Map<Int, Device> = Map(),  // by mount, whose number is unique across namespaces
+  found: OpenFiles = OpenFiles {},
+}
+
+// Looks for those inodes of the disk that's at `mount`.
+pub fn find(take inodes: Set<Int>, take mount: Mount?) -> OpenFiles {
+  var search = Search { inodes, mount }
+  search.learn_mounts("/proc/self")
+  for name in io.list_names("/proc") {
+    pid = Pid.of(name.parse_digits(10) else continue) else continue
+    if pid == Process.pid() { continue }
+    search.add_process(pid) catch e { search.pass_over("/proc/{pid}", e) }
+  }
+
+  if kernel.is_in_container() { search.found.blind_spots.push(:unlisted_processes) }
+  search.found
+}
+
+fn Search.add_process(edit self, pid: Pid) {
+  var searched = 0
+  for id in io.list_names("/proc/{pid}/task") {
+    thread: Path = "/proc/{pid}/task/{id}"
+    searched += @add_thread(pid, thread) catch e {
+      @pass_over(thread, e)
+      continue
+    }
+
+    if searched >= enough_descriptors { break }
+  }
+}
+
+// Goes on without a process or a thread that has ended or is private, but not after other failures.
+fn Search.pass_over(edit self, task: Path, take failure: io.Error) {
+  if failure.reason is :missing or not io.exists(task) { return }
+  if failure.reason is not :denied { fail failure }
+  @found.blind_spots.push_unique(:hidden_files)
+}
+
+// Returns how many descriptors it read.
+fn Search.add_thread(edit self, pid: Pid, thread: Path) -> Int {
+  var count = 0
+  for name in io.list_names("{thread}/fdinfo") {
+    fdinfo = io.read("{thread}/fdinfo/{name}") catch io.Error { reason: :missing, .. } { continue }
+    count += 1
+    descriptor = procfs.descriptor(fdinfo) else {
+      @found.blind_spots.push_unique(:hidden_files)
+      continue
+    }
+
+    if @inodes.has(descriptor.inode) and @is_on_disk(descriptor, thread) {
+      @found.holders.get_or_insert(descriptor.inode, []).push_unique(pid)
+    }
+  }
+
+  count
+}
+
+// A container or a hardened service reaches the same disk through mounts of its own.
+fn Search.is_on_disk(edit self, descriptor: Descriptor, thread: Path) -> Bool {
+  if not @devices.has(descriptor.mount) { @learn_mounts(thread) }
+
+  // Linux lists no mount for a pipe, a socket or a file in memory, but nor does it list one that's
+  // detached, or outside the process's chroot. A writer there is left for the lease to find.
+  device = @devices.get(descriptor.mount) else return descriptor.is_reader_by_path()
+  @mount is none or @mount?.device == device
+}
+
+// A thread that's ending has no mounts, and Linux then calls the read invalid.
+fn Search.learn_mounts(edit self, task: Path) {
+  mountinfo = io.read("{task}/mountinfo") catch io.Error { reason: :missing | :invalid, .. } {
+    return
+  }
+
+  for mount in procfs.mounts(mountinfo) { @devices[mount.id] = mount.device }
+}
