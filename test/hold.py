@@ -1,5 +1,5 @@
 # hold.py WAY PATH... holds each path in that way, makes the file held.PID, and waits to be killed.
-import ctypes, fcntl, os, signal, sys, threading, time
+import ctypes, fcntl, os, signal, socket, sys, threading, time
 
 libc = ctypes.CDLL(None)
 CLONE_FILES = 0x400
@@ -46,6 +46,18 @@ def after_first_thread_ends(path):
     reading(path)
     threading.Thread(target=run).start()
     libc.pthread_exit(None)
+
+
+# It ends as soon as anyone connects.
+def listening(path):
+    def serve():
+        server.accept()
+        os._exit(0)
+
+    server = socket.socket(socket.AF_UNIX)
+    server.bind(path)
+    server.listen()
+    threading.Thread(target=serve, daemon=True).start()
 
 
 def read_lease(path):
