@@ -79,6 +79,7 @@ fn lock_facts(case: Case) -> List<Text> {
   if evidence.is_open_for_writing { facts.push("it's open for writing") }
   if evidence.may_be_unfinished { facts.push("Linux won't say whether it's open for writing") }
   for pid in evidence.holders.sorted() { facts.push("process {pid} has it open") }
+  if evidence.has_socket { facts.push("it has a socket in it") }
   for spot in evidence.blind_spots { facts.push(spot.explanation) }
   facts
 }

@@ -25,6 +25,10 @@ pub type Case {
   claim (@reason.verdict == :live) == verdict.is_evidently_held(@evidence)
   // The evidence has this lock's contents and times.
   claim describes(@evidence, @lock)
+  // Only a reboot condemns a lock that has a socket in it.
+  claim if @reason.verdict == :dead and @reason != :before_boot {
+    every part in @lock.snapshot.fingerprint.parts { part.kind is not :socket }
+  }
 
 spec fn describes(evidence: Evidence, lock: Lock) -> Bool {
   parts = lock.snapshot.fingerprint.parts
@@ -255,6 +259,7 @@ fn weigh(
   if judge(evidence, margin).verdict == :dead {
     evidence.holders = open.holders_of(lock.snapshot.fingerprint.parts)
     evidence.blind_spots = open.blind_spots
+    evidence.has_socket = lock.snapshot.fingerprint.parts.any(part => part.kind is :socket)
   }
 
   Case { reason: judge(evidence, margin), lock, evidence, margin }

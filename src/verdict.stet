@@ -56,6 +56,7 @@ pub data Evidence {
   suspects: List<Suspect> = [],
   holders: List<Pid> = [],  // the other processes that have it, or anything in it, open
   blind_spots: List<BlindSpot> = [],
+  has_socket: Bool = false,
 }
 
 pub type Verdict = live | dead | uncertain
@@ -72,6 +73,7 @@ pub table Reason | verdict: Verdict | explanation: Str {
   unrecognized   | :uncertain       | "it isn't what its rule describes"
   being_written  | :uncertain       | "a process has it open for writing"
   held_open      | :uncertain       | "a process has it open"
+  has_socket     | :uncertain       | "it has a socket, which may still be in use"
   empty          | :uncertain       | "it's empty, and may still be getting written"
   unfinished     | :uncertain       | "it may be half written, and a writer can't be ruled out"
   no_process     | :uncertain       | "it names no process, and no reboot rules its owner out"
@@ -130,7 +132,9 @@ pub spec fn looks_dead(evidence: Evidence, margin: Duration) -> Bool {
 }
 
 pub spec fn is_provably_gone(evidence: Evidence, margin: Duration) -> Bool {
-  looks_dead(evidence, margin) and evidence.holders.is_empty()
+  looks_dead(evidence, margin)
+    and evidence.holders.is_empty()
+    and (not evidence.has_socket or is_from_before(evidence, 0s, margin))
 }
 
 // The lock was written no earlier than `event`, as nearly as a file's times can show. A
@@ -210,6 +214,13 @@ pub fn judge(evidence: Evidence, margin: Margin) -> Reason {
   claim if not evidence.holders.is_empty() { result.verdict != :dead }
   claim (result == :held_open) == (looks_dead(evidence, margin) and not evidence.holders.is_empty())
 
+  // No server is cut off from a socket that it could have made since the boot.
+  claim if evidence.has_socket and result.verdict == :dead {
+    result == :before_boot
+      and evidence.machine.earliest_boot is some(boot)
+      and evidence.changed < boot
+  }
+
   // A write lease outweighs all other evidence.
   claim (result == :leased) == evidence.has_write_lease
 
@@ -221,6 +232,7 @@ pub fn judge(evidence: Evidence, margin: Margin) -> Reason {
   reason = judge_owner(evidence, margin)
   if reason.verdict != :dead { return reason }
   if not evidence.holders.is_empty() { return :held_open }
+  if evidence.has_socket and reason != :before_boot { return :has_socket }
   reason
 }
 

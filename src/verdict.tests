@@ -138,3 +138,14 @@ test "a lock that's in use or can't be understood stays" {
   expect Evidence { ..lock_at(-1h), is_open_for_writing: true }.reason() == :being_written
   expect Evidence { ..lock_at(-1h), contents: :unrecognized }.reason() == :unrecognized
 }
+
+test "only a reboot condemns a lock that has a socket" {
+  lock = Evidence { ..lock_at(1h), has_socket: true }
+  expect lock.reason() == :has_socket
+  expect lock.beside(:running(2h)).reason() == :has_socket
+  expect lock.beside(:running(5s)).reason() == :owner_running
+  expect lock.beside(:hidden).reason() == :possible_owner
+  expect Evidence { ..lock_at(-60s), has_socket: true }.reason() == :has_socket
+  expect Evidence { ..lock_at(-61s), has_socket: true }.reason() == :before_boot
+  expect Evidence { ..lock_at(-61s), has_socket: true, holders: [7] }.reason() == :held_open
+}
