@@ -438,3 +438,68 @@ test "an archive that someone else could have planted is refused" with scenarios
     expect read_file("locks/a.pid") == "8\n"
   })
 }
+
+fn expect_report(command: Str, lines: [Str]) {
+  expect run_command("{command} rules locks --container-only")
+    == CommandResult { stdout: lines.join("\n") + "\n" }
+}
+
+test "locks that nothing holds are still dead after they've been checked" with scenarios {
+  on_machine(() => {
+    write_file("locks/a.pid", "4194304\n")
+    write_file("locks/b.pid", "4194304\n")
+    expect_report("check", [
+      "dead  a.pid  its process has ended (process 4194304)",
+      "dead  b.pid  its process has ended (process 4194304)",
+      "0 live, 2 dead, 0 uncertain",
+    ])
+
+    expect_report("clear", [
+      "dead  a.pid  its process has ended (process 4194304)",
+      "    set aside in .set-aside/0001-a.pid",
+      "dead  b.pid  its process has ended (process 4194304)",
+      "    set aside in .set-aside/0002-b.pid",
+      "0 live, 2 dead, 0 uncertain",
+    ])
+  })
+}
+
+test "a file that's only named like a socket saves nothing" with scenarios {
+  on_machine(() => {
+    write_file("locks/a.d/pid", "4194304\n")
+    write_file("locks/a.d/sock", "")
+    write_file("locks/a.d/run/api.sock", "a plain file\n")
+    expect_report("clear", [
+      "dead  a.d  its process has ended (process 4194304)",
+      "    set aside in .set-aside/0001-a.d",
+      "0 live, 1 dead, 0 uncertain",
+    ])
+  })
+}
+
+test "a lock that's only named like a lease is read" with scenarios {
+  on_machine(() => {
+    write_file("rules", "*.lease file \{pid}\n")
+    write_file("locks/a.lease", "4194304\n")
+    expect_report("check", [
+      "dead  a.lease  its process has ended (process 4194304)",
+      "0 live, 1 dead, 0 uncertain",
+    ])
+  })
+}
+
+test "an empty lock and another host's stay beside one that's cleared" with scenarios {
+  on_machine(() => {
+    write_file("rules", "*.pid file \{pid}\n*.own file \{host}:\{pid}\n")
+    write_file("locks/a.pid", "")
+    write_file("locks/b.own", "far-away.example:4194304\n")
+    write_file("locks/c.pid", "4194304\n")
+    expect_report("clear", [
+      "uncertain  a.pid  it's empty, and may still be getting written",
+      "uncertain  b.own  it comes from another host (process 4194304, host far-away.example)",
+      "dead       c.pid  its process has ended (process 4194304)",
+      "    set aside in .set-aside/0001-c.pid",
+      "0 live, 1 dead, 2 uncertain",
+    ])
+  })
+}
