@@ -67,7 +67,8 @@ pub spec fn was_gathered(folder: io.Folder, case: Case) -> Bool {
   evidence = case.evidence
   was_read(folder, case.lock)
     and kernel.describe_machine returned evidence.machine
-    and any kernel.lock_table returned held {
+    and any Surroundings.of returned surroundings {
+      held = surroundings.held
       parts = case.lock.snapshot.fingerprint.parts
       evidence.has_kernel_lock == (any part in parts { held.locked.has(part.inode) })
         and (evidence.has_write_lease
