@@ -1,36 +1,12 @@
 # Notes
 
 ## Open questions
-- **Can a lock that names no host come from somewhere this machine can't see?** On a network disk
-  it can, so there it's uncertain. On a local disk it's taken to be this machine's. That's wrong if
-  the disk is exported to other machines. Nothing in such a lock could show that, so applications
-  that share a folder in that way need a `{host}`.
-- **How far can the clock be trusted?** A reboot or a reused number is shown by comparing times.
-  A clock that has been set forward since /proc was mounted is allowed for, and there's a margin
-  besides. A live lock can still be cleared in two cases. One is a clock that was set back by more
-  than the margin, and then forward again, which leaves no trace. The other is one that was set
-  forward, if the margin is shorter than the time from the boot until /proc was mounted, as 2 s
-  often is. The alternative is to keep every lock whose number is in use.
 - **Does a process have a lock open if it has only mapped it into memory?** It isn't taken to, since
   it can't lock the file without a descriptor. Any descriptor counts, even one opened with `O_PATH`.
 - **Should every thread of a large process be searched for open files?** Threads nearly always share
   their descriptors, so a search of 1,000 threads with 1,000 each would read a million for nothing.
   No further thread of a process is searched once 1,000 descriptors have been read. So a lock can be
   missed in such a process if one of its threads has unshared its descriptors.
-- **What about an application that breaks its own stale lock just as a cleaner does?** Linux can't
-  move a name only if it's still the same file. So the cleaner looks just before the move and just
-  after it, and puts back what it shouldn't have taken. The name is free for that instant. On NFS,
-  a directory that's put back can also replace an empty one that's made at the same moment.
-- **May checking take a lease on a lock that looks dead?** Linux shows that a file has a writer only
-  by refusing a lease on it, and without that a half-written number could condemn a live lock. While
-  the lease lasts, some microseconds, an `open` for writing waits, or with `O_NONBLOCK` fails with
-  `EAGAIN`. So only a lock that all other evidence condemns is leased. An application that reopens
-  its own stale lock at that instant can still notice, which falls short of rule 7.
-- **Can a kernel lock go unseen?** Linux can't list them all at one instant, and skips some when
-  others are released meanwhile. So the list is read in overlapping pieces, up to ten times if there
-  are signs of a gap, and again before and after a move. That makes a miss very unlikely, but not
-  impossible. After ten doubtful readings it goes by what they showed, since otherwise any user
-  with many shared locks or waiters could stop all clearing.
 
 ## Rules that always hold
 1. A lock is cleared only if its owner is provably gone: the machine has rebooted since, or no
@@ -41,7 +17,7 @@
 5. Two cleaners working together never remove a fresh lock that replaced a stale one.
 6. No lock is ever destroyed. A dead one is set aside with its evidence, even if the cleaner is
    killed or the power fails.
-7. Checking changes nothing.
+7. Checking changes nothing, except that it takes an instant's lease on a lock that looks dead.
 8. A lock that another process is seen to have open, or to hold a write lease on, is never set
    aside.
 9. Judging a lock never signals a process that already held a write lease on it.
@@ -85,8 +61,6 @@
   subvolumes, another file with the same number can keep a dead lock uncertain.
 - A lock that looks dead, but changes before the search for a writer or before its move, stays and
   is reported as uncertain.
-- Moving one name of a hard-linked lock touches the others. They stay until the next run, or if only
-  their times condemn them, until the next boot.
 - Reading a lock may update its access time, as any reader does.
 - If a fresh lock was moved by mistake and its name has been taken again, it's kept in
   `.set-aside/NUMBER-displaced-NAME`, with its predecessor's evidence, and the run exits with 1.
@@ -96,3 +70,25 @@
 - `clear` first finishes or undoes what an interrupted run left in `.set-aside/pending`, and gives
   that lock a line of its own. On a disk with no journal, a lock may then be set aside twice. One
   that a process has open, or holds a write lease on, goes back.
+
+### Settled limits
+The owner has accepted these.
+- **Exported disks.** A lock that names no host is uncertain on a network disk, and taken to be this
+  machine's on a local one, even if that's exported. Applications that share it need a `{host}`.
+- **The clock.** A live lock can be cleared if the clock was set back by more than the margin and
+  then forward again, which leaves no trace. So it can if the clock was set forward, and the margin
+  is shorter than the time from the boot until /proc was mounted, as 2 s often is.
+- **The free name during a move.** Linux can't move a name only if it's still the same file. So if
+  an application breaks its own stale lock just as a cleaner does, the fresh one may be moved and
+  put back, and its name is free for that instant. On NFS, a directory that's put back can also
+  replace an empty one that's made at the same moment.
+- **Ten doubtful readings.** Linux can't list all kernel locks and leases at one instant, so the
+  list is read up to ten times if there are signs of a gap. The run then goes by what they showed,
+  since otherwise any user with many shared locks or waiters could stop all clearing.
+- **The instant's lease.** Linux shows that a file has a writer by refusing a lease on it. For those
+  microseconds, an `open` for writing waits, or with `O_NONBLOCK` fails with `EAGAIN`. A writer is
+  reported before `held_open` and `has_socket`, so locks with those reasons get that lease too.
+- **A hard link's second name.** Moving one name of a hard-linked lock touches the others. They stay
+  until the next run, or if only their times condemn them, until the next boot.
+- **A lock that won't keep still** for long enough to be read is uncertain, and the run exits
+  with 1.

@@ -37,8 +37,8 @@ while one is running. Root on the host sees the most evidence, and in a containe
 without `--container-only`.
 
 To see whether a lock that looks dead has a writer, both commands take a lease on it for an instant.
-An application that opens it for writing just then waits, or with `O_NONBLOCK` gets `EAGAIN`. A lock
-that other evidence leaves live or uncertain is only read.
+An application that opens it for writing just then waits, or with `O_NONBLOCK` gets `EAGAIN`. That
+includes a lock that then stays because it's open or has a socket. Any other is at most read.
 
 | Option | Effect |
 |-|-|
@@ -65,15 +65,39 @@ lock says nothing about its owner.
 | A space | Any run of spaces, tabs and line breaks |
 
 ## Verdicts
-A lock is **dead** if it was made on this machine, nobody is seen to be writing it or to hold a
-kernel lock on it, and one of these is so:
+A lock is **dead** if it was made on this machine, nobody is seen to have it open or to hold a kernel
+lock or a write lease on it, and one of these is so:
 - It was last touched before the machine booted.
 - No process has its number, here or in a container, apart from zombies.
 - Each process that has its number started after the lock was last touched.
 
-It's **live** if it was made here, and has a kernel lock (flock or fcntl) or names a process that
-was already running when it was written. Anything else is **uncertain**, and stays. NOTES.md has the
-fine points, and the cases that no evidence can settle.
+For a directory with a socket in it, only the first counts.
+
+A lock is **live** if it was made here, has no write lease, and has a kernel lock (flock or fcntl)
+or names a process that was already running when it was written. Anything else is **uncertain**, and
+stays. NOTES.md has the fine points, and the cases that no evidence can settle.
+
+### Locks that something may still hold
+These are uncertain, and aren't errors. The first reason that fits is given, and each covers all
+that's in a directory, at any depth.
+
+| Reason | When |
+|-|-|
+| `leased` | It has a write lease. It goes unread, so the holder gets no signal and the run doesn't wait |
+| `being_written` | It would be dead, but a process has it open for writing |
+| `held_open` | It would be dead, but another process has it open, under any name. The evidence gives each one's number |
+| `has_socket` | It would be dead, but has a socket and doesn't predate the boot |
+
+They have these limits:
+- A write lease is covered if it was held when the run began to read the locks. The holder of a
+  later one may still get SIGIO, and make the run wait.
+- Open files are searched once, after the locks are read, so a reader that comes later is missed. A
+  working directory, the locks' folder, a link's target and a removed file don't count.
+- Where Linux won't show a process's open files, locks are judged without them, and each dead lock's
+  evidence says so. That goes for other users' processes unless you're root, for those outside a
+  container, and for all of them before Linux 5.14.
+- Nothing ever connects to a socket. So one that nobody listens on keeps its directory too, until
+  the next boot or until you remove it.
 
 ## What's proved, and what's tested
 **The verdict** is proved for any evidence:
@@ -82,6 +106,8 @@ fine points, and the cases that no evidence can settle.
   locks. Which names count as `localhost`, and which contents as half written, is only tested.
 - It's ruled live exactly when the evidence shows what's said above, give or take 2 s, of a process
   outside any container. Every other lock is uncertain, including any that names another host.
+- A lock with a write lease is always `leased`. One that's held open is never dead, and one with a
+  socket is dead only if it predates the boot.
 - However old it is, a lock isn't ruled dead if a process with its number has been running since it
   was last touched. Nor is one that names no process, such as an empty one, if it was touched since
   the boot.
@@ -92,14 +118,19 @@ fine points, and the cases that no evidence can settle.
 - The kernel locks are those on its inodes, and the processes are those with the number in it. Both
   were looked up after it was read. A dead lock was then seen again, unchanged, and Linux was
   asked for a writer and reported none. If it couldn't tell, the judge weighed that.
+- Each part of a dead lock was looked for among other processes' open files, after it was read, and
+  the search reported none. Nor did the kernel then list a write lease on one.
 - The judge takes all processes to be in sight only if it saw a kernel thread, or was told so.
 - Blank contents never name an owner, and a lock whose rule has a `{host}` is never judged as one
   that needs none.
 
 Finding every lock, choosing its rule, matching its template, reading /proc and the clock, and
-wording the report are only tested. Reboots, changes of the clock, mounts, network disks, containers
-and unseen writers are simulated. The rest is also tried on real processes, and while other kernel
-locks come and go.
+wording the report are only tested. That includes finding the leases and the open files. Reboots,
+changes of the clock, mounts, network disks, containers, unseen writers and hidden open files are
+simulated. The rest is also tried on real processes, and while other kernel locks come and go.
+
+**A write lease** that the kernel last listed on a lock is proved to keep that lock's files from being
+read, or opened in the search for a writer. That its holder gets no signal is tested on real ones.
 
 **A fresh lock** is protected by three things, which are proved of each cleaner:
 - It locks the folder's `.set-aside` and `.set-aside/turn`, alone, before it reads a lock, and keeps
@@ -122,9 +153,10 @@ having other contents, times or inodes. It's tested by racing them, in simulatio
 The proofs stop at these calls. What a power cut or a failing disk then leaves, and that the next
 run finishes the work, are only tested.
 
-**Checking** is proved only to read, and to lease only a lock that all other evidence condemns. That
-the owner of any other lock notices nothing, from `check` or `clear`, is tested on real files. One
-that holds a write lease does notice the read.
+**Checking** is proved only to read, and to lease only a lock that would be dead unless it's open or
+has a socket. That the owner of any other lock notices nothing, from `check` or `clear`, is tested
+on real files.
 
-**Size** is only tested. Checking 20,000 locks takes under a second, and clearing 1,000 under two.
-Beside 3,000 shared kernel locks, each move takes about 80 ms.
+**Size** is only tested. Checking 20,000 locks takes under a second, even if all are open or leased,
+and clearing 1,000 under two. If any lock looks dead, each 100,000 open files on the machine add
+about a second. Beside 3,000 shared kernel locks, each move takes about 80 ms.
