@@ -1,12 +1,7 @@
 # Notes
 
 ## Open questions
-- **Does a process have a lock open if it has only mapped it into memory?** It isn't taken to, since
-  it can't lock the file without a descriptor. Any descriptor counts, even one opened with `O_PATH`.
-- **Should every thread of a large process be searched for open files?** Threads nearly always share
-  their descriptors, so a search of 1,000 threads with 1,000 each would read a million for nothing.
-  No further thread of a process is searched once 1,000 descriptors have been read. So a lock can be
-  missed in such a process if one of its threads has unshared its descriptors.
+None.
 
 ## Rules that always hold
 1. A lock is cleared only if its owner is provably gone: the machine has rebooted since, or no
@@ -21,6 +16,10 @@
 8. A lock that another process is seen to have open, or to hold a write lease on, is never set
    aside.
 9. Judging a lock never signals a process that already held a write lease on it.
+10. A search never judges, moves or makes anything outside FOLDER, even if a subfolder is swapped
+    for a link during the run.
+11. Nothing inside a directory lock or an archive below FOLDER is judged as a lock of its own.
+12. Cleaners whose trees overlap never remove a fresh lock, and never wait on each other for ever.
 
 ## Other rules
 - A lock was last touched at the latest of its modification time, its inode's change time and the
@@ -65,11 +64,29 @@
 - If a fresh lock was moved by mistake and its name has been taken again, it's kept in
   `.set-aside/NUMBER-displaced-NAME`, with its predecessor's evidence, and the run exits with 1.
 - If a move reports a failure but was made, as on a network disk, it's treated as any other move.
-- `clear` always makes `.set-aside`, and refuses one that is a link, or that another user owns or
-  can write to. It never empties it.
+- Without `-r`, `clear` always makes `.set-aside`. Any run refuses one that is a link, or that
+  another user owns or can write to. None ever empties it.
 - `clear` first finishes or undoes what an interrupted run left in `.set-aside/pending`, and gives
   that lock a line of its own. On a disk with no journal, a lock may then be set aside twice. One
   that a process has open, or holds a write lease on, goes back.
+
+### With `-r`
+- The search skips links, anything named `.set-aside`, folders that a `directory` rule fits, and
+  mount points, even those of FOLDER's own disk. A Btrfs subvolume that isn't mounted is searched.
+  FOLDER itself is searched whatever its name.
+- FOLDER's own subfolders are one level down. Those 101 levels down are errors, unless they'd be
+  skipped anyway.
+- `**/` stands for folders only where `**` is a whole part. Any other run of stars is one `*`, so
+  `run/**` fits only what's directly in `run`.
+- A slash anywhere in a pattern makes each choice in its braces a whole path, and none of those may
+  have an empty, `.` or `..` part.
+- A subfolder that's moved away, or swapped for a link or a file, has vanished. A lock of its that
+  was already read is reported as changed, unless `check` had finished with it.
+- An archive is needed only for a dead lock or an interrupted run's work. One that's a link or a
+  file, or is another user's and can't be looked into, is taken to have no such work.
+- `evidence.json` names a lock from its own folder, so that a run from anywhere can finish the case.
+- `clear` leaves a folder for later if another cleaner is at work there or has been, or if it has an
+  interrupted run's work. It then judges that folder's locks afresh, as it does after any wait.
 
 ### Settled limits
 The owner has accepted these.
@@ -92,3 +109,8 @@ The owner has accepted these.
   until the next run, or if only their times condemn them, until the next boot.
 - **A lock that won't keep still** for long enough to be read is uncertain, and the run exits
   with 1.
+- **A file that's only mapped into memory** isn't taken to be open, since a process can't lock it
+  without a descriptor. Any descriptor counts, even one opened with `O_PATH`.
+- **The threads of a large process.** No further thread of a process is searched for open files once
+  1,000 descriptors have been read, since threads nearly always share them. So a lock can be missed
+  in such a process if one of its threads has unshared its descriptors.
