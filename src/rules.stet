@@ -13,17 +13,19 @@ pub type Shape =
   | link(Template)
   | directory(owner_file: Text, Template)
 
-pub data Rule { text: Text, pattern: glob.Pattern, shape: Shape }
+// A rule fits whatever any of its patterns matches.
+pub data Rule { text: Text, patterns: List<glob.Pattern>, shape: Shape }
 
 pub data Mistake { line_number: Int, message: Text }
 
 type Invalid { message: Text }
 
-pub fn parse(text: Str) -> List<Rule> {
+// Only the search of a tree takes patterns for paths.
+pub fn parse(text: Str, is_recursive: Bool = false) -> List<Rule> {
   var rules = List<Rule>()
   for index, line in text.lines() {
     if line.is_blank() or line.trim().starts_with("#") { continue }
-    rule = parse_rule(line.trim()) catch e {
+    rule = parse_rule(line.trim(), is_recursive) catch e {
       message = match e {
         Invalid(invalid) => invalid.message
         template.Problem(problem) => copy problem.message
@@ -39,18 +41,61 @@ pub fn parse(text: Str) -> List<Rule> {
   rules
 }
 
-fn parse_rule(line: Str) -> Rule {
+fn parse_rule(line: Str, is_recursive: Bool) -> Rule {
   (names, rest) = first_word(line)
   (kind, contents) = first_word(rest)
-  if names.contains("/") {
+  Rule {
+    text: line.words().list().join(" "),
+    patterns: parse_pattern(names, is_recursive),
+    shape: parse_shape(kind, contents),
+  }
+}
+
+fn parse_pattern(text: Str, is_recursive: Bool) -> List<glob.Pattern> {
+  if is_recursive {
+    check_parts(text)
+  } else if text.contains("/") {
     fail Invalid { message: "a pattern is for a name, and has no slash" }
   }
 
-  Rule {
-    text: line.words().list().join(" "),
-    pattern: glob.Pattern.read(names, glob.Options {}),
-    shape: parse_shape(kind, contents),
+  options = glob.Options {}
+  whole = glob.Pattern.read(text, options)
+  if not text.contains("/") { return [whole] }
+
+  // The "./" keeps a choice that has no slash of its own from fitting at any depth.
+  choices = glob.expand_braces(text, options.max_expanded_bytes) else panic("they were just read")
+  choices.map(choice => {
+    path = with_plain_slashes(choice)
+    check_parts(path)
+    glob.Pattern.read("./{with_single_stars(path)}", options)
+  })
+}
+
+// A slash still divides a path if a backslash escapes it.
+fn with_plain_slashes(pattern: Str) -> Text {
+  pattern.split_text(`\\`).map(piece => piece.replace(`\/`, "/")).join(`\\`)
+}
+
+fn check_parts(pattern: Str) {
+  if pattern.starts_with("/") or pattern.ends_with("/") {
+    fail Invalid { message: "a pattern can't begin or end with a slash" }
   }
+
+  if pattern.split('/').any(part => part is "" | "." | "..") {
+    fail Invalid { message: "a pattern can't have an empty, . or .. part" }
+  }
+}
+
+// Only `**/` may match a slash, but glob would also let a final `**` or a longer run of stars.
+fn with_single_stars(pattern: Str) -> Text {
+  parts = pattern.split('/').list()
+  var kept = List<Text>()
+  for at, part in parts {
+    is_any_folders = part == "**" and at + 1 < parts.size
+    kept.push(if part.trim_chars("*").is_empty() and not is_any_folders { "*" } else { part })
+  }
+
+  kept.join("/")
 }
 
 // Returns the first word, and what follows the blanks after it.
@@ -91,8 +136,10 @@ pub fn Shape.kind(self) -> FileKind {
   }
 }
 
-// Returns the first rule for that name and kind, or failing that, the first for that name.
-pub fn find(rules: [Rule], name: Str, kind: FileKind) -> read Rule? {
-  rules.first_where(rule => rule.shape.kind() == kind and rule.pattern.matches(name))
-    else rules.first_where(rule => rule.pattern.matches(name))
+fn Rule.fits(self, path: Str) -> Bool { @patterns.any(pattern => pattern.matches(path)) }
+
+// Returns the first rule for that path and kind, or failing that, the first for that path.
+pub fn find(rules: [Rule], path: Str, kind: FileKind) -> read Rule? {
+  rules.first_where(rule => rule.shape.kind() == kind and rule.fits(path))
+    else rules.first_where(rule => rule.fits(path))
 }
