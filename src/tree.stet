@@ -1,0 +1,98 @@
+// Finds what the rules name in a folder and its subfolders.
+//
+// Everything is known by its path from the top folder, and a folder's path is called its place.
+// Each use of a path starts again from the top and follows no link, so it can't lead out of the
+// tree, and no subfolder has to be kept open.
+import io
+import system { FileKind }
+import unix { FileInfo }
+import ./archive
+import ./rules { Rule }
+
+pub const max_levels = 100
+
+// Something to say about a folder, on standard error.
+pub data Notice { message: Text, is_error: Bool = true }
+
+pub data Tree {
+  locks: Map<Text, List<Text>> = Map(),  // the paths to judge, by each place that was searched
+  notices: List<Notice> = [],
+}
+
+pub fn path_in(place: Str, name: Str) -> Text {
+  if place.is_empty() { name } else { "{place}/{name}" }
+}
+
+// Whether a path failed since a folder on it has gone, or has been swapped for a link or a file.
+pub fn has_vanished(failure: io.Error) -> Bool { failure.reason is :missing | :link | :not_folder }
+
+// Fails if `top` itself can't be listed.
+pub fn search(top: io.Folder, all_rules: [Rule]) -> Tree {
+  var found = Tree {}, places: List<Text> = [""]
+  while places.pop() is some(place) {
+    listing = if place.is_empty() {
+      list(top, place, all_rules)
+    } else {
+      list_subfolder(top, place, all_rules) catch e {
+        match e {
+          Notice(notice) => found.notices.push(notice)
+          io.Error(error) if has_vanished(error) => {}
+          io.Error(error) => found.notices.push(Notice { message: error.unquoted() })
+        }
+
+        continue
+      }
+    }
+
+    found.locks[place] = listing.locks
+    places.append(listing.subfolders.reversed())
+  }
+
+  found
+}
+
+data Listing { locks: List<Text> = [], subfolders: List<Text> = [] }
+
+fn list_subfolder(top: io.Folder, place: Str, all_rules: [Rule]) -> Listing {
+  if place.count("/") >= max_levels {
+    fail Notice { message: "{top.name_of(place)}: it's over {max_levels} levels down" }
+  }
+
+  list(top.subfolder(place), place, all_rules)
+}
+
+fn list(folder: io.Folder, place: Str, all_rules: [Rule]) -> Listing {
+  // Unlike `Folder.list`, this looks nothing up, so one entry can't spoil it for the rest.
+  entries = match FileInfo.read_folder(folder.handle) {
+    :ok(unsorted) => unsorted.sorted_by(entry => entry.name[..])
+    :failed(reason) => fail folder.error("", reason)
+  }
+
+  var listing = Listing {}
+  for entry in entries {
+    name = system.decode_file_name(entry.name)
+    kind = if entry.kind is :unknown { folder.stat(name)?.kind else continue } else { entry.kind }
+    path = path_in(place, name)
+    match role_of(name, kind, rules.find(all_rules, path, kind)?.shape.kind()) {
+      :lock => listing.locks.push(path)
+      :subfolder => listing.subfolders.push(path)
+      :ignored => {}
+    }
+  }
+
+  listing
+}
+
+type Role = lock | subfolder | ignored
+
+// `described` is the kind of lock that its rule describes, if it has a rule.
+fn role_of(name: Str, kind: FileKind, described: FileKind?) -> Role {
+  // No link, archive or directory lock is entered, and every other folder is.
+  claim (result == :subfolder)
+    == (kind == :folder and name != ".set-aside" and described != :folder)
+  claim if name == ".set-aside" { result == :ignored }
+
+  if name == archive.folder_name { return :ignored }
+  if kind == :folder and described != :folder { return :subfolder }
+  if described is none { :ignored } else { :lock }
+}

@@ -1,0 +1,68 @@
+import file_details
+import system { FakeDisk }
+
+with Fs, Disk, FileInfo, FileControl = FakeDisk.new()
+
+fn make(paths: [Str]) -> io.Folder {
+  for path in paths { Fs.write_file("top/{path}", "") }
+  io.Folder.open_or_create("top")
+}
+
+fn look(top: io.Folder) -> Tree {
+  search(top, rules.parse("*.pid file\n*.d directory\nlock link\n.set-* file", is_recursive: true))
+}
+
+fn paths_in(top: io.Folder) -> List<Text> { look(top).locks.values().join([]) }
+
+test "each subfolder is searched, even if it's hidden or only a file's or a link's rule names it" {
+  top = make(["z.pid", "notes", ".x/y/b.pid", "run/lock/c.pid", "d.pid/e.pid", "empty/notes"])
+  expect paths_in(top) == ["z.pid", ".x/y/b.pid", "d.pid/e.pid", "run/lock/c.pid"]
+  expect look(top).locks.keys() == ["", ".x", ".x/y", "d.pid", "empty", "run", "run/lock"]
+}
+
+test "no link, archive or directory lock is entered" {
+  top = make([".set-aside/a.pid", "x/.set-aside/y/a.pid", "y/.set-aside", "x/a.d/a.pid", "x/b.d"])
+  file_details.make_symlink_below(top, "lock", "x")
+  file_details.make_symlink_below(top, "shortcut", "x/a.d")
+  expect paths_in(top) == ["lock", "x/a.d", "x/b.d"]
+  expect look(top).notices == []
+}
+
+test "a kind that the listing doesn't give is looked up" {
+  top = make(["x/a.pid"])
+  names = ["x", "gone.pid"]
+  FileInfo.read_folder.answer_next(:ok(names.map(name => unix.Entry {
+    name: copy name.bytes,
+    kind: :unknown,
+  })))
+
+  expect paths_in(top) == ["x/a.pid"]
+}
+
+test "a folder that's over 100 levels down is named, and the rest are searched" {
+  deepest = "a/".repeat(100)
+  top = make(["{deepest}a.pid", "{deepest}b.d/pid", "{deepest}c/d/a.pid", "b/a.pid"])
+  expect paths_in(top) == ["{deepest}a.pid", "{deepest}b.d", "b/a.pid"]
+  expect look(top).notices == [Notice { message: "top/{deepest}c: it's over 100 levels down" }]
+}
+
+test "a subfolder that can't be listed is named, unless it has vanished" {
+  top = make(["x/a.pid", "y/a.pid", "file"])
+  file_details.make_symlink_below(top, "link", "y")
+  Fs.denied = ["top/x"]
+  names = ["file", "gone", "link", "x", "y"]
+  FileInfo.read_folder.answer_next(:ok(names.map(name => unix.Entry {
+    name: copy name.bytes,
+    kind: :folder,
+  })))
+
+  found = look(top)
+  expect found.locks.keys() == ["", "y"]
+  expect found.notices == [Notice { message: "top/x: access is denied" }]
+}
+
+test "the search fails if the top can't be listed" {
+  top = make(["a.pid"])
+  FileInfo.read_folder.answer_next(:failed(each(:denied, :missing)))
+  expect look(top) fails io.Error { path: "top", .. }
+}
