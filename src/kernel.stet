@@ -29,6 +29,31 @@ pub fn mount_of(folder: io.Folder) -> Mount? {
   copy try mounts.first_where(mount => mount.device == device)
 }
 
+// Returns the paths from `folder` at which Linux lists a mount, apart from those in or under
+// another. None are known if the folder's own mount or path isn't.
+pub fn mount_points_below(folder: io.Folder) -> Set<Text> {
+  own = mount_of(folder) else return Set()
+  :ok(path) = FileInfo.real_path_of(folder.handle) else return Set()
+  prefix = path.trim_suffix("/") + "/"
+  var points = Set<Text>()
+  for mount in procfs.mounts(io.read("/proc/self/mountinfo")) {
+    if mount.parent == own.id and mount.path.strip_prefix(prefix) is some(point) {
+      points.add(point)
+    }
+  }
+
+  points
+}
+
+// A Btrfs subvolume has a device of its own, and a bind mount may not, so the devices only decide
+// on Linux before 5.8.
+pub fn are_in_one_mount(first: io.Folder, second: io.Folder) -> Bool {
+  match (FileInfo.id_of(first.handle), FileInfo.id_of(second.handle)) {
+    (:ok(one), :ok(other)) => one.mount == other.mount
+    else => file_details.metadata_of(first).device == file_details.metadata_of(second).device
+  }
+}
+
 // `is_container_only` is the administrator's word that nothing outside this container locks there.
 pub fn describe_machine(mount: Mount?, is_container_only: Bool = false) -> Machine {
   // A process that can't be found counts as gone only where even the kernel's threads can be seen,

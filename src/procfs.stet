@@ -1,4 +1,5 @@
 // Parses the files in /proc, as proc(5) describes them.
+import system
 import ./verdict { Pid, ProcessState, SinceBoot }
 
 // The unit of a process's start time. USER_HZ is 100 wherever Stet runs.
@@ -20,7 +21,7 @@ const local_file_systems: List<Text> = [
 
 pub data Device { major: Int, minor: Int }
 
-pub data Mount { id: Int, device: Device, path: Text, file_system: Text }
+pub data Mount { id: Int, parent: Int, device: Device, path: Text, file_system: Text }
 
 // Splits a file's device number as makedev(3) joins it.
 pub fn Device.of(number: Int) -> Device {
@@ -87,14 +88,24 @@ pub fn mounts(mountinfo: [u8]) -> List<Mount> { mountinfo.split('\n').filter_map
 
 fn parse_mount(line: [u8]) -> Mount? {
   (details, source) = line.cut_bytes(" - ")
-  [id, _, numbers, _, path, ..] = details.words().list() else return none
+  [id, parent, numbers, _, path, ..] = details.words().list() else return none
   (major, minor) = numbers.cut(':')
   Mount {
     id: try id.parse_digits(10),
+    parent: try parent.parse_digits(10),
     device: Device { major: try major.parse_digits(10), minor: try (try minor).parse_digits(10) },
-    path: path.utf8_lossy(),
+    path: unescaped(path),
     file_system: (try (try source).words().first()).utf8_lossy(),
   }
+}
+
+// These are the only bytes that Linux escapes in a mount point's path.
+fn unescaped(path: [u8]) -> Text {
+  system.decode_file_name(path)
+    .replace(`\040`, " ")
+    .replace(`\011`, "\t")
+    .replace(`\012`, "\n")
+    .replace(`\134`, `\`)
 }
 
 // The inodes that have a write lease, on the locks' disk and on others. Opening such a file signals

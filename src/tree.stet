@@ -7,6 +7,7 @@ import io
 import system { FileKind }
 import unix { FileInfo }
 import ./archive
+import ./kernel
 import ./rules { Rule }
 
 pub const max_levels = 100
@@ -28,12 +29,13 @@ pub fn has_vanished(failure: io.Error) -> Bool { failure.reason is :missing | :l
 
 // Fails if `top` itself can't be listed.
 pub fn search(top: io.Folder, all_rules: [Rule]) -> Tree {
+  mount_points = kernel.mount_points_below(top)
   var found = Tree {}, places: List<Text> = [""]
   while places.pop() is some(place) {
     listing = if place.is_empty() {
       list(top, place, all_rules)
     } else {
-      list_subfolder(top, place, all_rules) catch e {
+      list_subfolder(top, place, all_rules, mount_points) catch e {
         match e {
           Notice(notice) => found.notices.push(notice)
           io.Error(error) if has_vanished(error) => {}
@@ -53,12 +55,31 @@ pub fn search(top: io.Folder, all_rules: [Rule]) -> Tree {
 
 data Listing { locks: List<Text> = [], subfolders: List<Text> = [] }
 
-fn list_subfolder(top: io.Folder, place: Str, all_rules: [Rule]) -> Listing {
+fn list_subfolder(
+  top: io.Folder,
+  place: Str,
+  all_rules: [Rule],
+  mount_points: Set<Text>,
+) -> Listing {
+  // Nothing is listed in another mount.
+  claim before list(folder, _, _) { kernel.are_in_one_mount(top, folder) returned true }
+
+  // A known mount point isn't even opened, which could be denied, or hang if its server is down.
+  if mount_points.has(place) { fail Notice.of_mount(top, place) }
   if place.count("/") >= max_levels {
     fail Notice { message: "{top.name_of(place)}: it's over {max_levels} levels down" }
   }
 
-  list(top.subfolder(place), place, all_rules)
+  folder = top.subfolder(place)
+  if not kernel.are_in_one_mount(top, folder) { fail Notice.of_mount(top, place) }
+  list(folder, place, all_rules)
+}
+
+fn Notice.of_mount(top: io.Folder, place: Str) -> Notice {
+  Notice {
+    message: "{top.name_of(place)}: not searched, since something is mounted on it",
+    is_error: false,
+  }
 }
 
 fn list(folder: io.Folder, place: Str, all_rules: [Rule]) -> Listing {

@@ -3,7 +3,10 @@ import system { FakeDisk }
 
 with Fs, Disk, FileInfo, FileControl = FakeDisk.new()
 
+const root_mount = "1 0 0:1 / / rw - ext4 /dev/vda rw\n"
+
 fn make(paths: [Str]) -> io.Folder {
+  Fs.write_file("/proc/self/mountinfo", root_mount)
   for path in paths { Fs.write_file("top/{path}", "") }
   io.Folder.open_or_create("top")
 }
@@ -65,4 +68,44 @@ test "the search fails if the top can't be listed" {
   top = make(["a.pid"])
   FileInfo.read_folder.answer_next(:failed(each(:denied, :missing)))
   expect look(top) fails io.Error { path: "top", .. }
+}
+
+fn not_searched(place: Str) -> Notice {
+  Notice { message: "top/{place}: not searched, since something is mounted on it", is_error: false }
+}
+
+test "another disk is named and not searched, unless it's a lock or an archive" {
+  top = make(["x/lock/a.pid", "x/a.d/pid", "x/.set-aside/turn", "y/a.pid"])
+  for name in ["lock", "a.d", ".set-aside"] { Fs.mount("top/x/{name}") }
+  expect paths_in(top) == ["x/a.d", "y/a.pid"]
+  expect look(top).notices == [not_searched("x/lock")]
+}
+
+test "a listed mount point isn't opened, even if it's of the same disk" {
+  name = "a b\t\n\\040"
+  top = make(["x/{name}/a.pid", "covered/a.pid", "y/a.pid"])
+  Fs.write_file(
+    "/proc/self/mountinfo",
+    root_mount
+      + [
+        `2 1 0:1 /srv /here/top/x/a\040b\011\012\134040 rw - ext4 /dev/vda rw`,
+        "3 9 0:1 /srv /here/top/covered rw - ext4 /dev/vda rw",
+        "4 1 0:1 /srv /here/topy rw - ext4 /dev/vda rw",
+      ].join("\n"),
+  )
+
+  if each(true, false) { Fs.denied = ["top/x/{name}"] }
+  expect paths_in(top) == ["covered/a.pid", "y/a.pid"]
+  expect look(top).notices == [not_searched("x/{name}")]
+}
+
+test "where Linux gives a folder's mount, its device doesn't decide" {
+  top = make(["x/a.pid"])
+  is_subvolume = each(true, false)
+  if is_subvolume { Fs.mount("top/x") }
+  for mount in [1, 1, if is_subvolume { 1 } else { 2 }] {
+    FileInfo.id_of.answer_next(:ok(unix.FileIdentity { mount, created: none }))
+  }
+
+  expect look(top).locks.has("x") == is_subvolume
 }
