@@ -126,7 +126,7 @@ pub fn Archive.recover(edit self) -> (Entry, Outcome)? {
 pub fn Archive.set_aside(edit self, case: Case) -> Outcome {
   // It moves only this case's lock, and only once the evidence has been synced.
   claim before Archive.move_if_unchanged(_, lock, _) {
-    lock.name == case.lock.name and lock.snapshot == case.lock.snapshot and io.File.sync returned _
+    lock.path == case.lock.path and lock.snapshot == case.lock.snapshot and io.File.sync returned _
   }
 
   // Both the evidence's bytes and its name are on the disk by then.
@@ -152,7 +152,7 @@ pub fn Archive.set_aside(edit self, case: Case) -> Outcome {
   // Whatever has moved is looked at again, and compared with the lock that was judged.
   claim if succeeds {
     (last io.Folder.exists(_, "lock") returned false and io.Folder.rename never returned _)
-      or Archive.settle(_, _, case.lock.name, case.lock.snapshot.fingerprint) returned result
+      or Archive.settle(_, _, case.lock.path, case.lock.snapshot.fingerprint) returned result
   }
 
   if @store.exists("pending") { fail @store.error("pending", :exists) }
@@ -170,7 +170,7 @@ pub fn Archive.set_aside(edit self, case: Case) -> Outcome {
     return refusal
   }
 
-  @settle(pending, case.lock.name, case.lock.snapshot.fingerprint)
+  @settle(pending, case.lock.path, case.lock.snapshot.fingerprint)
 }
 
 // The evidence is on the disk before the lock moves, so that the lock is never there without it.
@@ -178,7 +178,7 @@ fn Archive.write_dossier(self, case: Case) {
   // It says where the lock came from, and how to know it again.
   claim before io.File.add(_, bytes) {
     last json.encode<Dossier>(dossier) returned encoded
-      and dossier.finding.name == case.lock.name
+      and dossier.finding.name == case.lock.path
       and dossier.fingerprint == case.lock.snapshot.fingerprint
       and bytes == (json.pretty(encoded) + "\n").bytes
   }
@@ -206,7 +206,7 @@ fn Archive.move_if_unchanged(self, lock: Lock, pending: io.Folder) -> Bool {
   // The last look was at the very name that moves, and found the lock as it was judged, and idle.
   claim before io.Folder.rename(folder, from, _, _, _) {
     folder == @locks
-      and from == lock.name
+      and from == lock.path
       and last snapshot.look_again(folder, from, lock.snapshot) returned :idle(_)
       and last snapshot.of(folder, from, _) returned seen
       and seen == lock.snapshot
@@ -219,7 +219,7 @@ fn Archive.move_if_unchanged(self, lock: Lock, pending: io.Folder) -> Bool {
   // A durable rename would first sync the lock, and give it time to be replaced. On NFS,
   // `rename_new` links and then removes, which would destroy a lock that came in between.
   @locks.rename(
-    lock.name,
+    lock.path,
     "lock",
     durable: false,
     into: pending,
@@ -234,7 +234,7 @@ fn Archive.is_unchanged(self, lock: Lock) -> Bool {
   // Reading the kernel's locks takes milliseconds, so the look at the lock itself comes last.
   held = kernel.lock_table(@mount)
   not lock.snapshot.is_among(held.locked)
-    and snapshot.look_again(@locks, lock.name, lock.snapshot, held.leases) is :idle(_)
+    and snapshot.look_again(@locks, lock.path, lock.snapshot, held.leases) is :idle(_)
 }
 
 // An application takes no turns, so it may have replaced its lock, or opened it, between the last

@@ -3,6 +3,7 @@ import io
 import ./archive { Archive, Outcome }
 import ./report { Entry }
 import ./survey { Terms }
+import ./tree
 
 pub fn run(folder: Path, terms: Terms) -> List<Entry> {
   // No other cleaner can act between this one's reading a lock and its moving it.
@@ -21,7 +22,7 @@ pub fn run(folder: Path, terms: Terms) -> List<Entry> {
 
   var store = Archive.open(folder), entries = List<Entry>()
   if store.recover() is some((entry, outcome)) { entries.push(with_outcome(entry, outcome)) }
-  found = survey.of(store.locks, terms)
+  found = survey.of(store.locks, tree.names_in(store.locks), terms)
 
   // After a failure in the archive itself, a case may be half made, so no other is begun.
   var failure: io.Error? = none

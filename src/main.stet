@@ -12,6 +12,7 @@ import ./report { Entry }
 import ./rules
 import ./snapshot
 import ./survey { Terms }
+import ./tree
 import ./verdict { Margin }
 
 // A lock is set aside only if its owner is provably gone, by evidence that was gathered on that
@@ -134,7 +135,8 @@ fn check(folder: Path, terms: Terms) -> List<Entry> {
   // Asking for a writer takes a lease, which an application could notice.
   claim never uses FileInfo.has_writer_in except [survey.weigh]
 
-  found = survey.of(io.Folder.open_to_read(folder), terms)
+  top = io.Folder.open_to_read(folder)
+  found = survey.of(top, tree.names_in(top), terms)
   found.cases.map(Entry.of) + report.unjudged(found)
 }
 

@@ -17,10 +17,10 @@ pub data Entry is Json {
 }
 
 pub fn Entry.of(case: Case) -> Entry {
-  claim result.name == case.lock.name and result.verdict == case.reason.verdict
+  claim result.name == case.lock.path and result.verdict == case.reason.verdict
 
   Entry {
-    name: case.lock.name,
+    name: case.lock.path,
     verdict: case.reason.verdict,
     reason: case.reason.name,
     explanation: case.reason.explanation + named_owner(case.evidence),
@@ -39,12 +39,12 @@ pub fn Entry.of_changed(name: Str) -> Entry {
 
 // The locks that the survey couldn't make a case of.
 pub fn unjudged(found: Survey) -> List<Entry> {
-  found.changed.map(name => Entry.of_changed(name)) + found.unreadable.map(Entry.of_unreadable)
+  found.changed.map(path => Entry.of_changed(path)) + found.unreadable.map(Entry.of_unreadable)
 }
 
 fn Entry.of_unreadable(lock: Unreadable) -> Entry {
   Entry {
-    name: lock.name,
+    name: lock.path,
     verdict: :uncertain,
     reason: "unreadable",
     explanation: "it can't be read",

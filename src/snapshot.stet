@@ -3,7 +3,9 @@ import file_details
 import io
 import system { FileKind, FileTime }
 import unix { FileInfo, Metadata }
+import ./kernel
 import ./procfs { Leases }
+import ./tree
 
 // Anything larger isn't read, so that a huge file with a lock's name can't exhaust the memory.
 pub const max_lock_bytes = 65_536
@@ -163,7 +165,7 @@ fn list_parts(folder: io.Folder, name: Str, leases: Leases) -> (List<Part>, File
   }
 
   top = try file_details.metadata_in(folder, name)
-  if is_mounted(folder, name, top, leases) { fail folder.error(name, :cross_device) }
+  if is_mounted(folder, name, name, top, leases) { fail folder.error(name, :cross_device) }
   var parts: List<Part> = [Part.of("", top)], changed = top.changed, next = 0
   while next < parts.size {
     entries = entries_of(folder, name, parts[next])
@@ -178,7 +180,7 @@ fn list_parts(folder: io.Folder, name: Str, leases: Leases) -> (List<Part>, File
         fail folder.error(name, :too_large)
       }
 
-      if is_mounted(folder, path, inner, leases) { fail folder.error(path, :cross_device) }
+      if is_mounted(folder, name, path, inner, leases) { fail folder.error(path, :cross_device) }
       parts.push(Part.of(entry, inner))
       if inner.changed > changed { changed = inner.changed }
     }
@@ -190,13 +192,14 @@ fn list_parts(folder: io.Folder, name: Str, leases: Leases) -> (List<Part>, File
 }
 
 // Whether a file or a folder is on another disk, where its kernel locks aren't looked for.
-fn is_mounted(folder: io.Folder, path: Str, found: Metadata, leases: Leases) -> Bool {
+fn is_mounted(folder: io.Folder, lock: Str, path: Str, found: Metadata, leases: Leases) -> Bool {
   // A file with a write lease isn't opened to find that out.
   claim before io.Folder.open(_, _) {
     not leases.here.has(found.inode) and not leases.elsewhere.has(found.inode)
   }
 
   if found.device == file_details.metadata_of(folder).device { return false }
+  if is_in_subvolume(folder, tree.place_of(lock), found) { return false }
   if found.kind is not :file { return found.kind is :folder }
 
   // An overlay's files may have the devices of its layers, though they're all in one mount.
@@ -207,6 +210,13 @@ fn is_mounted(folder: io.Folder, path: Str, found: Metadata, leases: Leases) -> 
     (:ok(inner), :ok(outer)) => inner.mount != outer.mount
     else => true
   }
+}
+
+// Whether it has another device only since the lock's own folder does, within the same mount.
+fn is_in_subvolume(folder: io.Folder, place: Str, found: Metadata) -> Bool {
+  if place.is_empty() { return false }
+  home = folder.subfolder(place)
+  found.device == file_details.metadata_of(home).device and kernel.are_in_one_mount(folder, home)
 }
 
 spec fn entry_of(part: Part, name: Str) -> [u8] {

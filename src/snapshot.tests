@@ -124,6 +124,19 @@ test "a file with another device is judged if its mount is the same, as on an ov
   expect list_parts(folder, "file", Leases {}) is not none
 }
 
+test "a directory in a subfolder with another device is judged only if that's a subvolume" {
+  folder = io.Folder.open_or_create("locks")
+  folder.make_folders("volume/lock")
+  Fs.mount("locks/volume")
+  expect look(folder, "volume/lock") fails io.Error { reason: :cross_device, .. }
+
+  for _ in 0..2 {
+    FileInfo.id_of.answer_next(:ok(unix.FileIdentity { mount: 1, created: none }))
+  }
+
+  expect list_parts(folder, "volume/lock", Leases {}) is not none
+}
+
 test "a leased file with another device isn't opened to find its mount" {
   folder = io.Folder.open_or_create("locks")
   folder.save("file", "7\n")

@@ -1,7 +1,6 @@
-// Gathers the evidence on each lock in a folder, and has it judged.
+// Gathers the evidence on locks in or below a folder, and has it judged.
 import io
 import unix { FileInfo }
-import ./archive
 import ./kernel
 import ./open_files { OpenFiles }
 import ./procfs { Leases, LockTable, Mount }
@@ -12,7 +11,7 @@ import ./verdict { Contents, Evidence, Machine, Margin, Reason, Signature, judge
 // What the administrator has said about the locks.
 pub data Terms { rules: List<Rule>, margin: Margin, is_container_only: Bool }
 
-pub data Lock { name: Text, rule: Text, snapshot: Snapshot, contents: Contents, could_go_on: Bool }
+pub data Lock { path: Text, rule: Text, snapshot: Snapshot, contents: Contents, could_go_on: Bool }
 
 pub type Case {
   pub readonly lock: Lock,
@@ -41,9 +40,9 @@ spec fn describes(evidence: Evidence, lock: Lock) -> Bool {
 // The lock is what was seen under its name, and its contents are what a rule for that name made of
 // those very bytes.
 spec fn was_read(folder: io.Folder, lock: Lock) -> Bool {
-  snapshot.of(folder, lock.name, _) returned some(lock.snapshot)
-    and any rules.find(_, name, _) returned some(rule) {
-      name == lock.name
+  snapshot.of(folder, lock.path, _) returned some(lock.snapshot)
+    and any rules.find(_, path, _) returned some(rule) {
+      path == lock.path
         and interpret(lock.snapshot, rule.shape) returned lock.contents
         and could_go_on(lock.snapshot, rule.shape) returned lock.could_go_on
     }
@@ -80,24 +79,25 @@ pub spec fn was_gathered(folder: io.Folder, case: Case) -> Bool {
       else => evidence.suspects.is_empty()
     }
     and if case.reason.verdict == :dead {
-      snapshot.look_again(folder, case.lock.name, case.lock.snapshot) returned :idle(true)
-        or (snapshot.look_again(folder, case.lock.name, case.lock.snapshot) returned :idle(false)
+      snapshot.look_again(folder, case.lock.path, case.lock.snapshot) returned :idle(true)
+        or (snapshot.look_again(folder, case.lock.path, case.lock.snapshot) returned :idle(false)
           and evidence.may_be_unfinished == case.lock.could_go_on)
     }
 }
 
-pub data Unreadable { name: Text, error: io.Error }
+pub data Unreadable { path: Text, error: io.Error }
 
 pub data Survey {
   cases: List<Case> = [],
-  changed: List<Text> = [],  // the names of locks that changed while they were being judged
+  changed: List<Text> = [],  // the paths of locks that changed while they were being judged
   unreadable: List<Unreadable> = [],
 }
 
 // What the kernel says, apart from the locks themselves.
 data Surroundings { machine: Machine, census: kernel.Census, held: LockTable }
 
-pub fn of(folder: io.Folder, terms: Terms) -> Survey {
+// The paths are all in the folder's own mount, so the kernel is asked once for all of them.
+pub fn of(folder: io.Folder, paths: [Text], terms: Terms) -> Survey {
   claim if succeeds {
     every case in result.cases { was_gathered(folder, case) and case.margin == terms.margin }
   }
@@ -122,13 +122,12 @@ pub fn of(folder: io.Folder, terms: Terms) -> Survey {
   mount = kernel.mount_of(folder)
   leases = kernel.lock_table(mount).leases
   var locks = List<Lock>(), found = Survey {}
-  for name in folder.list_names() {
+  for path in paths {
     invariant found.cases.is_empty()  // Nothing is judged until every lock has been read.
     invariant every lock in locks { was_read(folder, lock) }
 
-    if name == archive.folder_name { continue }
-    lock = read_lock(folder, name, terms.rules, leases) catch error {
-      found.unreadable.push(Unreadable { name, error })
+    lock = read_lock(folder, path, terms.rules, leases) catch error {
+      found.unreadable.push(Unreadable { path, error })
       continue
     }
 
@@ -165,7 +164,7 @@ pub fn of(folder: io.Folder, terms: Terms) -> Survey {
     weighed = weigh(
       folder, lock, evidence, terms.margin, surroundings.held.leases, open,
     ) catch error {
-      found.unreadable.push(Unreadable { name: lock.name, error })
+      found.unreadable.push(Unreadable { path: lock.path, error })
       continue
     }
 
@@ -174,7 +173,7 @@ pub fn of(folder: io.Folder, terms: Terms) -> Survey {
       prove was_gathered(folder, case)
       found.cases.push(case)
     } else {
-      found.changed.push(lock.name)
+      found.changed.push(lock.path)
     }
   }
 
@@ -239,8 +238,8 @@ fn weigh(
 
   // A lock that the evidence so far leaves live or uncertain is never leased.
   claim never uses FileInfo.has_writer_in except [snapshot.look_again]
-  claim before snapshot.look_again(_, name, seen, _) {
-    name == lock.name and seen == lock.snapshot and verdict.is_provably_gone(evidence, margin)
+  claim before snapshot.look_again(_, path, seen, _) {
+    path == lock.path and seen == lock.snapshot and verdict.is_provably_gone(evidence, margin)
   }
 
   // It's dead only if it looked dead already, and no part of it was found open.
@@ -250,7 +249,7 @@ fn weigh(
   }
 
   if judge(evidence, margin).verdict == :dead {
-    match snapshot.look_again(folder, lock.name, lock.snapshot, leases) {
+    match snapshot.look_again(folder, lock.path, lock.snapshot, leases) {
       :idle(is_sure) => evidence.may_be_unfinished = lock.could_go_on and not is_sure
       :being_written => evidence.is_open_for_writing = true
       :changed => return none
@@ -267,16 +266,16 @@ fn weigh(
 }
 
 // Returns none if no rule calls it a lock, or if it has just been released.
-fn read_lock(folder: io.Folder, name: Str, all_rules: [Rule], leases: Leases) -> Lock? {
-  owner_file: Text? = match (try rules.find(all_rules, name, :folder)).shape {
+fn read_lock(folder: io.Folder, path: Str, all_rules: [Rule], leases: Leases) -> Lock? {
+  owner_file: Text? = match (try rules.find(all_rules, path, :folder)).shape {
     :directory(file, _) => file
     :bare(_) | :file(_) | :link(_) => none
   }
 
-  seen = try snapshot.of(folder, name, owner_file, leases)
-  rule = rules.find(all_rules, name, seen.kind()) else panic("a rule was found for this name")
+  seen = try snapshot.of(folder, path, owner_file, leases)
+  rule = rules.find(all_rules, path, seen.kind()) else panic("a rule was found for this path")
   Lock {
-    name,
+    path,
     rule: rule.text,
     snapshot: seen,
     contents: interpret(seen, rule.shape),

@@ -24,8 +24,15 @@ pub fn path_in(place: Str, name: Str) -> Text {
   if place.is_empty() { name } else { "{place}/{name}" }
 }
 
+pub fn place_of(path: Str) -> Str { path[..path.find_last('/') else 0] }
+
 // Whether a path failed since a folder on it has gone, or has been swapped for a link or a file.
 pub fn has_vanished(failure: io.Error) -> Bool { failure.reason is :missing | :link | :not_folder }
+
+// All that could be a lock in a run that doesn't search subfolders.
+pub fn names_in(folder: io.Folder) -> List<Text> {
+  folder.list_names().filter(name => name != archive.folder_name)
+}
 
 // Fails if `top` itself can't be listed.
 pub fn search(top: io.Folder, all_rules: [Rule]) -> Tree {
