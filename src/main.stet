@@ -2,13 +2,14 @@
 // lockjudge clear RULES FOLDER
 import cli
 import io
+import printf
 import system
 import unix { FileInfo }
 import ./archive
 import ./clear
 import ./kernel
 import ./procfs { Leases }
-import ./report { Entry }
+import ./report { Report }
 import ./rules
 import ./snapshot
 import ./survey { Terms }
@@ -98,18 +99,22 @@ claim before io.File.add(file, _) {
 // Rules each lock in a folder live, dead or uncertain.
 data Options {
   margin: Margin = 60s,  // how far apart two times must be for their order to count
+  recursive: Bool,       // search the folder's subfolders too
   evidence: Bool,        // show the evidence below each verdict
   json: Bool,            // print a line of JSON for each lock
   container_only: Bool,  // in a container, trust that nothing outside it uses the folder
   command: Command,
-}
+} where not recursive or command is :check(_, _), "only check takes --recursive so far"
 
 type Command =
   | check(rules: cli.File, folder: cli.File)  // give the verdicts, and change nothing
   | clear(rules: cli.File, folder: cli.File)  // give the verdicts, and set the dead locks aside
 
 Options is cli.Cli {
-  margin as "--margin DURATION", evidence as "-e --evidence", command as "COMMAND"
+  margin as "--margin DURATION",
+  recursive as "-r --recursive",
+  evidence as "-e --evidence",
+  command as "COMMAND"
 }
 
 const exit_incomplete: u8 = 1
@@ -118,7 +123,8 @@ const exit_failed: u8 = 2
 type BadRules { message: Text }
 
 fn load_terms(file: cli.File, options: Options) -> Terms {
-  parsed = rules.parse(io.read_text(file.path())) catch rules.Mistake(mistake) {
+  text = io.read_text(file.path())
+  parsed = rules.parse(text, options.recursive) catch rules.Mistake(mistake) {
     fail BadRules { message: "{file.text()}:{mistake.line_number}: {mistake.message}" }
   }
 
@@ -126,31 +132,49 @@ fn load_terms(file: cli.File, options: Options) -> Terms {
     fail BadRules { message: "{file.text()}: there are no rules in it" }
   }
 
-  Terms { rules: parsed, margin: options.margin, is_container_only: options.container_only }
+  Terms {
+    rules: parsed,
+    margin: options.margin,
+    is_container_only: options.container_only,
+    is_recursive: options.recursive,
+  }
 }
 
-fn check(folder: Path, terms: Terms) -> List<Entry> {
+fn check(folder: Path, terms: Terms) -> Report {
   claim never uses files except [files.read]
 
   // Asking for a writer takes a lease, which an application could notice.
   claim never uses FileInfo.has_writer_in except [survey.weigh]
 
   top = io.Folder.open_to_read(folder)
-  found = survey.of(top, tree.names_in(top), terms)
-  found.cases.map(Entry.of) + report.unjudged(found)
+  if not terms.is_recursive {
+    return Report { entries: report.entries_of(survey.of(top, tree.names_in(top), terms)) }
+  }
+
+  searched = tree.search(top, terms.rules)
+  found = survey.of(top, searched.locks.values().join([]), terms)
+  Report { entries: report.entries_of(found), notices: searched.notices }
 }
 
 fn run(options: Options) -> u8 {
-  entries = match options.command {
+  var found = match options.command {
     :check(rules_file, folder) => check(folder.path(), load_terms(rules_file, options))
-    :clear(rules_file, folder) => clear.run(folder.path(), load_terms(rules_file, options))
+    :clear(rules_file, folder) => Report {
+      entries: clear.run(folder.path(), load_terms(rules_file, options)),
+    }
   }
 
+  for notice in found.notices {
+    io.print_error("lockjudge: {printf.replace_control_chars(notice.message)}")
+  }
+
+  if options.recursive { found.sort() }
+  entries = found.entries
   io.write_stdout(
     if options.json { report.as_json(entries) } else { report.as_table(entries, options.evidence) }
   )
 
-  if entries.any(entry => entry.error is not none) { exit_incomplete } else { 0 }
+  if found.has_error() { exit_incomplete } else { 0 }
 }
 
 fn main() -> u8 {

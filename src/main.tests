@@ -3,6 +3,7 @@ import json
 import server/scenarios {
   CommandResult, main_host, move_clock, read_file, run_command, wait, write_file,
 }
+import ./report { Entry }
 import ./scene { hold_kernel_lock, make_directory, make_link, names_in, reboot, start_process }
 import ./verdict { Verdict }
 

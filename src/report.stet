@@ -1,9 +1,11 @@
 // Puts verdicts and their evidence into words.
 import json { Json }
 import printf
+import system
 import time
 import unicode
 import ./survey { Case, Survey, Unreadable }
+import ./tree { Notice }
 import ./verdict { Evidence, Suspect, Verdict }
 
 pub data Entry is Json {
@@ -14,6 +16,15 @@ pub data Entry is Json {
   evidence: List<Text> = [],
   set_aside_in: Text? = none,
   error: Text? = none,
+}
+
+pub data Report { entries: List<Entry> = [], notices: List<Notice> = [] }
+
+// Entries with the same name keep their order.
+pub fn Report.sort(edit self) { @entries.sort_by(entry => system.raw_name_bytes(entry.name)) }
+
+pub fn Report.has_error(self) -> Bool {
+  @entries.any(entry => entry.error is not none) or @notices.any(notice => notice.is_error)
 }
 
 pub fn Entry.of(case: Case) -> Entry {
@@ -36,6 +47,8 @@ pub fn Entry.of_changed(name: Str) -> Entry {
     explanation: "it changed after it was judged",
   }
 }
+
+pub fn entries_of(found: Survey) -> List<Entry> { found.cases.map(Entry.of) + unjudged(found) }
 
 // The locks that the survey couldn't make a case of.
 pub fn unjudged(found: Survey) -> List<Entry> {

@@ -6,10 +6,16 @@ import ./open_files { OpenFiles }
 import ./procfs { Leases, LockTable, Mount }
 import ./rules { Rule, Shape }
 import ./snapshot { Snapshot }
+import ./tree
 import ./verdict { Contents, Evidence, Machine, Margin, Reason, Signature, judge }
 
 // What the administrator has said about the locks.
-pub data Terms { rules: List<Rule>, margin: Margin, is_container_only: Bool }
+pub data Terms {
+  rules: List<Rule>,
+  margin: Margin,
+  is_container_only: Bool,
+  is_recursive: Bool = false,
+}
 
 pub data Lock { path: Text, rule: Text, snapshot: Snapshot, contents: Contents, could_go_on: Bool }
 
@@ -127,6 +133,7 @@ pub fn of(folder: io.Folder, paths: [Text], terms: Terms) -> Survey {
     invariant every lock in locks { was_read(folder, lock) }
 
     lock = read_lock(folder, path, terms.rules, leases) catch error {
+      if terms.is_recursive and tree.has_vanished(error) { continue }
       found.unreadable.push(Unreadable { path, error })
       continue
     }
@@ -164,7 +171,12 @@ pub fn of(folder: io.Folder, paths: [Text], terms: Terms) -> Survey {
     weighed = weigh(
       folder, lock, evidence, terms.margin, surroundings.held.leases, open,
     ) catch error {
-      found.unreadable.push(Unreadable { path: lock.path, error })
+      if terms.is_recursive and tree.has_vanished(error) {
+        found.changed.push(lock.path)
+      } else {
+        found.unreadable.push(Unreadable { path: lock.path, error })
+      }
+
       continue
     }
 
