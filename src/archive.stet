@@ -14,19 +14,23 @@ import ./procfs { LockTable, Mount }
 import ./report { Entry }
 import ./snapshot { Fingerprint, Snapshot }
 import ./survey { Case, Lock }
+import ./tree
 
 pub const folder_name = ".set-aside"
 
 // Leaves room for a case's number in the 255 bytes that a name may have.
 const max_name_bytes = 200
 
+// Its finding has the lock's name and not its path, since a run from any folder may read it.
 data Dossier { set_aside_at: Moment, finding: Entry, fingerprint: Fingerprint }
 
 Dossier is Json { is_saved = true }
 
 // An open archive is this cleaner's turn: no other cleaner has one for the same folder.
 pub type Archive {
-  pub readonly locks: io.Folder,
+  pub readonly top: read io.Folder,
+  pub readonly place: Text,  // the path from `top` to `locks`
+  locks: io.Folder,
   store: io.Folder,
   store_lock: io.Lock,
   turn: io.File,
@@ -37,12 +41,15 @@ pub type Archive {
   claim every method {
     @turn == old @turn
       and @store_lock == old @store_lock
+      and @top == old @top
+      and @place == old @place
       and @locks == old @locks
       and @store == old @store
   }
 
 pub spec fn Archive.is_kept_in(self, folder: io.Folder) -> Bool { @store == folder }
 
+// Its paths start from the top of the tree.
 pub type Outcome =
   | set_aside(path: Text)
   | changed                // It's no longer the lock that was judged, so it stays.
@@ -55,12 +62,13 @@ pub data Untrusted { path: Text }
 // The pending case has a lock, but nothing says where it came from.
 pub data Damaged { path: Text }
 
-// Waits until no other cleaner is at work in `path`.
-pub fn Archive.open(path: Path) -> Archive {
+// Waits until no other cleaner is at work at `place` in the tree at `path`, which the caller has
+// open to read as `top`. This and the methods fail with `changed` if the folder has left its place.
+pub fn Archive.open(path: Path, top: io.Folder, place: Str = "") -> Archive {
   // Every cleaner of a folder locks the same file, alone, and keeps it open.
   claim io.File.lock.calls.size <= 1
   claim if succeeds {
-    io.Folder.open_to_edit(path) returned result.locks
+    tree.is_in_place(top, place, result.locks) returned true
       and io.Folder.subfolder(result.locks, folder_name) returned result.store
       and io.Folder.open_to_write(result.store, "turn") returned result.turn
       and io.File.lock(result.turn, shared: false) returned _
@@ -71,8 +79,9 @@ pub fn Archive.open(path: Path) -> Archive {
     io.Folder.lock(result.store, shared: false) returned result.store_lock
   }
 
-  locks = io.Folder.open_to_edit(path)
+  locks = tree.reopen(io.Folder.open_to_edit(path), place)
   mount = kernel.mount_of(locks)
+  tree.check_in_place(top, place, locks)
   locks.make_folders(folder_name, mode: 0o700)
   store = locks.subfolder(folder_name)
   metadata = file_details.metadata_of(store)
@@ -82,12 +91,14 @@ pub fn Archive.open(path: Path) -> Archive {
 
   // This one holds even if `turn` is removed, as it may be when the archive is emptied.
   store_lock = store.lock()
+  tree.check_in_place(top, place, locks)
 
   // A lock on a file, unlike one on a folder, also holds between the clients of a network disk.
   turn = store.open_to_write("turn", mode: 0o600, durable: false)
   turn.lock()
+  tree.check_in_place(top, place, locks)
   last_number = store.list_names().filter_map(case_number).max() else 0
-  Archive { locks, store, store_lock, turn, mount, last_number }
+  Archive { top, place, locks, store, store_lock, turn, mount, last_number }
 }
 
 fn case_number(name: Text) -> Int? { Int(try u32.of(try name.cut('-').0.parse_digits(10))) }
@@ -114,19 +125,23 @@ pub fn Archive.recover(edit self) -> (Entry, Outcome)? {
 
   // A process may have opened the lock between that cleaner's search and its move.
   inodes = Set.of(dossier.fingerprint.parts.map(part => part.inode))
-  outcome = if open_files.find(inodes, @mount).holders.is_empty() {
+  holders = open_files.find(inodes, @mount).holders
+  tree.check_in_place(@top, @place, @locks)
+  outcome = if holders.is_empty() {
     @settle(pending, dossier.finding.name, dossier.fingerprint)
   } else {
     @put_back(pending, dossier.finding.name, :changed)
   }
 
-  (dossier.finding, outcome)
+  (Entry { ..dossier.finding, name: tree.path_in(@place, dossier.finding.name) }, outcome)
 }
 
 pub fn Archive.set_aside(edit self, case: Case) -> Outcome {
   // It moves only this case's lock, and only once the evidence has been synced.
   claim before Archive.move_if_unchanged(_, lock, _) {
-    lock.path == case.lock.path and lock.snapshot == case.lock.snapshot and io.File.sync returned _
+    lock.name() == case.lock.name()
+      and lock.snapshot == case.lock.snapshot
+      and io.File.sync returned _
   }
 
   // Both the evidence's bytes and its name are on the disk by then.
@@ -152,9 +167,10 @@ pub fn Archive.set_aside(edit self, case: Case) -> Outcome {
   // Whatever has moved is looked at again, and compared with the lock that was judged.
   claim if succeeds {
     (last io.Folder.exists(_, "lock") returned false and io.Folder.rename never returned _)
-      or Archive.settle(_, _, case.lock.path, case.lock.snapshot.fingerprint) returned result
+      or Archive.settle(_, _, case.lock.name(), case.lock.snapshot.fingerprint) returned result
   }
 
+  tree.check_in_place(@top, @place, @locks)
   if @store.exists("pending") { fail @store.error("pending", :exists) }
   @write_dossier(case)
   pending = @store.subfolder("pending")
@@ -170,7 +186,7 @@ pub fn Archive.set_aside(edit self, case: Case) -> Outcome {
     return refusal
   }
 
-  @settle(pending, case.lock.path, case.lock.snapshot.fingerprint)
+  @settle(pending, case.lock.name(), case.lock.snapshot.fingerprint)
 }
 
 // The evidence is on the disk before the lock moves, so that the lock is never there without it.
@@ -178,14 +194,14 @@ fn Archive.write_dossier(self, case: Case) {
   // It says where the lock came from, and how to know it again.
   claim before io.File.add(_, bytes) {
     last json.encode<Dossier>(dossier) returned encoded
-      and dossier.finding.name == case.lock.path
+      and dossier.finding.name == case.lock.name()
       and dossier.fingerprint == case.lock.snapshot.fingerprint
       and bytes == (json.pretty(encoded) + "\n").bytes
   }
 
   dossier = Dossier {
     set_aside_at: Clock.now(),
-    finding: Entry.of(case),
+    finding: Entry { ..Entry.of(case), name: case.lock.name() },
     fingerprint: case.lock.snapshot.fingerprint,
   }
 
@@ -206,7 +222,7 @@ fn Archive.move_if_unchanged(self, lock: Lock, pending: io.Folder) -> Bool {
   // The last look was at the very name that moves, and found the lock as it was judged, and idle.
   claim before io.Folder.rename(folder, from, _, _, _) {
     folder == @locks
-      and from == lock.path
+      and from == lock.name()
       and last snapshot.look_again(folder, from, lock.snapshot) returned :idle(_)
       and last snapshot.of(folder, from, _) returned seen
       and seen == lock.snapshot
@@ -214,12 +230,17 @@ fn Archive.move_if_unchanged(self, lock: Lock, pending: io.Folder) -> Bool {
       and is_unheld(lock.snapshot.fingerprint, held)
   }
 
-  if not @is_unchanged(lock) { return false }
+  // Its folder was then still in the tree.
+  claim before io.Folder.rename(_, _, _, _, _) {
+    after snapshot.look_again returned _ { tree.is_in_place(@top, @place, @locks) returned true }
+  }
+
+  if not @is_unchanged(lock) or not tree.is_in_place(@top, @place, @locks) { return false }
 
   // A durable rename would first sync the lock, and give it time to be replaced. On NFS,
   // `rename_new` links and then removes, which would destroy a lock that came in between.
   @locks.rename(
-    lock.path,
+    lock.name(),
     "lock",
     durable: false,
     into: pending,
@@ -234,7 +255,7 @@ fn Archive.is_unchanged(self, lock: Lock) -> Bool {
   // Reading the kernel's locks takes milliseconds, so the look at the lock itself comes last.
   held = kernel.lock_table(@mount)
   not lock.snapshot.is_among(held.locked)
-    and snapshot.look_again(@locks, lock.path, lock.snapshot, held.leases) is :idle(_)
+    and snapshot.look_again(@locks, lock.name(), lock.snapshot, held.leases) is :idle(_)
 }
 
 // An application takes no turns, so it may have replaced its lock, or opened it, between the last
@@ -323,14 +344,14 @@ fn Archive.is_back(self, pending: io.Folder, name: Str) -> Bool {
   @locks.stat(name)?.is_same_file(moved) else false
 }
 
-// Gives the pending case its lasting name, and returns its path in the folder of locks.
+// Gives the pending case its lasting name, and returns its path from the top of the tree.
 fn Archive.file_pending(edit self, pending: io.Folder, lock_name: Str) -> Text {
   pending.sync()
   @locks.sync()
   name = "{(@last_number + 1).zero_pad(4)}-{lock_name.first_bytes(max_name_bytes)}"
   @store.rename_new("pending", name)
   @last_number += 1
-  "{folder_name}/{name}"
+  tree.path_in(@place, "{folder_name}/{name}")
 }
 
 // This can't remove a lock, since the folder goes only if it's empty.

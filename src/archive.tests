@@ -22,13 +22,11 @@ fn leave_stale_lock() {
   io.save("locks/a.pid", stale)
 }
 
-fn run_cleaner() -> List<Entry> {
-  clear.run("locks", Terms {
-    rules: rules.parse(`*.pid file {pid}`),
-    margin: 60s,
-    is_container_only: false,
-  })
+fn terms() -> Terms {
+  Terms { rules: rules.parse(`*.pid file {pid}`), margin: 60s, is_container_only: false }
 }
+
+fn run_cleaner() -> List<Entry> { clear.run("locks", terms()) }
 
 // What the application does when it takes the lock, whether or not that's free.
 fn replace_lock(contents: Str) {
@@ -159,7 +157,7 @@ fn interrupt_after_moving_fresh_lock() -> (io.Folder, io.Folder) {
 test "a lock that was put back but not synced survives the next run and a power cut" {
   (locks, pending) = interrupt_after_moving_fresh_lock()
   pending.rename_new("lock", "a.pid", durable: false, into: locks)
-  var store = Archive.open("locks")
+  var store = Archive.open("locks", locks)
   expect store.recover() is none
   Disk.restart(each(0..40))
   expect all_locks() == ["a.pid 7"]
@@ -168,8 +166,50 @@ test "a lock that was put back but not synced survives the next run and a power 
 test "a lock that was left with both its names keeps the one outside" {
   (locks, _) = interrupt_after_moving_fresh_lock()
   file_details.make_hard_link_in(locks, ".set-aside/pending/lock", "a.pid")
-  var store = Archive.open("locks")
+  var store = Archive.open("locks", locks)
   expect store.recover() is some((_, :changed))
   expect all_locks() == ["a.pid 7"]
   expect io.list_names("locks/.set-aside") == ["turn"]
+}
+
+fn judge_lock_in_subfolder() -> (io.Folder, Case) {
+  leave_stale_lock()
+  top = io.Folder.open_to_edit("locks")
+  top.make_folders("x/y")
+  top.rename("a.pid", "x/y/a.pid")
+  case = copy survey.of(top, ["x/y/a.pid"], terms()).cases[0]
+  (top, case)
+}
+
+test "a subfolder's case can be finished from any folder above it" {
+  (top, case) = judge_lock_in_subfolder()
+  var first = Archive.open("locks", top, "x/y")
+  expect first.set_aside(case) == :set_aside("x/y/.set-aside/0001-a.pid")
+  _ = take first
+
+  top.rename("x/y/.set-aside/0001-a.pid", "x/y/.set-aside/pending")
+  (start, place, prefix) = each<(Path, Str, Str)>(("locks/x", "y", "y/"), ("locks/x/y", "", ""))
+  other_top = io.Folder.open_to_read(start)
+  var second = Archive.open(start, other_top, place)
+  (entry, outcome) = second.recover() else panic("there's a pending case")
+  expect entry.name == "{prefix}a.pid" and outcome == :set_aside("{prefix}.set-aside/0001-a.pid")
+}
+
+test "nothing is changed in a folder that has left the tree during the turn" {
+  (top, case) = judge_lock_in_subfolder()
+  var store = Archive.open("locks", top, "x/y")
+  moved = each("x", "x/y")
+  top.rename(moved, "outside", into: io.Folder.open_or_create("other"))
+  match each(0..3) {
+    0 => file_details.make_symlink(
+      "/here/other/outside",
+      if moved == "x" { "locks/x" } else { "locks/x/y" },
+    )
+    1 => top.make_folders("x/y")
+    else => {}
+  }
+
+  changes = Fs.changes_tried
+  expect store.set_aside(case) fails io.Error { reason: :changed, .. }
+  expect Fs.changes_tried == changes
 }

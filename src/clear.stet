@@ -10,7 +10,7 @@ pub fn run(folder: Path, terms: Terms) -> List<Entry> {
   claim before survey.of(_, _) { Archive.open returned _ }
   claim Archive.open.calls.size <= 1
   claim before Archive.set_aside(store, case) {
-    any survey.of(surveyed, _) returned found { surveyed == store.locks and found.cases.has(case) }
+    any survey.of(surveyed, _) returned found { surveyed == store.top and found.cases.has(case) }
   }
 
   // No dead lock is passed over, unless the archive has failed.
@@ -20,9 +20,10 @@ pub fn run(folder: Path, terms: Terms) -> List<Entry> {
     }
   }
 
-  var store = Archive.open(folder), entries = List<Entry>()
+  top = io.Folder.open_to_read(folder)
+  var store = Archive.open(folder, top), entries = List<Entry>()
   if store.recover() is some((entry, outcome)) { entries.push(with_outcome(entry, outcome)) }
-  found = survey.of(store.locks, tree.names_in(store.locks), terms)
+  found = survey.of(top, tree.names_in(top), terms)
 
   // After a failure in the archive itself, a case may be half made, so no other is begun.
   var failure: io.Error? = none

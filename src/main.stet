@@ -19,7 +19,7 @@ import ./verdict { Margin }
 // A lock is set aside only if its owner is provably gone, by evidence that was gathered on that
 // very lock, and nothing else moves one out.
 claim before archive.Archive.set_aside(store, case) {
-  verdict.is_provably_gone(case.evidence, case.margin) and survey.was_gathered(store.locks, case)
+  verdict.is_provably_gone(case.evidence, case.margin) and survey.was_gathered(store.top, case)
 }
 
 claim before archive.Archive.set_aside(_, case) { survey.was_found_closed(case.lock) }

@@ -19,6 +19,9 @@ pub data Terms {
 
 pub data Lock { path: Text, rule: Text, snapshot: Snapshot, contents: Contents, could_go_on: Bool }
 
+// Its name in its own folder.
+pub fn Lock.name(self) -> Str { tree.name_of(@path) }
+
 pub type Case {
   pub readonly lock: Lock,
   pub readonly evidence: Evidence,

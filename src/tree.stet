@@ -26,6 +26,8 @@ pub fn path_in(place: Str, name: Str) -> Text {
 
 pub fn place_of(path: Str) -> Str { path[..path.find_last('/') else 0] }
 
+pub fn name_of(path: Str) -> Str { path.cut_last('/').1 else path }
+
 // Whether a path failed since a folder on it has gone, or has been swapped for a link or a file.
 pub fn has_vanished(failure: io.Error) -> Bool { failure.reason is :missing | :link | :not_folder }
 
@@ -123,4 +125,30 @@ fn role_of(name: Str, kind: FileKind, described: FileKind?) -> Role {
   if name == archive.folder_name { return :ignored }
   if kind == :folder and described != :folder { return :subfolder }
   if described is none { :ignored } else { :lock }
+}
+
+// Fails with `changed` if the folder has vanished, or been mounted on, since it was searched.
+pub fn reopen(take top: io.Folder, place: Str) -> io.Folder {
+  if place.is_empty() { return top }
+  folder = top.subfolder(place) catch e {
+    fail if has_vanished(e) { top.error(place, :changed) } else { e }
+  }
+
+  if not kernel.are_in_one_mount(top, folder) { fail top.error(place, :changed) }
+  folder
+}
+
+// An open folder can be moved out of the tree, or into a lock or an archive.
+pub fn is_in_place(top: io.Folder, place: Str, folder: io.Folder) -> Bool {
+  found = top.stat(place) catch e {
+    if has_vanished(e) { return false }
+    fail e
+  }
+
+  opened = folder.stat() else return false
+  found?.is_same_file(opened) else false
+}
+
+pub fn check_in_place(top: io.Folder, place: Str, folder: io.Folder) {
+  if not is_in_place(top, place, folder) { fail top.error(place, :changed) }
 }
