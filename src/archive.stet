@@ -7,6 +7,7 @@
 import file_details
 import io
 import json { Json }
+import system { FsError }
 import unix { Process }
 import ./kernel
 import ./open_files
@@ -30,7 +31,7 @@ Dossier is Json { is_saved = true }
 pub type Archive {
   pub readonly top: read io.Folder,
   pub readonly place: Text,  // the path from `top` to `locks`
-  locks: io.Folder,
+  pub readonly locks: io.Folder,
   store: io.Folder,
   store_lock: io.Lock,
   turn: io.File,
@@ -59,8 +60,27 @@ pub type Outcome =
 // The archive's folder could have been planted, or tampered with, by another user.
 pub data Untrusted { path: Text }
 
+pub fn Untrusted.message(self) -> Text { "{@path}: another user owns it or can write to it" }
+
 // The pending case has a lock, but nothing says where it came from.
 pub data Damaged { path: Text }
+
+pub fn Damaged.message(self) -> Text { "{@path}: its evidence is damaged, so move it by hand" }
+
+// Whether a cleaner is, or was, in the middle of a case in that folder. This takes no turn.
+pub fn has_pending(top: io.Folder, place: Str) -> Bool {
+  path = tree.path_in(place, folder_name)
+  found = file_details.metadata_in(top, path) catch e {
+    if tree.has_vanished(e) or e.reason is :denied { return false }
+    fail e
+  }
+
+  owner = found?.user else return false
+  top.exists("{path}/pending") catch e {
+    if tree.has_vanished(e) or (e.reason is :denied and owner != Process.user()) { return false }
+    fail e
+  }
+}
 
 // Waits until no other cleaner is at work at `place` in the tree at `path`, which the caller has
 // open to read as `top`. This and the methods fail with `changed` if the folder has left its place.
@@ -100,6 +120,8 @@ pub fn Archive.open(path: Path, top: io.Folder, place: Str = "") -> Archive {
   last_number = store.list_names().filter_map(case_number).max() else 0
   Archive { top, place, locks, store, store_lock, turn, mount, last_number }
 }
+
+pub fn Archive.error(self, reason: FsError) -> io.Error { @store.error("", reason) }
 
 fn case_number(name: Text) -> Int? { Int(try u32.of(try name.cut('-').0.parse_digits(10))) }
 

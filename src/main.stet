@@ -104,7 +104,7 @@ data Options {
   json: Bool,            // print a line of JSON for each lock
   container_only: Bool,  // in a container, trust that nothing outside it uses the folder
   command: Command,
-} where not recursive or command is :check(_, _), "only check takes --recursive so far"
+}
 
 type Command =
   | check(rules: cli.File, folder: cli.File)  // give the verdicts, and change nothing
@@ -156,12 +156,15 @@ fn check(folder: Path, terms: Terms) -> Report {
   Report { entries: report.entries_of(found), notices: searched.notices }
 }
 
+fn clean(folder: Path, terms: Terms) -> Report {
+  if terms.is_recursive { return clear.run_on_tree(folder, terms) }
+  Report { entries: clear.run(folder, terms) }
+}
+
 fn run(options: Options) -> u8 {
   var found = match options.command {
     :check(rules_file, folder) => check(folder.path(), load_terms(rules_file, options))
-    :clear(rules_file, folder) => Report {
-      entries: clear.run(folder.path(), load_terms(rules_file, options)),
-    }
+    :clear(rules_file, folder) => clean(folder.path(), load_terms(rules_file, options))
   }
 
   for notice in found.notices {
@@ -182,8 +185,8 @@ fn main() -> u8 {
   run(options) catch e {
     message = match e {
       BadRules(bad) => bad.message
-      archive.Untrusted(untrusted) => "{untrusted.path}: another user owns it or can write to it"
-      archive.Damaged(damaged) => "{damaged.path}: its evidence is damaged, so move it by hand"
+      archive.Untrusted(untrusted) => untrusted.message()
+      archive.Damaged(damaged) => damaged.message()
       kernel.Unavailable(what) => copy what.message
       io.Error(error) => error.unquoted()
     }

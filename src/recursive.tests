@@ -1,10 +1,12 @@
 // Runs both commands on whole trees.
+import file_details
+import io
 import json
 import system
-import server/scenarios { CommandResult, main_host, run_command, write_file }
+import server/scenarios { CommandResult, main_host, read_file, run_command, write_file }
 import ./main
 import ./report { Entry }
-import ./scene { inode_of, start_process }
+import ./scene { inode_of, names_in, start_process }
 
 const stale = "4194304\n"
 
@@ -106,7 +108,7 @@ test "a folder that isn't searched is named, and is an error unless it's mounted
       if exit_code == 0 { disk.mount("locks/x\n") } else { disk.denied = ["locks/x\n"] }
     })
 
-    result = run_command("check -r rules locks")
+    result = run_command("{each("check", "clear")} -r rules locks")
     expect result.exit_code == exit_code
     expect result.stdout.starts_with("dead  y/a.pid")
     [line] = result.stderr.lines() else panic("expected one line")
@@ -116,7 +118,162 @@ test "a folder that isn't searched is named, and is an error unless it's mounted
 
 test "a tree whose top can't be listed exits with 2" with scenarios {
   with_stale_locks([], () => {
-    expect run_command("check -r rules nowhere")
+    expect run_command("{each("check", "clear")} -r rules nowhere")
       == CommandResult { exit_code: 2, stderr: "lockjudge: nowhere: no such file or folder\n" }
+  })
+}
+
+test "each dead lock goes to its own folder's archive, and no other is made" with scenarios {
+  with_scattered_locks(() => {
+    expect_report("clear -r", [
+      "uncertain  .cache/z.pid     it's empty, and may still be getting written",
+      "dead       a-b/y.pid        its process has ended (process 4194304)",
+      "    set aside in a-b/.set-aside/0001-y.pid",
+      "dead       a.pid            its process has ended (process 4194304)",
+      "    set aside in .set-aside/0001-a.pid",
+      "dead       a/b.pid          its process has ended (process 4194304)",
+      "    set aside in a/.set-aside/0001-b.pid",
+      "uncertain  a/deep/er/n.own  it comes from another host (process 4194304, host far-away.example)",
+      "dead       a/x.pid          its process has ended (process 4194304)",
+      "    set aside in a/.set-aside/0002-x.pid",
+      "0 live, 4 dead, 2 uncertain",
+    ])
+
+    expect_report("clear -r", [
+      "uncertain  .cache/z.pid     it's empty, and may still be getting written",
+      "uncertain  a/deep/er/n.own  it comes from another host (process 4194304, host far-away.example)",
+      "0 live, 0 dead, 2 uncertain",
+    ])
+
+    expect run_command("check rules locks/.cache/.set-aside") == CommandResult {
+      exit_code: 2,
+      stderr: "lockjudge: locks/.cache/.set-aside: no such file or folder\n",
+    }
+  })
+}
+
+test "a directory lock is one lock, and a folder with a link's name is none" with scenarios {
+  with_stale_locks(
+    ["run/a.d/pid", "run/a.d/in.pid", "run/b.d/sub/in.pid", "run/lock/c.pid"],
+    () => {
+      write_file(
+        "rules",
+        "*.pid file \{pid}\n*.d directory/pid \{pid}\nlock link \{host}:+\{pid}\n",
+      )
+      write_file("locks/run/b.d/pid", "")
+      expect_report("clear -r", [
+        "dead       run/a.d         its process has ended (process 4194304)",
+        "    set aside in run/.set-aside/0001-a.d",
+        "uncertain  run/b.d         it's empty, and may still be getting written",
+        "dead       run/lock/c.pid  its process has ended (process 4194304)",
+        "    set aside in run/lock/.set-aside/0001-c.pid",
+        "0 live, 2 dead, 1 uncertain",
+      ])
+
+      expect names_in("locks") == ["notes.txt", "run"]
+    },
+  )
+}
+
+test "a pattern can't lead out of the tree" with scenarios {
+  with_stale_locks(["a.pid"], () => {
+    write_file("rules", "*.pid file \{pid}\n../other/*.pid file \{pid}\n")
+    write_file("other/b.pid", stale)
+    expect run_command("clear rules locks -r") == CommandResult {
+      exit_code: 2,
+      stderr: "lockjudge: rules:2: a pattern can't have an empty, . or .. part\n",
+    }
+  })
+}
+
+fn rename(from: Path, to: Path) { main_host().run_function(() => io.rename(from, to)) }
+
+// Leaves what a cleaner does if it's killed just after it has moved x/a.pid.
+fn interrupt(command: Str) {
+  expect run_command(command).exit_code == 0
+  rename("locks/x/.set-aside/0001-a.pid", "locks/x/.set-aside/pending")
+}
+
+test "any run finishes any other's work, whose lock is listed first" with scenarios {
+  with_stale_locks(["x/a.pid"], () => {
+    runs = [
+      ("clear -r rules locks", "x/"),
+      ("clear -r rules locks/x", ""),
+      ("clear rules locks/x", ""),
+    ]
+    interrupt(runs[each(0..3)].0)
+    (command, prefix) = runs[each(0..3)]
+    count = each(1, 2)
+    if count == 2 { write_file("locks/x/a.pid", stale) }
+    expect findings(command).map(entry => "{entry.name} {entry.set_aside_in else ""}")
+      == List.filled_by(count, at => "{prefix}a.pid {prefix}.set-aside/000{at + 1}-a.pid")
+  })
+}
+
+test "a fresh lock that an interrupted run moved goes back to its own folder" with scenarios {
+  with_stale_locks(["x/a.pid"], () => {
+    start_process(7)
+    interrupt("clear -r rules locks")
+    write_file("locks/x/.set-aside/pending/lock", "7\n")
+    command = each("clear -r rules locks", "clear rules locks/x")
+    expect findings(command).map(entry => entry.reason) == ["changed", "owner_running"]
+    expect read_file("locks/x/a.pid") == "7\n"
+  })
+}
+
+type Flaw = link | file | foreign | shared | mounted
+
+fn plant_archive(place: Str, flaw: Flaw) {
+  path = "{place}.set-aside"
+  match flaw {
+    :link => scene.make_link(path, "y")
+    :file => write_file("locks/{path}", "")
+    :foreign | :shared | :mounted => main_host().run_function(() => {
+      top = io.Folder.open_to_edit("locks")
+      top.make_folders(path)
+      if flaw == :foreign { file_details.set_metadata(top, path, user: 1000) }
+      if flaw == :shared { file_details.set_metadata(top, path, mode: 0o777) }
+    })
+  }
+
+  main_host().edit_disk(disk => {
+    if flaw == :foreign { disk.denied = ["locks/{path}/pending"] }
+    if flaw == :mounted { disk.mount("locks/{path}") }
+  })
+}
+
+test "an archive that can't be used is an error only where it's needed" with scenarios {
+  with_stale_locks(["x/y/a.pid"], () => {
+    place = each("", "x/")
+    plant_archive(place, each(Flaw.all))
+    is_needed = each(true, false)
+    write_file("locks/{place}a.pid", if is_needed { stale } else { "" })
+    result = run_command("clear -r rules locks")
+    expect result.exit_code == if is_needed { 1 } else { 0 }
+    expect result.stderr.lines().size == result.exit_code
+    expect result.stderr.starts_with("lockjudge: locks/{place}.set-aside: ") == is_needed
+    expect result.stdout.contains("error: it couldn't be set aside: ") == is_needed
+    expect read_file("locks/{place}a.pid") is not none
+    expect read_file("locks/x/y/.set-aside/0001-a.pid/lock") == stale
+  })
+}
+
+test "damaged or missing evidence stops only its own folder" with scenarios {
+  with_stale_locks(["x/a.pid"], () => {
+    interrupt("clear -r rules locks")
+    evidence = "locks/x/.set-aside/pending/evidence.json"
+    cause = if each(true, false) {
+      write_file(evidence, "\{")
+      ": its evidence is damaged, so move it by hand"
+    } else {
+      scenarios.remove_file(evidence)
+      "/evidence.json: no such file or folder"
+    }
+
+    write_file("locks/y/a.pid", stale)
+    result = run_command("clear -r rules locks")
+    expect result.exit_code == 1
+    expect result.stderr == "lockjudge: locks/x/.set-aside/pending{cause}\n"
+    expect read_file("locks/y/.set-aside/0001-a.pid/lock") == stale
   })
 }

@@ -22,6 +22,14 @@ pub data Lock { path: Text, rule: Text, snapshot: Snapshot, contents: Contents, 
 // Its name in its own folder.
 pub fn Lock.name(self) -> Str { tree.name_of(@path) }
 
+// Whether it's seen to have gone, or to have been replaced or rewritten. This doesn't open it.
+pub fn Lock.has_left(self, folder: io.Folder) -> Bool {
+  found = folder.stat(@path) catch e { return tree.has_vanished(e) }
+  now = found else return true
+  before = @snapshot.fingerprint.parts[0]
+  (now.inode, now.modified) != (before.inode, before.modified)
+}
+
 pub type Case {
   pub readonly lock: Lock,
   pub readonly evidence: Evidence,
@@ -37,6 +45,8 @@ pub type Case {
   claim if @reason.verdict == :dead and @reason != :before_boot {
     every part in @lock.snapshot.fingerprint.parts { part.kind is not :socket }
   }
+
+pub fn Case.is_dead(self) -> Bool { @reason.verdict == :dead }
 
 spec fn describes(evidence: Evidence, lock: Lock) -> Bool {
   parts = lock.snapshot.fingerprint.parts
@@ -100,6 +110,25 @@ pub data Survey {
   cases: List<Case> = [],
   changed: List<Text> = [],  // the paths of locks that changed while they were being judged
   unreadable: List<Unreadable> = [],
+}
+
+pub fn Survey.has_dead(self) -> Bool { @cases.any(case => case.is_dead()) }
+
+pub fn Survey.by_place(take self) -> Map<Text, Survey> {
+  var parts = Map<Text, Survey>()
+  for case in take @cases {
+    parts.get_or_insert(tree.place_of(case.lock.path), Survey {}).cases.push(case)
+  }
+
+  for path in @changed {
+    parts.get_or_insert(tree.place_of(path), Survey {}).changed.push(path)
+  }
+
+  for lock in @unreadable {
+    parts.get_or_insert(tree.place_of(lock.path), Survey {}).unreadable.push(lock)
+  }
+
+  parts
 }
 
 // What the kernel says, apart from the locks themselves.

@@ -62,6 +62,11 @@ pub fn search(top: io.Folder, all_rules: [Rule]) -> Tree {
   found
 }
 
+// Lists one folder of the tree again.
+pub fn locks_in(folder: io.Folder, place: Str, all_rules: [Rule]) -> List<Text> {
+  list(folder, place, all_rules).locks
+}
+
 data Listing { locks: List<Text> = [], subfolders: List<Text> = [] }
 
 fn list_subfolder(
