@@ -84,7 +84,12 @@ pub fn has_pending(top: io.Folder, place: Str) -> Bool {
 
 // Waits until no other cleaner is at work at `place` in the tree at `path`, which the caller has
 // open to read as `top`. This and the methods fail with `changed` if the folder has left its place.
-pub fn Archive.open(path: Path, top: io.Folder, place: Str = "") -> Archive {
+pub fn Archive.open(
+  path: Path,
+  top: io.Folder,
+  place: Str = "",
+  wait: Duration = forever,
+) -> Archive {
   // Every cleaner of a folder locks the same file, alone, and keeps it open.
   claim io.File.lock.calls.size <= 1
   claim if succeeds {
@@ -110,12 +115,12 @@ pub fn Archive.open(path: Path, top: io.Folder, place: Str = "") -> Archive {
   }
 
   // This one holds even if `turn` is removed, as it may be when the archive is emptied.
-  store_lock = store.lock()
+  store_lock = store.lock(wait)
   tree.check_in_place(top, place, locks)
 
   // A lock on a file, unlike one on a folder, also holds between the clients of a network disk.
   turn = store.open_to_write("turn", mode: 0o600, durable: false)
-  turn.lock()
+  turn.lock(wait)
   tree.check_in_place(top, place, locks)
   last_number = store.list_names().filter_map(case_number).max() else 0
   Archive { top, place, locks, store, store_lock, turn, mount, last_number }

@@ -6,6 +6,10 @@ import ./report { Entry, Report }
 import ./survey { Survey, Terms }
 import ./tree { Notice }
 
+// The first round clears nearly all of a tree, and the second what other cleaners have touched.
+// Only the last waits for a turn, or surveys a folder by itself.
+const max_rounds = 3
+
 type Cleaner { path: Path, top: io.Folder, terms: Terms }
 
 pub fn run(folder: Path, terms: Terms) -> List<Entry> {
@@ -15,25 +19,62 @@ pub fn run(folder: Path, terms: Terms) -> List<Entry> {
   done.entries
 }
 
+// A survey searches every process's open files, which is too slow to do in each folder's turn. So
+// one survey covers all the folders, and any that can't be cleared by it is left for the next.
 pub fn run_on_tree(folder: Path, terms: Terms) -> Report {
   cleaner = Cleaner { path: folder, top: io.Folder.open_to_read(folder), terms }
   searched = tree.search(cleaner.top, terms.rules)
-  var done = Report { notices: searched.notices }
-  surveys = survey.of(cleaner.top, searched.locks.values().join([]), terms).by_place()
-  for place, _ in searched.locks {
-    cleaner.visit(place, surveys.get(place) else Survey {}, edit done)
+  var done = Report { notices: searched.notices }, left = searched.locks
+  for round in 1..=max_rounds {
+    if left.is_empty() { break }
+    found = survey.of(cleaner.top, left.values().join([]), terms) catch io.Error(error) {
+      if round == 1 { fail error }
+      done.notices.push(Notice { message: error.unquoted() })  // What has moved is still reported.
+      break
+    }
+
+    surveys = found.by_place()
+    var later = Map<Text, List<Text>>()
+    for place, paths in left {
+      if not cleaner.visit(
+        place,
+        surveys.get(place) else Survey {},
+        round == max_rounds,
+        edit done,
+      ) {
+        later[place] = paths
+      }
+    }
+
+    left = later
   }
 
   done
 }
 
-// Takes a turn only if the folder needs one. Whatever fails here, the other folders are still done.
-fn Cleaner.visit(self, place: Str, found: Survey, edit done: Report) {
+// Takes a turn only if the folder needs one, and returns false if it's left for the next round.
+// Whatever fails here, the other folders are still done.
+fn Cleaner.visit(self, place: Str, found: Survey, is_last_round: Bool, edit done: Report) -> Bool {
+  claim if is_last_round { result }
+
+  // An archive is made only where a lock was found dead.
+  claim before Archive.open(_, _, opened, _) {
+    opened == place
+      and ((any case in found.cases { case.reason.verdict == :dead })
+        or archive.has_pending(@top, place) returned true)
+  }
+
+  // It takes one turn at most, which ends with this call. So no cleaner waits while it has one.
+  claim Archive.open.calls.size <= 1
+
+  if not is_last_round and found.is_out_of_date(@top) { return false }
   {
-    if found.has_dead() or archive.has_pending(@top, place) {
+    if not found.has_dead() and not archive.has_pending(@top, place) {
+      done.entries.append(report.entries_of(found))
+    } else if is_last_round {
       @clear_afresh(place, edit done)
     } else {
-      done.entries.append(report.entries_of(found))
+      return @clear_as_surveyed(place, found, edit done)
     }
   } catch e {
     cause: Text? = match e {
@@ -45,6 +86,8 @@ fn Cleaner.visit(self, place: Str, found: Survey, edit done: Report) {
 
     give_up(found, cause, edit done)
   }
+
+  true
 }
 
 // Whether a failure only means that a folder of the tree has vanished, or is being removed.
@@ -67,6 +110,20 @@ fn give_up(found: Survey, cause: Text?, edit done: Report) {
   }
 
   done.entries.append(report.unjudged(found))
+}
+
+// Returns false, having moved nothing, if another cleaner is at work there or has been.
+fn Cleaner.clear_as_surveyed(self, place: Str, found: Survey, edit done: Report) -> Bool {
+  // The evidence never grows old in a wait for a turn.
+  claim before Archive.open(_, _, _, wait) { wait == 0s }
+
+  var store = Archive.open(@path, @top, place, 0s) catch io.Error { reason: :busy, .. } {
+    return false
+  }
+
+  if archive.has_pending(@top, place) or found.is_out_of_date(@top) { return false }
+  @set_dead_aside(edit store, found, edit done)
+  true
 }
 
 // Waits for the folder's turn, and does all the work in it.

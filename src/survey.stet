@@ -114,6 +114,11 @@ pub data Survey {
 
 pub fn Survey.has_dead(self) -> Bool { @cases.any(case => case.is_dead()) }
 
+// Whether a lock that looked dead has gone or changed, as it would if another cleaner had come by.
+pub fn Survey.is_out_of_date(self, folder: io.Folder) -> Bool {
+  not @changed.is_empty() or @cases.any(case => case.is_dead() and case.lock.has_left(folder))
+}
+
 pub fn Survey.by_place(take self) -> Map<Text, Survey> {
   var parts = Map<Text, Survey>()
   for case in take @cases {

@@ -58,7 +58,7 @@ no_such_pid=4194304
 # Nothing else uses this folder, which the judge has to be told if the tests run in a container.
 options=
 grep -qs kthreadd /proc/2/comm || options=--container-only
-lockjudge() { timeout 50 "$PROGRAM" "$@" $options; }
+lockjudge() { timeout "${time_limit:-50}" "$PROGRAM" "$@" $options; }
 
 mkdir locks
 cat > rules <<'RULES'

@@ -15,6 +15,11 @@ def reading(path):
     os.open(path, os.O_RDONLY | os.O_NONBLOCK)
 
 
+def reading_1000_times(path):
+    for _ in range(1000):
+        reading(path)
+
+
 def writing(path):
     os.open(path, os.O_WRONLY)
 
