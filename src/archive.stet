@@ -67,19 +67,27 @@ pub data Damaged { path: Text }
 
 pub fn Damaged.message(self) -> Text { "{@path}: its evidence is damaged, so move it by hand" }
 
-// Whether a cleaner is, or was, in the middle of a case in that folder. This takes no turn.
-pub fn has_pending(top: io.Folder, place: Str) -> Bool {
+pub type State =
+  | absent  // There's no archive, or none that this user could have worked in.
+  | idle
+  | pending  // A cleaner is in the middle of a case, or was when it was interrupted.
+
+// Looks at a folder's archive without making it or taking a turn.
+pub fn state_at(top: io.Folder, place: Str) -> State {
   path = tree.path_in(place, folder_name)
   found = file_details.metadata_in(top, path) catch e {
-    if tree.has_vanished(e) or e.reason is :denied { return false }
+    if tree.has_vanished(e) or e.reason is :denied { return :absent }
     fail e
   }
 
-  owner = found?.user else return false
-  top.exists("{path}/pending") catch e {
-    if tree.has_vanished(e) or (e.reason is :denied and owner != Process.user()) { return false }
+  if found?.kind != :folder { return :absent }
+  has_case = top.exists("{path}/pending") catch e {
+    is_private = e.reason is :denied and found?.user != Process.user()
+    if tree.has_vanished(e) or is_private { return :absent }
     fail e
   }
+
+  if has_case { :pending } else { :idle }
 }
 
 // Waits until no other cleaner is at work at `place` in the tree at `path`, which the caller has

@@ -3,7 +3,7 @@ import io
 import ./archive { Archive, Outcome }
 import ./kernel
 import ./report { Entry, Report }
-import ./survey { Survey, Terms }
+import ./survey { Case, Survey, Terms }
 import ./tree { Notice }
 
 // The first round clears nearly all of a tree, and the second what other cleaners have touched.
@@ -61,7 +61,7 @@ fn Cleaner.visit(self, place: Str, found: Survey, is_last_round: Bool, edit done
   claim before Archive.open(_, _, opened, _) {
     opened == place
       and ((any case in found.cases { case.reason.verdict == :dead })
-        or archive.has_pending(@top, place) returned true)
+        or archive.state_at(@top, place) returned :idle | :pending)
   }
 
   // It takes one turn at most, which ends with this call. So no cleaner waits while it has one.
@@ -69,19 +69,27 @@ fn Cleaner.visit(self, place: Str, found: Survey, is_last_round: Bool, edit done
 
   if not is_last_round and found.is_out_of_date(@top) { return false }
   {
-    if not found.has_dead() and not archive.has_pending(@top, place) {
-      done.entries.append(report.entries_of(found))
-    } else if is_last_round {
+    state = archive.state_at(@top, place)
+
+    // Another cleaner may have moved the locks that changed, which only a turn can settle.
+    if found.has_dead() or state == :pending or (state == :idle and not found.changed.is_empty()) {
+      if not is_last_round { return @clear_as_surveyed(place, found, edit done) }
       @clear_afresh(place, edit done)
     } else {
-      return @clear_as_surveyed(place, found, edit done)
+      // An interrupted run may have left just a sync to do. The archive isn't needed for anything
+      // else, so it's no error if it can't be used.
+      if state == :idle {
+        _ = @clear_as_surveyed(place, Survey {}, edit done) catch _ { false }
+      }
+
+      done.entries.append(report.entries_of(found))
     }
   } catch e {
     cause: Text? = match e {
       archive.Untrusted(untrusted) => untrusted.message()
       archive.Damaged(damaged) => damaged.message()
       kernel.Unavailable(what) => copy what.message
-      io.Error(error) => if @is_moot(place, found, error) { none } else { error.unquoted() }
+      io.Error(error) => if @is_moot(place, found.cases, error) { none } else { error.unquoted() }
     }
 
     give_up(found, cause, edit done)
@@ -90,12 +98,13 @@ fn Cleaner.visit(self, place: Str, found: Survey, is_last_round: Bool, edit done
   true
 }
 
-// Whether a failure only means that a folder of the tree has vanished, or is being removed.
-fn Cleaner.is_moot(self, place: Str, found: Survey, failure: io.Error) -> Bool {
+// Whether a failure to clear these only means that their folder has vanished, or is being removed.
+fn Cleaner.is_moot(self, place: Str, cases: [Case], failure: io.Error) -> Bool {
   if not @terms.is_recursive { return false }
-  if failure.reason is not :missing { return failure == @top.error(place, :changed) }
-  has_pending = archive.has_pending(@top, place) catch _ { return false }
-  not has_pending and found.cases.all(case => not case.is_dead() or case.lock.has_left(@top))
+  if failure == @top.error(place, :changed) { return true }
+  state = archive.state_at(@top, place) catch _ { return false }
+  (state == :absent or (state == :idle and failure.reason is :missing))
+    and cases.all(case => not case.is_dead() or case.lock.has_left(@top))
 }
 
 // Reports a folder's locks with none moved. There's no cause if the folder has vanished.
@@ -121,7 +130,8 @@ fn Cleaner.clear_as_surveyed(self, place: Str, found: Survey, edit done: Report)
     return false
   }
 
-  if archive.has_pending(@top, place) or found.is_out_of_date(@top) { return false }
+  if archive.state_at(@top, place) == :pending or found.is_out_of_date(@top) { return false }
+  recover(edit store, edit done)
   @set_dead_aside(edit store, found, edit done)
   true
 }
@@ -136,7 +146,7 @@ fn Cleaner.clear_afresh(self, place: Str, edit done: Report) {
   }
 
   var store = Archive.open(@path, @top, place)
-  if store.recover() is some((entry, outcome)) { done.entries.push(with_outcome(entry, outcome)) }
+  recover(edit store, edit done)
   paths = if @terms.is_recursive {
     tree.locks_in(store.locks, place, @terms.rules)
   } else {
@@ -144,6 +154,10 @@ fn Cleaner.clear_afresh(self, place: Str, edit done: Report) {
   }
 
   @set_dead_aside(edit store, survey.of(@top, paths, @terms), edit done)
+}
+
+fn recover(edit store: Archive, edit done: Report) {
+  if store.recover() is some((entry, outcome)) { done.entries.push(with_outcome(entry, outcome)) }
 }
 
 fn Cleaner.set_dead_aside(self, edit store: Archive, found: Survey, edit done: Report) {
@@ -169,15 +183,24 @@ fn Cleaner.set_dead_aside(self, edit store: Archive, found: Survey, edit done: R
     } else if failure is some(outcome) {
       done.entries.push(with_outcome(entry, outcome))
     } else {
-      outcome = store.set_aside(case) catch e {
-        refusal: Outcome = if @is_moot(store.place, found, e) { :changed } else { :refused(e) }
+      var outcome = store.set_aside(case) catch e {
+        refusal: Outcome = if @is_moot(store.place, found.cases[at..], e) {
+          :changed
+        } else {
+          :refused(e)
+        }
+
         failure = refusal
         refusal
       }
 
-      // No lock can move into an archive that's another mount.
-      if outcome is :refused(io.Error { reason: :cross_device, .. }) {
-        done.notices.push_unique(Notice { message: store.error(:cross_device).unquoted() })
+      if failure is none and outcome is :refused(error) {
+        // No lock can move into an archive that's another mount.
+        if error.reason is :cross_device {
+          done.notices.push_unique(Notice { message: store.error(:cross_device).unquoted() })
+        }
+
+        if @is_moot(store.place, found.cases[at..at + 1], error) { outcome = :changed }
       }
 
       done.entries.push(with_outcome(entry, outcome))

@@ -1,0 +1,148 @@
+// Changes a tree while it's being searched, and runs cleaners whose trees overlap.
+import file_details
+import io
+import sim
+import tasks
+import server/scenarios { CommandResult, main_host, read_file, run_command, write_file }
+import ./main
+import ./scene { names_in, start_process }
+
+const clear = "clear -r rules locks"
+const stale = "8\n"
+const fresh = "7\n"
+
+// More than a cleaner needs for one lock, which `interrupt` checks.
+const max_operations = 220
+
+// Long enough for the others to do all they can, but not for a stalled read to time out.
+const stall = 5s
+
+fn with_stale_lock(steps: fn()) {
+  scenarios.run(main.main, autostart: false, files: scene.files, () => {
+    start_process(7)
+    write_file("locks/x/a.pid", stale)
+    steps()
+  })
+}
+
+// Runs a command, and `meanwhile` just before one of its file operations, each in turn.
+fn interrupt<T>(command: Str, meanwhile: concurrent fn() -> T) -> (CommandResult, T?) {
+  operation = each(1..=max_operations)
+  (result, other) =
+    sim.pause_at_file_operation(operation, stall, () => run_command(command), _ => meanwhile())
+  if operation == max_operations { expect other is none }
+  expect result.exit_code == 0 and result.stderr == ""
+  (result, other)
+}
+
+test "a subfolder that's swapped for a link at any moment leads nowhere" with scenarios {
+  with_stale_lock(() => {
+    // The program's limits would stop a link that leaves the tree, but not one into a lock.
+    (target, link) = each<(Path, Path)>(("outside", "../outside"), ("locks/b.d", "b.d"))
+    write_file(if "{link}" == "b.d" { "locks/b.d/a.pid" } else { "outside/a.pid" }, "9\n")
+    (result, _) = interrupt(clear, () => main_host().run_function(() => {
+      io.rename("locks/x", "moved")
+      file_details.make_symlink(link, "locks/x")
+    }))
+
+    expect not result.stdout.contains("process 9")
+    expect names_in(target) == ["a.pid"]
+  })
+}
+
+test "a subfolder that's removed at any moment isn't an error" with scenarios {
+  with_stale_lock(() => {
+    _ = interrupt(clear, () => main_host().run_function(() => io.remove_tree("locks/x")))
+  })
+}
+
+// Takes the lock as soon as it's free, as an application that never breaks a lock does.
+fn acquire() {
+  scenarios.wait_for(10m, () => main_host().edit_disk(disk => {
+    is_free = not disk.files.has("locks/x/a.pid")
+    if is_free { disk.write_file("locks/x/a.pid", fresh) }
+    is_free
+  }))
+}
+
+fn expect_one_clean_removal(results: [CommandResult]) {
+  expect results.all(result => result.exit_code == 0)
+  expect read_file("locks/x/a.pid") == fresh
+  expect names_in("locks/x/.set-aside") == ["0001-a.pid", "turn"]
+  expect results.count(result => result.stdout.contains("(process 8)")) == 1
+
+  // No cleaner so much as mistook the fresh lock for the stale one.
+  for result in results { expect result.stdout.ends_with(" 0 uncertain\n") }
+}
+
+test "a stalled cleaner of a tree never moves the lock that followed another's work"
+    with scenarios {
+  with_stale_lock(() => {
+    (stalled, other) =
+      each((clear, clear), (clear, "clear rules locks/x"), ("clear rules locks/x", clear))
+    (first, second) = interrupt(stalled, () => tasks.all(() => run_command(other), acquire).0)
+    if second is some(result) { expect_one_clean_removal([first, result]) }
+  })
+}
+
+test "cleaners of overlapping trees and an application, in any order" with scenarios {
+  with_stale_lock(() => {
+    for place in ["locks", "locks/x/y"] { write_file("{place}/b.pid", "9\n") }
+    commands = [clear, clear, "clear -r rules locks/x", "clear rules locks/x"]
+    (results, _) = simulate(
+      only: [],
+      () => tasks.all(() => tasks.map_index(4, at => run_command(commands[at])), acquire),
+    )
+
+    expect_one_clean_removal(results)
+    expect results.sum(result => result.stdout.count("0001-b.pid")) == 2
+  })
+}
+
+test "a busy folder holds up no other, and is judged afresh after the wait" with scenarios {
+  with_stale_lock(() => {
+    write_file("locks/y/a.pid", stale)
+    main_host().run_function(() => io.make_folders("locks/x/.set-aside"))
+    is_moved = each(true, false)
+    (_, result) = tasks.all(
+      () => main_host().run_function(() => {
+        _turn = io.lock("locks/x/.set-aside/")
+        _ = tasks.sleep(stall)
+      }),
+      () => {
+        scenarios.wait(1s)
+        tasks.all(
+          () => run_command(clear),
+          () => {
+            scenarios.wait(1s)
+            expect read_file("locks/y/a.pid") is none
+            if is_moved {
+              main_host().run_function(() => io.rename("locks/x", "moved"))
+            } else {
+              scene.hold_open(7, scene.inode_of("locks/x/a.pid"))
+            }
+          },
+        ).0
+      },
+    )
+
+    expect result.exit_code == 0
+    expect read_file(if is_moved { "moved/a.pid" } else { "locks/x/a.pid" }) == stale
+    if is_moved { expect names_in("moved/.set-aside") == [] }
+  })
+}
+
+test "whatever fails in a tree, no lock is lost, and the next run finishes" with scenarios {
+  with_stale_lock(() => {
+    write_file("locks/x/y/a.pid", stale)
+    first = simulate(() => run_command(clear))
+    if first.exit_code != 0 { expect run_command(clear).exit_code == 0 }
+    for place in ["locks/x", "locks/x/y"] {
+      expect read_file("{place}/a.pid") is none
+      expect read_file("{place}/.set-aside/0001-a.pid/lock") == stale
+      expect read_file("{place}/.set-aside/0001-a.pid/evidence.json")?.contains("process_gone")
+        == true
+      expect not main_host().edit_disk(disk => disk.is_folder("{place}/.set-aside/pending"))
+    }
+  })
+}
