@@ -116,6 +116,17 @@ test "a folder that isn't searched is named, and is an error unless it's mounted
   })
 }
 
+test "a lock in a tree that can't be read isn't taken to have vanished" with scenarios {
+  with_stale_locks(["x/a.pid", "x/b.d/pid", "x/b.d/sub/x"], () => {
+    denied = "locks/x/{each("a.pid", "b.d", "b.d/pid", "b.d/sub")}"
+    main_host().edit_disk(disk => disk.denied = [denied])
+    result = run_command("{each("check", "clear")} -r rules locks")
+    expect result.exit_code == 1
+    expect result.stdout.contains("error: {denied}: access is denied")
+    expect result.stdout.ends_with("0 live, 1 dead, 1 uncertain\n")
+  })
+}
+
 test "a tree whose top can't be listed exits with 2" with scenarios {
   with_stale_locks([], () => {
     expect run_command("{each("check", "clear")} -r rules nowhere")

@@ -29,7 +29,13 @@ pub fn place_of(path: Str) -> Str { path[..path.find_last('/') else 0] }
 pub fn name_of(path: Str) -> Str { path.cut_last('/').1 else path }
 
 // Whether a path failed since a folder on it has gone, or has been swapped for a link or a file.
-pub fn has_vanished(failure: io.Error) -> Bool { failure.reason is :missing | :link | :not_folder }
+// Ask just once, and straight after the failure, since this uses up the record of its cause.
+pub fn has_vanished(failure: io.Error) -> Bool {
+  if failure.reason is :missing | :link | :not_folder { return true }
+
+  // A link that has already been swapped back shows as a denial that didn't come from Linux.
+  failure.reason is :denied and FileInfo.take_cause(:denied) is none
+}
 
 // All that could be a lock in a run that doesn't search subfolders.
 pub fn names_in(folder: io.Folder) -> List<Text> {
