@@ -101,7 +101,9 @@ pub fn Archive.open(
   // Every cleaner of a folder locks the same file, alone, and keeps it open.
   claim io.File.lock.calls.size <= 1
   claim if succeeds {
-    tree.is_in_place(top, place, result.locks) returned true
+    result.top == top
+      and result.place == place
+      and tree.is_in_place(top, place, result.locks) returned true
       and io.Folder.subfolder(result.locks, folder_name) returned result.store
       and io.Folder.open_to_write(result.store, "turn") returned result.turn
       and io.File.lock(result.turn, shared: false) returned _
@@ -172,6 +174,14 @@ pub fn Archive.recover(edit self) -> (Entry, Outcome)? {
 }
 
 pub fn Archive.set_aside(edit self, case: Case) -> Outcome {
+  require tree.place_of(case.lock.path) == @place
+
+  // It writes nothing unless this was just seen to be the lock's folder in the tree.
+  claim before Archive.write_dossier(_, _) {
+    old @place == tree.place_of(case.lock.path)
+      and tree.is_in_place(old @top, old @place, old @locks) returned true
+  }
+
   // It moves only this case's lock, and only once the evidence has been synced.
   claim before Archive.move_if_unchanged(_, lock, _) {
     lock.name() == case.lock.name()

@@ -13,6 +13,10 @@ const max_rounds = 3
 type Cleaner { path: Path, top: io.Folder, terms: Terms }
 
 pub fn run(folder: Path, terms: Terms) -> List<Entry> {
+  // It takes one turn, before it reads any lock.
+  claim Archive.open.calls.size <= 1
+  claim before survey.of(_, _, _) { Archive.open returned _ }
+
   cleaner = Cleaner { path: folder, top: io.Folder.open_to_read(folder), terms }
   var done = Report {}
   cleaner.clear_afresh("", edit done)
@@ -64,7 +68,7 @@ fn Cleaner.visit(self, place: Str, found: Survey, is_last_round: Bool, edit done
         or archive.state_at(@top, place) returned :idle | :pending)
   }
 
-  // It takes one turn at most, which ends with this call. So no cleaner waits while it has one.
+  // It takes one turn at most, which ends with this call.
   claim Archive.open.calls.size <= 1
 
   if not is_last_round and found.is_out_of_date(@top) { return false }
@@ -140,9 +144,15 @@ fn Cleaner.clear_as_surveyed(self, place: Str, found: Survey, edit done: Report)
 fn Cleaner.clear_afresh(self, place: Str, edit done: Report) {
   // No other cleaner can act between this one's reading a lock and its moving it.
   claim before survey.of(_, _, _) { Archive.open returned _ }
-  claim Archive.open.calls.size <= 1
   claim before Archive.set_aside(store, case) {
     any survey.of(surveyed, _, _) returned found { surveyed == store.top and found.cases.has(case) }
+  }
+
+  // No dead lock is passed over, unless the archive has failed.
+  claim if succeeds and Archive.set_aside never failed {
+    last survey.of returned surveyed and every case in surveyed.cases {
+      if case.reason.verdict == :dead { Archive.set_aside(_, case) returned _ }
+    }
   }
 
   var store = Archive.open(@path, @top, place)
@@ -161,7 +171,7 @@ fn recover(edit store: Archive, edit done: Report) {
 }
 
 fn Cleaner.set_dead_aside(self, edit store: Archive, found: Survey, edit done: Report) {
-  // No dead lock is passed over, unless the archive has failed.
+  claim before Archive.set_aside(used, case) { used.top == old store.top and found.cases.has(case) }
   claim if Archive.set_aside never failed {
     every case in found.cases {
       if case.reason.verdict == :dead { Archive.set_aside(_, case) returned _ }
@@ -171,6 +181,7 @@ fn Cleaner.set_dead_aside(self, edit store: Archive, found: Survey, edit done: R
   // After a failure in the archive itself, a case may be half made, so no other is begun.
   var failure: Outcome? = none
   for at, case in found.cases {
+    invariant store.top == old store.top
     invariant if Archive.set_aside never failed {
       failure is none and every tried in found.cases[..at] {
         if tried.reason.verdict == :dead { Archive.set_aside(_, tried) returned _ }

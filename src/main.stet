@@ -46,6 +46,9 @@ claim never uses io.File.unlock
 claim never uses io.File.lock except [archive.Archive.open]
 claim never uses io.Folder.lock except [archive.Archive.open]
 
+// Each of these takes one turn at most, and ends it. So no cleaner waits while it has a turn.
+claim never uses archive.Archive.open except [clear.run, clear.Cleaner.visit]
+
 // No lock is destroyed. These are the only ways in which anything on the disk is changed, and the
 // rules below keep each one that could do harm away from the locks.
 claim never uses files except [

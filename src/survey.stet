@@ -119,9 +119,13 @@ pub fn Survey.is_out_of_date(self, folder: io.Folder) -> Bool {
   not @changed.is_empty() or @cases.any(case => case.is_dead() and case.lock.has_left(folder))
 }
 
-pub fn Survey.by_place(take self) -> Map<Text, Survey> {
+pub fn Survey.by_place(self) -> Map<Text, Survey> {
+  claim every _, part in result {
+    every case in part.cases { @cases.has(case) }
+  }
+
   var parts = Map<Text, Survey>()
-  for case in take @cases {
+  for case in @cases {
     parts.get_or_insert(tree.place_of(case.lock.path), Survey {}).cases.push(case)
   }
 
