@@ -12,10 +12,25 @@ const max_rounds = 3
 
 type Cleaner { path: Path, top: io.Folder, terms: Terms }
 
+spec fn was_surveyed(top: io.Folder, case: Case) -> Bool {
+  any survey.of(surveyed, _, _) returned found { surveyed == top and found.cases.has(case) }
+}
+
+// No dead lock is passed over, unless the archive has failed.
+spec fn has_tried_each_dead_lock() -> Bool {
+  if Archive.set_aside never failed {
+    last survey.of returned surveyed and every case in surveyed.cases {
+      if case.reason.verdict == :dead { Archive.set_aside(_, case) returned _ }
+    }
+  }
+}
+
 pub fn run(folder: Path, terms: Terms) -> List<Entry> {
   // It takes one turn, before it reads any lock.
   claim Archive.open.calls.size <= 1
   claim before survey.of(_, _, _) { Archive.open returned _ }
+  claim before Archive.set_aside(store, case) { was_surveyed(store.top, case) }
+  claim if succeeds { has_tried_each_dead_lock() }
 
   cleaner = Cleaner { path: folder, top: io.Folder.open_to_read(folder), terms }
   var done = Report {}
@@ -144,16 +159,8 @@ fn Cleaner.clear_as_surveyed(self, place: Str, found: Survey, edit done: Report)
 fn Cleaner.clear_afresh(self, place: Str, edit done: Report) {
   // No other cleaner can act between this one's reading a lock and its moving it.
   claim before survey.of(_, _, _) { Archive.open returned _ }
-  claim before Archive.set_aside(store, case) {
-    any survey.of(surveyed, _, _) returned found { surveyed == store.top and found.cases.has(case) }
-  }
-
-  // No dead lock is passed over, unless the archive has failed.
-  claim if succeeds and Archive.set_aside never failed {
-    last survey.of returned surveyed and every case in surveyed.cases {
-      if case.reason.verdict == :dead { Archive.set_aside(_, case) returned _ }
-    }
-  }
+  claim before Archive.set_aside(store, case) { was_surveyed(store.top, case) }
+  claim if succeeds { has_tried_each_dead_lock() }
 
   var store = Archive.open(@path, @top, place)
   recover(edit store, edit done)
