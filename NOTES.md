@@ -1,7 +1,11 @@
 # Notes
 
 ## Open questions
-None.
+- **Does rule 10 cover a real subfolder that's moved out of FOLDER in the middle of a case?** No link
+  is ever followed, and `clear` checks that a folder is still in its place before it makes its
+  archive, once it has its turn, and before each case and each move. But Linux can't check and change
+  in one step. So a step that has just passed its check is still made in the moved folder, and a
+  case that's under way is still finished or undone there, since rule 6 needs that.
 
 ## Rules that always hold
 1. A lock is cleared only if its owner is provably gone: the machine has rebooted since, or no
@@ -80,13 +84,16 @@ None.
   `run/**` fits only what's directly in `run`.
 - A slash anywhere in a pattern makes each choice in its braces a whole path, and none of those may
   have an empty, `.` or `..` part.
-- A subfolder that's moved away, or swapped for a link or a file, has vanished. A lock of its that
-  was already read is reported as changed, unless `check` had finished with it.
+- A subfolder that's moved away, or swapped for a link or a file, has vanished. A lock in it that
+  looked dead is then reported as changed, if the run had yet to look at it again.
 - An archive is needed only for a dead lock or an interrupted run's work. One that's a link or a
   file, or is another user's and can't be looked into, is taken to have no such work.
 - `evidence.json` names a lock from its own folder, so that a run from anywhere can finish the case.
 - `clear` leaves a folder for later if another cleaner is at work there or has been, or if it has an
   interrupted run's work. It then judges that folder's locks afresh, as it does after any wait.
+  It never has two turns at once.
+- `clear` reads a tree's locks before it takes any turn, as `check` does. So another cleaner may see
+  one open for that instant, and leave it to this one as `held_open`.
 
 ### Settled limits
 The owner has accepted these.

@@ -1,7 +1,7 @@
 # lockjudge
 
-Rules each leftover lock in a folder **live**, **dead** or **uncertain**, and sets the dead ones
-aside with the evidence. It runs on Linux. Build it with `stet release -o out/lockjudge`.
+Rules each leftover lock in a folder or a tree **live**, **dead** or **uncertain**, and sets the dead
+ones aside with the evidence. It runs on Linux. Build it with `stet release -o out/lockjudge`.
 
 Describe how each application writes its locks, with a line for each:
 
@@ -42,19 +42,55 @@ includes a lock that then stays because it's open or has a socket. Any other is 
 
 | Option | Effect |
 |-|-|
+| `-r`, `--recursive` | Searches the folder's subfolders too |
 | `-e`, `--evidence` | Shows the evidence below each verdict |
 | `--json` | Prints a line of JSON for each lock |
 | `--margin 60s` | How far apart two times must be for their order to count, from `2s` up. Keep it longer than the kernel takes to boot |
 | `--container-only` | In a container, or if /proc hides processes, trusts that none out of sight uses the folder |
 
-It exits with 0 whatever the verdicts, with 1 if a lock couldn't be read or moved, and with 2 if the
-run as a whole failed.
+It exits with 0 whatever the verdicts, with 1 if a lock couldn't be read or moved or a part of a
+tree couldn't be done, and with 2 if the run as a whole failed.
+
+## A whole tree
+With the same rules:
+
+    echo '**/.git/index.lock file' >> rules
+    mkdir -p tree/run tree/src/app/.git
+    sh -c 'echo $$' > tree/run/a.pid
+    touch tree/src/app/.git/index.lock
+    out/lockjudge clear -r rules tree
+
+That prints each lock by its path, in byte order:
+
+    dead       run/a.pid                its process has ended (process 4120)
+        set aside in run/.set-aside/0001-a.pid
+    uncertain  src/app/.git/index.lock  it names no process, and no reboot rules its owner out
+    0 live, 1 dead, 1 uncertain
+
+- **The search** includes hidden folders, and those that only `file` or `link` rules name. It never
+  enters a link, a `.set-aside`, a folder that a `directory` rule fits, or a mount point. It names
+  the mount points on standard error, and they aren't errors.
+- **A pattern** with no slash fits a name at any depth, and one with a slash fits the whole path.
+  There `**/` stands for any number of folders, even none, and no other wildcard matches a slash. A
+  pattern can't begin or end with a slash, or have an empty, `.` or `..` part.
+- **A dead lock** goes to its own folder's `.set-aside`, which is made only where a lock is found
+  dead. Runs with and without `-r` share these and finish each other's work, wherever they start,
+  and any number may run at once.
+- **A failure** in a subfolder or an archive is named on standard error, as is a subfolder that's
+  over 100 levels down. The rest of the tree is still done, and the run exits with 1.
+
+| 20,000 folders with a dead lock in each, allowed 1,024 open files | Measured, on ext4 |
+|-|-|
+| `check -r` | 1.0 to 1.2 s |
+| `check -r`, beside 100,000 open files | 1.9 s |
+| `clear -r`, beside 100,000 open files | 40 to 45 s |
+| `clear -r` again, with nothing left to move | 8 s |
 
 ## Rules
 A line has a shell pattern, a kind and a template. The first line that fits a name and its kind
-applies. Other names are ignored, and subfolders aren't searched for locks. The template describes a
-`file`'s contents, a `link`'s target, or the file NAME in a `directory/NAME`. Leave it out if the
-lock says nothing about its owner.
+applies. Other names are ignored. Without `-r`, subfolders aren't searched, and a pattern can't have
+a slash. The template describes a `file`'s contents, a `link`'s target, or the file NAME in a
+`directory/NAME`. Leave it out if the lock says nothing about its owner.
 
 | In a template | Matches |
 |-|-|
@@ -91,8 +127,9 @@ that's in a directory, at any depth.
 They have these limits:
 - A write lease is covered if it was held when the run began to read the locks. The holder of a
   later one may still get SIGIO, and make the run wait.
-- Open files are searched once, after the locks are read, so a reader that comes later is missed. A
-  working directory, the locks' folder, a link's target and a removed file don't count.
+- Open files are searched once, after the locks are read, so a reader that comes later is missed.
+  With `-r`, one search serves the whole tree. A working directory, the locks' folder, a link's
+  target, a removed file and one that's only mapped into memory don't count.
 - Where Linux won't show a process's open files, locks are judged without them, and each dead lock's
   evidence says so. That goes for other users' processes unless you're root, for those outside a
   container, and for all of them before Linux 5.14.
@@ -133,15 +170,28 @@ simulated. The rest is also tried on real processes, and while other kernel lock
 read, or opened in the search for a writer. That its holder gets no signal is tested on real ones.
 
 **A fresh lock** is protected by three things, which are proved of each cleaner:
-- It locks the folder's `.set-aside` and `.set-aside/turn`, alone, before it reads a lock, and keeps
-  both until it has finished.
-- It moves only a lock that it ruled dead in that turn, and only if its last look at that name found
-  it unchanged and idle. It tries each that it ruled dead, unless the archive fails.
+- It locks the folder's `.set-aside` and `.set-aside/turn`, alone, and keeps both until it has
+  finished there. Without `-r`, that's before it reads a lock. With it, the verdict may come first.
+- It moves only a lock that it ruled dead, and only if its last look at that name, in that turn,
+  found it unchanged and idle. Once it begins on a folder's dead locks, it tries each, unless the
+  archive fails.
 - It then looks at what it moved, and files it as dead only if it's that same lock. Anything else
   goes back, unless its name has been taken or the disk fails.
 
 That cleaners therefore can't harm each other's successors rests on flock(2), and on a replacement
 having other contents, times or inodes. It's tested by racing them, in simulation and for real.
+
+**In a tree**, these are proved too:
+- A folder's archive is opened only if the survey that it's handed has a dead lock, or the archive
+  was seen to exist. Each visit to a folder takes one turn at most.
+- A lock moves only if its folder was seen in its place after the last look. That it's the folder
+  where the lock was judged is checked on every call.
+- The search chooses to enter just the folders that aren't named `.set-aside` and weren't given a
+  `directory` rule, and lists one only if it was found to be in the top's mount.
+
+Recognizing a folder's place and its mount, handing each folder its own locks, and reaching every
+folder are only tested. So are the rules that these serve: that nothing outside the tree, or inside
+a lock or an archive, is judged or moved, and that cleaners never wait on each other for ever.
 
 **That no lock is lost** is proved of each step, and so holds wherever a cleaner is killed:
 - It writes only to files that it has created. Each rename either refuses to replace anything,
@@ -160,3 +210,4 @@ on real files.
 **Size** is only tested. Checking 20,000 locks takes under a second, even if all are open or leased,
 and clearing 1,000 under two. If any lock looks dead, each 100,000 open files on the machine add
 about a second. Beside 3,000 shared kernel locks, each move takes about 80 ms.
+test/large_tree.sh tries the tree above in part, and slow/largest_tree.sh in full.
