@@ -1,11 +1,11 @@
 # Notes
 
 ## Open questions
-- **Does rule 10 cover a real subfolder that's moved out of FOLDER in the middle of a case?** No link
-  is ever followed, and `clear` checks that a folder is still in its place before it makes its
-  archive, once it has its turn, and before each case and each move. But Linux can't check and change
-  in one step. So a step that has just passed its check is still made in the moved folder, and a
-  case that's under way is still finished or undone there, since rule 6 needs that.
+- **Does rule 10 cover a real subfolder that's moved out of FOLDER in the middle of a case?** No
+  link is ever followed, and `clear` checks that a folder is still in its place before it makes its
+  archive, once it has its turn, and before each case and each move. But Linux can't check and
+  change in one step. So a step that has just passed its check is still made in the moved folder,
+  and a case that's under way is still finished or undone there, since rule 6 needs that.
 
 ## Rules that always hold
 1. A lock is cleared only if its owner is provably gone: the machine has rebooted since, or no

@@ -1,7 +1,7 @@
 # lockjudge
 
-Rules each leftover lock in a folder or a tree **live**, **dead** or **uncertain**, and sets the dead
-ones aside with the evidence. It runs on Linux. Build it with `stet release -o out/lockjudge`.
+Rules each leftover lock in a folder or a tree **live**, **dead** or **uncertain**, and sets the
+dead ones aside with the evidence. It runs on Linux. Build it with `stet release -o out/lockjudge`.
 
 Describe how each application writes its locks, with a line for each:
 
@@ -101,8 +101,8 @@ a slash. The template describes a `file`'s contents, a `link`'s target, or the f
 | A space | Any run of spaces, tabs and line breaks |
 
 ## Verdicts
-A lock is **dead** if it was made on this machine, nobody is seen to have it open or to hold a kernel
-lock or a write lease on it, and one of these is so:
+A lock is **dead** if it was made on this machine, nobody is seen to have it open or to hold a
+kernel lock or a write lease on it, and one of these is so:
 - It was last touched before the machine booted.
 - No process has its number, here or in a container, apart from zombies.
 - Each process that has its number started after the lock was last touched.
@@ -166,8 +166,9 @@ wording the report are only tested. That includes finding the leases and the ope
 changes of the clock, mounts, network disks, containers, unseen writers and hidden open files are
 simulated. The rest is also tried on real processes, and while other kernel locks come and go.
 
-**A write lease** that the kernel last listed on a lock is proved to keep that lock's files from being
-read, or opened in the search for a writer. That its holder gets no signal is tested on real ones.
+**A write lease** that the kernel last listed on a lock is proved to keep that lock's files from
+being read, or opened in the search for a writer. That its holder gets no signal is tested on real
+ones.
 
 **A fresh lock** is protected by three things, which are proved of each cleaner:
 - It locks the folder's `.set-aside` and `.set-aside/turn`, alone, and keeps both until it has
