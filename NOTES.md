@@ -1,11 +1,9 @@
 # Notes
 
 ## Open questions
-- **Does rule 10 cover a real subfolder that's moved out of FOLDER in the middle of a case?** No
-  link is ever followed, and `clear` checks that a folder is still in its place before it makes its
-  archive, once it has its turn, and before each case and each move. But Linux can't check and
-  change in one step. So a step that has just passed its check is still made in the moved folder,
-  and a case that's under way is still finished or undone there, since rule 6 needs that.
+- **Should `--only` reach a lock behind a link or a mount point below FOLDER?** `-r` enters neither,
+  and rule 10 forbids the link. Exiting with 0 could start a program beside its live lock. So the
+  run exits with 2, whether or not anything is there. Giving the lock's own folder as FOLDER works.
 
 ## Rules that always hold
 1. A lock is cleared only if its owner is provably gone: the machine has rebooted since, or no
@@ -24,6 +22,10 @@
     for a link during the run.
 11. Nothing inside a directory lock or an archive below FOLDER is judged as a lock of its own.
 12. Cleaners whose trees overlap never remove a fresh lock, and never wait on each other for ever.
+13. With `--only`, no other lock is judged or moved, apart from an interrupted run's work in that
+    lock's folder.
+14. With `--only`, a run never exits with 0 while a lock that it found at PATH stays there, unless
+    `check` ruled it dead.
 
 ## Other rules
 - A lock was last touched at the latest of its modification time, its inode's change time and the
@@ -68,8 +70,8 @@
 - If a fresh lock was moved by mistake and its name has been taken again, it's kept in
   `.set-aside/NUMBER-displaced-NAME`, with its predecessor's evidence, and the run exits with 1.
 - If a move reports a failure but was made, as on a network disk, it's treated as any other move.
-- Without `-r`, `clear` always makes `.set-aside`. Any run refuses one that is a link, or that
-  another user owns or can write to. None ever empties it.
+- Without `-r` or `--only`, `clear` always makes `.set-aside`. Any run refuses one that is a link,
+  or that another user owns or can write to. None ever empties it.
 - `clear` first finishes or undoes what an interrupted run left in `.set-aside/pending`, and gives
   that lock a line of its own. On a disk with no journal, a lock may then be set aside twice. One
   that a process has open, or holds a write lease on, goes back.
@@ -94,6 +96,19 @@
   It never has two turns at once.
 - `clear` reads a tree's locks before it takes any turn, as `check` does. So another cleaner may see
   one open for that instant, and leave it to this one as `held_open`.
+
+### With `--only`
+- Rules 10 to 12 hold, and archives and turns are as with `-r`. There's no limit on PATH's depth.
+- One leading `./` and one trailing slash are dropped. No rule fits a PATH that then has an empty,
+  `.` or `..` part, as an absolute one does, or whose last part is `.set-aside`.
+- Something inside a directory lock or an archive gets "no rule" and exit code 2 too, by rule 11.
+  No interrupted work is finished there.
+- Nothing is at PATH if a file is in place of one of its folders. If one of them can't be looked
+  into, or an archive that's needed can't be used, the run exits with 1.
+- An interrupted run's lock is listed in the order of its path, and counts in the totals. It affects
+  the exit code only by failing. If it goes back to PATH, it's then judged there.
+- A run that has no verdict looks at PATH once more. Anything that's there by then is reported as
+  changed, with exit code 4. A lock that comes after the dead one was set aside doesn't count.
 
 ### Settled limits
 The owner has accepted these.
@@ -121,3 +136,8 @@ The owner has accepted these.
 - **The threads of a large process.** No further thread of a process is searched for open files once
   1,000 descriptors have been read, since threads nearly always share them. So a lock can be missed
   in such a process if one of its threads has unshared its descriptors.
+- **A subfolder that's moved out of FOLDER in the middle of a case.** No link is ever followed, and
+  `clear` checks that a folder is still in its place before it makes its archive, once it has its
+  turn, and before each case and each move. But Linux can't check and change in one step. So despite
+  rule 10, a step that has just passed its check is still made in the moved folder, and a case
+  that's under way is still finished or undone there, since rule 6 needs that.
