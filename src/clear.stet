@@ -35,7 +35,7 @@ pub fn run(folder: Path, terms: Terms) -> List<Entry> {
   cleaner = Cleaner { path: folder, top: io.Folder.open_to_read(folder), terms }
   var done = Report {}
   cleaner.clear_afresh("", edit done)
-  done.entries
+  done.into_entries()
 }
 
 // A survey searches every process's open files, which is too slow to do in each folder's turn. So
@@ -174,7 +174,7 @@ fn Cleaner.clear_afresh(self, place: Str, edit done: Report) {
 }
 
 fn recover(edit store: Archive, edit done: Report) {
-  if store.recover() is some((entry, outcome)) { done.entries.push(with_outcome(entry, outcome)) }
+  if store.recover() is some((entry, outcome)) { done.recovered.push(with_outcome(entry, outcome)) }
 }
 
 fn Cleaner.set_dead_aside(self, edit store: Archive, found: Survey, edit done: Report) {

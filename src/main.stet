@@ -165,7 +165,7 @@ fn clean(folder: Path, terms: Terms) -> Report {
 }
 
 fn run(options: Options) -> u8 {
-  var found = match options.command {
+  found = match options.command {
     :check(rules_file, folder) => check(folder.path(), load_terms(rules_file, options))
     :clear(rules_file, folder) => clean(folder.path(), load_terms(rules_file, options))
   }
@@ -174,13 +174,14 @@ fn run(options: Options) -> u8 {
     io.print_error("lockjudge: {printf.replace_control_chars(notice.message)}")
   }
 
-  if options.recursive { found.sort() }
-  entries = found.entries
+  exit_code = if found.has_error() { exit_incomplete } else { 0 }
+  var entries = found.into_entries()
+  if options.recursive { report.sort(edit entries) }
   io.write_stdout(
     if options.json { report.as_json(entries) } else { report.as_table(entries, options.evidence) }
   )
 
-  if found.has_error() { exit_incomplete } else { 0 }
+  exit_code
 }
 
 fn main() -> u8 {

@@ -232,6 +232,17 @@ test "a fresh lock that an interrupted run moved goes back to its own folder" wi
   })
 }
 
+test "an interrupted run's work that can't be undone is an error in a tree too" with scenarios {
+  with_stale_locks(["x/a.pid"], () => {
+    interrupt("clear -r rules locks")
+    write_file("locks/x/.set-aside/pending/lock", "7\n")
+    write_file("locks/x/a.pid", "")
+    result = run_command("clear -r rules locks")
+    expect result.exit_code == 1
+    expect result.stdout.contains("a fresh lock was moved to x/.set-aside/0001-displaced-a.pid")
+  })
+}
+
 type Flaw = link | file | foreign | shared | mounted
 
 fn plant_archive(place: Str, flaw: Flaw) {

@@ -18,13 +18,27 @@ pub data Entry is Json {
   error: Text? = none,
 }
 
-pub data Report { entries: List<Entry> = [], notices: List<Notice> = [] }
+pub data Report {
+  recovered: List<Entry> = [],  // the locks that interrupted runs had moved
+  entries: List<Entry> = [],    // the locks that this run found
+  notices: List<Notice> = [],
+}
+
+pub fn Report.into_entries(take self) -> List<Entry> {
+  var all = take @recovered
+  all.append(take @entries)
+  all
+}
 
 // Entries with the same name keep their order.
-pub fn Report.sort(edit self) { @entries.sort_by(entry => system.raw_name_bytes(entry.name)) }
+pub fn sort(edit entries: List<Entry>) {
+  entries.sort_by(entry => system.raw_name_bytes(entry.name))
+}
 
 pub fn Report.has_error(self) -> Bool {
-  @entries.any(entry => entry.error is not none) or @notices.any(notice => notice.is_error)
+  @recovered.any(entry => entry.error is not none)
+    or @entries.any(entry => entry.error is not none)
+    or @notices.any(notice => notice.is_error)
 }
 
 pub fn Entry.of(case: Case) -> Entry {
