@@ -114,7 +114,7 @@ fn list(folder: io.Folder, place: Str, all_rules: [Rule]) -> Listing {
     name = system.decode_file_name(entry.name)
     kind = if entry.kind is :unknown { folder.stat(name)?.kind else continue } else { entry.kind }
     path = path_in(place, name)
-    match role_of(name, kind, rules.find(all_rules, path, kind)?.shape.kind()) {
+    match role_at(path, kind, all_rules) {
       :lock => listing.locks.push(path)
       :subfolder => listing.subfolders.push(path)
       :ignored => {}
@@ -126,6 +126,10 @@ fn list(folder: io.Folder, place: Str, all_rules: [Rule]) -> Listing {
 
 type Role = lock | subfolder | ignored
 
+fn role_at(path: Str, kind: FileKind, all_rules: [Rule]) -> Role {
+  role_of(name_of(path), kind, rules.find(all_rules, path, kind)?.shape.kind())
+}
+
 // `described` is the kind of lock that its rule describes, if it has a rule.
 fn role_of(name: Str, kind: FileKind, described: FileKind?) -> Role {
   // No link, archive or directory lock is entered, and every other folder is.
@@ -136,6 +140,76 @@ fn role_of(name: Str, kind: FileKind, described: FileKind?) -> Role {
   if name == archive.folder_name { return :ignored }
   if kind == :folder and described != :folder { return :subfolder }
   if described is none { :ignored } else { :lock }
+}
+
+// The path that was asked about isn't one at which a search would find a lock.
+pub data Refusal { message: Text }
+
+fn Refusal.no_rule(path: Str, detail: Str) -> Refusal {
+  Refusal { message: "no rule fits \"{path}\"{detail}" }
+}
+
+// Finds just the lock at `path`, and lists no folder. Its place is in the result even if nothing is
+// at that path, since an interrupted run may have moved the lock.
+pub fn go_to(top: io.Folder, path: Str, all_rules: [Rule]) -> Tree {
+  if path.split('/').any(part => part is "" | "." | "..") {
+    fail Refusal.no_rule(path, ", since it has an empty, . or .. part")
+  }
+
+  if role_at(path, :file, all_rules) != :lock { fail Refusal.no_rule(path, "") }
+  mount_points = kernel.mount_points_below(top)
+  var found = Tree {}
+  {
+    if can_reach(top, path, all_rules, mount_points) { found.locks[place_of(path)] = [path] }
+  } catch io.Error(error) {
+    // A live lock may be behind a link, so that doesn't count as finding nothing.
+    if error.reason is :link { fail Refusal { message: error.unquoted() } }
+    if error.reason is not :missing | :not_folder {
+      found.notices.push(Notice { message: error.unquoted() })
+    }
+  }
+
+  found
+}
+
+// Whether a search would enter the path's folder. Fails with a Refusal unless it would also find
+// whatever is at that path.
+fn can_reach(top: io.Folder, path: Str, all_rules: [Rule], mount_points: Set<Text>) -> Bool {
+  for point in mount_points {
+    if path.starts_with("{point}/") { fail Refusal.of_mount(top, point) }
+  }
+
+  place = place_of(path)
+  if not place.is_empty() and not kernel.are_in_one_mount(top, top.subfolder(place)) {
+    fail Refusal.of_mount(top, place)
+  }
+
+  is_entered = are_all_entered(place, all_rules)
+  found = top.stat(path) else return is_entered
+  if not is_entered {
+    fail Refusal.no_rule(path, ", since it's in a directory lock or an archive")
+  }
+
+  if role_at(path, found.kind, all_rules) != :lock {
+    fail Refusal.no_rule(path, ", since it's a folder")
+  }
+
+  true
+}
+
+fn Refusal.of_mount(top: io.Folder, place: Str) -> Refusal {
+  Refusal { message: Notice.of_mount(top, place).message }
+}
+
+// Whether no folder on the way to `place` is an archive or a directory lock.
+fn are_all_entered(place: Str, all_rules: [Rule]) -> Bool {
+  var rest = place
+  while not rest.is_empty() {
+    if role_at(rest, :folder, all_rules) != :subfolder { return false }
+    rest = place_of(rest)
+  }
+
+  true
 }
 
 // Fails with `changed` if the folder has vanished, or been mounted on, since it was searched.

@@ -11,9 +11,11 @@ fn make(paths: [Str]) -> io.Folder {
   io.Folder.open_or_create("top")
 }
 
-fn look(top: io.Folder) -> Tree {
-  search(top, rules.parse("*.pid file\n*.d directory\nlock link\n.set-* file", is_recursive: true))
+fn all_rules() -> List<Rule> {
+  rules.parse("*.pid file\n*.d directory\nlock link\n.set-* file", is_recursive: true)
 }
+
+fn look(top: io.Folder) -> Tree { search(top, all_rules()) }
 
 fn paths_in(top: io.Folder) -> List<Text> { look(top).locks.values().join([]) }
 
@@ -108,4 +110,82 @@ test "where Linux gives a folder's mount, its device doesn't decide" {
   }
 
   expect look(top).locks.has("x") == is_subvolume
+}
+
+fn ask(top: io.Folder, path: Str) -> Tree { go_to(top, path, all_rules()) }
+
+fn just(path: Str) -> Tree { Tree { locks: Map.of_pairs([("{place_of(path)}", [path])]) } }
+
+test "one lock is reached without listing any folder, at any depth" {
+  path = "{"x/".repeat(each(0, 1, 150))}a.pid"
+  top = make([path, "b.pid", "y/a.pid"])
+  Fs.denied = ["top/y"]
+  expect ask(top, path) == just(path)
+  expect FileInfo.read_folder never called
+}
+
+test "a lock's folder is found even if the lock isn't there, unless it's missing too" {
+  top = make(["x/notes"])
+  expect ask(top, "x/a.pid") == just("x/a.pid")
+  expect ask(top, each("y/a.pid", "y/z/a.pid", "x/notes/a.pid", "x/notes/y/a.pid")) == Tree {}
+}
+
+test "a path that no rule fits is refused, whatever is there" {
+  path = each("notes", "x/notes", "x/.set-aside")
+  top = make(if each(true, false) { [path] } else { [] })
+  if each(true, false) { Fs.denied = ["top/x"] }
+  expect ask(top, path) fails Refusal { message: "no rule fits \"{path}\"" }
+}
+
+test "a path can't lead out of the tree, or name a lock in two ways" {
+  top = make(["a.pid", "x/a.pid"])
+  path = each("", "/a.pid", "../top/a.pid", "x/../a.pid", "x//a.pid", "x/./a.pid")
+  expect ask(top, path) fails Refusal {
+    message: "no rule fits \"{path}\", since it has an empty, . or .. part",
+  }
+}
+
+test "no link is followed to a lock, even if nothing is behind it" {
+  top = make(["x/y/a.pid"])
+  file_details.make_symlink_below(top, "link", "x/y")
+  expect ask(top, each("link/a.pid", "link/b.pid", "link/z/a.pid")) fails Refusal { .. }
+}
+
+test "no lock is looked for in another mount" {
+  top = make(["x/y/a.pid"])
+  if each(true, false) {
+    Fs.mount("top/x")
+  } else {
+    Fs.write_file("/proc/self/mountinfo", root_mount + "2 1 0:1 /srv /here/top/x rw - ext4 a rw\n")
+  }
+
+  expect ask(top, each("x/y/a.pid", "x/y/b.pid")) fails Refusal { .. }
+  expect ask(top, "xy.pid") == just("xy.pid")
+}
+
+test "a lock's folder that can't be opened is named" {
+  top = make(["x/a.pid"])
+  Fs.denied = ["top/x"]
+  expect ask(top, "x/a.pid") == Tree { notices: [Notice { message: "top/x: access is denied" }] }
+}
+
+type Name = plain | file_lock | directory_lock | archive
+
+fn path_of(names: [Name]) -> Text {
+  names.map(name => ["x", "a.pid", "b.d", ".set-aside"][Int(name)]).join("/")
+}
+
+test "going to a path finds the very locks and folders that a search does" {
+  names = List.filled_by(each(1..=3), _ => each(Name.all))
+  path = path_of(names)
+  (is_there, made) = each((true, path), (true, "{path}/notes"), (false, "{path}.old"))
+  top = make([made])
+  searched = look(top)
+  if searched.locks.values().join([]).has(path) {
+    expect ask(top, path) == just(path)
+  } else if is_there or names.last() is some(:plain | :archive) {
+    expect ask(top, path) fails Refusal { .. }
+  } else {
+    expect ask(top, path) == if searched.locks.has(place_of(path)) { just(path) } else { Tree {} }
+  }
 }
