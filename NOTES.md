@@ -101,6 +101,7 @@
 - Rules 10 to 12 hold, and archives and turns are as with `-r`. There's no limit on PATH's depth.
 - One leading `./` and one trailing slash are dropped. No rule fits a PATH that then has an empty,
   `.` or `..` part, as an absolute one does, or whose last part is `.set-aside`.
+- An option that takes a value can't be given twice, so that a second `--only` can't hide the first.
 - Something inside a directory lock or an archive gets "no rule" and exit code 2 too, by rule 11.
   No interrupted work is finished there.
 - Nothing is at PATH if a file is in place of one of its folders. If one of them can't be looked

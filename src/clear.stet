@@ -42,7 +42,7 @@ pub fn run(folder: Path, terms: Terms) -> List<Entry> {
 // one survey covers all the folders, and any that can't be cleared by it is left for the next.
 pub fn run_on_tree(folder: Path, terms: Terms) -> Report {
   cleaner = Cleaner { path: folder, top: io.Folder.open_to_read(folder), terms }
-  searched = tree.search(cleaner.top, terms.rules)
+  searched = terms.find_locks(cleaner.top)
   var done = Report { notices: searched.notices }, left = searched.locks
   for round in 1..=max_rounds {
     if left.is_empty() { break }
@@ -119,7 +119,7 @@ fn Cleaner.visit(self, place: Str, found: Survey, is_last_round: Bool, edit done
 
 // Whether a failure to clear these only means that their folder has vanished, or is being removed.
 fn Cleaner.is_moot(self, place: Str, cases: [Case], failure: io.Error) -> Bool {
-  if not @terms.is_recursive { return false }
+  if not @terms.scope.is_in_tree() { return false }
   if failure == @top.error(place, :changed) { return true }
   state = archive.state_at(@top, place) catch _ { return false }
   (state == :absent or (state == :idle and failure.reason is :missing))
@@ -164,10 +164,10 @@ fn Cleaner.clear_afresh(self, place: Str, edit done: Report) {
 
   var store = Archive.open(@path, @top, place)
   recover(edit store, edit done)
-  paths = if @terms.is_recursive {
-    tree.locks_in(store.locks, place, @terms.rules)
-  } else {
-    tree.names_in(@top)
+  paths: List<Text> = match @terms.scope {
+    :folder => tree.names_in(@top)
+    :tree => tree.locks_in(store.locks, place, @terms.rules)
+    :lock(path) => [path]
   }
 
   @set_dead_aside(edit store, survey.of(@top, paths, @terms), edit done)

@@ -12,7 +12,7 @@ import ./procfs { Leases }
 import ./report { Report }
 import ./rules
 import ./snapshot
-import ./survey { Terms }
+import ./survey { Scope, Terms }
 import ./tree
 import ./verdict { Margin }
 
@@ -103,6 +103,7 @@ claim before io.File.add(file, _) {
 data Options {
   margin: Margin = 60s,  // how far apart two times must be for their order to count
   recursive: Bool,       // search the folder's subfolders too
+  only: Text?,           // judge just that lock, and exit with 3 if live or 4 if uncertain
   evidence: Bool,        // show the evidence below each verdict
   json: Bool,            // print a line of JSON for each lock
   container_only: Bool,  // in a container, trust that nothing outside it uses the folder
@@ -116,18 +117,26 @@ type Command =
 Options is cli.Cli {
   margin as "--margin DURATION",
   recursive as "-r --recursive",
+  only as "--only PATH",
   evidence as "-e --evidence",
   command as "COMMAND"
 }
 
 const exit_incomplete: u8 = 1
 const exit_failed: u8 = 2
+const exit_live: u8 = 3
+const exit_uncertain: u8 = 4
 
 type BadRules { message: Text }
 
+fn Options.scope(self) -> Scope {
+  if @only is some(text) { return :lock(text.trim_prefix("./").trim_suffix("/")) }
+  if @recursive { :tree } else { :folder }
+}
+
 fn load_terms(file: cli.File, options: Options) -> Terms {
   text = io.read_text(file.path())
-  parsed = rules.parse(text, options.recursive) catch rules.Mistake(mistake) {
+  parsed = rules.parse(text, options.scope().is_in_tree()) catch rules.Mistake(mistake) {
     fail BadRules { message: "{file.text()}:{mistake.line_number}: {mistake.message}" }
   }
 
@@ -139,7 +148,7 @@ fn load_terms(file: cli.File, options: Options) -> Terms {
     rules: parsed,
     margin: options.margin,
     is_container_only: options.container_only,
-    is_recursive: options.recursive,
+    scope: options.scope(),
   }
 }
 
@@ -150,18 +159,25 @@ fn check(folder: Path, terms: Terms) -> Report {
   claim never uses FileInfo.has_writer_in except [survey.weigh]
 
   top = io.Folder.open_to_read(folder)
-  if not terms.is_recursive {
-    return Report { entries: report.entries_of(survey.of(top, tree.names_in(top), terms)) }
-  }
-
-  searched = tree.search(top, terms.rules)
+  searched = terms.find_locks(top)
   found = survey.of(top, searched.locks.values().join([]), terms)
   Report { entries: report.entries_of(found), notices: searched.notices }
 }
 
 fn clean(folder: Path, terms: Terms) -> Report {
-  if terms.is_recursive { return clear.run_on_tree(folder, terms) }
+  if terms.scope.is_in_tree() { return clear.run_on_tree(folder, terms) }
   Report { entries: clear.run(folder, terms) }
+}
+
+fn exit_code_of(found: Report, options: Options) -> u8 {
+  if found.has_error() { return exit_incomplete }
+  if options.only is none { return 0 }
+  if found.entries.any(entry => entry.verdict == :live) { return exit_live }
+  is_check = options.command is :check(_, _)
+  is_free = found.entries.all(
+    entry => entry.verdict == :dead and (is_check or entry.set_aside_in is not none)
+  )
+  if is_free { 0 } else { exit_uncertain }
 }
 
 fn run(options: Options) -> u8 {
@@ -174,9 +190,9 @@ fn run(options: Options) -> u8 {
     io.print_error("lockjudge: {printf.replace_control_chars(notice.message)}")
   }
 
-  exit_code = if found.has_error() { exit_incomplete } else { 0 }
+  exit_code = exit_code_of(found, options)
   var entries = found.into_entries()
-  if options.recursive { report.sort(edit entries) }
+  if options.scope().is_in_tree() { report.sort(edit entries) }
   io.write_stdout(
     if options.json { report.as_json(entries) } else { report.as_table(entries, options.evidence) }
   )
@@ -184,11 +200,19 @@ fn run(options: Options) -> u8 {
   exit_code
 }
 
+fn read_options() -> Options {
+  options = cli.read<Options>("lockjudge")
+
+  // If the last --only won, the exit code would say nothing of the others.
+  if options.only is none { options } else { cli.read<Options>("lockjudge", reject_repeats: true) }
+}
+
 fn main() -> u8 {
-  options = cli.read<Options>("lockjudge") catch e { return cli.report(e) }
+  options = read_options() catch e { return cli.report(e) }
   run(options) catch e {
     message = match e {
       BadRules(bad) => bad.message
+      tree.Refusal(refusal) => printf.replace_control_chars(refusal.message)
       archive.Untrusted(untrusted) => untrusted.message()
       archive.Damaged(damaged) => damaged.message()
       kernel.Unavailable(what) => copy what.message

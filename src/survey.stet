@@ -6,15 +6,32 @@ import ./open_files { OpenFiles }
 import ./procfs { Leases, LockTable, Mount }
 import ./rules { Rule, Shape }
 import ./snapshot { Snapshot }
-import ./tree
+import ./tree { Tree }
 import ./verdict { Contents, Evidence, Machine, Margin, Reason, Signature, judge }
+
+pub type Scope =
+  | folder
+  | tree
+  | lock(path: Text)  // just one of the tree's locks
 
 // What the administrator has said about the locks.
 pub data Terms {
   rules: List<Rule>,
   margin: Margin,
   is_container_only: Bool,
-  is_recursive: Bool = false,
+  scope: Scope = :folder,
+}
+
+// Whether locks are known by their paths in a tree, whose subfolders may come and go.
+pub fn Scope.is_in_tree(self) -> Bool { self is not :folder }
+
+// The paths to judge. Fails if `top` itself can't be listed.
+pub fn Terms.find_locks(self, top: io.Folder) -> Tree {
+  match @scope {
+    :folder => Tree { locks: Map.of_pairs([("", tree.names_in(top))]) }
+    :tree => tree.search(top, @rules)
+    :lock(path) => tree.go_to(top, path, @rules)
+  }
 }
 
 pub data Lock { path: Text, rule: Text, snapshot: Snapshot, contents: Contents, could_go_on: Bool }
@@ -174,7 +191,7 @@ pub fn of(folder: io.Folder, paths: [Text], terms: Terms) -> Survey {
     invariant every lock in locks { was_read(folder, lock) }
 
     lock = read_lock(folder, path, terms.rules, leases) catch error {
-      if terms.is_recursive and tree.has_vanished(error) { continue }
+      if terms.scope.is_in_tree() and tree.has_vanished(error) { continue }
       found.unreadable.push(Unreadable { path, error })
       continue
     }
@@ -212,7 +229,7 @@ pub fn of(folder: io.Folder, paths: [Text], terms: Terms) -> Survey {
     weighed = weigh(
       folder, lock, evidence, terms.margin, surroundings.held.leases, open,
     ) catch error {
-      if terms.is_recursive and tree.has_vanished(error) {
+      if terms.scope.is_in_tree() and tree.has_vanished(error) {
         found.changed.push(lock.path)
       } else {
         found.unreadable.push(Unreadable { path: lock.path, error })
