@@ -169,30 +169,48 @@ fn clean(folder: Path, terms: Terms) -> Report {
   Report { entries: clear.run(folder, terms) }
 }
 
-fn exit_code_of(found: Report, options: Options) -> u8 {
+// The exit code of a run that was asked about the lock at `path`.
+fn answer_for(folder: Path, path: Str, is_check: Bool, edit found: Report) -> u8 {
+  if found.entries.is_empty() and not found.has_error() {
+    confirm_absence(folder, path, edit found)
+  }
+
   if found.has_error() { return exit_incomplete }
-  if options.only is none { return 0 }
   if found.entries.any(entry => entry.verdict == :live) { return exit_live }
-  is_check = options.command is :check(_, _)
-  is_free = found.entries.all(
-    entry => entry.verdict == :dead and (is_check or entry.set_aside_in is not none)
-  )
-  if is_free { 0 } else { exit_uncertain }
+  for entry in found.entries {
+    is_out_of_the_way = entry.verdict == :dead and (is_check or entry.set_aside_in is not none)
+    if not is_out_of_the_way { return exit_uncertain }
+  }
+
+  0
+}
+
+// A lock in a tree is dropped if it seems to vanish, as it may when only a part of it has.
+fn confirm_absence(folder: Path, path: Str, edit found: Report) {
+  seen = io.Folder.open_to_read(folder).stat(path) catch e {
+    found.notices.push(tree.Notice { message: e.unquoted() })
+    return
+  }
+
+  if seen is not none { found.entries.push(report.Entry.of_changed(path)) }
 }
 
 fn run(options: Options) -> u8 {
-  found = match options.command {
-    :check(rules_file, folder) => check(folder.path(), load_terms(rules_file, options))
-    :clear(rules_file, folder) => clean(folder.path(), load_terms(rules_file, options))
+  :check(rules_file, folder) | :clear(rules_file, folder) = options.command
+  is_check = options.command is :check(_, _)
+  terms = load_terms(rules_file, options)
+  var found = if is_check { check(folder.path(), terms) } else { clean(folder.path(), terms) }
+  exit_code = match terms.scope {
+    :lock(path) => answer_for(folder.path(), path, is_check, edit found)
+    :folder | :tree => if found.has_error() { exit_incomplete } else { 0 }
   }
 
   for notice in found.notices {
     io.print_error("lockjudge: {printf.replace_control_chars(notice.message)}")
   }
 
-  exit_code = exit_code_of(found, options)
   var entries = found.into_entries()
-  if options.scope().is_in_tree() { report.sort(edit entries) }
+  if terms.scope.is_in_tree() { report.sort(edit entries) }
   io.write_stdout(
     if options.json { report.as_json(entries) } else { report.as_table(entries, options.evidence) }
   )
