@@ -3,7 +3,7 @@ import io
 import ./archive { Archive, Outcome }
 import ./kernel
 import ./report { Entry, Report }
-import ./survey { Case, Survey, Terms }
+import ./survey { Case, Scope, Survey, Terms }
 import ./tree { Notice }
 
 // The first round clears nearly all of a tree, and the second what other cleaners have touched.
@@ -38,13 +38,30 @@ pub fn run(folder: Path, terms: Terms) -> List<Entry> {
   done.into_entries()
 }
 
+spec fn is_within(scope: Scope, locks: Map<Text, List<Text>>) -> Bool {
+  every place, paths in locks {
+    scope.reaches(place) and every path in paths { scope.covers(path) }
+  }
+}
+
 // A survey searches every process's open files, which is too slow to do in each folder's turn. So
 // one survey covers all the folders, and any that can't be cleared by it is left for the next.
 pub fn run_on_tree(folder: Path, terms: Terms) -> Report {
+  // It keeps to what it was asked about.
+  claim before survey.of(_, paths, _) {
+    every path in paths { terms.scope.covers(path) }
+  }
+
+  claim before Archive.set_aside(_, case) { terms.scope.covers(case.lock.path) }
+  claim before Archive.open(_, _, place, _) { terms.scope.reaches(place) }
+  claim if terms.scope is :lock(_) { tree.search never called and tree.locks_in never called }
+
   cleaner = Cleaner { path: folder, top: io.Folder.open_to_read(folder), terms }
   searched = terms.find_locks(cleaner.top)
   var done = Report { notices: searched.notices }, left = searched.locks
   for round in 1..=max_rounds {
+    invariant is_within(terms.scope, left)
+
     if left.is_empty() { break }
     found = survey.of(cleaner.top, left.values().join([]), terms) catch io.Error(error) {
       if round == 1 { fail error }
@@ -52,9 +69,16 @@ pub fn run_on_tree(folder: Path, terms: Terms) -> Report {
       break
     }
 
+    prove every case in found.cases { terms.scope.covers(case.lock.path) }
     surveys = found.by_place()
+    prove every _, part in surveys {
+      every case in part.cases { terms.scope.covers(case.lock.path) }
+    }
+
     var later = Map<Text, List<Text>>()
     for place, paths in left {
+      invariant is_within(terms.scope, later)
+
       if not cleaner.visit(
         place,
         surveys.get(place) else Survey {},
@@ -75,6 +99,15 @@ pub fn run_on_tree(folder: Path, terms: Terms) -> Report {
 // Whatever fails here, the other folders are still done.
 fn Cleaner.visit(self, place: Str, found: Survey, is_last_round: Bool, edit done: Report) -> Bool {
   claim if is_last_round { result }
+  claim before survey.of(_, paths, _) {
+    every path in paths { @terms.scope.covers(path) }
+  }
+
+  claim before Archive.set_aside(_, case) {
+    found.cases.has(case) or @terms.scope.covers(case.lock.path)
+  }
+
+  claim if @terms.scope is :lock(_) { tree.search never called and tree.locks_in never called }
 
   // An archive is made only where a lock was found dead.
   claim before Archive.open(_, _, opened, _) {

@@ -171,6 +171,25 @@ fn clean(folder: Path, terms: Terms) -> Report {
 
 // The exit code of a run that was asked about the lock at `path`.
 fn answer_for(folder: Path, path: Str, is_check: Bool, edit found: Report) -> u8 {
+  // Nobody is told to go ahead unless the lock is dead and dealt with, or was seen not to be there.
+  claim (result == 0)
+    == (not found.has_error() and every entry in found.entries {
+      entry.verdict == :dead and (is_check or entry.set_aside_in is not none)
+    })
+
+  claim if result == 0 and found.entries.is_empty() {
+    last io.Folder.stat(top, path) returned none and io.Folder.open_to_read(folder) returned top
+  }
+
+  // A failure comes first, and no verdict is dropped.
+  claim (result == 1) == found.has_error()
+  claim (result == 3)
+    == (not found.has_error() and any entry in found.entries { entry.verdict == :live })
+  claim result is 0 | 1 | 3 | 4
+  claim if not (old found.entries).is_empty() or (old found).has_error() {
+    identical(found, old found)
+  }
+
   if found.entries.is_empty() and not found.has_error() {
     confirm_absence(folder, path, edit found)
   }
@@ -196,6 +215,21 @@ fn confirm_absence(folder: Path, path: Str, edit found: Report) {
 }
 
 fn run(options: Options) -> u8 {
+  // With --only, no other lock is judged or set aside, and no other folder's archive is opened.
+  claim before survey.of(_, paths, _) {
+    every path in paths { options.scope().covers(path) }
+  }
+
+  claim before archive.Archive.set_aside(_, case) { options.scope().covers(case.lock.path) }
+  claim before archive.Archive.open(_, _, place, _) { options.scope().reaches(place) }
+
+  // Nor is the tree searched.
+  claim if options.only is not none { tree.search never called and tree.locks_in never called }
+
+  claim if succeeds and options.scope() is :lock(path) {
+    answer_for(_, path, options.command is :check(_, _)) returned result
+  }
+
   :check(rules_file, folder) | :clear(rules_file, folder) = options.command
   is_check = options.command is :check(_, _)
   terms = load_terms(rules_file, options)

@@ -25,6 +25,14 @@ pub data Terms {
 // Whether locks are known by their paths in a tree, whose subfolders may come and go.
 pub fn Scope.is_in_tree(self) -> Bool { self is not :folder }
 
+pub spec fn Scope.covers(self, path: Str) -> Bool {
+  if self is :lock(only) { path == only }
+}
+
+pub spec fn Scope.reaches(self, place: Str) -> Bool {
+  if self is :lock(path) { place == tree.place_of(path) }
+}
+
 // The paths to judge. Fails if `top` itself can't be listed.
 pub fn Terms.find_locks(self, top: io.Folder) -> Tree {
   match @scope {
@@ -170,6 +178,13 @@ pub fn of(folder: io.Folder, paths: [Text], terms: Terms) -> Survey {
     every case in result.cases { case.reason.verdict != :dead or was_found_closed(case.lock) }
   }
 
+  // If the run is about one lock, it reads and judges no other.
+  proved require every path in paths { terms.scope.covers(path) }
+  claim before read_lock(_, path, _, _) { terms.scope.covers(path) }
+  claim if succeeds {
+    every case in result.cases { terms.scope.covers(case.lock.path) }
+  }
+
   // The locks are read first, so that each one's owner, if it's alive, is among what's seen later.
   claim before read_lock(_, _, _, _) {
     kernel.Census.new never called and Surroundings.of never called and open_files.find never called
@@ -187,6 +202,7 @@ pub fn of(folder: io.Folder, paths: [Text], terms: Terms) -> Survey {
   leases = kernel.lock_table(mount).leases
   var locks = List<Lock>(), found = Survey {}
   for path in paths {
+    invariant every lock in locks { terms.scope.covers(lock.path) }
     invariant found.cases.is_empty()  // Nothing is judged until every lock has been read.
     invariant every lock in locks { was_read(folder, lock) }
 
@@ -212,6 +228,7 @@ pub fn of(folder: io.Folder, paths: [Text], terms: Terms) -> Survey {
     }
 
     invariant every lock in locks { was_read(folder, lock) }
+    invariant every case in found.cases { terms.scope.covers(case.lock.path) }
     invariant every case in found.cases {
       was_gathered(folder, case) and case.margin == terms.margin
     }

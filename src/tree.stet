@@ -152,6 +152,10 @@ fn Refusal.no_rule(path: Str, detail: Str) -> Refusal {
 // Finds just the lock at `path`, and lists no folder. Its place is in the result even if nothing is
 // at that path, since an interrupted run may have moved the lock.
 pub fn go_to(top: io.Folder, path: Str, all_rules: [Rule]) -> Tree {
+  claim if succeeds {
+    every place, paths in result.locks { place == place_of(path) and paths == [path] }
+  }
+
   if path.split('/').any(part => part is "" | "." | "..") {
     fail Refusal.no_rule(path, ", since it has an empty, . or .. part")
   }
