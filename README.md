@@ -43,13 +43,14 @@ includes a lock that then stays because it's open or has a socket. Any other is 
 | Option | Effect |
 |-|-|
 | `-r`, `--recursive` | Searches the folder's subfolders too |
+| `--only PATH` | Judges just that lock, and gives the answer as the exit code |
 | `-e`, `--evidence` | Shows the evidence below each verdict |
 | `--json` | Prints a line of JSON for each lock |
 | `--margin 60s` | How far apart two times must be for their order to count, from `2s` up. Keep it longer than the kernel takes to boot |
 | `--container-only` | In a container, or if /proc hides processes, trusts that none out of sight uses the folder |
 
-It exits with 0 whatever the verdicts, with 1 if a lock couldn't be read or moved or a part of a
-tree couldn't be done, and with 2 if the run as a whole failed.
+It exits with 1 if a lock couldn't be read or moved or a part of a tree couldn't be done, and with 2
+if the run as a whole failed. Otherwise, without `--only`, it exits with 0 whatever the verdicts.
 
 ## A whole tree
 With the same rules:
@@ -86,11 +87,43 @@ That prints each lock by its path, in byte order:
 | `clear -r`, beside 100,000 open files | 40 to 45 s |
 | `clear -r` again, with nothing left to move | 8 s |
 
+## Just one lock
+A start script cares only about its own lock:
+
+    #!/bin/sh
+    lockjudge clear rules locks --only run/db.pid
+    case $? in
+      0) exec start-db ;;
+      3) echo "the database is already running" ;;
+      4) echo "the database may be running, so look at its lock" >&2; exit 1 ;;
+      *) exit 1 ;;
+    esac
+
+| Exit code | Meaning |
+|-|-|
+| 0 | The lock is dead, and for `clear` was set aside. Or nothing is at PATH, and it gets no line |
+| 3 | It's live |
+| 4 | It's uncertain |
+| 1, 2 | A failure, as above, which comes first |
+
+- **PATH** is the lock's path from the folder, and isn't a pattern. A leading `./` or a trailing
+  slash is dropped.
+- **The run** goes straight to that lock, and treats it and the rules as `-r` does. `clear` first
+  finishes or undoes an interrupted run's work in that lock's folder, which gets its own line.
+- **"No rule"** is said on standard error, with exit code 2 and nothing changed, if no pattern fits
+  PATH, whether or not anything is there. So it is for a folder that only `file` or `link` rules
+  name, and for something inside a directory lock or an archive.
+- **A link or a mount point** on the way to PATH exits with 2 as well. Give the lock's own folder as
+  the folder instead.
+- **0 doesn't reserve the name.** Two scripts can both get it, so the program still has to take its
+  lock as usual.
+
 ## Rules
 A line has a shell pattern, a kind and a template. The first line that fits a name and its kind
-applies. Other names are ignored. Without `-r`, subfolders aren't searched, and a pattern can't have
-a slash. The template describes a `file`'s contents, a `link`'s target, or the file NAME in a
-`directory/NAME`. Leave it out if the lock says nothing about its owner.
+applies. Other names are ignored. Without `-r`, subfolders aren't searched, and without that or
+`--only`, a pattern can't have a slash. The template describes a `file`'s contents, a `link`'s
+target, or the file NAME in a `directory/NAME`. Leave it out if the lock says nothing about its
+owner.
 
 | In a template | Matches |
 |-|-|
@@ -172,7 +205,8 @@ ones.
 
 **A fresh lock** is protected by three things, which are proved of each cleaner:
 - It locks the folder's `.set-aside` and `.set-aside/turn`, alone, and keeps both until it has
-  finished there. Without `-r`, that's before it reads a lock. With it, the verdict may come first.
+  finished there. With `-r` or `--only` the verdict may come first, and otherwise it reads no lock
+  until then.
 - It moves only a lock that it ruled dead, and only if its last look at that name, in that turn,
   found it unchanged and idle. Once it begins on a folder's dead locks, it tries each, unless the
   archive fails.
@@ -194,6 +228,17 @@ Recognizing a folder's place and its mount, handing each folder its own locks, a
 folder are only tested. So are the rules that these serve: that nothing outside the tree, or inside
 a lock or an archive, is judged or moved, and that cleaners never wait on each other for ever.
 
+**With `--only`**, these are proved too:
+- It never searches the tree, and judges and sets aside no lock at another path. It opens only the
+  archive of that lock's folder, which is where it finishes any interrupted work.
+- It exits with 0 only if its report has no failure, and either has the lock as dead, and for
+  `clear` as set aside, or has no verdict on it and a last look found nothing at PATH. It exits with
+  3 only if the report has the lock as live, and no failure.
+
+Reading PATH, refusing one that `-r` wouldn't reach, and that the report says what became of the
+lock are only tested. So, as a whole, is the rule that a run never exits with 0 while a lock that it
+found stays, unless `check` ruled it dead. That's tried with races, crashes and failing disks.
+
 **That no lock is lost** is proved of each step, and so holds wherever a cleaner is killed:
 - It writes only to files that it has created. Each rename either refuses to replace anything,
   or is the one move into a folder that wasn't there before.
@@ -211,4 +256,5 @@ on real files.
 **Size** is only tested. Checking 20,000 locks takes under a second, even if all are open or leased,
 and clearing 1,000 under two. If any lock looks dead, each 100,000 open files on the machine add
 about a second. Beside 3,000 shared kernel locks, each move takes about 80 ms.
+With `--only`, the size of the tree doesn't count.
 test/large_tree.sh tries the tree above in part, and slow/largest_tree.sh in full.
