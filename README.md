@@ -170,6 +170,9 @@ They have these limits:
   the next boot or until you remove it.
 
 ## What's proved, and what's tested
+All that follows takes the command, the options and PATH as given. That they're read from the
+command line and passed on correctly is only tested.
+
 **The verdict** is proved for any evidence:
 - A lock is ruled dead exactly when the evidence shows what's listed above, allowing for the margin,
   and for the doubts that NOTES.md gives about network disks, containers, the clock and half-written
@@ -186,8 +189,9 @@ They have these limits:
 - Its times and contents were read under that lock's name. In a directory, the times cover all that
   the listings showed, at every depth.
 - The kernel locks are those on its inodes, and the processes are those with the number in it. Both
-  were looked up after it was read. A dead lock was then seen again, unchanged, and Linux was
-  asked for a writer and reported none. If it couldn't tell, the judge weighed that.
+  were looked up after it was read.
+- A dead lock was then seen again, unchanged, and Linux reported no writer. If Linux couldn't tell,
+  the verdict allows for a half-written lock.
 - Each part of a dead lock was looked for among other processes' open files, after it was read, and
   the search reported none. Nor did the kernel then list a write lease on one.
 - The judge takes all processes to be in sight only if it saw a kernel thread, or was told so.
@@ -199,17 +203,17 @@ wording the report are only tested. That includes finding the leases and the ope
 changes of the clock, mounts, network disks, containers, unseen writers and hidden open files are
 simulated. The rest is also tried on real processes, and while other kernel locks come and go.
 
-**A write lease** that the kernel last listed on a lock is proved to keep that lock's files from
-being read, or opened in the search for a writer. That its holder gets no signal is tested on real
-ones.
+**A write lease** is proved to keep a lock's files from being read, or opened to look for a writer,
+if it was in the last list of leases that the run read. That its holder gets no signal is tested on
+real leases.
 
 **A fresh lock** is protected by three things, which are proved of each cleaner:
-- It locks the folder's `.set-aside` and `.set-aside/turn`, alone, and keeps both until it has
-  finished there. With `-r` or `--only` the verdict may come first, and otherwise it reads no lock
-  until then.
-- It moves only a lock that it ruled dead, and only if its last look at that name, in that turn,
-  found it unchanged and idle. Once it begins on a folder's dead locks, it tries each, unless the
-  archive fails.
+- It takes a turn in a folder, by locking `.set-aside` and `.set-aside/turn` for itself alone until
+  it has finished there. Without `-r` or `--only`, it reads no lock before it has its turn.
+- It moves only a lock that it ruled dead, and only if a last look, in that turn, found it unchanged
+  and saw no writer, kernel lock or write lease. That look doesn't see a process that has opened the
+  lock just to read it. Once it begins on a folder's dead locks, it tries each, unless the archive
+  fails.
 - It then looks at what it moved, and files it as dead only if it's that same lock. Anything else
   goes back, unless its name has been taken or the disk fails.
 
@@ -217,41 +221,45 @@ That cleaners therefore can't harm each other's successors rests on flock(2), an
 having other contents, times or inodes. It's tested by racing them, in simulation and for real.
 
 **In a tree**, these are proved too:
-- A folder's archive is opened only if the survey that it's handed has a dead lock, or the archive
-  was seen to exist. Each visit to a folder takes one turn at most.
+- A folder's archive is opened only if a lock was found dead, or the archive was seen to exist. Each
+  visit to a folder takes one turn at most.
 - A lock moves only if its folder was seen in its place after the last look. That it's the folder
   where the lock was judged is checked on every call.
-- The search chooses to enter just the folders that aren't named `.set-aside` and weren't given a
-  `directory` rule, and lists one only if it was found to be in the top's mount.
+- The search picks just the subfolders that aren't named `.set-aside` and have no `directory` rule.
+  It lists one only if it was found to be in the same mount as the top folder.
 
-Recognizing a folder's place and its mount, handing each folder its own locks, and reaching every
+Recognizing a folder's place and its mount, matching each lock to its folder, and reaching every
 folder are only tested. So are the rules that these serve: that nothing outside the tree, or inside
 a lock or an archive, is judged or moved, and that cleaners never wait on each other for ever.
+It isn't proved that every lock gets a line, and `-r` can miss a directory lock that changes while
+it's read, as REVIEWS.md shows.
 
 **With `--only`**, these are proved too:
-- It never searches the tree, and judges and sets aside no lock at another path. It opens only the
-  archive of that lock's folder, which is where it finishes any interrupted work.
+- It never searches the tree. It judges and sets aside no other lock, apart from finishing an
+  interrupted run's work, and opens no archive but the one in its lock's folder.
 - It exits with 0 only if its report has no failure, and either has the lock as dead, and for
   `clear` as set aside, or has no verdict on it and a last look found nothing at PATH. It exits with
   3 only if the report has the lock as live, and no failure.
 
-Reading PATH, refusing one that `-r` wouldn't reach, and that the report says what became of the
-lock are only tested. So, as a whole, is the rule that a run never exits with 0 while a lock that it
-found stays, unless `check` ruled it dead. That's tried with races, crashes and failing disks.
+It's only tested that a PATH which `-r` wouldn't reach is refused, and that the report says what
+became of the lock. So the rule that a run never exits with 0 while a lock that it found stays,
+unless `check` ruled it dead, is only partly proved. It's tried with races, crashes and failing
+disks.
 
 **That no lock is lost** is proved of each step, and so holds wherever a cleaner is killed:
 - It writes only to files that it has created. Each rename either refuses to replace anything,
   or is the one move into a folder that wasn't there before.
 - It removes only the pending case's empty folder, evidence whose lock isn't there, or the second
   name of a lock that's back in its place.
-- A lock moves only after its evidence, with its name, has been written and synced.
+- A lock moves only after `evidence.json` has been written and synced, with the lock's name and a
+  way to recognize it.
 
-The proofs stop at these calls. What a power cut or a failing disk then leaves, and that the next
-run finishes the work, are only tested.
+It's only tested that this file gives the reasons for the verdict, that no lock is lost in a power
+cut or on a failing disk, and that the next run finishes the work.
 
-**Checking** is proved only to read, and to lease only a lock that would be dead unless it's open or
-has a socket. That the owner of any other lock notices nothing, from `check` or `clear`, is tested
-on real files.
+**Checking** is proved to write, move and remove nothing. It takes its instant's lease only on a
+lock that's dead, or would be if it weren't open and had no socket. That the owner of any other lock
+notices nothing, from `check` or `clear`, is tested on real files.
 
 **Size** is only tested. Checking 20,000 locks takes under a second, even if all are open or leased,
 and clearing 1,000 under two. If any lock looks dead, each 100,000 open files on the machine add
