@@ -98,6 +98,17 @@ test "the margin decides how much later a reused number has to be" with scenario
   })
 }
 
+test "a lock stays if its owner is caught in an exec from another thread" with scenarios {
+  on_machine(() => {
+    write_file("locks/db.pid", "7\n")
+
+    // This is the thread that was its first, which Linux has just discarded.
+    write_file("/proc/7/stat", "7 (app) Z {"0 ".repeat(16)}0 0 0 0 0\n")
+    expect run_command("clear rules locks --only db.pid").exit_code == 4
+    expect read_file("locks/db.pid") == "7\n"
+  })
+}
+
 test "a kernel lock keeps a lock alive after its writer has gone" with scenarios {
   on_machine(() => {
     write_file("locks/a.pid", "7\n")

@@ -15,12 +15,14 @@ fail() {
   exit 1
 }
 
-need_python() {
-  if ! command -v python3 > /dev/null; then
-    echo "it needs python3" > "$SKIP_FILE"
+need() {
+  if ! command -v "$1" > /dev/null; then
+    echo "it needs $1" > "$SKIP_FILE"
     exit 0
   fi
 }
+
+need_python() { need python3; }
 
 # Waits up to 20 s for a command to succeed.
 wait_until() {
