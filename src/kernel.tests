@@ -8,12 +8,14 @@ with Fs, Disk, FileInfo, FileControl = FakeDisk.new(), Process = FakeProcess.new
 fn add_process(pid: Int, ticks: Int, numbers: Str) {
   io.make_folders("/proc/{pid}")
   io.save("/proc/{pid}/stat", "{pid} (app) S {"0 ".repeat(16)}1 0 {ticks} 0 0\n")
-  io.save("/proc/{pid}/status", "NSpid:\t{numbers}\n")
+  io.save("/proc/{pid}/status", status_with(numbers, numbers))
 }
+
+fn status_with(process: Str, thread: Str) -> Text { "NStgid:\t{process}\nNSpid:\t{thread}\n" }
 
 fn mount_proc(own_numbers: Str = "4242") {
   io.make_folders("/proc/self")
-  io.save("/proc/self/status", "NSpid:\t{own_numbers}\n")
+  io.save("/proc/self/status", status_with(own_numbers, own_numbers))
 }
 
 test "a number's suspects include the processes in containers" {
@@ -38,6 +40,66 @@ test "a process that /proc hides or garbles isn't taken for gone" {
   add_process(9, 100, "9")
   Fs.denied = ["/proc/9/stat", "/proc/9/status"]
   expect Census().suspects(9) == [Suspect { state: :hidden }]
+}
+
+// What /proc can show of process 900, which is 7 in its container, as its threads end or call exec.
+// A discarded thread has no count, and on Linux before 5.8 no numbers. No state means no files.
+table Glimpse       | state: Str | threads: Int | process: Str | thread: Str {
+  one_thread        | "R"        | 1            | "900\t7"     | "900\t7"
+  two_threads       | "S"        | 2            | "900\t7"     | "900\t7"
+  first_ended       | "Z"        | 2            | "900\t7"     | "900\t7"
+  half_swapped      | "Z"        | 2            | "900\t7"     | "900\t8"
+  swapped           | "X"        | 2            | "900\t7"     | "901\t8"
+  being_discarded   | "Z"        | 0            | "900\t7"     | "901\t8"
+  discarded         | "X"        | 0            | "900\t7"     | "0\t0"
+  discarded_earlier | "X"        | 0            | "0\t0"       | "0\t0"
+  missing           | ""         | 0            | ""           | ""
+}
+
+type Glimpses = List<Glimpse> where it.size <= 6
+
+fn Glimpse.stat(self) -> Text { "900 (app) {@state} {"0 ".repeat(16)}{@threads} 0 200 0 0\n" }
+
+// Has the next read give those contents.
+fn Glimpse.show(self, contents: Str) {
+  Fs.read.answer_next(if self is :missing { :failed(:missing) } else { :ok(copy contents.bytes) })
+}
+
+test "a running process is never taken to have ended, whatever its threads do" (
+  glimpses: Glimpses,
+) {
+  mount_proc()
+  add_process(900, 200, "900")
+  Process.live_pids = [900]
+  census = Census()
+  for glimpse in glimpses { glimpse.show(glimpse.stat()) }
+  [suspect] = census.suspects(900) else panic("expected one process")
+  expect suspect.state == :running(2s) or (suspect.state == :hidden and glimpses.has(:missing))
+}
+
+test "a container's process is found by its number there, whatever its threads do" (
+  glimpses: Glimpses,
+) {
+  mount_proc()
+  add_process(900, 200, "900\t7")
+  Process.live_pids = [900]
+  Glimpse.one_thread.show(io.read_text("/proc/self/status"))
+  for glimpse in glimpses { glimpse.show(status_with(glimpse.process, glimpse.thread)) }
+  expect Census().outer_pids.get(7) == [900]
+}
+
+test "a real zombie has ended, even after a look that settled nothing" {
+  mount_proc()
+  add_process(900, 200, "900")
+  io.save("/proc/900/stat", "900 (app) {each("Z", "X")} {"0 ".repeat(16)}1 0 200 0 0\n")
+  census = Census()
+  if each(true, false) { Glimpse.discarded.show(Glimpse.discarded.stat()) }
+  expect census.suspects(900) == [Suspect { state: :zombie }]
+}
+
+test "a first process that's between threads says nothing of the clock" {
+  Fs.read.answer_next(:failed(each(:missing, :invalid)))
+  expect not has_original_proc()
 }
 
 test "a failed read doesn't show that a process is gone" {
