@@ -8,6 +8,7 @@
 ## Rules that always hold
 1. A lock is cleared only if its owner is provably gone: the machine has rebooted since, or no
    process has its number, or every process that has it started after the lock was last touched.
+   So one whose process has been running since it wrote it is never dead, whatever its threads do.
 2. Age alone never condemns a lock.
 3. A lock from another host is always uncertain.
 4. An empty lock that may still be getting written is left alone.

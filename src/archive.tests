@@ -17,7 +17,7 @@ fn leave_stale_lock() {
   io.make_folders("locks")
   io.save("/proc/2/stat", "2 (kthreadd) S 0 0 0 0 -1 2129984 0\n")
   io.save("/proc/locks", "")
-  io.save("/proc/self/status", "NSpid:\t99\n")
+  io.save("/proc/self/status", "NStgid:\t99\n")
   io.save("/proc/self/mountinfo", "1 0 0:1 / / rw - ext4 /dev/vda rw\n")
   io.save("locks/a.pid", stale)
 }

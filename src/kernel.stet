@@ -12,6 +12,9 @@ const spare_bytes = 4096 - window_bytes
 // How often to read the kernel's locks, if each reading may have skipped some.
 const max_readings = 10
 
+// How often to look at a process, if each look catches it in the middle of an exec.
+const max_looks = 10
+
 pub table Unavailable | message: Str {
   host_name           | "this machine's host name can't be read"
   foreign_proc        | "/proc belongs to another PID namespace, so its process numbers aren't ours"
@@ -95,8 +98,10 @@ fn proc_metadata() -> Metadata {
 
 // Whether our /proc is the one that the first process mounted. Each new one has its own device.
 fn has_original_proc() -> Bool {
-  mountinfo = io.read("/proc/1/mountinfo") catch io.Error { reason: :missing | :denied, .. } {
-    return false
+  mountinfo = io.read("/proc/1/mountinfo") catch e {
+    // It's invalid once that process's first thread has ended, as it does in another's exec.
+    if e.reason is :missing | :denied | :invalid { return false }
+    fail e
   }
 
   mounts = procfs.mounts(mountinfo)
@@ -161,13 +166,33 @@ fn read_kernel_locks(edit lines: List<u8>, seeks: Bool) -> Reading {
 fn state_of(pid: Pid) -> ProcessState? {
   claim if succeeds and result is none { Process.is_alive(pid) returned false }
 
-  stat = io.read("/proc/{pid}/stat") catch e {
-    if e.reason is :denied { return :hidden }
-    if not is_absent(pid, e) { fail e }
-    return if Process.is_alive(pid) { :hidden } else { none }
+  for _ in 0..max_looks {
+    stat = io.read("/proc/{pid}/stat") catch e {
+      if e.reason is :denied { return :hidden }
+      if not is_absent(pid, e) { fail e }
+      return if Process.is_alive(pid) { :hidden } else { none }
+    }
+
+    if procfs.process_state(stat) is some(state) { return state }
   }
 
-  procfs.process_state(stat) else :hidden
+  :hidden
+}
+
+// It's empty for a process that has gone or is hidden, as well as for one outside any container.
+fn container_pids_of(pid: Pid) -> List<Pid> {
+  for _ in 0..max_looks {
+    status = io.read("/proc/{pid}/status") catch e {
+      if e.reason is :denied { return [] }
+      if not is_absent(pid, e) { fail e }
+      if Process.is_alive(pid) { continue }
+      return []
+    }
+
+    if procfs.container_pids(status) is some(pids) { return pids }
+  }
+
+  []
 }
 
 // A read that begins just as the process ends fails with another error than `missing`.
@@ -180,19 +205,14 @@ fn is_absent(pid: Pid, failure: io.Error) -> Bool {
 pub type Census { outer_pids: Map<Pid, List<Pid>> }
 
 pub fn Census.new() -> Census {
-  if not procfs.container_pids(io.read("/proc/self/status")).is_empty() {
+  if procfs.container_pids(io.read("/proc/self/status")) is not some([]) {
     fail Unavailable.foreign_proc
   }
 
   var outer_pids = Map<Pid, List<Pid>>()
   for name in io.list_names("/proc") {
     pid = Pid.of(name.parse_digits(10) else continue) else continue
-    status = io.read("/proc/{pid}/status") catch e {
-      if e.reason is :denied or is_absent(pid, e) { continue }
-      fail e
-    }
-
-    for inner in procfs.container_pids(status) { outer_pids.get_or_insert(inner, []).push(pid) }
+    for inner in container_pids_of(pid) { outer_pids.get_or_insert(inner, []).push(pid) }
   }
 
   Census { outer_pids }

@@ -39,25 +39,28 @@ pub fn is_kernel_thread(stat: [u8]) -> Bool {
   (flags & kernel_thread_flag) != 0
 }
 
-// Reads /proc/PID/stat.
+// Reads /proc/PID/stat. Returns none if it doesn't show what has become of the process.
 pub fn process_state(stat: [u8]) -> ProcessState? {
   fields = stat_fields(stat)
   ticks = try (try fields.get(19)).parse_digits(10)
   threads = try fields[17].parse_digits(10)
 
-  // A process whose first thread has ended shows as a zombie, though its others still run.
-  if fields[0].utf8() is some("Z" | "X") and threads <= 1 { return :zombie }
+  // The state is only the first thread's, and the count includes that thread until Linux discards
+  // it. That happens when the process is collected, but also when another thread calls exec.
+  if fields[0].utf8() is some("Z" | "X") {
+    if threads == 0 { return none }
+    if threads == 1 { return :zombie }
+  }
+
   :running(try SinceBoot.of(tick * ticks))
 }
 
-// Reads /proc/PID/status, and returns the numbers that the process has inside containers.
-pub fn container_pids(status: [u8]) -> List<Pid> {
-  line = status.split('\n').first_where(line => line.starts_with("NSpid:")) else return []
+// Reads /proc/PID/status, and returns the numbers that the process has inside containers, or none
+// if they're shown as 0. NSpid won't do, since a thread's numbers change when another calls exec.
+pub fn container_pids(status: [u8]) -> List<Pid>? {
   var pids = List<Pid>()
-  for index, word in line.words().list() {
-    if index >= 2 and word.parse_digits(10) is some(number) and Pid.of(number) is some(pid) {
-      pids.push(pid)
-    }
+  for index, word in (field(status, "NStgid:") else []).words().list() {
+    if index > 0 { pids.push(try Pid.of(try word.parse_digits(10))) }
   }
 
   pids

@@ -17,8 +17,8 @@ test "a stat file that's cut short says nothing" {
 }
 
 test "a process has a number in each container that it's in" {
-  expect container_pids("Name:\tNSpid: 1 2\nNSpid:\t812\nNSsid:\t812\t1\n") == []
-  expect container_pids("Name:\tcron\nNSpid:\t812\t40\t1\n") == [40, 1]
+  expect container_pids("Name:\tNStgid: 1 2\nNStgid:\t812\nNSsid:\t812\t1\n") == []
+  expect container_pids("Name:\tcron\nNStgid:\t812\t40\t1\n") == [40, 1]
   expect container_pids("Name:\tcron\n") == []
 }
 

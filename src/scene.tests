@@ -17,7 +17,7 @@ pub const files: [(Str, [u8])] = [
   ("/proc/1/mountinfo", "2 1 0:1 / /proc rw - proc proc rw\n"),
   ("/proc/2/stat", "2 (kthreadd) S 0 0 0 0 -1 2129984 0\n"),
   ("/proc/locks", ""),
-  ("/proc/self/status", "NSpid:\t99\n"),
+  ("/proc/self/status", "NStgid:\t99\n"),
   ("/proc/self/mountinfo", "1 0 0:1 / / rw - ext4 /dev/vda rw\n"),
 ]
 
@@ -25,7 +25,7 @@ pub const files: [(Str, [u8])] = [
 pub fn start_process(pid: Int) {
   ticks = scenarios.now() / 10
   write_file("/proc/{pid}/stat", "{pid} (app) S {"0 ".repeat(16)}1 0 {ticks} 0 0\n")
-  write_file("/proc/{pid}/status", "NSpid:\t{pid}\n")
+  write_file("/proc/{pid}/status", "NStgid:\t{pid}\n")
 }
 
 // Makes the machine's boot an hour later than all that has been written.
