@@ -17,7 +17,7 @@
    killed or the power fails.
 7. Checking changes nothing, except that it takes an instant's lease on a lock that looks dead.
 8. A lock that another process is seen to have open, or to hold a write lease on, is never set
-   aside.
+   aside. What's seen is recent: a lock that has been open for the last two seconds stays.
 9. Judging a lock never signals a process that already held a write lease on it.
 10. A search never judges, moves or makes anything outside FOLDER, even if a subfolder is swapped
     for a link during the run.
@@ -67,6 +67,8 @@
   subvolumes, another file with the same number can keep a dead lock uncertain.
 - A lock that looks dead, but changes before the search for a writer or before its move, stays and
   is reported as uncertain.
+- A lock that looked dead, and is found open before it's filed, gets `held_open` even if that's for
+  writing. It's moved and put back only if the cleaner stalled just as it moved it.
 - Reading a lock may update its access time, as any reader does.
 - If a fresh lock was moved by mistake and its name has been taken again, it's kept in
   `.set-aside/NUMBER-displaced-NAME`, with its predecessor's evidence, and the run exits with 1.

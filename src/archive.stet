@@ -10,17 +10,25 @@ import json { Json }
 import system { FsError }
 import unix { Process }
 import ./kernel
-import ./open_files
+import ./open_files { Watch }
 import ./procfs { LockTable, Mount }
 import ./report { Entry }
 import ./snapshot { Fingerprint, Snapshot }
 import ./survey { Case, Lock }
 import ./tree
+import ./verdict { Pid }
 
 pub const folder_name = ".set-aside"
 
 // Leaves room for a case's number in the 255 bytes that a name may have.
 const max_name_bytes = 200
+
+// A lock stays if it has been open for two seconds, of which this leaves a little for the search.
+const max_search_age = 1900ms
+
+// A search that's nearly too old is repeated early, so that it seldom has to come between the last
+// look at a lock and its move.
+const early_search_age = 1700ms
 
 // Its finding has the lock's name and not its path, since a run from any folder may read it.
 data Dossier { set_aside_at: Moment, finding: Entry, fingerprint: Fingerprint }
@@ -54,6 +62,7 @@ pub spec fn Archive.is_kept_in(self, folder: io.Folder) -> Bool { @store == fold
 pub type Outcome =
   | set_aside(path: Text)
   | changed                // It's no longer the lock that was judged, so it stays.
+  | held_open(List<Pid>)   // These processes have opened it since it was judged, so it stays.
   | displaced(path: Text)  // A fresh lock was moved by mistake, and its name has been taken since.
   | refused(io.Error)      // The system won't move it.
 
@@ -145,7 +154,7 @@ fn case_number(name: Text) -> Int? { Int(try u32.of(try name.cut('-').0.parse_di
 pub fn Archive.recover(edit self) -> (Entry, Outcome)? {
   // It doesn't file a lock that's seen to be open.
   claim if succeeds and result is some((_, :set_aside(_))) {
-    last open_files.find returned open and open.holders.is_empty()
+    last Watch.holders_of returned holders and holders.is_empty()
   }
 
   @store.sync()  // That cleaner may have made its last change, and not synced it.
@@ -162,10 +171,11 @@ pub fn Archive.recover(edit self) -> (Entry, Outcome)? {
 
   // A process may have opened the lock between that cleaner's search and its move.
   inodes = Set.of(dossier.fingerprint.parts.map(part => part.inode))
-  holders = open_files.find(inodes, @mount).holders
+  var watch = Watch(inodes, @mount)
+  holders = watch.holders_of(dossier.fingerprint.parts, max_search_age)
   tree.check_in_place(@top, @place, @locks)
   outcome = if holders.is_empty() {
-    @settle(pending, dossier.finding.name, dossier.fingerprint)
+    @settle(pending, dossier.finding.name, dossier.fingerprint, edit watch)
   } else {
     @put_back(pending, dossier.finding.name, :changed)
   }
@@ -173,7 +183,7 @@ pub fn Archive.recover(edit self) -> (Entry, Outcome)? {
   (Entry { ..dossier.finding, name: tree.path_in(@place, dossier.finding.name) }, outcome)
 }
 
-pub fn Archive.set_aside(edit self, case: Case) -> Outcome {
+pub fn Archive.set_aside(edit self, case: Case, edit watch: Watch) -> Outcome {
   require tree.place_of(case.lock.path) == @place
 
   // It writes nothing unless this was just seen to be the lock's folder in the tree.
@@ -219,19 +229,15 @@ pub fn Archive.set_aside(edit self, case: Case) -> Outcome {
   if @store.exists("pending") { fail @store.error("pending", :exists) }
   @write_dossier(case)
   pending = @store.subfolder("pending")
-  var refusal = Outcome.changed
-  has_moved = @move_if_unchanged(case.lock, pending) catch e {
-    refusal = :refused(e)
-    false
-  }
+  refusal = @move_if_unchanged(case.lock, pending, edit watch) catch e { some(Outcome.refused(e)) }
 
   // A move that reports a failure may still have been made, as on a network disk.
-  if not has_moved and not pending.exists("lock") {
+  if refusal is some(outcome) and not pending.exists("lock") {
     @discard_pending(pending)
-    return refusal
+    return outcome
   }
 
-  @settle(pending, case.lock.name(), case.lock.snapshot.fingerprint)
+  @settle(pending, case.lock.name(), case.lock.snapshot.fingerprint, edit watch)
 }
 
 // The evidence is on the disk before the lock moves, so that the lock is never there without it.
@@ -263,7 +269,15 @@ spec fn is_unheld(lock: Fingerprint, held: LockTable) -> Bool {
   }
 }
 
-fn Archive.move_if_unchanged(self, lock: Lock, pending: io.Folder) -> Bool {
+spec fn is_closed(lock: Fingerprint) -> Bool {
+  last Watch.holders_of(_, parts, max_age) returned holders
+    and parts == lock.parts
+    and max_age < 2s
+    and holders.is_empty()
+}
+
+// Returns why the lock stays, or none if it has moved.
+fn Archive.move_if_unchanged(self, lock: Lock, pending: io.Folder, edit watch: Watch) -> Outcome? {
   // The last look was at the very name that moves, and found the lock as it was judged, and idle.
   claim before io.Folder.rename(folder, from, _, _, _) {
     folder == @locks
@@ -275,12 +289,27 @@ fn Archive.move_if_unchanged(self, lock: Lock, pending: io.Folder) -> Bool {
       and is_unheld(lock.snapshot.fingerprint, held)
   }
 
+  // After that look, a search that was under two seconds old showed no part of it open.
+  claim before io.Folder.rename(_, _, _, _, _) {
+    is_closed(lock.snapshot.fingerprint)
+      and after snapshot.look_again returned _ { Watch.holders_of returned _ }
+  }
+
   // Its folder was then still in the tree.
   claim before io.Folder.rename(_, _, _, _, _) {
     after snapshot.look_again returned _ { tree.is_in_place(@top, @place, @locks) returned true }
   }
 
-  if not @is_unchanged(lock) or not tree.is_in_place(@top, @place, @locks) { return false }
+  parts = lock.snapshot.fingerprint.parts
+  var holders = watch.holders_of(parts, early_search_age)
+  if holders.is_empty() {
+    if not @is_unchanged(lock) { return :changed }
+    holders = watch.holders_of(parts, max_search_age)  // That look can take seconds.
+  }
+
+  // So can a search, and a lock's successor may be open under the same inode's number.
+  if lock.has_left(@top) or not tree.is_in_place(@top, @place, @locks) { return :changed }
+  if not holders.is_empty() { return :held_open(holders) }
 
   // A durable rename would first sync the lock, and give it time to be replaced. On NFS,
   // `rename_new` links and then removes, which would destroy a lock that came in between.
@@ -290,10 +319,10 @@ fn Archive.move_if_unchanged(self, lock: Lock, pending: io.Folder) -> Bool {
     durable: false,
     into: pending,
   ) catch io.Error { reason: :missing, .. } {
-    return false
+    return :changed
   }
 
-  true
+  none
 }
 
 fn Archive.is_unchanged(self, lock: Lock) -> Bool {
@@ -305,13 +334,20 @@ fn Archive.is_unchanged(self, lock: Lock) -> Bool {
 
 // An application takes no turns, so it may have replaced its lock, or opened it, between the last
 // look and the move. This keeps what was moved only if it's the lock that was judged.
-fn Archive.settle(edit self, pending: io.Folder, name: Str, judged: Fingerprint) -> Outcome {
+fn Archive.settle(
+  edit self,
+  pending: io.Folder,
+  name: Str,
+  judged: Fingerprint,
+  edit watch: Watch,
+) -> Outcome {
   claim if succeeds and result is :set_aside(_) {
     last snapshot.of(pending, "lock", _) returned some(moved)
       and moved.fingerprint == judged
       and last snapshot.look_again(pending, "lock", _) returned :idle(_)
       and last kernel.lock_table returned held
       and is_unheld(judged, held)
+      and is_closed(judged)
   }
 
   // Any other goes back to its name. Only if that's taken does it stay, and then the run says so.
@@ -320,7 +356,7 @@ fn Archive.settle(edit self, pending: io.Folder, name: Str, judged: Fingerprint)
       or (folder == pending and from == "lock" and to == name and into == old @locks)
   }
 
-  claim if succeeds and result is :changed | :refused(_) {
+  claim if succeeds and result is :changed | :held_open(_) | :refused(_) {
     io.Folder.rename_new(pending, "lock", name) returned _
       or last Archive.is_back(_, pending, name) returned true
   }
@@ -329,15 +365,25 @@ fn Archive.settle(edit self, pending: io.Folder, name: Str, judged: Fingerprint)
     io.Folder.rename_new(pending, "lock", name) failed io.Error { reason: :exists, .. }
   }
 
-  is_dead = @holds_judged_lock(pending, judged) catch e {
+  refusal = @reason_to_put_back(pending, judged, edit watch) catch e {
     return @put_back(pending, name, if e.reason is :changed { :changed } else { :refused(e) })
   }
 
-  if is_dead {
-    :set_aside(@file_pending(pending, name))
-  } else {
-    @put_back(pending, name, :changed)
+  match refusal {
+    some(outcome) => @put_back(pending, name, outcome)
+    none => :set_aside(@file_pending(pending, name))
   }
+}
+
+fn Archive.reason_to_put_back(
+  self,
+  pending: io.Folder,
+  judged: Fingerprint,
+  edit watch: Watch,
+) -> Outcome? {
+  if not @holds_judged_lock(pending, judged) { return :changed }
+  holders = watch.holders_of(judged.parts, max_search_age)
+  if holders.is_empty() { none } else { :held_open(holders) }
 }
 
 fn Archive.holds_judged_lock(self, pending: io.Folder, judged: Fingerprint) -> Bool {

@@ -3,7 +3,7 @@ import system { At, FakeDisk, Fs, OpenFile }
 import unix { FakeProcess, FileControl }
 import ./clear
 import ./rules
-import ./survey { Terms }
+import ./survey { Survey, Terms }
 
 with Fs, Disk, FileInfo, FileControl = FakeDisk.new(), Process = FakeProcess.new()
 
@@ -172,19 +172,20 @@ test "a lock that was left with both its names keeps the one outside" {
   expect io.list_names("locks/.set-aside") == ["turn"]
 }
 
-fn judge_lock_in_subfolder() -> (io.Folder, Case) {
+fn judge_lock_in_subfolder() -> (io.Folder, Survey) {
   leave_stale_lock()
   top = io.Folder.open_to_edit("locks")
   top.make_folders("x/y")
   top.rename("a.pid", "x/y/a.pid")
-  case = copy survey.of(top, ["x/y/a.pid"], terms()).cases[0]
-  (top, case)
+  found = survey.of(top, ["x/y/a.pid"], terms())
+  (top, found)
 }
 
 test "a subfolder's case can be finished from any folder above it" {
-  (top, case) = judge_lock_in_subfolder()
+  (top, found) = judge_lock_in_subfolder()
+  var watch = copy found.watch
   var first = Archive.open("locks", top, "x/y")
-  expect first.set_aside(case) == :set_aside("x/y/.set-aside/0001-a.pid")
+  expect first.set_aside(found.cases[0], edit watch) == :set_aside("x/y/.set-aside/0001-a.pid")
   _ = take first
 
   top.rename("x/y/.set-aside/0001-a.pid", "x/y/.set-aside/pending")
@@ -196,7 +197,8 @@ test "a subfolder's case can be finished from any folder above it" {
 }
 
 test "nothing is changed in a folder that has left the tree during the turn" {
-  (top, case) = judge_lock_in_subfolder()
+  (top, found) = judge_lock_in_subfolder()
+  var watch = copy found.watch
   var store = Archive.open("locks", top, "x/y")
   moved = each("x", "x/y")
   top.rename(moved, "outside", into: io.Folder.open_or_create("other"))
@@ -210,6 +212,6 @@ test "nothing is changed in a folder that has left the tree during the turn" {
   }
 
   changes = Fs.changes_tried
-  expect store.set_aside(case) fails io.Error { reason: :changed, .. }
+  expect store.set_aside(found.cases[0], edit watch) fails io.Error { reason: :changed, .. }
   expect Fs.changes_tried == changes
 }

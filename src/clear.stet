@@ -2,6 +2,7 @@
 import io
 import ./archive { Archive, Outcome }
 import ./kernel
+import ./open_files { Watch }
 import ./report { Entry, Report }
 import ./survey { Case, Scope, Survey, Terms }
 import ./tree { Notice }
@@ -75,7 +76,7 @@ pub fn run_on_tree(folder: Path, terms: Terms) -> Report {
       every case in part.cases { terms.scope.covers(case.lock.path) }
     }
 
-    var later = Map<Text, List<Text>>()
+    var later = Map<Text, List<Text>>(), watch = found.watch
     for place, paths in left {
       invariant is_within(terms.scope, later)
 
@@ -83,6 +84,7 @@ pub fn run_on_tree(folder: Path, terms: Terms) -> Report {
         place,
         surveys.get(place) else Survey {},
         round == max_rounds,
+        edit watch,
         edit done,
       ) {
         later[place] = paths
@@ -97,7 +99,14 @@ pub fn run_on_tree(folder: Path, terms: Terms) -> Report {
 
 // Takes a turn only if the folder needs one, and returns false if it's left for the next round.
 // Whatever fails here, the other folders are still done.
-fn Cleaner.visit(self, place: Str, found: Survey, is_last_round: Bool, edit done: Report) -> Bool {
+fn Cleaner.visit(
+  self,
+  place: Str,
+  found: Survey,
+  is_last_round: Bool,
+  edit watch: Watch,
+  edit done: Report,
+) -> Bool {
   claim if is_last_round { result }
   claim before survey.of(_, paths, _) {
     every path in paths { @terms.scope.covers(path) }
@@ -125,13 +134,16 @@ fn Cleaner.visit(self, place: Str, found: Survey, is_last_round: Bool, edit done
 
     // Another cleaner may have moved the locks that changed, which only a turn can settle.
     if found.has_dead() or state == :pending or (state == :idle and not found.changed.is_empty()) {
-      if not is_last_round { return @clear_as_surveyed(place, found, edit done) }
+      if not is_last_round {
+        return @clear_as_surveyed(place, found, edit watch, edit done)
+      }
+
       @clear_afresh(place, edit done)
     } else {
       // An interrupted run may have left just a sync to do. The archive isn't needed for anything
       // else, so it's no error if it can't be used.
       if state == :idle {
-        _ = @clear_as_surveyed(place, Survey {}, edit done) catch _ { false }
+        _ = @clear_as_surveyed(place, Survey {}, edit watch, edit done) catch _ { false }
       }
 
       done.entries.append(report.entries_of(found))
@@ -174,7 +186,13 @@ fn give_up(found: Survey, cause: Text?, edit done: Report) {
 }
 
 // Returns false, having moved nothing, if another cleaner is at work there or has been.
-fn Cleaner.clear_as_surveyed(self, place: Str, found: Survey, edit done: Report) -> Bool {
+fn Cleaner.clear_as_surveyed(
+  self,
+  place: Str,
+  found: Survey,
+  edit watch: Watch,
+  edit done: Report,
+) -> Bool {
   // The evidence never grows old in a wait for a turn.
   claim before Archive.open(_, _, _, wait) { wait == 0s }
 
@@ -184,7 +202,7 @@ fn Cleaner.clear_as_surveyed(self, place: Str, found: Survey, edit done: Report)
 
   if archive.state_at(@top, place) == :pending or found.is_out_of_date(@top) { return false }
   recover(edit store, edit done)
-  @set_dead_aside(edit store, found, edit done)
+  @set_dead_aside(edit store, found, edit watch, edit done)
   true
 }
 
@@ -203,14 +221,22 @@ fn Cleaner.clear_afresh(self, place: Str, edit done: Report) {
     :lock(path) => [path]
   }
 
-  @set_dead_aside(edit store, survey.of(@top, paths, @terms), edit done)
+  found = survey.of(@top, paths, @terms)
+  var watch = copy found.watch
+  @set_dead_aside(edit store, found, edit watch, edit done)
 }
 
 fn recover(edit store: Archive, edit done: Report) {
   if store.recover() is some((entry, outcome)) { done.recovered.push(with_outcome(entry, outcome)) }
 }
 
-fn Cleaner.set_dead_aside(self, edit store: Archive, found: Survey, edit done: Report) {
+fn Cleaner.set_dead_aside(
+  self,
+  edit store: Archive,
+  found: Survey,
+  edit watch: Watch,
+  edit done: Report,
+) {
   claim before Archive.set_aside(used, case) { used.top == old store.top and found.cases.has(case) }
   claim if Archive.set_aside never failed {
     every case in found.cases {
@@ -234,7 +260,7 @@ fn Cleaner.set_dead_aside(self, edit store: Archive, found: Survey, edit done: R
     } else if failure is some(outcome) {
       done.entries.push(with_outcome(entry, outcome))
     } else {
-      var outcome = store.set_aside(case) catch e {
+      var outcome = store.set_aside(case, edit watch) catch e {
         refusal: Outcome = if @is_moot(store.place, found.cases[at..], e) {
           :changed
         } else {
@@ -254,7 +280,10 @@ fn Cleaner.set_dead_aside(self, edit store: Archive, found: Survey, edit done: R
         if @is_moot(store.place, found.cases[at..at + 1], error) { outcome = :changed }
       }
 
-      done.entries.push(with_outcome(entry, outcome))
+      done.entries.push(match outcome {
+        :held_open(holders) => Entry.of(case.with_holders(holders))
+        else => with_outcome(entry, outcome)
+      })
     }
   }
 
@@ -270,7 +299,7 @@ fn with_outcome(take entry: Entry, outcome: Outcome) -> Entry {
   match outcome {
     :set_aside(path) => Entry { ..entry, set_aside_in: path }
     :refused(error) => with_refusal(entry, error.unquoted())
-    :changed => Entry.of_changed(entry.name)
+    :changed | :held_open(_) => Entry.of_changed(entry.name)
     :displaced(path) => Entry {
       ..Entry.of_changed(entry.name),
       error: "a fresh lock was moved to {path}, and another took its name before it could go back",

@@ -38,6 +38,47 @@ pub fn OpenFiles.holders_of(self, parts: [Part]) -> List<Pid> {
   pids
 }
 
+// The latest search for some inodes, which is repeated when it has grown too old to go by.
+pub type Watch {
+  pub readonly inodes: Set<Int>,
+  mount: Mount?,
+  pub readonly found: OpenFiles = OpenFiles {},
+  pub readonly searched_at: MonotonicTime? = none,
+  search_time: Duration = 0s,
+}
+
+pub fn Watch.new(take inodes: Set<Int>, take mount: Mount?) -> Watch { Watch { inodes, mount } }
+
+pub fn Watch.search(edit self) {
+  claim if succeeds {
+    last find(sought, _) returned seen and identical(sought, @inodes) and identical(seen, @found)
+  }
+
+  began = Clock.monotonic()
+  @found = find(copy @inodes, copy @mount)
+  took = Clock.monotonic() - began
+
+  // Its age leaves out the time that searching needs, or a slow search would never be new enough.
+  // That's only what the one before needed too, since this process may just have been stopped.
+  @searched_at = began + min(took, @search_time)
+  @search_time = took
+}
+
+// Returns each process that has any of these parts open, by a search that's no older than
+// `max_age`.
+pub fn Watch.holders_of(edit self, parts: [Part], max_age: Duration) -> List<Pid> {
+  require parts.all(part => @inodes.has(part.inode))
+  claim if succeeds {
+    @searched_at is some(time)
+      and last Clock.monotonic returned now
+      and now - time <= max_age
+      and result.is_empty() == every part in parts { not @found.is_held(part.inode) }
+  }
+
+  while not (@searched_at is some(time) and Clock.monotonic() - time <= max_age) { @search() }
+  @found.holders_of(parts)
+}
+
 type Search {
   inodes: Set<Int>,
   mount: Mount?,

@@ -1,4 +1,5 @@
-import system { FakeDisk }
+import system { At, FakeDisk, Fs }
+import tasks
 import unix { FakeProcess }
 
 with Fs, Disk, FileInfo, FileControl = FakeDisk.new(), Process = FakeProcess.new()
@@ -86,4 +87,56 @@ test "a failed read doesn't show that nothing is open" {
   Fs.failing_calls = [each(0..40)]
   found = look() catch io.Error(_) { return }
   expect found == held_by([7])
+}
+
+// Each read takes that long, as if it stood for very many.
+type SlowDisk { delay: Duration }
+
+SlowDisk is Fs {
+  forward begin,
+    list,
+    list_with_stat,
+    mkdir,
+    mkdir_above,
+    prefetch,
+    remove,
+    rename,
+    stat_path,
+    write
+
+  fn read(self, at: At, max_bytes: Int) -> Fs.read {
+    _ = tasks.sleep(@delay)
+    Fs.read(at, max_bytes)
+  }
+}
+
+fn time_of(work: fn() fails io.Error) -> Duration {
+  began = Clock.monotonic()
+  work()
+  Clock.monotonic() - began
+}
+
+test "a watch searches only when its last search is too old, however long a search takes" {
+  open_in(7, 7, inode: 12)
+  _ = look()
+  parts = [
+    Part {
+      name: "",
+      kind: :file,
+      inode: lock,
+      size: 0,
+      modified: io.stat("/proc")?.modified else panic("it's there"),
+    },
+  ]
+  var watch = Watch(Set.of([lock]), none)
+  with Fs = SlowDisk { delay: each(1ms, 300ms, 5s) } {
+    search_time = time_of(() => watch.search())
+    watch.search()
+    for _ in 0..3 {
+      _ = tasks.sleep(900ms)
+      expect time_of(() => { _ = watch.holders_of(parts, 1s) }) == 0s
+      _ = tasks.sleep(200ms)
+      expect time_of(() => { _ = watch.holders_of(parts, 1s) }) == search_time
+    }
+  }
 }

@@ -2,12 +2,12 @@
 import io
 import unix { FileInfo }
 import ./kernel
-import ./open_files { OpenFiles }
+import ./open_files { OpenFiles, Watch }
 import ./procfs { Leases, LockTable, Mount }
 import ./rules { Rule, Shape }
 import ./snapshot { Snapshot }
 import ./tree { Tree }
-import ./verdict { Contents, Evidence, Machine, Margin, Reason, Signature, judge }
+import ./verdict { Contents, Evidence, Machine, Margin, Pid, Reason, Signature, judge }
 
 pub type Scope =
   | folder
@@ -73,6 +73,14 @@ pub type Case {
 
 pub fn Case.is_dead(self) -> Bool { @reason.verdict == :dead }
 
+// The case as it stands once these processes have been found to have the lock open.
+pub fn Case.with_holders(self, take holders: List<Pid>) -> Case {
+  require not holders.is_empty()
+
+  evidence = Evidence { ..@evidence, holders }
+  Case { ..self, reason: judge(evidence, @margin), evidence }
+}
+
 spec fn describes(evidence: Evidence, lock: Lock) -> Bool {
   parts = lock.snapshot.fingerprint.parts
   evidence.contents == lock.contents
@@ -135,6 +143,7 @@ pub data Survey {
   cases: List<Case> = [],
   changed: List<Text> = [],  // the paths of locks that changed while they were being judged
   unreadable: List<Unreadable> = [],
+  watch: Watch = Watch(Set(), none),  // on the inodes of all the locks that were read
 }
 
 pub fn Survey.has_dead(self) -> Bool { @cases.any(case => case.is_dead()) }
@@ -219,12 +228,13 @@ pub fn of(folder: io.Folder, paths: [Text], terms: Terms) -> Survey {
   inodes = inodes_of(locks)
 
   // The search of every process is slow, so it waits for the first lock that looks dead.
-  var open = OpenFiles {}, has_searched = false
+  var watch = Watch(copy inodes, mount)
   for lock in locks {
-    invariant if has_searched {
+    invariant identical(watch.inodes, inodes)
+    invariant if watch.searched_at is not none {
       last open_files.find(sought, _) returned seen
         and identical(sought, inodes)
-        and identical(seen, open)
+        and identical(seen, watch.found)
     }
 
     invariant every lock in locks { was_read(folder, lock) }
@@ -234,17 +244,17 @@ pub fn of(folder: io.Folder, paths: [Text], terms: Terms) -> Survey {
     }
 
     invariant every case in found.cases {
-      case.reason.verdict != :dead or (has_searched and is_closed(case.lock, inodes, open))
+      case.reason.verdict != :dead
+        or (watch.searched_at is not none and is_closed(case.lock, inodes, watch.found))
     }
 
     evidence = surroundings.evidence_on(lock, leases)
-    if not has_searched and judge(evidence, terms.margin).verdict == :dead {
-      open = open_files.find(copy inodes, mount)
-      has_searched = true
+    if watch.searched_at is none and judge(evidence, terms.margin).verdict == :dead {
+      watch.search()
     }
 
     weighed = weigh(
-      folder, lock, evidence, terms.margin, surroundings.held.leases, open,
+      folder, lock, evidence, terms.margin, surroundings.held.leases, watch.found,
     ) catch error {
       if terms.scope.is_in_tree() and tree.has_vanished(error) {
         found.changed.push(lock.path)
@@ -264,7 +274,7 @@ pub fn of(folder: io.Folder, paths: [Text], terms: Terms) -> Survey {
     }
   }
 
-  found
+  Survey { ..found, watch }
 }
 
 fn inodes_of(locks: [Lock]) -> Set<Int> {
