@@ -13,6 +13,9 @@ import ./verdict { BlindSpot, Pid }
 // first has none once it has ended. So they're searched in turn, until this many have been read.
 const enough_descriptors = 1000
 
+// How often to search a process, if its threads end as they're read.
+const max_passes = 5
+
 pub data OpenFiles {
   holders: Map<Int, List<Pid>> = Map(),  // by inode
   blind_spots: List<BlindSpot> = [],
@@ -100,17 +103,30 @@ pub fn find(take inodes: Set<Int>, take mount: Mount?) -> OpenFiles {
   search.found
 }
 
+// A thread that calls exec takes the place of the first, and one pass can miss it at both places.
 fn Search.add_process(edit self, pid: Pid) {
-  var searched = 0
+  for _ in 0..max_passes {
+    if @add_threads(pid) or procfs.is_kernel_thread(io.read("/proc/{pid}/stat")) { return }
+  }
+}
+
+// Returns false if another pass may show more, since each thread had lost its descriptors.
+fn Search.add_threads(edit self, pid: Pid) -> Bool {
+  var searched = 0, is_done = false
   for id in io.list_names("/proc/{pid}/task") {
     thread: Path = "/proc/{pid}/task/{id}"
-    searched += @add_thread(pid, thread) catch e {
+    (count, has_any) = @add_thread(pid, thread) catch e {
+      if e.reason is :denied { is_done = true }
       @pass_over(thread, e)
       continue
     }
 
-    if searched >= enough_descriptors { break }
+    searched += count
+    if searched >= enough_descriptors { return true }
+    if has_any { is_done = true }
   }
+
+  is_done
 }
 
 // Goes on without a process or a thread that has ended or is private, but not after other failures.
@@ -120,23 +136,39 @@ fn Search.pass_over(edit self, task: Path, take failure: io.Error) {
   @found.blind_spots.push_unique(:hidden_files)
 }
 
-// Returns how many descriptors it read.
-fn Search.add_thread(edit self, pid: Pid, thread: Path) -> Int {
-  var count = 0
-  for name in io.list_names("{thread}/fdinfo") {
-    fdinfo = io.read("{thread}/fdinfo/{name}") catch io.Error { reason: :missing, .. } { continue }
-    count += 1
-    descriptor = procfs.descriptor(fdinfo) else {
-      @found.blind_spots.push_unique(:hidden_files)
-      continue
+// Returns how many descriptors it read, and whether the thread still had any afterward.
+fn Search.add_thread(edit self, pid: Pid, thread: Path) -> (Int, Bool) {
+  // The second listing has what the first lost if it was cut short by an exec.
+  var seen = Set<Text>()
+  for _ in 0..2 {
+    names = io.list_names("{thread}/fdinfo")
+    if names.is_empty() { return (seen.size, false) }
+    for name in names {
+      if not seen.has(name) and @add_descriptor(pid, thread, name) { seen.add(name) }
     }
 
-    if @inodes.has(descriptor.inode) and @is_on_disk(descriptor, thread) {
-      @found.holders.get_or_insert(descriptor.inode, []).push_unique(pid)
-    }
+    if seen.size >= enough_descriptors { break }
   }
 
-  count
+  (seen.size, true)
+}
+
+// Returns false if it's no longer there.
+fn Search.add_descriptor(edit self, pid: Pid, thread: Path, name: Str) -> Bool {
+  fdinfo = io.read("{thread}/fdinfo/{name}") catch io.Error { reason: :missing, .. } {
+    return false
+  }
+
+  descriptor = procfs.descriptor(fdinfo) else {
+    @found.blind_spots.push_unique(:hidden_files)
+    return true
+  }
+
+  if @inodes.has(descriptor.inode) and @is_on_disk(descriptor, thread) {
+    @found.holders.get_or_insert(descriptor.inode, []).push_unique(pid)
+  }
+
+  true
 }
 
 // A container or a hardened service reaches the same disk through mounts of its own.

@@ -33,3 +33,14 @@ for _ in $(seq 30); do
   [ "$(grep -cE '^(live|uncertain) ' report)" = 5000 ] || fail "$(tail -n 1 report)"
 done
 kill -0 $owner
+
+# Another such process has a dead lock open all along.
+rm -r locks
+mkdir locks
+echo $no_such_pid > locks/open.pid
+start timeout 100 sh -c 'exec 3< locks/open.pid; echo $$ > reader; exec ./again'
+wait_until [ -s reader ]
+for _ in $(seq 300); do
+  lockjudge clear rules locks --json > report
+  expect_reason open.pid held_open
+done
