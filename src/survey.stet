@@ -146,6 +146,12 @@ pub data Survey {
   watch: Watch = Watch(Set(), none),  // on the inodes of all the locks that were read
 }
 
+spec fn Survey.lists(self, path: Str) -> Bool {
+  (any case in @cases { case.lock.path == path })
+    or (any changed in @changed { changed == path })
+    or any lock in @unreadable { lock.path == path }
+}
+
 pub fn Survey.has_dead(self) -> Bool { @cases.any(case => case.is_dead()) }
 
 // Whether a lock that looked dead has gone or changed, as it would if another cleaner had come by.
@@ -185,6 +191,11 @@ pub fn of(folder: io.Folder, paths: [Text], terms: Terms) -> Survey {
 
   claim if succeeds {
     every case in result.cases { case.reason.verdict != :dead or was_found_closed(case.lock) }
+  }
+
+  // No failure can leave a lock out.
+  claim if succeeds {
+    every path in paths { result.lists(path) or read_lock(folder, path, _, _) returned none }
   }
 
   // If the run is about one lock, it reads and judges no other.

@@ -26,11 +26,15 @@ fn with_stale_lock(steps: fn()) {
 }
 
 // Runs a command, and `meanwhile` just before one of its file operations, each in turn.
-fn interrupt<T>(command: Str, meanwhile: concurrent fn() -> T) -> (CommandResult, T?) {
-  operation = each(1..=max_operations)
+fn interrupt<T>(
+  command: Str,
+  meanwhile: concurrent fn() -> T,
+  limit: Int = max_operations,
+) -> (CommandResult, T?) {
+  operation = each(1..=limit)
   (result, other) =
     sim.pause_at_file_operation(operation, stall, () => run_command(command), _ => meanwhile())
-  if operation == max_operations { expect other is none }
+  if operation == limit { expect other is none }
   expect result.exit_code == 0 and result.stderr == ""
   (result, other)
 }
@@ -53,6 +57,62 @@ test "a subfolder that's swapped for a link at any moment leads nowhere" with sc
 test "a subfolder that's removed at any moment isn't an error" with scenarios {
   with_stale_lock(() => {
     _ = interrupt(clear, () => main_host().run_function(() => io.remove_tree("locks/x")))
+  })
+}
+
+type Thing = nothing | file | link | folder
+
+fn put(thing: Thing, path: Path) {
+  io.remove_tree(path)
+  match thing {
+    :nothing => {}
+    :file => io.save(path, fresh)
+    :link => file_details.make_symlink(".", path)
+    :folder => io.make_folders("{path}/sub")
+  }
+}
+
+test "a directory lock gets its line, whatever is replaced in it at any moment" with scenarios {
+  with_stale_lock(() => {
+    scenarios.remove_file("locks/x/a.pid")
+    write_file("locks/x/b.d/pid", fresh)
+    write_file("locks/x/b.d/cache/sub/page", "")
+    (part, thing) = (each("pid", "cache"), each(Thing.all))
+    (result, _) = interrupt(
+      each("check -r rules locks", clear),
+      () => main_host().run_function(() => put(thing, "locks/x/b.d/{part}")),
+      limit: 70,
+    )
+
+    [line, _] = result.stdout.lines() else panic("expected one lock")
+    is_owned = part == "cache" or thing == :file
+    expect line.starts_with("live  x/b.d")
+      or (not is_owned and line.starts_with("uncertain  x/b.d"))
+  })
+}
+
+test "a lock that's left for a later round gets its line, even if /proc then fails" with scenarios {
+  with_stale_lock(() => {
+    main_host().run_function(() => io.make_folders("locks/x/.set-aside"))
+    operation = each(1..=max_operations)
+    (_, (result, _)) = tasks.all(
+      () => main_host().run_function(() => {
+        _turn = io.lock("locks/x/.set-aside/")
+        _ = tasks.sleep(stall)
+      }),
+      () => {
+        scenarios.wait(1s)
+        sim.pause_at_file_operation(
+          operation,
+          stall,
+          () => run_command(clear),
+          _ => scenarios.remove_file("/proc/self/status"),
+        )
+      },
+    )
+
+    if operation == max_operations { expect result.exit_code == 0 }
+    expect result.stdout.contains("  x/a.pid  ") == (result.exit_code != 2)
   })
 }
 
