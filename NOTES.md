@@ -27,6 +27,8 @@
     lock's folder.
 14. With `--only`, a run never exits with 0 while a lock that it found at PATH stays there, unless
     `check` ruled it dead.
+15. A lock that's at its path for a whole run, where the search reaches, gets a line, unless the run
+    as a whole fails.
 
 ## Other rules
 - A lock was last touched at the latest of its modification time, its inode's change time and the

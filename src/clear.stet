@@ -4,7 +4,7 @@ import ./archive { Archive, Outcome }
 import ./kernel
 import ./open_files { Watch }
 import ./report { Entry, Report }
-import ./survey { Case, Scope, Survey, Terms }
+import ./survey { Case, Scope, Survey, Terms, Unreadable }
 import ./tree { Notice }
 
 // The first round clears nearly all of a tree, and the second what other cleaners have touched.
@@ -66,7 +66,13 @@ pub fn run_on_tree(folder: Path, terms: Terms) -> Report {
     if left.is_empty() { break }
     found = survey.of(cleaner.top, left.values().join([]), terms) catch io.Error(error) {
       if round == 1 { fail error }
-      done.notices.push(Notice { message: error.unquoted() })  // What has moved is still reported.
+
+      // What has moved is still reported, and so is what's left.
+      done.notices.push(Notice { message: error.unquoted() })
+      for path in left.values().join([]) {
+        done.entries.push(Entry.of_unreadable(Unreadable { path, error }))
+      }
+
       break
     }
 

@@ -204,7 +204,7 @@ fn answer_for(folder: Path, path: Str, is_check: Bool, edit found: Report) -> u8
   0
 }
 
-// A lock in a tree is dropped if it seems to vanish, as it may when only a part of it has.
+// A lock that got no line may have come since, or its folder may have been swapped for a link.
 fn confirm_absence(folder: Path, path: Str, edit found: Report) {
   seen = io.Folder.open_to_read(folder).stat(path) catch e {
     found.notices.push(tree.Notice { message: e.unquoted() })

@@ -66,7 +66,7 @@ test "a held lock whose inside changes at any moment isn't taken to have gone" w
       write_file("locks/x/c.d/sub", "")
     }, limit: 80)
 
-    expect result.exit_code is 3 | 4
+    expect result.exit_code == 3
   })
 }
 

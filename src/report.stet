@@ -69,7 +69,7 @@ pub fn unjudged(found: Survey) -> List<Entry> {
   found.changed.map(path => Entry.of_changed(path)) + found.unreadable.map(Entry.of_unreadable)
 }
 
-fn Entry.of_unreadable(lock: Unreadable) -> Entry {
+pub fn Entry.of_unreadable(lock: Unreadable) -> Entry {
   Entry {
     name: lock.path,
     verdict: :uncertain,

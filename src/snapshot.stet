@@ -38,7 +38,8 @@ pub type SecondLook =
   | being_written
   | changed
 
-// Returns none if there's no such lock. Fails with `changed` if it won't keep still.
+// Returns none if there's no such lock, or its folder has vanished. Fails with `changed` if it
+// won't keep still.
 pub fn of(folder: io.Folder, name: Str, owner_file: Text?, leases: Leases) -> Snapshot? {
   // Nothing is read from a lock that has a write lease on any of its parts.
   claim before io.Folder.read(_, _, _) {
@@ -57,14 +58,21 @@ pub fn of(folder: io.Folder, name: Str, owner_file: Text?, leases: Leases) -> Sn
   }
 
   for _ in 0..max_attempts {
-    (parts, changed) = try list_parts(folder, name, leases)
-    contents = read_contents(folder, name, owner_file, parts, leases) catch e {
-      if list_parts(folder, name, leases) == (parts, changed) { fail e }
-      continue
-    }
+    {
+      (parts, changed) = try list_parts(folder, name, leases)
+      contents = read_contents(folder, name, owner_file, parts, leases) catch e {
+        if list_parts(folder, name, leases) == (parts, changed) { fail e }
+        continue
+      }
 
-    if list_parts(folder, name, leases) == (parts, changed) {
-      return Snapshot { fingerprint: Fingerprint { parts, owner_file, contents }, changed }
+      if list_parts(folder, name, leases) == (parts, changed) {
+        return Snapshot { fingerprint: Fingerprint { parts, owner_file, contents }, changed }
+      }
+    } catch e {
+      if not tree.has_vanished(e) { fail e }
+
+      // If it's only a part that has vanished, the lock has changed, and is looked at again.
+      if not e.path.starts_with("{folder.name_of(name)}/") { return none }
     }
   }
 

@@ -195,7 +195,9 @@ pub fn of(folder: io.Folder, paths: [Text], terms: Terms) -> Survey {
 
   // No failure can leave a lock out.
   claim if succeeds {
-    every path in paths { result.lists(path) or read_lock(folder, path, _, _) returned none }
+    every path in paths {
+      result.lists(path) or read_lock(folder, path, _, _) returned none
+    }
   }
 
   // If the run is about one lock, it reads and judges no other.
@@ -227,7 +229,6 @@ pub fn of(folder: io.Folder, paths: [Text], terms: Terms) -> Survey {
     invariant every lock in locks { was_read(folder, lock) }
 
     lock = read_lock(folder, path, terms.rules, leases) catch error {
-      if terms.scope.is_in_tree() and tree.has_vanished(error) { continue }
       found.unreadable.push(Unreadable { path, error })
       continue
     }

@@ -93,25 +93,18 @@ test "a directory lock gets its line, whatever is replaced in it at any moment" 
 
 test "a lock that's left for a later round gets its line, even if /proc then fails" with scenarios {
   with_stale_lock(() => {
-    main_host().run_function(() => io.make_folders("locks/x/.set-aside"))
-    operation = each(1..=max_operations)
-    (_, (result, _)) = tasks.all(
-      () => main_host().run_function(() => {
-        _turn = io.lock("locks/x/.set-aside/")
-        _ = tasks.sleep(stall)
-      }),
-      () => {
-        scenarios.wait(1s)
-        sim.pause_at_file_operation(
-          operation,
-          stall,
-          () => run_command(clear),
-          _ => scenarios.remove_file("/proc/self/status"),
-        )
-      },
+    // Only the last round takes on an interrupted run's work.
+    main_host().run_function(() => io.make_folders("locks/x/.set-aside/pending"))
+    limit = 280
+    operation = each(1..=limit)
+    (result, _) = sim.pause_at_file_operation(
+      operation,
+      stall,
+      () => run_command(clear),
+      _ => scenarios.remove_file("/proc/self/status"),
     )
 
-    if operation == max_operations { expect result.exit_code == 0 }
+    if operation == limit { expect result.exit_code == 0 }
     expect result.stdout.contains("  x/a.pid  ") == (result.exit_code != 2)
   })
 }
