@@ -71,6 +71,12 @@ test "any template can be tried on any contents" (pieces: List<Piece>, contents:
   _ = Template { pieces }.read(contents)
 }
 
+fn is_time(part: [u8]) -> Bool {
+  (seconds, fraction) = part.cut('.')
+  is_count = not seconds.is_empty() and (seconds + (fraction else [])).all(c => c.is_digit())
+  is_count or time.parse(part) is not none
+}
+
 // Whether `piece` can be just text[start..end], by README.md's table.
 fn fits(piece: Piece, text: [u8], start: Size, end: Size) -> Bool {
   part = text[start..end]
@@ -80,8 +86,8 @@ fn fits(piece: Piece, text: [u8], start: Size, end: Size) -> Bool {
     :blank => not part.is_empty() and part.all(c => c == ' ') and not neighbors.has(' ')
     :field(:pid) =>
       not part.is_empty() and part.all(c => c.is_digit()) and not neighbors.any(c => c.is_digit())
-    :field(:host) => not part.is_empty() and not part.has(' ')
-    :field(:time) => not part.is_empty() and not part.has(' ') and not part.has('a')
+    :field(:host) => not part.is_empty() and not part.any(c => c is ' ' | ':' | '+')
+    :field(:time) => is_time(part)
     :field(:anything) => true
   }
 }
@@ -132,4 +138,42 @@ test "contents are divided just when a plain search finds one way" {
     ways = all_divisions(template.pieces, text, 0)
     expect template.only_division(text) == if ways.size == 1 { ways[0] } else { none }
   }
+}
+
+test "an owner is named just when a plain search finds one way, in any order of the fields" {
+  stamp = each(
+    "1799236800",
+    "1799236800.25",
+    "2027-01-06T12:00:00Z",
+    "2027-01-06T12:00:00.000Z",
+    "2027-01-06T13:00:00+01",
+    "2027-01-06T17:30:00+05:30",
+    "2027-01-06T07:00:00-0500",
+    "2027-01-06T07:00:00.000000000-05:00",
+  )
+
+  var fields: List<(Str, Str)> = [
+    (`{pid}`, "812"),
+    (`{time}`, stamp),
+    (`{host}`, "db-2.example"),
+    (`{*}`, "job"),
+  ]
+  var chosen = List<(Str, Str)>()
+  for left in reverse 2..=4 { chosen.push(fields.remove(each(0..left))) }
+  between = each(Separator.all).text
+  template = Template.parse(chosen.map(field => field.0).join(between))
+  text = chosen.map(field => field.1).join(between)
+  written = Signature {
+    pid: if template.pieces.has(:field(:pid)) { 812 } else { none },
+    host: if template.names_host() { "db-2.example" } else { none },
+    time: if template.pieces.has(:field(:time)) { noon } else { none },
+  }
+
+  ways = all_divisions(template.pieces, text, 0)
+  expect template.read(text) == if ways.size == 1 { written } else { none }
+}
+
+test "a zone's minutes are never taken for a process number, however long the time is" {
+  stamp = "2027-01-06T17:30:00.{"0".repeat(each(1..20))}+05:30"
+  expect reading(`{time}:{pid}:{*}`, "{stamp}:812:job") is none
 }
