@@ -29,6 +29,7 @@
     `check` ruled it dead.
 15. A lock that's at its path for a whole run, where the search reaches, gets a line, unless the run
     as a whole fails.
+16. A lock's contents name an owner only if they fit its template in exactly one way.
 
 ## Other rules
 - A lock was last touched at the latest of its modification time, its inode's change time and the
@@ -53,8 +54,8 @@
   File times there come from another clock, so they condemn a lock only if its own `{time}` agrees.
 - A lock is empty if it has only blanks, or is a directory that lacks its file. It's dead only if it
   predates the boot, on a local disk, and its rule has no `{host}`.
-- A lock is uncertain if it's of the wrong kind, or doesn't fit its template in exactly one way.
-  More than 64 KiB fits no template. A rule with no template ignores the contents.
+- A lock is uncertain if it's of the wrong kind, or doesn't fit its template. More than 64 KiB fits no
+  template, and a time of more than 35 bytes isn't read. A rule with no template ignores the contents.
 - A process that /proc hides, or that has the number only inside a container, makes a lock
   uncertain, and never live.
 - Linux says whether a file is open for writing only to its owner or root, and on a local disk.

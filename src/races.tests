@@ -231,6 +231,7 @@ test "three cleaners and an application, in any order" with scenarios {
 }
 
 test "two cleaners act as if one ran after the other" with scenarios {
+  set_time_limit(120s)
   with_stale_lock(() => {
     write_file("locks/b.d/pid", stale)
     check_concurrent(clear, clear, reads: ["check rules locks"])

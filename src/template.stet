@@ -5,6 +5,10 @@ import ./verdict { Pid, Signature }
 const max_host_bytes = 255  // The limit of a name in the DNS.
 const max_time_bytes = 35   // RFC 3339, with nanoseconds and an offset.
 
+// A time that's too long only by its zone's minutes isn't read, but still counts as a way to fit.
+// Otherwise its shorter form would seem the only way, and those minutes could pass for a process.
+const max_counted_time_bytes = max_time_bytes + ":00".size
+
 const blanks = ascii_set(" \t\r\n")
 const digits = ascii_set("0123456789")
 const time_bytes = ascii_set("0123456789.:+-TZ")
@@ -74,6 +78,7 @@ pub fn Template.read(self, contents: [u8]) -> Signature? {
     match @pieces[index] {
       :field(:pid) => signature.pid = some(try Pid.of(try part.parse_digits(10)))
       :field(:host) => signature.host = part.utf8_lossy()
+      :field(:time) if part.size > max_time_bytes => return none
       :field(:time) => signature.time = some(try parse_time(part))
       :field(:anything) | :literal(_) | :blank => {}
     }
@@ -105,18 +110,36 @@ fn Template.only_division(self, text: [u8]) -> List<Size>? {
     for at, count in ways[index + 1] { ways_before.push(ways_before[at] + count) }
     for at in 0..=text.size {
       (first, last) = piece.ends(text, at) else continue
-      ways[index][at] = u8(min(ways_before[last + 1] - ways_before[first], 2))
+      var count = 0
+      if piece is :field(:time) {
+        for end in first..=last {
+          rest = ways[index + 1][end]
+          if count < 2 and rest > 0 and piece.accepts(text[at..end]) { count += rest }
+        }
+      } else {
+        count = ways_before[last + 1] - ways_before[first]
+      }
+
+      ways[index][at] = u8(min(count, 2))
     }
   }
 
   if ways[0][0] != 1 { return none }
   var ends = List<Size>()
   for index, piece in @pieces {
-    (first, _) = piece.ends(text, ends.last() else 0) else panic("the piece fits")
-    ends.push(first + (ways[index + 1][first..].find(1) else panic("the rest fits")))
+    at = ends.last() else 0
+    (first, _) = piece.ends(text, at) else panic("the piece fits")
+    var end = first
+    while ways[index + 1][end] == 0 or not piece.accepts(text[at..end]) { end += 1 }
+    ends.push(end)
   }
 
   ends
+}
+
+// Any other piece can end at each place that `ends` allows.
+fn Piece.accepts(self, part: [u8]) -> Bool {
+  self is not :field(:time) or parse_time(part) is not none
 }
 
 // Returns the first and the last place where the piece may end, if it can start at `at`.
@@ -126,7 +149,7 @@ fn Piece.ends(self, text: [u8], at: Size) -> (Size, Size)? {
     :blank => whole_run(text, at, blanks)
     :field(:pid) => whole_run(text, at, digits)
     :field(:host) => part_of_run(text, at, host_bytes, max_host_bytes)
-    :field(:time) => part_of_run(text, at, time_bytes, max_time_bytes)
+    :field(:time) => part_of_run(text, at, time_bytes, max_counted_time_bytes)
     :field(:anything) => (at, text.size)
   }
 }
