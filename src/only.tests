@@ -226,3 +226,11 @@ test "after its own interrupted case, what's then at the path gives the answer" 
     }
   })
 }
+
+test "a start script is told whose archive is in its way" with scenarios {
+  with_locks(() => {
+    scene.make_foreign_archive("run/", user: 1234, is_private: true)
+    result = ask("clear", "run/db.pid")
+    expect result.exit_code == 1 and result.stderr.contains("belongs to user 1234")
+  })
+}

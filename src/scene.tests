@@ -74,6 +74,19 @@ pub fn write_foreign_file(name: Str, contents: [u8]) {
   main_host().edit_disk(disk => disk.user = 1000)
 }
 
+// Makes an archive as that user's cleaner would. Only root can look into a private one.
+pub fn make_foreign_archive(prefix: Str, user: Int, is_private: Bool) {
+  path = "{prefix}.set-aside"
+  main_host().run_function(() => {
+    top = io.Folder.open_to_edit("locks")
+    top.make_folders(path)
+    file_details.set_metadata(top, path, mode: if is_private { 0 } else { 0o700 }, user: user)
+  })
+
+  // The fake disk only enforces the modes of its own user's files.
+  if is_private { main_host().edit_disk(disk => disk.user = user) }
+}
+
 pub fn inode_of(path: Path) -> Int {
   main_host().run_function(() => io.stat(path))?.inode else panic("there's no such file")
 }
