@@ -433,18 +433,33 @@ test "a name can be set aside again, and the archive is never taken for a lock" 
   })
 }
 
-test "an archive that someone else could have planted is refused" with scenarios {
+test "each way to clear says whose archive it refuses, and what to do" with scenarios {
+  on_machine(() => {
+    write_file("locks/x/a.pid", "8\n")
+    (user, is_private) = (each(1, 1234), each(true, false))
+    scene.make_foreign_archive("x/", user, is_private)
+    (arguments, exit_code) = each(
+      ("locks/x", 2),
+      ("locks/x -r", 1),
+      ("locks -r --json", 1),
+      ("locks/x --only a.pid", 1),
+      ("locks --only x/a.pid", 1),
+    )
+
+    result = run_command("clear rules {arguments}")
+    expect result.exit_code == exit_code
+    expect result.stderr
+      == "lockjudge: locks/x/.set-aside: it belongs to user {user}, "
+        + "so the folder must be cleared as that user, or the archive moved away while no cleaner runs\n"
+    expect read_file("locks/x/a.pid") == "8\n"
+  })
+}
+
+test "an archive that someone else could have written to is refused" with scenarios {
   on_machine(() => {
     write_file("locks/a.pid", "8\n")
     make_directory(".set-aside")
-    main_host().run_function(() => {
-      if each(true, false) {
-        file_details.chown("locks/.set-aside", 1000, none)
-      } else {
-        file_details.chmod("locks/.set-aside", 0o777)
-      }
-    })
-
+    main_host().run_function(() => file_details.chmod("locks/.set-aside", each(0o777, 0o770)))
     expect run_command("clear rules locks")
       == failure("locks/.set-aside: another user owns it or can write to it")
     expect read_file("locks/a.pid") == "8\n"
