@@ -99,6 +99,10 @@ A start script cares only about its own lock:
       *) exit 1 ;;
     esac
 
+Every cleaner of a folder must be the same user, since an archive that another user owns is refused.
+So run the script, and any `clear` by hand, as the service's user. After a `clear` by root, the
+script fails on each dead lock until root's `.set-aside` is moved away, while no cleaner runs.
+
 | Exit code | Meaning |
 |-|-|
 | 0 | The lock is dead, and for `clear` was set aside. Or nothing is at PATH, and it gets no line |

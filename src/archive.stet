@@ -8,7 +8,7 @@ import file_details
 import io
 import json { Json }
 import system { FsError }
-import unix { Process }
+import unix { Metadata, Process }
 import ./kernel
 import ./open_files { Watch }
 import ./procfs { LockTable, Mount }
@@ -67,9 +67,17 @@ pub type Outcome =
   | refused(io.Error)      // The system won't move it.
 
 // The archive's folder could have been planted, or tampered with, by another user.
-pub data Untrusted { path: Text }
+pub data Untrusted { path: Text, other_owner: Int? = none }
 
-pub fn Untrusted.message(self) -> Text { "{@path}: another user owns it or can write to it" }
+pub fn Untrusted.message(self) -> Text {
+  user = @other_owner else return "{@path}: another user owns it or can write to it"
+  "{@path}: it belongs to user {user}, so the folder must be cleared as that user, "
+    + "or the archive moved away while no cleaner runs"
+}
+
+fn check_owner(path: Str, archive: Metadata) {
+  if archive.user != Process.user() { fail Untrusted { path, other_owner: archive.user } }
+}
 
 // The pending case has a lock, but nothing says where it came from.
 pub data Damaged { path: Text }
@@ -126,12 +134,23 @@ pub fn Archive.open(
   locks = tree.reopen(io.Folder.open_to_edit(path), place)
   mount = kernel.mount_of(locks)
   tree.check_in_place(top, place, locks)
-  locks.make_folders(folder_name, mode: 0o700)
-  store = locks.subfolder(folder_name)
-  metadata = file_details.metadata_of(store)
-  if metadata.user != Process.user() or (metadata.mode & 0o022) != 0 {
-    fail Untrusted { path: store.name }
+  store = {
+    locks.make_folders(folder_name, mode: 0o700)
+    locks.subfolder(folder_name)
+  } catch e {
+    // Only root can open another user's archive, but anyone can see whose it is.
+    if e.reason is :denied
+        and file_details.metadata_in(locks, folder_name) is some(found)
+        and found.kind is :folder {
+      check_owner(locks.name_of(folder_name), found)
+    }
+
+    fail e
   }
+
+  metadata = file_details.metadata_of(store)
+  check_owner(store.name, metadata)
+  if (metadata.mode & 0o022) != 0 { fail Untrusted { path: store.name } }
 
   // This one holds even if `turn` is removed, as it may be when the archive is emptied.
   store_lock = store.lock(wait)
