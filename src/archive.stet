@@ -406,6 +406,10 @@ fn Archive.reason_to_put_back(
 }
 
 fn Archive.holds_judged_lock(self, pending: io.Folder, judged: Fingerprint) -> Bool {
+  claim if succeeds and result {
+    last kernel.lock_table returned held and is_unheld(judged, held)
+  }
+
   held = kernel.lock_table(@mount)
   moved = snapshot.of(pending, "lock", judged.owner_file, held.leases) else return false
   moved.fingerprint == judged

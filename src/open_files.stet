@@ -54,7 +54,10 @@ pub fn Watch.new(take inodes: Set<Int>, take mount: Mount?) -> Watch { Watch { i
 
 pub fn Watch.search(edit self) {
   claim if succeeds {
-    last find(sought, _) returned seen and identical(sought, @inodes) and identical(seen, @found)
+    @searched_at is not none
+      and last find(sought, _) returned seen
+      and identical(sought, @inodes)
+      and identical(seen, @found)
   }
 
   began = Clock.monotonic()

@@ -180,6 +180,12 @@ pub fn Survey.by_place(self) -> Map<Text, Survey> {
   parts
 }
 
+spec fn is_accounted_for(folder: io.Folder, path: Str, found: Survey, locks: [Lock]) -> Bool {
+  (any lock in found.unreadable { lock.path == path })
+    or (any lock in locks { lock.path == path })
+    or read_lock(folder, path, _, _) returned none
+}
+
 // What the kernel says, apart from the locks themselves.
 data Surroundings { machine: Machine, census: kernel.Census, held: LockTable }
 
@@ -223,7 +229,8 @@ pub fn of(folder: io.Folder, paths: [Text], terms: Terms) -> Survey {
   mount = kernel.mount_of(folder)
   leases = kernel.lock_table(mount).leases
   var locks = List<Lock>(), found = Survey {}
-  for path in paths {
+  for at, path in paths {
+    invariant every done in paths[..at] { is_accounted_for(folder, done, found, locks) }
     invariant every lock in locks { terms.scope.covers(lock.path) }
     invariant found.cases.is_empty()  // Nothing is judged until every lock has been read.
     invariant every lock in locks { was_read(folder, lock) }
@@ -241,7 +248,9 @@ pub fn of(folder: io.Folder, paths: [Text], terms: Terms) -> Survey {
 
   // The search of every process is slow, so it waits for the first lock that looks dead.
   var watch = Watch(copy inodes, mount)
-  for lock in locks {
+  for at, lock in locks {
+    invariant every path in paths { is_accounted_for(folder, path, found, locks) }
+    invariant every done in locks[..at] { found.lists(done.path) }
     invariant identical(watch.inodes, inodes)
     invariant if watch.searched_at is not none {
       last open_files.find(sought, _) returned seen
@@ -344,6 +353,7 @@ fn weigh(
   open: OpenFiles,
 ) -> Case? {
   proved require describes(evidence, lock)
+  claim if succeeds and result is some(case) { case.lock == lock }
 
   // A lock that the evidence so far leaves live or uncertain is never leased.
   claim never uses FileInfo.has_writer_in except [snapshot.look_again]
@@ -376,6 +386,10 @@ fn weigh(
 
 // Returns none if no rule calls it a lock, or if it has just been released.
 fn read_lock(folder: io.Folder, path: Str, all_rules: [Rule], leases: Leases) -> Lock? {
+  claim if succeeds and result is none {
+    rules.find(_, path, :folder) returned none or snapshot.of(folder, path, _) returned none
+  }
+
   owner_file: Text? = match (try rules.find(all_rules, path, :folder)).shape {
     :directory(file, _) => file
     :bare(_) | :file(_) | :link(_) => none
