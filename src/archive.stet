@@ -28,7 +28,7 @@ const max_search_age = 1900ms
 
 // A search that's nearly too old is repeated early, so that it seldom has to come between the last
 // look at a lock and its move.
-const early_search_age = 1700ms
+const early_search_age = 1800ms
 
 // Its finding has the lock's name and not its path, since a run from any folder may read it.
 data Dossier { set_aside_at: Moment, finding: Entry, fingerprint: Fingerprint }

@@ -60,15 +60,18 @@ pub fn Watch.search(edit self) {
       and identical(seen, @found)
   }
 
-  began = Clock.monotonic()
+  (began, work_before) = (Clock.monotonic(), processor_time())
   @found = find(copy @inodes, copy @mount)
   took = Clock.monotonic() - began
 
   // Its age leaves out the time that searching needs, or a slow search would never be new enough.
-  // That's only what the one before needed too, since this process may just have been stopped.
-  @searched_at = began + min(took, @search_time)
+  // But this process may have been stopped, so that's only the time that it spent working, or else
+  // what the search before took too.
+  @searched_at = began + min(took, max(processor_time() - work_before, @search_time))
   @search_time = took
 }
+
+fn processor_time() -> Duration { Duration.from_ms(Process.read_clock(:thread) / 1_000_000) }
 
 // Returns each process that has any of these parts open, by a search that's no older than
 // `max_age`.
