@@ -1,9 +1,10 @@
 # Notes
 
 ## Open questions
-- **Should `--only` reach a lock behind a link or a mount point below FOLDER?** `-r` enters neither,
-  and rule 10 forbids the link. Exiting with 0 could start a program beside its live lock. So the
-  run exits with 2, whether or not anything is there. Giving the lock's own folder as FOLDER works.
+- **Which limit should give way when one search of open files takes over about 2 s?** That's from
+  some 300,000 open files. Rule 8 lets its two seconds grow only by one search, so `clear` has to
+  search again after every two seconds of moving. A long run can then take more than twice as long
+  as with a single search. Rule 8 is kept, since a slow run does no harm to a lock.
 
 ## Rules that always hold
 1. A lock is cleared only if its owner is provably gone: the machine has rebooted since, or no
@@ -17,7 +18,8 @@
    killed or the power fails.
 7. Checking changes nothing, except that it takes an instant's lease on a lock that looks dead.
 8. A lock that another process is seen to have open, or to hold a write lease on, is never set
-   aside. What's seen is recent: a lock that has been open for the last two seconds stays.
+   aside. So one that has been open for the last two seconds stays. Beside very many open files,
+   those seconds may grow by the time that one search of them takes.
 9. Judging a lock never signals a process that already held a write lease on it.
 10. A search never judges, moves or makes anything outside FOLDER, even if a subfolder is swapped
     for a link during the run.
@@ -55,7 +57,9 @@
 - A lock is empty if it has only blanks, or is a directory that lacks its file. It's dead only if it
   predates the boot, on a local disk, and its rule has no `{host}`.
 - A lock is uncertain if it's of the wrong kind, or doesn't fit its template. More than 64 KiB fits no
-  template, and a time of more than 35 bytes isn't read. A rule with no template ignores the contents.
+  template, and a time of more than 35 bytes isn't read. A rule with no template ignores contents.
+- Only a `{time}` that isn't a time rules out a way to fit. One whose `{pid}` no process can have,
+  such as 0, still counts against the others.
 - A process that /proc hides, or that has the number only inside a container, makes a lock
   uncertain, and never live.
 - Linux says whether a file is open for writing only to its owner or root, and on a local disk.
@@ -71,13 +75,14 @@
 - A lock that looks dead, but changes before the search for a writer or before its move, stays and
   is reported as uncertain.
 - A lock that looked dead, and is found open before it's filed, gets `held_open` even if that's for
-  writing. It's moved and put back only if the cleaner stalled just as it moved it.
+  writing. It's moved and put back if it's found only after the move, as when the cleaner stalls.
 - Reading a lock may update its access time, as any reader does.
 - If a fresh lock was moved by mistake and its name has been taken again, it's kept in
   `.set-aside/NUMBER-displaced-NAME`, with its predecessor's evidence, and the run exits with 1.
 - If a move reports a failure but was made, as on a network disk, it's treated as any other move.
 - Without `-r` or `--only`, `clear` always makes `.set-aside`. Any run refuses one that is a link,
-  or that another user owns or can write to. None ever empties it.
+  or that another user owns or can write to, and names the owner if that's another user. None ever
+  empties it.
 - `clear` first finishes or undoes what an interrupted run left in `.set-aside/pending`, and gives
   that lock a line of its own. On a disk with no journal, a lock may then be set aside twice. One
   that a process has open, or holds a write lease on, goes back.
@@ -94,6 +99,7 @@
   have an empty, `.` or `..` part.
 - A subfolder that's moved away, or swapped for a link or a file, has vanished. A lock in it that
   looked dead is then reported as changed, if the run had yet to look at it again.
+- If /proc fails after the first round, the locks that were left for later are `unreadable`.
 - An archive is needed only for a dead lock or an interrupted run's work. One that's a link or a
   file, or is another user's and can't be looked into, is taken to have no such work.
 - `evidence.json` names a lock from its own folder, so that a run from anywhere can finish the case.
@@ -134,15 +140,32 @@ The owner has accepted these.
 - **The instant's lease.** Linux shows that a file has a writer by refusing a lease on it. For those
   microseconds, an `open` for writing waits, or with `O_NONBLOCK` fails with `EAGAIN`. A writer is
   reported before `held_open` and `has_socket`, so locks with those reasons get that lease too.
-- **A hard link's second name.** Moving one name of a hard-linked lock touches the others. They stay
-  until the next run, or if only their times condemn them, until the next boot.
+- **A hard link's other names.** Moving one name of a hard-linked lock touches the others, so each
+  run clears just one. If only their times condemn them, the rest stay until the next boot.
 - **A lock that won't keep still** for long enough to be read is uncertain, and the run exits
   with 1.
 - **A file that's only mapped into memory** isn't taken to be open, since a process can't lock it
   without a descriptor. Any descriptor counts, even one opened with `O_PATH`.
 - **The threads of a large process.** No further thread of a process is searched for open files once
   1,000 descriptors have been read, since threads nearly always share them. So a lock can be missed
-  in such a process if one of its threads has unshared its descriptors.
+  in such a process if one of its threads has unshared its descriptors, or calls `exec` just then.
+- **A reader that hands a lock on by `fork`.** A search goes through the processes one at a time. It
+  can miss a lock that's open all along, if the child starts after they were listed and the parent
+  ends before it's reached. That lock may be set aside.
+- **A late write lease.** One that's taken after the run has begun to read the locks may still get
+  SIGIO, which ends a holder that has no handler.
+- **A working directory** doesn't keep a directory lock.
+- **A socket that nobody listens on** keeps its directory until the next boot, so `--only` gives 4.
+- **Another run's reading** of a dead lock counts as `held_open`, so a monitor's `check` can now and
+  then make `clear --only` give 4.
+- **Very many shared kernel locks,** even on other files, slow every move, to about 5 s beside
+  19,000. Any user can hold that many.
+- **One user for each folder.** The first to make `.set-aside` shuts the others out, even root.
+- **`check` ignores an interrupted run's work.** A lock in `.set-aside/pending` gets no line, so
+  `check --only` can exit with 0 where `clear --only` would put a live lock back.
+- **A name that isn't UTF-8** isn't reported in a form that `--only` accepts. README.md says how.
+- **A link or a mount point below FOLDER** makes `--only` exit with 2, whether or not anything is
+  behind it, since 0 could start a program beside its live lock.
 - **A subfolder that's moved out of FOLDER in the middle of a case.** No link is ever followed, and
   `clear` checks that a folder is still in its place before it makes its archive, once it has its
   turn, and before each case and each move. But Linux can't check and change in one step. So despite

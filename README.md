@@ -52,6 +52,13 @@ includes a lock that then stays because it's open or has a socket. Any other is 
 It exits with 1 if a lock couldn't be read or moved or a part of a tree couldn't be done, and with 2
 if the run as a whole failed. Otherwise, without `--only`, it exits with 0 whatever the verdicts.
 
+- **`check` ignores an interrupted `clear`'s work.** A lock that was left in `.set-aside/pending`
+  gets no line until the next `clear` files it or puts it back.
+- **A hard-linked lock** has just one of its names cleared in each run.
+- **In a name that isn't UTF-8,** the table shows each stray byte as U+FFFD, and `--json` gives byte
+  B as the character U+10FE00 + B. `--only` needs the real bytes. Given either of those forms, it
+  finds nothing and exits with 0.
+
 ## A whole tree
 With the same rules:
 
@@ -79,12 +86,14 @@ That prints each lock by its path, in byte order:
   and any number may run at once.
 - **A failure** in a subfolder or an archive is named on standard error, as is a subfolder that's
   over 100 levels down. The rest of the tree is still done, and the run exits with 1.
+- **A lock that keeps changing** still gets its line. If it can't be read, it's uncertain, and the
+  run exits with 1.
 
 | 20,000 folders with a dead lock in each, allowed 1,024 open files | Measured, on ext4 |
 |-|-|
 | `check -r` | 1.0 to 1.2 s |
 | `check -r`, beside 100,000 open files | 1.9 s |
-| `clear -r`, beside 100,000 open files | 40 to 45 s |
+| `clear -r`, beside 100,000 open files | 45 to 60 s |
 | `clear -r` again, with nothing left to move | 8 s |
 
 ## Just one lock
@@ -137,6 +146,11 @@ owner.
 | `{*}` | Anything, as in `{pid} {*}` for PostgreSQL's many lines |
 | A space | Any run of spaces, tabs and line breaks |
 
+Contents name an owner only if they fit in exactly one way, and a way counts only if its `{time}`
+really is a time. Otherwise the lock is uncertain. So it is with `812:2027-01-07T08:37:05+01:00:x`
+under `{pid}:{time}:{*}`, since `+01` is a zone too. A bare number is also a time, so don't describe
+a date that has no zone as `{time}`: a part of it may fit.
+
 ## Verdicts
 A lock is **dead** if it was made on this machine, nobody is seen to have it open or to hold a
 kernel lock or a write lease on it, and one of these is so:
@@ -164,9 +178,16 @@ that's in a directory, at any depth.
 They have these limits:
 - A write lease is covered if it was held when the run began to read the locks. The holder of a
   later one may still get SIGIO, and make the run wait.
-- Open files are searched once, after the locks are read, so a reader that comes later is missed.
-  With `-r`, one search serves the whole tree. A working directory, the locks' folder, a link's
-  target, a removed file and one that's only mapped into memory don't count.
+- `check` searches open files once, after the locks are read. `clear` searches again as it goes, so
+  a lock that has been open for the last two seconds stays, as `held_open`. A later reader may be
+  missed.
+- Where the machine has very many open files, those two seconds may grow by the time that searching
+  them takes, and clearing may take up to twice as long. It can take longer still if one search
+  takes over about 2 s, as it does from some 300,000 files.
+- A reader that hands the lock on by `fork` and then ends can be missed, however long the lock has
+  been open.
+- A working directory, the locks' folder, a link's target, a removed file and one that's only mapped
+  into memory don't count as open.
 - Where Linux won't show a process's open files, locks are judged without them, and each dead lock's
   evidence says so. That goes for other users' processes unless you're root, for those outside a
   container, and for all of them before Linux 5.14.
@@ -205,7 +226,9 @@ command line and passed on correctly is only tested.
 Finding every lock, choosing its rule, matching its template, reading /proc and the clock, and
 wording the report are only tested. That includes finding the leases and the open files. Reboots,
 changes of the clock, mounts, network disks, containers, unseen writers and hidden open files are
-simulated. The rest is also tried on real processes, and while other kernel locks come and go.
+simulated. The rest is also tried on real processes, and while other kernel locks come and go. That
+a running process is never taken for a zombie is tested on one that keeps calling `exec`, and that
+contents fit in just one way is tested against a plain search.
 
 **A write lease** is proved to keep a lock's files from being read, or opened to look for a writer,
 if it was in the last list of leases that the run read. That its holder gets no signal is tested on
@@ -215,14 +238,17 @@ real leases.
 - It takes a turn in a folder, by locking `.set-aside` and `.set-aside/turn` for itself alone until
   it has finished there. Without `-r` or `--only`, it reads no lock before it has its turn.
 - It moves only a lock that it ruled dead, and only if a last look, in that turn, found it unchanged
-  and saw no writer, kernel lock or write lease. That look doesn't see a process that has opened the
-  lock just to read it. Once it begins on a folder's dead locks, it tries each, unless the archive
-  fails.
+  and saw no writer, kernel lock or write lease. Once it begins on a folder's dead locks, it tries
+  each, unless the archive fails.
 - It then looks at what it moved, and files it as dead only if it's that same lock. Anything else
   goes back, unless its name has been taken or the disk fails.
 
 That cleaners therefore can't harm each other's successors rests on flock(2), and on a replacement
 having other contents, times or inodes. It's tested by racing them, in simulation and for real.
+
+**An open lock** is proved to be moved, and then filed, only if the latest search of open files
+showed no part of it open, and was reckoned to be under two seconds old. Reckoning that age is only
+tested, by opening a lock at each step of a run, and so is that the lock then gets `held_open`.
 
 **In a tree**, these are proved too:
 - A folder's archive is opened only if a lock was found dead, or the archive was seen to exist. Each
@@ -235,8 +261,9 @@ having other contents, times or inodes. It's tested by racing them, in simulatio
 Recognizing a folder's place and its mount, matching each lock to its folder, and reaching every
 folder are only tested. So are the rules that these serve: that nothing outside the tree, or inside
 a lock or an archive, is judged or moved, and that cleaners never wait on each other for ever.
-It isn't proved that every lock gets a line, and `-r` can miss a directory lock that changes while
-it's read, as REVIEWS.md shows.
+That every lock gets a line is partly proved: each lock that's to be judged gets a verdict or an
+error, unless reading it found nothing there. Telling when nothing is there, and carrying each
+verdict to the report, are only tested.
 
 **With `--only`**, these are proved too:
 - It never searches the tree. It judges and sets aside no other lock, apart from finishing an
@@ -267,6 +294,6 @@ notices nothing, from `check` or `clear`, is tested on real files.
 
 **Size** is only tested. Checking 20,000 locks takes under a second, even if all are open or leased,
 and clearing 1,000 under two. If any lock looks dead, each 100,000 open files on the machine add
-about a second. Beside 3,000 shared kernel locks, each move takes about 80 ms.
-With `--only`, the size of the tree doesn't count.
+about a second to each search. Other programs' shared kernel locks slow each move, to about 0.2 s
+beside 3,000 and about 5 s beside 19,000. With `--only`, the size of the tree doesn't count.
 test/large_tree.sh tries the tree above in part, and slow/largest_tree.sh in full.

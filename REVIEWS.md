@@ -1,4 +1,6 @@
 # Reviews
+The bugs below have since been fixed. So has the first review's first gap, and the other gaps are
+among NOTES.md's settled limits.
 
 ## 2027-01-07, at e1d1200
 One bug, in the report of a tree. No run lost a lock, panicked, or gave 0 for `--only` while a lock
