@@ -56,8 +56,9 @@
   File times there come from another clock, so they condemn a lock only if its own `{time}` agrees.
 - A lock is empty if it has only blanks, or is a directory that lacks its file. It's dead only if it
   predates the boot, on a local disk, and its rule has no `{host}`.
-- A lock is uncertain if it's of the wrong kind, or doesn't fit its template. More than 64 KiB fits no
-  template, and a time of more than 35 bytes isn't read. A rule with no template ignores contents.
+- A lock is uncertain if it's of the wrong kind, or doesn't fit its template. More than 64 KiB
+  fits no template, and a time of more than 35 bytes isn't read. A rule with no template ignores the
+  contents.
 - Only a `{time}` that isn't a time rules out a way to fit. One whose `{pid}` no process can have,
   such as 0, still counts against the others.
 - A process that /proc hides, or that has the number only inside a container, makes a lock

@@ -93,7 +93,7 @@ That prints each lock by its path, in byte order:
 |-|-|
 | `check -r` | 1.0 to 1.2 s |
 | `check -r`, beside 100,000 open files | 1.9 s |
-| `clear -r`, beside 100,000 open files | 45 to 60 s |
+| `clear -r`, beside 100,000 open files | about 50 s |
 | `clear -r` again, with nothing left to move | 8 s |
 
 ## Just one lock
