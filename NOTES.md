@@ -1,37 +1,30 @@
 # Notes
 
-## Open questions
-- **Which limit should give way when one search of open files takes over about 2 s?** That's from
-  some 300,000 open files. Rule 8 lets its two seconds grow only by one search, so `clear` has to
-  search again after every two seconds of moving. A long run can then take more than twice as long
-  as with a single search. Rule 8 is kept, since a slow run does no harm to a lock.
-
 ## Rules that always hold
 1. A lock is cleared only if its owner is provably gone: the machine has rebooted since, or no
    process has its number, or every process that has it started after the lock was last touched.
-   So one whose process has been running since it wrote it is never dead, whatever its threads do.
-2. Age alone never condemns a lock.
-3. A lock from another host is always uncertain.
-4. An empty lock that may still be getting written is left alone.
-5. Two cleaners working together never remove a fresh lock that replaced a stale one.
+   So age alone never condemns a lock, and one whose process has been running since it wrote it is
+   never dead, whatever its threads do.
+2. A lock from another host is always uncertain.
+3. An empty lock that may still be getting written is left alone.
+4. A lock's contents name an owner only if they fit its template in exactly one way.
+5. Cleaners that work together, in one folder or in trees that overlap, never remove a fresh lock
+   that replaced a stale one, and never wait on each other for ever.
 6. No lock is ever destroyed. A dead one is set aside with its evidence, even if the cleaner is
    killed or the power fails.
 7. Checking changes nothing, except that it takes an instant's lease on a lock that looks dead.
 8. A lock that another process is seen to have open, or to hold a write lease on, is never set
-   aside. So one that has been open for the last two seconds stays. Beside very many open files,
-   those seconds may grow by the time that one search of them takes.
+   aside. So one that has been open for the last two seconds stays, even if clearing then takes over
+   twice as long. Beside very many open files, those seconds may grow by the time of one search.
 9. Judging a lock never signals a process that already held a write lease on it.
-10. A search never judges, moves or makes anything outside FOLDER, even if a subfolder is swapped
-    for a link during the run.
-11. Nothing inside a directory lock or an archive below FOLDER is judged as a lock of its own.
-12. Cleaners whose trees overlap never remove a fresh lock, and never wait on each other for ever.
-13. With `--only`, no other lock is judged or moved, apart from an interrupted run's work in that
-    lock's folder.
-14. With `--only`, a run never exits with 0 while a lock that it found at PATH stays there, unless
-    `check` ruled it dead.
-15. A lock that's at its path for a whole run, where the search reaches, gets a line, unless the run
+10. A run never judges, moves or makes anything outside FOLDER, even if a subfolder is swapped for a
+    link. Nothing inside a directory lock or an archive below FOLDER is judged as a lock of its own.
+11. A lock that's at its path for a whole run, where the search reaches, gets a line, unless the run
     as a whole fails.
-16. A lock's contents name an owner only if they fit its template in exactly one way.
+12. With `--only`, no other lock is judged or moved, apart from an interrupted run's work in that
+    lock's folder.
+13. With `--only`, a run never exits with 0 while a lock that it found at PATH stays there, unless
+    `check` ruled it dead.
 
 ## Other rules
 - A lock was last touched at the latest of its modification time, its inode's change time and the
@@ -111,11 +104,11 @@
   one open for that instant, and leave it to this one as `held_open`.
 
 ### With `--only`
-- Rules 10 to 12 hold, and archives and turns are as with `-r`. There's no limit on PATH's depth.
+- There's no limit on PATH's depth.
 - One leading `./` and one trailing slash are dropped. No rule fits a PATH that then has an empty,
   `.` or `..` part, as an absolute one does, or whose last part is `.set-aside`.
 - An option that takes a value can't be given twice, so that a second `--only` can't hide the first.
-- Something inside a directory lock or an archive gets "no rule" and exit code 2 too, by rule 11.
+- Something inside a directory lock or an archive gets "no rule" and exit code 2 too, by rule 10.
   No interrupted work is finished there.
 - Nothing is at PATH if a file is in place of one of its folders. If one of them can't be looked
   into, or an archive that's needed can't be used, the run exits with 1.
