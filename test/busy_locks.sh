@@ -3,7 +3,7 @@
 # makes a plain reading of /proc/locks skip some.
 set -eu
 . "$(dirname "$0")/helpers.sh"
-need_python
+need python3
 
 for number in $(seq 600); do echo $no_such_pid > locks/$number.pid; done
 

@@ -2,7 +2,7 @@
 # Clears locks that name an ended process, while other real processes have them open.
 set -eu
 . "$(dirname "$0")/helpers.sh"
-need_python
+need python3
 
 echo $no_such_pid > locks/a.pid
 hold reading locks/a.pid

@@ -22,8 +22,6 @@ need() {
   fi
 }
 
-need_python() { need python3; }
-
 # Waits up to 20 s for a command to succeed.
 wait_until() {
   for _ in $(seq 200); do

@@ -3,7 +3,7 @@
 # swapped for a link.
 set -eu
 . "$(dirname "$0")/helpers.sh"
-need_python
+need python3
 
 python3 - <<PYTHON
 import os

@@ -3,7 +3,7 @@
 # other processes'. It then clears a tenth of them. slow/largest_tree.sh raises those numbers.
 set -eu
 . "$(dirname "$0")/helpers.sh"
-need_python
+need python3
 
 seq 20000 | awk '{ print "locks/" $1 % 10 "/" $1 }' > folders
 mkdir -p $(cat folders)

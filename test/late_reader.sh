@@ -2,7 +2,7 @@
 # Opens a lock just to read it, once a cleaner has judged them all and begun to move the others.
 set -eu
 . "$(dirname "$0")/helpers.sh"
-need_python
+need python3
 
 # The cleaner is stopped for a while, so that it doesn't matter how fast the disk is.
 cat > late.py <<'PYTHON'

@@ -2,7 +2,7 @@
 # Judges locks on which real processes hold write leases. Opening one would kill its holder.
 set -eu
 . "$(dirname "$0")/helpers.sh"
-need_python
+need python3
 
 echo $no_such_pid > locks/a.pid
 hold write_lease locks/a.pid

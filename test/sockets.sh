@@ -2,7 +2,7 @@
 # Clears directory locks that name an ended process, and have real sockets in them.
 set -eu
 . "$(dirname "$0")/helpers.sh"
-need_python
+need python3
 
 mkdir locks/a.d
 echo $no_such_pid > locks/a.d/pid

@@ -3,7 +3,7 @@
 # turn. It then asks about a lock whose path is far longer than Linux takes.
 set -eu
 . "$(dirname "$0")/helpers.sh"
-need_python
+need python3
 
 # expect_exit CODE COMMAND PATH
 expect_exit() {

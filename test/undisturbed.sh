@@ -3,7 +3,7 @@
 # lease on any of them would make some of those calls fail.
 set -eu
 . "$(dirname "$0")/helpers.sh"
-need_python
+need python3
 
 mkdir -p locks/live.d/sub
 echo $$ | tee locks/live.pid locks/live.d/pid > locks/live.d/sub/x
