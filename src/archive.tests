@@ -3,12 +3,11 @@ import system { At, FakeDisk, Fs, OpenFile }
 import unix { FakeProcess, FileControl }
 import ./clear
 import ./rules
+import ./scene { fresh, stale }
 import ./survey { Survey, Terms }
 
 with Fs, Disk, FileInfo, FileControl = FakeDisk.new(), Process = FakeProcess.new()
 
-const stale = "8\n"
-const fresh = "7\n"
 const third = "9\n"
 
 fn leave_stale_lock() {

@@ -1,7 +1,6 @@
 // Sets the clock forward under a running application, and judges its locks from different places.
 import server/scenarios { move_clock, run_command, wait, write_file }
-import ./main
-import ./scene { names_in, start_process }
+import ./scene { names_in, on_machine, start_process }
 
 table Span | length: Duration {
   second   | 1s
@@ -47,7 +46,7 @@ test "a running application keeps its locks, whenever the clock is set forward" 
   place: Place,
   later: Events,
 ) with scenarios {
-  scenarios.run(main.main, autostart: false, files: scene.files, () => {
+  on_machine(() => {
     start_application()
     play(earlier)
     enter(place)

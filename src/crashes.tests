@@ -3,20 +3,9 @@ import io
 import json
 import sim
 import server/scenarios { main_host, read_file, run_command, write_file }
-import ./main
-import ./scene { names_in, set_aside_locks, start_process }
+import ./scene { fresh, names_in, set_aside_locks, stale, start_process, with_stale_locks }
 
 const clear = "clear rules locks"
-const stale = "8\n"
-const fresh = "7\n"
-
-fn with_stale_lock(steps: fn()) {
-  scenarios.run(main.main, autostart: false, files: scene.files, () => {
-    start_process(7)
-    write_file("locks/a.pid", stale)
-    steps()
-  })
-}
 
 fn expect_evidence_with_every_lock() {
   if not names_in("locks").has(".set-aside") { return }
@@ -28,7 +17,7 @@ fn expect_evidence_with_every_lock() {
 }
 
 test "whatever fails, no lock is lost, and the next run finishes the work" with scenarios {
-  with_stale_lock(() => {
+  with_stale_locks(["a.pid"], () => {
     write_file("locks/b.pid", fresh)
     write_file("locks/c.pid", "9\n")
     result = simulate(() => run_command(clear))
@@ -57,7 +46,7 @@ fn interrupt_after_moving(contents: Str) {
 }
 
 test "a dead lock that an interrupted cleaner moved is filed, and reported" with scenarios {
-  with_stale_lock(() => {
+  with_stale_locks(["a.pid"], () => {
     interrupt_after_moving(stale)
     expect run_command(clear).stdout == """
       dead  a.pid  its process has ended (process 8)
@@ -69,7 +58,7 @@ test "a dead lock that an interrupted cleaner moved is filed, and reported" with
 }
 
 test "a fresh lock that an interrupted cleaner moved goes back" with scenarios {
-  with_stale_lock(() => {
+  with_stale_locks(["a.pid"], () => {
     interrupt_after_moving(fresh)
     _ = simulate(() => run_command(clear))
     expect run_command(clear).exit_code == 0
@@ -79,7 +68,7 @@ test "a fresh lock that an interrupted cleaner moved goes back" with scenarios {
 }
 
 test "a lock that an interrupted cleaner moved goes back if a process has it open" with scenarios {
-  with_stale_lock(() => {
+  with_stale_locks(["a.pid"], () => {
     interrupt_after_moving(stale)
     scene.hold_open(7, scene.inode_of("locks/.set-aside/pending/lock"))
     result = run_command(clear)
@@ -90,7 +79,7 @@ test "a lock that an interrupted cleaner moved goes back if a process has it ope
 }
 
 test "a fresh lock never goes back over another, and the run says so" with scenarios {
-  with_stale_lock(() => {
+  with_stale_locks(["a.pid"], () => {
     interrupt_after_moving(fresh)
     start_process(9)
     write_file("locks/a.pid", "9\n")
@@ -103,7 +92,7 @@ test "a fresh lock never goes back over another, and the run says so" with scena
 }
 
 test "a moved lock whose evidence is damaged is left for the administrator" with scenarios {
-  with_stale_lock(() => {
+  with_stale_locks(["a.pid"], () => {
     interrupt_after_moving(stale)
     write_file("locks/.set-aside/pending/evidence.json", "\{")
     result = run_command(clear)
@@ -113,9 +102,7 @@ test "a moved lock whose evidence is damaged is left for the administrator" with
 }
 
 test "whatever fails, a directory or a link is kept whole, and with its evidence" with scenarios {
-  with_stale_lock(() => {
-    scenarios.remove_file("locks/a.pid")
-    write_file("locks/b.d/pid", stale)
+  with_stale_locks(["b.d/pid"], () => {
     write_file("locks/b.d/sub/x", "1")
     scene.make_link("c.link", "server:8")
     _ = simulate(() => run_command(clear))

@@ -2,12 +2,9 @@
 import io
 import json
 import sim
-import server/scenarios { main_host, read_file, run_command, wait, write_file }
-import ./main
+import server/scenarios { main_host, read_file, run_command, wait }
 import ./report { Entry }
-import ./scene { start_process }
-
-const stale = "8\n"
+import ./scene { stale, with_stale_locks }
 
 // More than a cleaner needs to reach the lock, which the test checks.
 const max_operations = 160
@@ -27,9 +24,7 @@ fn open_for_two_seconds() -> Bool {
 }
 
 test "a lock that has been open for two seconds stays, wherever the run had got to" with scenarios {
-  scenarios.run(main.main, autostart: false, files: scene.files, () => {
-    start_process(7)
-    write_file("locks/x/b.d/pid", stale)
+  with_stale_locks(["x/b.d/pid"], () => {
     (form, operation) = (each(Form.all), each(1..=max_operations))
     (result, was_opened) = sim.pause_at_file_operation(
       operation,
@@ -52,9 +47,7 @@ test "a lock that has been open for two seconds stays, wherever the run had got 
 }
 
 test "a reader is found wherever the search meets its exec from another thread" with scenarios {
-  scenarios.run(main.main, autostart: false, files: scene.files, () => {
-    start_process(7)
-    write_file("locks/a.pid", stale)
+  with_stale_locks(["a.pid"], () => {
     scene.hold_open(7, scene.inode_of("locks/a.pid"))
 
     // The first thread has ended, and the second is about to take its place.

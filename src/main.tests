@@ -4,12 +4,12 @@ import server/scenarios {
   CommandResult, main_host, move_clock, read_file, run_command, wait, write_file,
 }
 import ./report { Entry }
-import ./scene { hold_kernel_lock, make_directory, make_link, names_in, reboot, start_process }
-import ./verdict { Verdict }
-
-fn on_machine(steps: fn()) {
-  scenarios.run(main, autostart: false, files: scene.files, steps)
+import ./reports { expect_report, failure, findings }
+import ./scene {
+  changes_tried, hold_kernel_lock, make_directory, make_link, names_in, no_such_pid, on_machine,
+  reboot, start_process,
 }
+import ./verdict { Verdict }
 
 // Each lock's verdict and name, as in "dead a.pid".
 fn verdicts(options: Str = "") -> List<Text> {
@@ -82,9 +82,9 @@ test "checking tries no change to the disk, whatever it finds" with scenarios {
     write_file("locks/b.pid", "8\n")
     write_file("locks/c.d/sub/x", "")
     make_link("d.link", "server:8")
-    changes = main_host().edit_disk(disk => disk.changes_tried)
+    changes = changes_tried()
     expect verdicts() == ["live a.pid", "dead b.pid", "uncertain c.d", "dead d.link"]
-    expect main_host().edit_disk(disk => disk.changes_tried) == changes
+    expect changes_tried() == changes
   })
 }
 
@@ -118,13 +118,6 @@ test "a kernel lock keeps a lock alive after its writer has gone" with scenarios
   })
 }
 
-// What `check --json` says of each lock.
-fn findings() -> List<Entry> {
-  result = run_command("check rules locks --json")
-  expect result.exit_code == 0
-  result.stdout.lines().map(line => json.decode<Entry>(line))
-}
-
 test "being open saves a lock from each way to be dead, and changes no other answer"
     with scenarios {
   on_machine(() => {
@@ -137,12 +130,12 @@ test "being open saves a lock from each way to be dead, and changes no other ans
     write_file("locks/d.pid", "7\n")
     write_file("locks/e.pid", "")
     write_file("locks/f.lease", "laptop 5\n")
-    closed = findings()
+    closed = findings("check rules locks")
     expect closed[..3].map(entry => entry.reason)
       == ["before_boot", "process_gone", "number_reused"]
 
     for name in names_in("locks") { scene.hold_open(7, scene.inode_of("locks/{name}")) }
-    open = findings()
+    open = findings("check rules locks")
     expect open[..3].all(
       entry => entry.reason == "held_open" and entry.evidence.has("process 7 has it open")
     )
@@ -158,7 +151,9 @@ test "each dead lock's evidence says if a process's open files were hidden" with
     scene.hold_open(7, scene.inode_of("locks/a.pid"))
     main_host().edit_disk(disk => disk.denied = ["/proc/7/task/7/fdinfo"])
     doubt = "Linux won't show some processes' open files, so it was judged without them"
-    expect findings().count(entry => entry.verdict == :dead and entry.evidence.has(doubt)) == 2
+    expect findings("check rules locks")
+        .count(entry => entry.verdict == :dead and entry.evidence.has(doubt))
+      == 2
     expect run_command("clear rules locks").exit_code == 0
     expect read_file("locks/.set-aside/0002-b.d/evidence.json")?.contains(doubt) == true
   })
@@ -367,10 +362,6 @@ test "a name can't forge a line of the report" with scenarios {
   })
 }
 
-fn failure(message: Str) -> CommandResult {
-  CommandResult { exit_code: 2, stderr: "lockjudge: {message}\n" }
-}
-
 test "a run that can't start exits with 2" with scenarios {
   on_machine(() => {
     write_file("bad", "# mine\n*.pid pipe\n")
@@ -466,15 +457,10 @@ test "an archive that someone else could have written to is refused" with scenar
   })
 }
 
-fn expect_report(command: Str, lines: [Str]) {
-  expect run_command("{command} rules locks --container-only")
-    == CommandResult { stdout: lines.join("\n") + "\n" }
-}
-
 test "locks that nothing holds are still dead after they've been checked" with scenarios {
   on_machine(() => {
-    write_file("locks/a.pid", "4194304\n")
-    write_file("locks/b.pid", "4194304\n")
+    write_file("locks/a.pid", no_such_pid)
+    write_file("locks/b.pid", no_such_pid)
     expect_report("check", [
       "dead  a.pid  its process has ended (process 4194304)",
       "dead  b.pid  its process has ended (process 4194304)",
@@ -493,7 +479,7 @@ test "locks that nothing holds are still dead after they've been checked" with s
 
 test "a file that's only named like a socket saves nothing" with scenarios {
   on_machine(() => {
-    write_file("locks/a.d/pid", "4194304\n")
+    write_file("locks/a.d/pid", no_such_pid)
     write_file("locks/a.d/sock", "")
     write_file("locks/a.d/run/api.sock", "a plain file\n")
     expect_report("clear", [
@@ -507,7 +493,7 @@ test "a file that's only named like a socket saves nothing" with scenarios {
 test "a lock that's only named like a lease is read" with scenarios {
   on_machine(() => {
     write_file("rules", "*.lease file \{pid}\n")
-    write_file("locks/a.lease", "4194304\n")
+    write_file("locks/a.lease", no_such_pid)
     expect_report("check", [
       "dead  a.lease  its process has ended (process 4194304)",
       "0 live, 1 dead, 0 uncertain",
@@ -520,7 +506,7 @@ test "an empty lock and another host's stay beside one that's cleared" with scen
     write_file("rules", "*.pid file \{pid}\n*.own file \{host}:\{pid}\n")
     write_file("locks/a.pid", "")
     write_file("locks/b.own", "far-away.example:4194304\n")
-    write_file("locks/c.pid", "4194304\n")
+    write_file("locks/c.pid", no_such_pid)
     expect_report("clear", [
       "uncertain  a.pid  it's empty, and may still be getting written",
       "uncertain  b.own  it comes from another host (process 4194304, host far-away.example)",

@@ -2,19 +2,14 @@
 import io
 import json
 import server/scenarios { CommandResult, main_host, read_file, run_command, write_file }
-import ./main
 import ./report { Entry }
-import ./scene { names_in, start_process }
-
-const stale = "4194304\n"
+import ./reports { answer, failure }
+import ./scene { changes_tried, names_in, no_such_pid, on_machine, start_process, write_locks }
 
 fn with_locks(steps: fn()) {
-  scenarios.run(main.main, autostart: false, files: scene.files, () => {
+  on_machine(() => {
     write_file("rules", "*.pid file \{pid}\n*.d directory/pid \{pid}\n**/.git/index.lock file\n")
-    for path in ["a.pid", "run/b.pid", "run/db.pid", "run/x.d/pid", "run/notes.txt"] {
-      write_file("locks/{path}", stale)
-    }
-
+    write_locks(["a.pid", "run/b.pid", "run/db.pid", "run/x.d/pid", "run/notes.txt"], no_such_pid)
     start_process(1)
     write_file("locks/run/web.pid", "1\n")
     write_file("locks/src/.git/index.lock", "")
@@ -26,17 +21,7 @@ fn ask(command: Str, path: Str) -> CommandResult {
   run_command("{command} rules locks --only {path} --container-only")
 }
 
-fn answer(exit_code: u8, lines: [Str]) -> CommandResult {
-  CommandResult { exit_code, stdout: lines.join("\n") + "\n" }
-}
-
 fn nothing() -> CommandResult { answer(0, ["0 live, 0 dead, 0 uncertain"]) }
-
-fn refusal(message: Str) -> CommandResult {
-  CommandResult { exit_code: 2, stderr: "lockjudge: {message}\n" }
-}
-
-fn changes_tried() -> Int { main_host().edit_disk(disk => disk.changes_tried) }
 
 test "the exit code gives one lock's verdict, and its neighbours stay" with scenarios {
   with_locks(() => {
@@ -64,7 +49,7 @@ test "the exit code gives one lock's verdict, and its neighbours stay" with scen
 
     expect ask("clear -r", "*.pid") == nothing()
     expect ask("clear --json", "missing/db.pid") == CommandResult {}
-    expect ask("clear", "run/notes.txt") == refusal("no rule fits \"run/notes.txt\"")
+    expect ask("clear", "run/notes.txt") == failure("no rule fits \"run/notes.txt\"")
     expect run_command("check rules locks -r --container-only") == answer(0, [
       "dead       a.pid                its process has ended (process 4194304)",
       "dead       run/b.pid            its process has ended (process 4194304)",
@@ -78,7 +63,7 @@ test "the exit code gives one lock's verdict, and its neighbours stay" with scen
 test "each lock gets the line that -r gives it, and only a dead one's clearing changes anything"
     with scenarios {
   with_locks(() => {
-    write_file("locks/run/file.d", stale)
+    write_file("locks/run/file.d", no_such_pid)
     scene.make_link("run/link.pid", "db.pid")
     scene.hold_open(1, scene.inode_of("locks/run/b.pid"))
     lines = run_command("check rules locks -r --json --container-only").stdout.lines()
@@ -122,7 +107,7 @@ test "a path that's refused exits with 2, and not even interrupted work is done"
   with_locks(() => {
     interrupt_clearing("b.pid")
     for path in ["run/dir.pid/x", "run/x.d/in.pid", "run/.set-aside/in.pid", "../other/a.pid"] {
-      write_file(if path.starts_with("..") { path[3..] } else { "locks/{path}" }, stale)
+      write_file(if path.starts_with("..") { path[3..] } else { "locks/{path}" }, no_such_pid)
     }
 
     scene.make_link("link", "run")
@@ -139,7 +124,7 @@ test "a path that's refused exits with 2, and not even interrupted work is done"
       ("./", "no rule fits \"\", " + odd),
       ("link/web.pid", "locks/link: it's a symbolic link, which isn't followed"),
     ] {
-      for command in ["check", "clear"] { expect ask(command, path) == refusal(message) }
+      for command in ["check", "clear"] { expect ask(command, path) == failure(message) }
     }
 
     expect changes_tried() == before
@@ -150,14 +135,14 @@ test "the option takes one path, which can't be empty" with scenarios {
   with_locks(() => {
     result = run_command("clear rules locks {each("--only=", "--only run/web.pid --only a.pid")}")
     expect result.exit_code == 2 and result.stdout == ""
-    expect read_file("locks/a.pid") == stale
+    expect read_file("locks/a.pid") == no_such_pid
   })
 }
 
 test "other folders and locks can't make it fail" with scenarios {
   with_locks(() => {
-    write_file("locks/.set-aside/pending/lock", stale)
-    write_file("locks/run/mounted/a.pid", stale)
+    write_file("locks/.set-aside/pending/lock", no_such_pid)
+    write_file("locks/run/mounted/a.pid", no_such_pid)
     main_host().edit_disk(disk => {
       disk.denied = ["locks/src", "locks/run/b.pid"]
       disk.mount("locks/run/mounted")
@@ -173,7 +158,7 @@ test "a failure comes before the verdict" with scenarios {
     main_host().edit_disk(disk => disk.denied = [each("locks/run", "locks/run/web.pid")])
     expect ask(each("check", "clear"), "run/web.pid").exit_code == 1
     expect run_command("clear rules nowhere --only a.pid")
-      == refusal("nowhere: no such file or folder")
+      == failure("nowhere: no such file or folder")
   })
 }
 

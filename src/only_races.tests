@@ -4,26 +4,16 @@ import io
 import sim
 import tasks
 import server/scenarios { CommandResult, main_host, read_file, run_command, write_file }
-import ./main
-import ./scene { names_in, start_process }
+import ./scene { fresh, names_in, stale, with_stale_locks }
 
 const only = "rules locks --only x/a.pid"
-const stale = "8\n"
-const fresh = "7\n"
+const neighbours: [Str] = ["x/a.pid", "x/b.pid"]
 
 // More than a cleaner needs for one lock, which `interrupt` checks.
 const max_operations = 200
 
 // Long enough for the others to do all they can, but not for a stalled read to time out.
 const stall = 5s
-
-fn with_stale_locks(steps: fn()) {
-  scenarios.run(main.main, autostart: false, files: scene.files, () => {
-    start_process(7)
-    for name in ["a.pid", "b.pid"] { write_file("locks/x/{name}", stale) }
-    steps()
-  })
-}
 
 // Runs a command, and `meanwhile` just before one of its file operations, each in turn.
 fn interrupt<T>(
@@ -41,7 +31,7 @@ fn interrupt<T>(
 
 test "a lock that's rewritten at any moment stays, and 0 means that the stale one went"
     with scenarios {
-  with_stale_locks(() => {
+  with_stale_locks(neighbours, () => {
     (result, was_there) = interrupt("clear {only}", () => {
       was_there = read_file("locks/x/a.pid") is not none
       write_file("locks/x/a.pid", fresh)
@@ -58,7 +48,7 @@ test "a lock that's rewritten at any moment stays, and 0 means that the stale on
 }
 
 test "a held lock whose inside changes at any moment isn't taken to have gone" with scenarios {
-  with_stale_locks(() => {
+  with_stale_locks(neighbours, () => {
     write_file("locks/x/c.d/pid", fresh)
     write_file("locks/x/c.d/sub/x", "")
     (result, _) = interrupt("{each("check", "clear")} rules locks --only x/c.d", () => {
@@ -71,7 +61,7 @@ test "a held lock whose inside changes at any moment isn't taken to have gone" w
 }
 
 test "a held lock whose folder is swapped for a link isn't taken to have gone" with scenarios {
-  with_stale_locks(() => {
+  with_stale_locks(neighbours, () => {
     write_file("locks/x/a.pid", fresh)
     (result, _) = interrupt(
       "{each("check", "clear")} {only}",
@@ -87,7 +77,7 @@ test "a held lock whose folder is swapped for a link isn't taken to have gone" w
 }
 
 test "a lock whose folder is removed at any moment is no failure" with scenarios {
-  with_stale_locks(() => {
+  with_stale_locks(neighbours, () => {
     (result, _) =
       interrupt("clear {only}", () => main_host().run_function(() => io.remove_tree("locks/x")))
     expect result.exit_code == if result.stdout.starts_with("uncertain") { 4 } else { 0 }
@@ -96,7 +86,7 @@ test "a lock whose folder is removed at any moment is no failure" with scenarios
 }
 
 test "a lock that's put back and then can't be judged isn't taken to have gone" with scenarios {
-  with_stale_locks(() => {
+  with_stale_locks(neighbours, () => {
     expect run_command("clear {only}").exit_code == 0
     main_host().run_function(() => {
       io.rename("locks/x/.set-aside/0001-a.pid", "locks/x/.set-aside/pending")
@@ -110,7 +100,7 @@ test "a lock that's put back and then can't be judged isn't taken to have gone" 
 }
 
 test "a run that waits for its turn then judges just its own lock afresh" with scenarios {
-  with_stale_locks(() => {
+  with_stale_locks(neighbours, () => {
     main_host().run_function(() => io.make_folders("locks/x/.set-aside"))
     is_taken = each(true, false)
     (_, result) = tasks.all(
@@ -132,7 +122,7 @@ test "a run that waits for its turn then judges just its own lock afresh" with s
 }
 
 test "start scripts and other cleaners, in any order, start a program once" with scenarios {
-  with_stale_locks(() => {
+  with_stale_locks(neighbours, () => {
     other = each("clear -r rules locks", "clear rules locks --only x/b.pid")
     (starts, cleaner) = simulate(
       only: [],
@@ -159,7 +149,7 @@ fn run_start_script() -> Bool {
 }
 
 test "whatever fails, 0 means that the lock has gone, and its neighbour stays" with scenarios {
-  with_stale_locks(() => {
+  with_stale_locks(neighbours, () => {
     first = simulate(() => run_command("clear {only}"))
     if first.exit_code != 0 { expect run_command("clear {only}").exit_code == 0 }
     expect names_in("locks/x") == [".set-aside", "b.pid"]
@@ -168,7 +158,7 @@ test "whatever fails, 0 means that the lock has gone, and its neighbour stays" w
 }
 
 test "whatever fails, a held lock never gets 0" with scenarios {
-  with_stale_locks(() => {
+  with_stale_locks(neighbours, () => {
     write_file("locks/x/a.pid", fresh)
 
     // With an archive there, the run has changes to make that can fail.

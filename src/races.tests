@@ -2,26 +2,15 @@
 import sim
 import tasks
 import server/scenarios { check_concurrent, main_host, read_file, run_command, write_file }
-import ./main
-import ./scene { hold_kernel_lock, names_in, set_aside_locks, start_process }
+import ./scene { fresh, hold_kernel_lock, set_aside_locks, stale, with_stale_locks }
 
 const clear = "clear rules locks"
-const stale = "8\n"
-const fresh = "7\n"
 
 // More than a cleaner needs for one lock, which each test that uses this checks.
 const max_operations = 150
 
 // Long enough for the others to do all they can, but not for a stalled read to time out.
 const stall = 5s
-
-fn with_stale_lock(steps: fn()) {
-  scenarios.run(main.main, autostart: false, files: scene.files, () => {
-    start_process(7)
-    write_file("locks/a.pid", stale)
-    steps()
-  })
-}
 
 // Runs a cleaner, and `meanwhile` just before one of its file operations, each in turn. Returns
 // false if the cleaner had finished by then.
@@ -35,7 +24,7 @@ fn interrupt_cleaner(meanwhile: concurrent fn(), limit: Int = max_operations) ->
 }
 
 test "a lock that its application replaces at any moment stays" with scenarios {
-  with_stale_lock(() => {
+  with_stale_locks(["a.pid"], () => {
     was_replaced = interrupt_cleaner(() => main_host().edit_disk(disk => {
       _ = disk.files.swap_remove("locks/a.pid")
       disk.write_file("locks/a.pid", fresh)
@@ -47,7 +36,7 @@ test "a lock that its application replaces at any moment stays" with scenarios {
 }
 
 test "a lock that its application rewrites in place at any moment stays" with scenarios {
-  with_stale_lock(() => {
+  with_stale_locks(["a.pid"], () => {
     was_rewritten = interrupt_cleaner(() => write_file("locks/a.pid", fresh))
     if was_rewritten { expect read_file("locks/a.pid") == fresh }
     expect set_aside_locks().all(lock => lock == stale)
@@ -55,7 +44,7 @@ test "a lock that its application rewrites in place at any moment stays" with sc
 }
 
 test "a lock that gains a kernel lock before it moves stays" with scenarios {
-  with_stale_lock(() => {
+  with_stale_locks(["a.pid"], () => {
     inode = scene.inode_of("locks/a.pid")
     _ = interrupt_cleaner(() => if read_file("locks/a.pid") is not none { hold_kernel_lock(inode) })
     is_held = read_file("/proc/locks") != ""
@@ -64,7 +53,7 @@ test "a lock that gains a kernel lock before it moves stays" with scenarios {
 }
 
 test "a lock that gains a write lease before it moves stays" with scenarios {
-  with_stale_lock(() => {
+  with_stale_locks(["a.pid"], () => {
     inode = scene.inode_of("locks/a.pid")
     _ = interrupt_cleaner(() => if read_file("locks/a.pid") is not none {
       scene.hold_write_lease(inode)
@@ -76,7 +65,7 @@ test "a lock that gains a write lease before it moves stays" with scenarios {
 }
 
 test "a lock whose write lease ends at any moment is either leased or read" with scenarios {
-  with_stale_lock(() => {
+  with_stale_locks(["a.pid"], () => {
     scene.hold_write_lease(scene.inode_of("locks/a.pid"))
     operation = each(1..=max_operations)
     (result, other) = sim.pause_at_file_operation(
@@ -93,9 +82,7 @@ test "a lock whose write lease ends at any moment is either leased or read" with
 }
 
 test "a directory that's used deep inside at any moment before it moves stays" with scenarios {
-  with_stale_lock(() => {
-    scenarios.remove_file("locks/a.pid")
-    write_file("locks/b.d/pid", stale)
+  with_stale_locks(["b.d/pid"], () => {
     write_file("locks/b.d/sub/x", "1")
     inode = scene.inode_of("locks/b.d/sub/x")
     _ = interrupt_cleaner(
@@ -119,7 +106,7 @@ fn kernel_locks(kind: Str, inodes: [Int]) -> Text {
 // Lists the stale lock's kernel lock in the middle of 200 others, and releases some that precede
 // it.
 fn expect_kernel_lock_among(kind: Str, others: [Int], limit: Int = 80) {
-  with_stale_lock(() => {
+  with_stale_locks(["a.pid"], () => {
     inodes = others[..100] + [scene.inode_of("locks/a.pid")] + others[100..]
     write_file("/proc/locks", kernel_locks(kind, inodes))
     (released, operation) = (each(1, 90), each(1..=limit))
@@ -144,7 +131,7 @@ test "a kernel lock is seen among shared ones that all look the same" with scena
 }
 
 test "a check that meets a lock's replacement never calls the fresh one dead" with scenarios {
-  with_stale_lock(() => {
+  with_stale_locks(["a.pid"], () => {
     operation = each(1..=max_operations)
     (result, other) = sim.pause_at_file_operation(
       operation,
@@ -180,7 +167,7 @@ fn expect_one_clean_removal(reports: [Text]) {
 }
 
 test "a stalled cleaner never moves the lock that followed another's work" with scenarios {
-  with_stale_lock(() => {
+  with_stale_locks(["a.pid"], () => {
     operation = each(1..=max_operations)
     (first, second) = sim.pause_at_file_operation(
       operation,
@@ -198,7 +185,7 @@ test "a stalled cleaner never moves the lock that followed another's work" with 
 }
 
 test "cleaners still take turns if the archive's files are tidied away" with scenarios {
-  with_stale_lock(() => {
+  with_stale_locks(["a.pid"], () => {
     operation = each(1..=max_operations)
     (first, second) = sim.pause_at_file_operation(
       operation,
@@ -220,7 +207,7 @@ test "cleaners still take turns if the archive's files are tidied away" with sce
 }
 
 test "three cleaners and an application, in any order" with scenarios {
-  with_stale_lock(() => {
+  with_stale_locks(["a.pid"], () => {
     (results, _) = simulate(
       only: [],
       () => tasks.all(() => tasks.map_index(3, _ => run_command(clear)), acquire),
@@ -232,8 +219,7 @@ test "three cleaners and an application, in any order" with scenarios {
 
 test "two cleaners act as if one ran after the other" with scenarios {
   set_time_limit(120s)
-  with_stale_lock(() => {
-    write_file("locks/b.d/pid", stale)
+  with_stale_locks(["a.pid", "b.d/pid"], () => {
     check_concurrent(clear, clear, reads: ["check rules locks"])
   })
 }

@@ -1,35 +1,15 @@
 // Runs both commands on whole trees.
 import file_details
 import io
-import json
 import system
-import server/scenarios { CommandResult, main_host, read_file, run_command, write_file }
-import ./main
+import server/scenarios { main_host, read_file, run_command, write_file }
 import ./report { Entry }
-import ./scene { inode_of, names_in, start_process }
-
-const stale = "4194304\n"
-
-fn with_stale_locks(paths: [Str], steps: fn()) {
-  scenarios.run(main.main, autostart: false, files: scene.files, () => {
-    for path in paths { write_file("locks/{path}", stale) }
-    steps()
-  })
-}
-
-fn expect_report(command: Str, lines: [Str]) {
-  expect run_command("{command} rules locks --container-only")
-    == CommandResult { stdout: lines.join("\n") + "\n" }
-}
-
-fn findings(command: Str) -> List<Entry> {
-  result = run_command("{command} --json")
-  expect result.exit_code == 0
-  result.stdout.lines().map(line => json.decode<Entry>(line))
-}
+import ./reports { expect_report, failure, findings }
+import ./scene { inode_of, names_in, no_such_pid, on_machine, stale, with_stale_locks, write_locks }
 
 fn with_scattered_locks(steps: fn()) {
-  with_stale_locks(["a.pid", "a/x.pid", "a/b.pid", "a-b/y.pid", "a/notes.txt"], () => {
+  on_machine(() => {
+    write_locks(["a.pid", "a/x.pid", "a/b.pid", "a-b/y.pid", "a/notes.txt"], no_such_pid)
     write_file("rules", "*.pid file \{pid}\n*.own file \{host}:\{pid}\nlock file \{pid}\n")
     write_file("locks/.cache/z.pid", "")
     write_file("locks/a/deep/er/n.own", "far-away.example:4194304\n")
@@ -58,7 +38,8 @@ test "a name that isn't UTF-8 is ordered by its own bytes" with scenarios {
 }
 
 test "patterns for paths apply only in a tree" with scenarios {
-  with_stale_locks(["db/a.pid", "db/sub/b.pid", "x/db/c.pid", "web/d.pid"], () => {
+  on_machine(() => {
+    write_locks(["db/a.pid", "db/sub/b.pid", "x/db/c.pid", "web/d.pid"], no_such_pid)
     write_file(
       "rules",
       "**/.git/index.lock file\ndb/*.pid file\n*.pid file \{pid}\nweb/*.pid file\n",
@@ -74,16 +55,13 @@ test "patterns for paths apply only in a tree" with scenarios {
       "0 live, 3 dead, 3 uncertain",
     ])
 
-    expect run_command("check rules locks") == CommandResult {
-      exit_code: 2,
-      stderr: "lockjudge: rules:1: a pattern is for a name, and has no slash\n",
-    }
+    expect run_command("check rules locks")
+      == failure("rules:1: a pattern is for a name, and has no slash")
   })
 }
 
 test "a lock in a tree has the same evidence as in a run on its own folder" with scenarios {
   with_stale_locks(["x/a.pid", "x/b.d/pid", "x/c.pid", "x/d.pid", "x/e.d"], () => {
-    start_process(7)
     write_file("locks/x/f.pid", "7\n")
     scene.make_link("x/g.link", "server:8")
     scene.hold_open(7, inode_of("locks/x/b.d/pid"))
@@ -128,9 +106,9 @@ test "a lock in a tree that can't be read isn't taken to have vanished" with sce
 }
 
 test "a tree whose top can't be listed exits with 2" with scenarios {
-  with_stale_locks([], () => {
+  on_machine(() => {
     expect run_command("{each("check", "clear")} -r rules nowhere")
-      == CommandResult { exit_code: 2, stderr: "lockjudge: nowhere: no such file or folder\n" }
+      == failure("nowhere: no such file or folder")
   })
 }
 
@@ -156,44 +134,38 @@ test "each dead lock goes to its own folder's archive, and no other is made" wit
       "0 live, 0 dead, 2 uncertain",
     ])
 
-    expect run_command("check rules locks/.cache/.set-aside") == CommandResult {
-      exit_code: 2,
-      stderr: "lockjudge: locks/.cache/.set-aside: no such file or folder\n",
-    }
+    expect run_command("check rules locks/.cache/.set-aside")
+      == failure("locks/.cache/.set-aside: no such file or folder")
   })
 }
 
 test "a directory lock is one lock, and a folder with a link's name is none" with scenarios {
-  with_stale_locks(
-    ["run/a.d/pid", "run/a.d/in.pid", "run/b.d/sub/in.pid", "run/lock/c.pid"],
-    () => {
-      write_file(
-        "rules",
-        "*.pid file \{pid}\n*.d directory/pid \{pid}\nlock link \{host}:+\{pid}\n",
-      )
-      write_file("locks/run/b.d/pid", "")
-      expect_report("clear -r", [
-        "dead       run/a.d         its process has ended (process 4194304)",
-        "    set aside in run/.set-aside/0001-a.d",
-        "uncertain  run/b.d         it's empty, and may still be getting written",
-        "dead       run/lock/c.pid  its process has ended (process 4194304)",
-        "    set aside in run/lock/.set-aside/0001-c.pid",
-        "0 live, 2 dead, 1 uncertain",
-      ])
+  on_machine(() => {
+    write_locks(
+      ["run/a.d/pid", "run/a.d/in.pid", "run/b.d/sub/in.pid", "run/lock/c.pid"],
+      no_such_pid,
+    )
+    write_file("rules", "*.pid file \{pid}\n*.d directory/pid \{pid}\nlock link \{host}:+\{pid}\n")
+    write_file("locks/run/b.d/pid", "")
+    expect_report("clear -r", [
+      "dead       run/a.d         its process has ended (process 4194304)",
+      "    set aside in run/.set-aside/0001-a.d",
+      "uncertain  run/b.d         it's empty, and may still be getting written",
+      "dead       run/lock/c.pid  its process has ended (process 4194304)",
+      "    set aside in run/lock/.set-aside/0001-c.pid",
+      "0 live, 2 dead, 1 uncertain",
+    ])
 
-      expect names_in("locks") == ["notes.txt", "run"]
-    },
-  )
+    expect names_in("locks") == ["notes.txt", "run"]
+  })
 }
 
 test "a pattern can't lead out of the tree" with scenarios {
   with_stale_locks(["a.pid"], () => {
     write_file("rules", "*.pid file \{pid}\n../other/*.pid file \{pid}\n")
     write_file("other/b.pid", stale)
-    expect run_command("clear rules locks -r") == CommandResult {
-      exit_code: 2,
-      stderr: "lockjudge: rules:2: a pattern can't have an empty, . or .. part\n",
-    }
+    expect run_command("clear rules locks -r")
+      == failure("rules:2: a pattern can't have an empty, . or .. part")
   })
 }
 
@@ -223,7 +195,6 @@ test "any run finishes any other's work, whose lock is listed first" with scenar
 
 test "a fresh lock that an interrupted run moved goes back to its own folder" with scenarios {
   with_stale_locks(["x/a.pid"], () => {
-    start_process(7)
     interrupt("clear -r rules locks")
     write_file("locks/x/.set-aside/pending/lock", "7\n")
     command = each("clear -r rules locks", "clear rules locks/x")

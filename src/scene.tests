@@ -2,6 +2,7 @@
 import file_details
 import io
 import server/scenarios { main_host, move_clock, write_file }
+import ./main
 
 const rules = """
   *.pid    file           \{pid}
@@ -11,7 +12,7 @@ const rules = """
   *.mutex  directory
   """
 
-pub const files: [(Str, [u8])] = [
+const files: [(Str, [u8])] = [
   ("rules", rules),
   ("locks/notes.txt", "This isn't a lock."),
   ("/proc/1/mountinfo", "2 1 0:1 / /proc rw - proc proc rw\n"),
@@ -20,6 +21,31 @@ pub const files: [(Str, [u8])] = [
   ("/proc/self/status", "NStgid:\t99\n"),
   ("/proc/self/mountinfo", "1 0 0:1 / / rw - ext4 /dev/vda rw\n"),
 ]
+
+// What a lock holds if its owner has ended, and if it's the process that `with_stale_locks` starts.
+// They're the same size, so that a cleaner can't tell them apart by that alone.
+pub const stale = "8\n"
+pub const fresh = "7\n"
+
+// No process has this number on a real machine either, so the owner's sample cases use it.
+pub const no_such_pid = "4194304\n"
+
+pub fn on_machine(steps: fn()) {
+  scenarios.run(main.main, autostart: false, files: files, steps)
+}
+
+// Runs `steps` beside process 7, with a stale lock at each of these paths in locks.
+pub fn with_stale_locks(paths: [Str], steps: fn()) {
+  on_machine(() => {
+    start_process(7)
+    write_locks(paths, stale)
+    steps()
+  })
+}
+
+pub fn write_locks(paths: [Str], contents: Str) {
+  for path in paths { write_file("locks/{path}", contents) }
+}
 
 // Starts a process with that number now, in place of any that had it.
 pub fn start_process(pid: Int) {
@@ -112,6 +138,8 @@ pub fn hold_open(pid: Int, inode: Int) {
 pub fn names_in(folder: Path) -> List<Text> {
   main_host().run_function(() => io.list_names(folder))
 }
+
+pub fn changes_tried() -> Int { main_host().edit_disk(disk => disk.changes_tried) }
 
 // The contents of each lock file in the archive.
 pub fn set_aside_locks() -> List<Text> {

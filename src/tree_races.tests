@@ -4,26 +4,15 @@ import io
 import sim
 import tasks
 import server/scenarios { CommandResult, main_host, read_file, run_command, write_file }
-import ./main
-import ./scene { names_in, start_process }
+import ./scene { fresh, names_in, stale, with_stale_locks }
 
 const clear = "clear -r rules locks"
-const stale = "8\n"
-const fresh = "7\n"
 
 // More than a cleaner needs for one lock, which `interrupt` checks.
 const max_operations = 220
 
 // Long enough for the others to do all they can, but not for a stalled read to time out.
 const stall = 5s
-
-fn with_stale_lock(steps: fn()) {
-  scenarios.run(main.main, autostart: false, files: scene.files, () => {
-    start_process(7)
-    write_file("locks/x/a.pid", stale)
-    steps()
-  })
-}
 
 // Runs a command, and `meanwhile` just before one of its file operations, each in turn.
 fn interrupt<T>(
@@ -40,7 +29,7 @@ fn interrupt<T>(
 }
 
 test "a subfolder that's swapped for a link at any moment leads nowhere" with scenarios {
-  with_stale_lock(() => {
+  with_stale_locks(["x/a.pid"], () => {
     // The program's limits would stop a link that leaves the tree, but not one into a lock.
     (target, link) = each<(Path, Path)>(("outside", "../outside"), ("locks/b.d", "b.d"))
     write_file(if "{link}" == "b.d" { "locks/b.d/a.pid" } else { "outside/a.pid" }, "9\n")
@@ -55,7 +44,7 @@ test "a subfolder that's swapped for a link at any moment leads nowhere" with sc
 }
 
 test "a subfolder that's removed at any moment isn't an error" with scenarios {
-  with_stale_lock(() => {
+  with_stale_locks(["x/a.pid"], () => {
     _ = interrupt(clear, () => main_host().run_function(() => io.remove_tree("locks/x")))
   })
 }
@@ -73,8 +62,7 @@ fn put(thing: Thing, path: Path) {
 }
 
 test "a directory lock gets its line, whatever is replaced in it at any moment" with scenarios {
-  with_stale_lock(() => {
-    scenarios.remove_file("locks/x/a.pid")
+  with_stale_locks([], () => {
     write_file("locks/x/b.d/pid", fresh)
     write_file("locks/x/b.d/cache/sub/page", "")
     (part, thing) = (each("pid", "cache"), each(Thing.all))
@@ -92,7 +80,7 @@ test "a directory lock gets its line, whatever is replaced in it at any moment" 
 }
 
 test "a lock that's left for a later round gets its line, even if /proc then fails" with scenarios {
-  with_stale_lock(() => {
+  with_stale_locks(["x/a.pid"], () => {
     // Only the last round takes on an interrupted run's work.
     main_host().run_function(() => io.make_folders("locks/x/.set-aside/pending"))
     limit = 280
@@ -130,7 +118,7 @@ fn expect_one_clean_removal(results: [CommandResult]) {
 
 test "a stalled cleaner of a tree never moves the lock that followed another's work"
     with scenarios {
-  with_stale_lock(() => {
+  with_stale_locks(["x/a.pid"], () => {
     (stalled, other) =
       each((clear, clear), (clear, "clear rules locks/x"), ("clear rules locks/x", clear))
     (first, second) = interrupt(stalled, () => tasks.all(() => run_command(other), acquire).0)
@@ -139,7 +127,7 @@ test "a stalled cleaner of a tree never moves the lock that followed another's w
 }
 
 test "cleaners of overlapping trees and an application, in any order" with scenarios {
-  with_stale_lock(() => {
+  with_stale_locks(["x/a.pid"], () => {
     for place in ["locks", "locks/x/y"] { write_file("{place}/b.pid", "9\n") }
     commands = [clear, clear, "clear -r rules locks/x", "clear rules locks/x"]
     (results, _) = simulate(
@@ -153,8 +141,7 @@ test "cleaners of overlapping trees and an application, in any order" with scena
 }
 
 test "a busy folder holds up no other, and is judged afresh after the wait" with scenarios {
-  with_stale_lock(() => {
-    write_file("locks/y/a.pid", stale)
+  with_stale_locks(["x/a.pid", "y/a.pid"], () => {
     main_host().run_function(() => io.make_folders("locks/x/.set-aside"))
     is_moved = each(true, false)
     (_, result) = tasks.all(
@@ -186,8 +173,7 @@ test "a busy folder holds up no other, and is judged afresh after the wait" with
 }
 
 test "whatever fails in a tree, no lock is lost, and the next run finishes" with scenarios {
-  with_stale_lock(() => {
-    write_file("locks/x/y/a.pid", stale)
+  with_stale_locks(["x/a.pid", "x/y/a.pid"], () => {
     first = simulate(() => run_command(clear))
     if first.exit_code != 0 { expect run_command(clear).exit_code == 0 }
     for place in ["locks/x", "locks/x/y"] {
