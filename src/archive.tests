@@ -4,6 +4,7 @@ import unix { FakeProcess, FileControl }
 import ./clear
 import ./rules
 import ./scene { fresh, stale }
+import ./stalls { make_first_case_pending }
 import ./survey { Survey, Terms }
 
 with Fs, Disk, FileInfo, FileControl = FakeDisk.new(), Process = FakeProcess.new()
@@ -145,16 +146,16 @@ test "a lock that the system won't move stays, and leaves no case behind" {
 }
 
 // Leaves what a cleaner does if it's killed just after it has moved a fresh lock by mistake.
-fn interrupt_after_moving_fresh_lock() -> (io.Folder, io.Folder) {
+fn leave_fresh_lock_pending() -> (io.Folder, io.Folder) {
   leave_stale_lock()
   _ = run_cleaner()
-  io.rename("locks/.set-aside/0001-a.pid", "locks/.set-aside/pending")
+  make_first_case_pending("locks")
   io.save("locks/.set-aside/pending/lock", fresh)
   (io.Folder.open_to_edit("locks"), io.Folder.open_to_edit("locks/.set-aside/pending"))
 }
 
 test "a lock that was put back but not synced survives the next run and a power cut" {
-  (locks, pending) = interrupt_after_moving_fresh_lock()
+  (locks, pending) = leave_fresh_lock_pending()
   pending.rename_new("lock", "a.pid", durable: false, into: locks)
   var store = Archive.open("locks", locks)
   expect store.recover() is none
@@ -163,7 +164,7 @@ test "a lock that was put back but not synced survives the next run and a power 
 }
 
 test "a lock that was left with both its names keeps the one outside" {
-  (locks, _) = interrupt_after_moving_fresh_lock()
+  (locks, _) = leave_fresh_lock_pending()
   file_details.make_hard_link_in(locks, ".set-aside/pending/lock", "a.pid")
   var store = Archive.open("locks", locks)
   expect store.recover() is some((_, :changed))
@@ -187,7 +188,7 @@ test "a subfolder's case can be finished from any folder above it" {
   expect first.set_aside(found.cases[0], edit watch) == :set_aside("x/y/.set-aside/0001-a.pid")
   _ = take first
 
-  top.rename("x/y/.set-aside/0001-a.pid", "x/y/.set-aside/pending")
+  make_first_case_pending("locks/x/y")
   (start, place, prefix) = each<(Path, Str, Str)>(("locks/x", "y", "y/"), ("locks/x/y", "", ""))
   other_top = io.Folder.open_to_read(start)
   var second = Archive.open(start, other_top, place)

@@ -1,9 +1,9 @@
 // Kills cleaners, cuts their power and fails their disks.
-import io
 import json
 import sim
-import server/scenarios { main_host, read_file, run_command, write_file }
+import server/scenarios { read_file, run_command, write_file }
 import ./scene { fresh, names_in, set_aside_locks, stale, start_process, with_stale_locks }
+import ./stalls { kill_after_move }
 
 const clear = "clear rules locks"
 
@@ -37,17 +37,9 @@ test "whatever fails, no lock is lost, and the next run finishes the work" with 
   })
 }
 
-// Leaves what a cleaner does if it's killed just after it has moved a lock with these contents.
-fn interrupt_after_moving(contents: Str) {
-  expect run_command(clear).exit_code == 0
-  main_host()
-    .run_function(() => io.rename("locks/.set-aside/0001-a.pid", "locks/.set-aside/pending"))
-  if contents != stale { write_file("locks/.set-aside/pending/lock", contents) }
-}
-
 test "a dead lock that an interrupted cleaner moved is filed, and reported" with scenarios {
   with_stale_locks(["a.pid"], () => {
-    interrupt_after_moving(stale)
+    kill_after_move(clear, "locks")
     expect run_command(clear).stdout == """
       dead  a.pid  its process has ended (process 8)
           set aside in .set-aside/0001-a.pid
@@ -59,7 +51,8 @@ test "a dead lock that an interrupted cleaner moved is filed, and reported" with
 
 test "a fresh lock that an interrupted cleaner moved goes back" with scenarios {
   with_stale_locks(["a.pid"], () => {
-    interrupt_after_moving(fresh)
+    kill_after_move(clear, "locks")
+    write_file("locks/.set-aside/pending/lock", fresh)
     _ = simulate(() => run_command(clear))
     expect run_command(clear).exit_code == 0
     expect read_file("locks/a.pid") == fresh
@@ -69,7 +62,7 @@ test "a fresh lock that an interrupted cleaner moved goes back" with scenarios {
 
 test "a lock that an interrupted cleaner moved goes back if a process has it open" with scenarios {
   with_stale_locks(["a.pid"], () => {
-    interrupt_after_moving(stale)
+    kill_after_move(clear, "locks")
     scene.hold_open(7, scene.inode_of("locks/.set-aside/pending/lock"))
     result = run_command(clear)
     expect result.exit_code == 0 and result.stdout.contains("a process has it open")
@@ -80,7 +73,8 @@ test "a lock that an interrupted cleaner moved goes back if a process has it ope
 
 test "a fresh lock never goes back over another, and the run says so" with scenarios {
   with_stale_locks(["a.pid"], () => {
-    interrupt_after_moving(fresh)
+    kill_after_move(clear, "locks")
+    write_file("locks/.set-aside/pending/lock", fresh)
     start_process(9)
     write_file("locks/a.pid", "9\n")
     result = run_command(clear)
@@ -93,7 +87,7 @@ test "a fresh lock never goes back over another, and the run says so" with scena
 
 test "a moved lock whose evidence is damaged is left for the administrator" with scenarios {
   with_stale_locks(["a.pid"], () => {
-    interrupt_after_moving(stale)
+    kill_after_move(clear, "locks")
     write_file("locks/.set-aside/pending/evidence.json", "\{")
     result = run_command(clear)
     expect result.exit_code == 2 and result.stderr.contains("its evidence is damaged")

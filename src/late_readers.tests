@@ -1,13 +1,13 @@
 // Has a process open a dead lock at any moment of a run, and keep it open.
 import io
 import json
-import sim
-import server/scenarios { main_host, read_file, run_command, wait }
+import server/scenarios { main_host, read_file, wait }
 import ./report { Entry }
 import ./scene { stale, with_stale_locks }
+import ./stalls { stall_anywhere }
 
-// More than a cleaner needs to reach the lock, which the test checks.
-const max_operations = 160
+// More than a cleaner needs for one lock.
+const max_operations = 240
 
 table Form | arguments: Str             | prefix: Str {
   folder   | "rules locks/x"            | ""
@@ -25,15 +25,9 @@ fn open_for_two_seconds() -> Bool {
 
 test "a lock that has been open for two seconds stays, wherever the run had got to" with scenarios {
   with_stale_locks(["x/b.d/pid"], () => {
-    (form, operation) = (each(Form.all), each(1..=max_operations))
-    (result, was_opened) = sim.pause_at_file_operation(
-      operation,
-      5s,
-      () => run_command("clear {form.arguments} --json"),
-      _ => open_for_two_seconds(),
-    )
-
-    if operation == max_operations { expect was_opened != true }
+    form = each(Form.all)
+    (result, was_opened) =
+      stall_anywhere("clear {form.arguments} --json", max_operations, open_for_two_seconds)
     entry = json.decode<Entry>(result.stdout)
     expect entry.name == "{form.prefix}b.d"
     if was_opened == true {
@@ -56,18 +50,13 @@ test "a reader is found wherever the search meets its exec from another thread" 
       io.make_folders("/proc/7/task/7/fdinfo")
     })
 
-    operation = each(1..=max_operations)
-    (result, other) = sim.pause_at_file_operation(
-      operation,
-      5s,
-      () => run_command("check rules locks"),
-      _ => main_host().run_function(() => {
+    (result, _) = stall_anywhere("check rules locks", max_operations, () => {
+      main_host().run_function(() => {
         io.remove_tree("/proc/7/task/7")
         io.rename("/proc/7/task/70", "/proc/7/task/7")
-      }),
-    )
+      })
+    })
 
-    if operation == max_operations { expect other is none }
     expect result.stdout.starts_with("uncertain  a.pid  a process has it open")
   })
 }

@@ -1,10 +1,10 @@
 // Asks both commands about just one lock.
-import io
 import json
 import server/scenarios { CommandResult, main_host, read_file, run_command, write_file }
 import ./report { Entry }
 import ./reports { answer, failure }
 import ./scene { changes_tried, names_in, no_such_pid, on_machine, start_process, write_locks }
+import ./stalls { kill_after_move }
 
 fn with_locks(steps: fn()) {
   on_machine(() => {
@@ -95,17 +95,9 @@ test "where there's nothing, nothing is made" with scenarios {
   })
 }
 
-// Leaves what a cleaner does if it's killed just after it has moved that lock from run.
-fn interrupt_clearing(name: Str) {
-  expect ask("clear", "run/{name}").exit_code == 0
-  main_host().run_function(() => {
-    io.rename("locks/run/.set-aside/0001-{name}", "locks/run/.set-aside/pending")
-  })
-}
-
 test "a path that's refused exits with 2, and not even interrupted work is done" with scenarios {
   with_locks(() => {
-    interrupt_clearing("b.pid")
+    kill_after_move("clear rules locks --only run/b.pid", "locks/run", "b.pid")
     for path in ["run/dir.pid/x", "run/x.d/in.pid", "run/.set-aside/in.pid", "../other/a.pid"] {
       write_file(if path.starts_with("..") { path[3..] } else { "locks/{path}" }, no_such_pid)
     }
@@ -180,7 +172,7 @@ fn outline(path: Str) -> (Int, List<Text>) {
 
 test "a neighbour's interrupted case gets its line, but not a say in the answer" with scenarios {
   with_locks(() => {
-    interrupt_clearing("b.pid")
+    kill_after_move("clear rules locks --only run/b.pid", "locks/run", "b.pid")
     is_fresh = each(true, false)
     if is_fresh { write_file("locks/run/.set-aside/pending/lock", "1\n") }
     line = if is_fresh { "run/b.pid changed" } else { "run/b.pid process_gone" }
@@ -197,7 +189,7 @@ test "a neighbour's interrupted case gets its line, but not a say in the answer"
 
 test "after its own interrupted case, what's then at the path gives the answer" with scenarios {
   with_locks(() => {
-    interrupt_clearing("db.pid")
+    kill_after_move("clear rules locks --only run/db.pid", "locks/run", "db.pid")
     (is_moved_fresh, is_taken) = (each(true, false), each(true, false))
     if is_moved_fresh { write_file("locks/run/.set-aside/pending/lock", "1\n") }
     if is_taken { write_file("locks/run/db.pid", "1\n") }

@@ -1,30 +1,24 @@
 // Has things change or fail while a run is asked about one lock.
 import file_details
 import io
-import sim
 import tasks
 import server/scenarios { CommandResult, main_host, read_file, run_command, write_file }
 import ./scene { fresh, names_in, stale, with_stale_locks }
+import ./stalls { kill_after_move, stall, stall_anywhere, try_to_acquire }
 
 const only = "rules locks --only x/a.pid"
 const neighbours: [Str] = ["x/a.pid", "x/b.pid"]
 
-// More than a cleaner needs for one lock, which `interrupt` checks.
+// More than a cleaner needs for one lock.
 const max_operations = 200
 
-// Long enough for the others to do all they can, but not for a stalled read to time out.
-const stall = 5s
-
-// Runs a command, and `meanwhile` just before one of its file operations, each in turn.
-fn interrupt<T>(
+// Wherever a run that's asked about one lock is stalled, it says nothing of the neighbour.
+fn stall_only<T>(
   command: Str,
   meanwhile: concurrent fn() -> T,
   limit: Int = max_operations,
 ) -> (CommandResult, T?) {
-  operation = each(1..=limit)
-  (result, other) =
-    sim.pause_at_file_operation(operation, stall, () => run_command(command), _ => meanwhile())
-  if operation == limit { expect other is none }
+  (result, other) = stall_anywhere(command, limit, meanwhile)
   expect not result.stdout.contains("b.pid")
   (result, other)
 }
@@ -32,7 +26,7 @@ fn interrupt<T>(
 test "a lock that's rewritten at any moment stays, and 0 means that the stale one went"
     with scenarios {
   with_stale_locks(neighbours, () => {
-    (result, was_there) = interrupt("clear {only}", () => {
+    (result, was_there) = stall_only("clear {only}", () => {
       was_there = read_file("locks/x/a.pid") is not none
       write_file("locks/x/a.pid", fresh)
       was_there
@@ -51,7 +45,7 @@ test "a held lock whose inside changes at any moment isn't taken to have gone" w
   with_stale_locks(neighbours, () => {
     write_file("locks/x/c.d/pid", fresh)
     write_file("locks/x/c.d/sub/x", "")
-    (result, _) = interrupt("{each("check", "clear")} rules locks --only x/c.d", () => {
+    (result, _) = stall_only("{each("check", "clear")} rules locks --only x/c.d", () => {
       main_host().run_function(() => io.remove_tree("locks/x/c.d/sub"))
       write_file("locks/x/c.d/sub", "")
     }, limit: 80)
@@ -63,7 +57,7 @@ test "a held lock whose inside changes at any moment isn't taken to have gone" w
 test "a held lock whose folder is swapped for a link isn't taken to have gone" with scenarios {
   with_stale_locks(neighbours, () => {
     write_file("locks/x/a.pid", fresh)
-    (result, _) = interrupt(
+    (result, _) = stall_only(
       "{each("check", "clear")} {only}",
       () => main_host().run_function(() => {
         io.rename("locks/x", "locks/y")
@@ -79,7 +73,7 @@ test "a held lock whose folder is swapped for a link isn't taken to have gone" w
 test "a lock whose folder is removed at any moment is no failure" with scenarios {
   with_stale_locks(neighbours, () => {
     (result, _) =
-      interrupt("clear {only}", () => main_host().run_function(() => io.remove_tree("locks/x")))
+      stall_only("clear {only}", () => main_host().run_function(() => io.remove_tree("locks/x")))
     expect result.exit_code == if result.stdout.starts_with("uncertain") { 4 } else { 0 }
     expect result.stderr == ""
   })
@@ -87,14 +81,10 @@ test "a lock whose folder is removed at any moment is no failure" with scenarios
 
 test "a lock that's put back and then can't be judged isn't taken to have gone" with scenarios {
   with_stale_locks(neighbours, () => {
-    expect run_command("clear {only}").exit_code == 0
-    main_host().run_function(() => {
-      io.rename("locks/x/.set-aside/0001-a.pid", "locks/x/.set-aside/pending")
-    })
-
+    kill_after_move("clear {only}", "locks/x")
     write_file("locks/x/.set-aside/pending/lock", fresh)
     (result, _) =
-      interrupt("clear {only}", () => scenarios.remove_file("/proc/self/status"), limit: 250)
+      stall_only("clear {only}", () => scenarios.remove_file("/proc/self/status"), limit: 250)
     expect result.exit_code != 0
   })
 }
@@ -141,11 +131,7 @@ fn run_start_script() -> Bool {
   exit_code = run_command("clear {only}").exit_code
   expect exit_code is 0 | 3 | 4
   if exit_code == 0 { expect read_file("locks/x/a.pid") != stale }
-  exit_code == 0 and main_host().edit_disk(disk => {
-    is_free = not disk.files.has("locks/x/a.pid")
-    if is_free { disk.write_file("locks/x/a.pid", fresh) }
-    is_free
-  })
+  exit_code == 0 and try_to_acquire("locks/x")
 }
 
 test "whatever fails, 0 means that the lock has gone, and its neighbour stays" with scenarios {

@@ -6,6 +6,7 @@ import server/scenarios { main_host, read_file, run_command, write_file }
 import ./report { Entry }
 import ./reports { expect_report, failure, findings }
 import ./scene { inode_of, names_in, no_such_pid, on_machine, stale, with_stale_locks, write_locks }
+import ./stalls { kill_after_move }
 
 fn with_scattered_locks(steps: fn()) {
   on_machine(() => {
@@ -169,14 +170,6 @@ test "a pattern can't lead out of the tree" with scenarios {
   })
 }
 
-fn rename(from: Path, to: Path) { main_host().run_function(() => io.rename(from, to)) }
-
-// Leaves what a cleaner does if it's killed just after it has moved x/a.pid.
-fn interrupt(command: Str) {
-  expect run_command(command).exit_code == 0
-  rename("locks/x/.set-aside/0001-a.pid", "locks/x/.set-aside/pending")
-}
-
 test "any run finishes any other's work, whose lock is listed first" with scenarios {
   with_stale_locks(["x/a.pid"], () => {
     runs = [
@@ -184,7 +177,7 @@ test "any run finishes any other's work, whose lock is listed first" with scenar
       ("clear -r rules locks/x", ""),
       ("clear rules locks/x", ""),
     ]
-    interrupt(runs[each(0..3)].0)
+    kill_after_move(runs[each(0..3)].0, "locks/x")
     (command, prefix) = runs[each(0..3)]
     count = each(1, 2)
     if count == 2 { write_file("locks/x/a.pid", stale) }
@@ -195,7 +188,7 @@ test "any run finishes any other's work, whose lock is listed first" with scenar
 
 test "a fresh lock that an interrupted run moved goes back to its own folder" with scenarios {
   with_stale_locks(["x/a.pid"], () => {
-    interrupt("clear -r rules locks")
+    kill_after_move("clear -r rules locks", "locks/x")
     write_file("locks/x/.set-aside/pending/lock", "7\n")
     command = each("clear -r rules locks", "clear rules locks/x")
     expect findings(command).map(entry => entry.reason) == ["changed", "owner_running"]
@@ -205,7 +198,7 @@ test "a fresh lock that an interrupted run moved goes back to its own folder" wi
 
 test "an interrupted run's work that can't be undone is an error in a tree too" with scenarios {
   with_stale_locks(["x/a.pid"], () => {
-    interrupt("clear -r rules locks")
+    kill_after_move("clear -r rules locks", "locks/x")
     write_file("locks/x/.set-aside/pending/lock", "7\n")
     write_file("locks/x/a.pid", "")
     result = run_command("clear -r rules locks")
@@ -253,7 +246,7 @@ test "an archive that can't be used is an error only where it's needed" with sce
 
 test "damaged or missing evidence stops only its own folder" with scenarios {
   with_stale_locks(["x/a.pid"], () => {
-    interrupt("clear -r rules locks")
+    kill_after_move("clear -r rules locks", "locks/x")
     evidence = "locks/x/.set-aside/pending/evidence.json"
     cause = if each(true, false) {
       write_file(evidence, "\{")

@@ -1,39 +1,22 @@
 // Changes a tree while it's being searched, and runs cleaners whose trees overlap.
 import file_details
 import io
-import sim
 import tasks
-import server/scenarios { CommandResult, main_host, read_file, run_command, write_file }
+import server/scenarios { main_host, read_file, run_command, write_file }
 import ./scene { fresh, names_in, stale, with_stale_locks }
+import ./stalls { acquire, expect_one_clean_removal, stall, stall_anywhere, stall_harmlessly }
 
 const clear = "clear -r rules locks"
 
-// More than a cleaner needs for one lock, which `interrupt` checks.
+// More than a cleaner needs for one lock.
 const max_operations = 220
-
-// Long enough for the others to do all they can, but not for a stalled read to time out.
-const stall = 5s
-
-// Runs a command, and `meanwhile` just before one of its file operations, each in turn.
-fn interrupt<T>(
-  command: Str,
-  meanwhile: concurrent fn() -> T,
-  limit: Int = max_operations,
-) -> (CommandResult, T?) {
-  operation = each(1..=limit)
-  (result, other) =
-    sim.pause_at_file_operation(operation, stall, () => run_command(command), _ => meanwhile())
-  if operation == limit { expect other is none }
-  expect result.exit_code == 0 and result.stderr == ""
-  (result, other)
-}
 
 test "a subfolder that's swapped for a link at any moment leads nowhere" with scenarios {
   with_stale_locks(["x/a.pid"], () => {
     // The program's limits would stop a link that leaves the tree, but not one into a lock.
     (target, link) = each<(Path, Path)>(("outside", "../outside"), ("locks/b.d", "b.d"))
     write_file(if "{link}" == "b.d" { "locks/b.d/a.pid" } else { "outside/a.pid" }, "9\n")
-    (result, _) = interrupt(clear, () => main_host().run_function(() => {
+    (result, _) = stall_harmlessly(clear, max_operations, () => main_host().run_function(() => {
       io.rename("locks/x", "moved")
       file_details.make_symlink(link, "locks/x")
     }))
@@ -45,7 +28,11 @@ test "a subfolder that's swapped for a link at any moment leads nowhere" with sc
 
 test "a subfolder that's removed at any moment isn't an error" with scenarios {
   with_stale_locks(["x/a.pid"], () => {
-    _ = interrupt(clear, () => main_host().run_function(() => io.remove_tree("locks/x")))
+    _ = stall_harmlessly(
+      clear,
+      max_operations,
+      () => main_host().run_function(() => io.remove_tree("locks/x")),
+    )
   })
 }
 
@@ -66,11 +53,10 @@ test "a directory lock gets its line, whatever is replaced in it at any moment" 
     write_file("locks/x/b.d/pid", fresh)
     write_file("locks/x/b.d/cache/sub/page", "")
     (part, thing) = (each("pid", "cache"), each(Thing.all))
-    (result, _) = interrupt(
-      each("check -r rules locks", clear),
-      () => main_host().run_function(() => put(thing, "locks/x/b.d/{part}")),
-      limit: 70,
-    )
+    command = each("check -r rules locks", clear)
+    (result, _) = stall_harmlessly(command, limit: 70, meanwhile: () => {
+      main_host().run_function(() => put(thing, "locks/x/b.d/{part}"))
+    })
 
     [line, _] = result.stdout.lines() else panic("expected one lock")
     is_owned = part == "cache" or thing == :file
@@ -83,37 +69,14 @@ test "a lock that's left for a later round gets its line, even if /proc then fai
   with_stale_locks(["x/a.pid"], () => {
     // Only the last round takes on an interrupted run's work.
     main_host().run_function(() => io.make_folders("locks/x/.set-aside/pending"))
-    limit = 280
-    operation = each(1..=limit)
-    (result, _) = sim.pause_at_file_operation(
-      operation,
-      stall,
-      () => run_command(clear),
-      _ => scenarios.remove_file("/proc/self/status"),
-    )
+    (result, was_there) = stall_anywhere(clear, limit: 400, meanwhile: () => {
+      scenarios.remove_file("/proc/self/status")
+      read_file("locks/x/a.pid") is not none
+    })
 
-    if operation == limit { expect result.exit_code == 0 }
+    if was_there != true { expect result.exit_code == 0 }
     expect result.stdout.contains("  x/a.pid  ") == (result.exit_code != 2)
   })
-}
-
-// Takes the lock as soon as it's free, as an application that never breaks a lock does.
-fn acquire() {
-  scenarios.wait_for(10m, () => main_host().edit_disk(disk => {
-    is_free = not disk.files.has("locks/x/a.pid")
-    if is_free { disk.write_file("locks/x/a.pid", fresh) }
-    is_free
-  }))
-}
-
-fn expect_one_clean_removal(results: [CommandResult]) {
-  expect results.all(result => result.exit_code == 0)
-  expect read_file("locks/x/a.pid") == fresh
-  expect names_in("locks/x/.set-aside") == ["0001-a.pid", "turn"]
-  expect results.count(result => result.stdout.contains("(process 8)")) == 1
-
-  // No cleaner so much as mistook the fresh lock for the stale one.
-  for result in results { expect result.stdout.ends_with(" 0 uncertain\n") }
 }
 
 test "a stalled cleaner of a tree never moves the lock that followed another's work"
@@ -121,8 +84,11 @@ test "a stalled cleaner of a tree never moves the lock that followed another's w
   with_stale_locks(["x/a.pid"], () => {
     (stalled, other) =
       each((clear, clear), (clear, "clear rules locks/x"), ("clear rules locks/x", clear))
-    (first, second) = interrupt(stalled, () => tasks.all(() => run_command(other), acquire).0)
-    if second is some(result) { expect_one_clean_removal([first, result]) }
+    (first, second) = stall_harmlessly(stalled, max_operations, () => {
+      tasks.all(() => run_command(other), () => acquire("locks/x")).0
+    })
+
+    if second is some(result) { expect_one_clean_removal("locks/x", [first, result]) }
   })
 }
 
@@ -132,10 +98,13 @@ test "cleaners of overlapping trees and an application, in any order" with scena
     commands = [clear, clear, "clear -r rules locks/x", "clear rules locks/x"]
     (results, _) = simulate(
       only: [],
-      () => tasks.all(() => tasks.map_index(4, at => run_command(commands[at])), acquire),
+      () => tasks.all(
+        () => tasks.map_index(4, at => run_command(commands[at])),
+        () => acquire("locks/x"),
+      ),
     )
 
-    expect_one_clean_removal(results)
+    expect_one_clean_removal("locks/x", results)
     expect results.sum(result => result.stdout.count("0001-b.pid")) == 2
   })
 }
