@@ -23,3 +23,11 @@ pub fn findings(command: Str) -> List<Entry> {
   expect result.exit_code == 0
   result.stdout.lines().map(line => json.decode<Entry>(line))
 }
+
+// Each lock's verdict and name, as in "dead a.pid".
+pub fn verdicts(options: Str = "") -> List<Text> {
+  result = run_command("check rules locks {options}")
+  expect result.exit_code == 0
+  lines = result.stdout.lines()
+  lines[..lines.size - 1].map(line => line.words().list()[..2].join(" "))
+}

@@ -1,0 +1,104 @@
+// Reads each kind of lock by its rule, from the rules' file to the report.
+import server/scenarios { CommandResult, run_command, write_file }
+import ./reports { expect_report, verdicts }
+import ./scene { make_link, no_such_pid, on_machine, reboot, start_process }
+
+test "a lock of the wrong kind is uncertain, even after a reboot" with scenarios {
+  on_machine(() => {
+    make_link("a.pid", "7")
+    write_file("locks/b.mutex", "")
+    reboot()
+    expect verdicts() == ["uncertain a.pid", "uncertain b.mutex"]
+  })
+}
+
+test "a time with a zone fits between colons" with scenarios {
+  on_machine(() => {
+    start_process(1)
+    write_file("rules", "*.a file \{pid}:\{time}:\{*}\n*.b file \{time}:\{pid}:\{*}\n")
+    write_file("locks/gone.a", "4194304:2020-01-07T08:37:05Z:backup\n")
+    write_file("locks/gone.b", "2020-01-07T08:37:05Z:4194304:backup\n")
+    write_file("locks/here.a", "1:2020-01-07T08:37:05.25Z:nightly:2\n")
+    write_file("locks/here.b", "2020-01-07T08:37:05Z:1:backup\n")
+    expect_report("check", [
+      "dead  gone.a  its process has ended (process 4194304)",
+      "dead  gone.b  its process has ended (process 4194304)",
+      "live  here.a  its process is running, and was when it was written (process 1)",
+      "live  here.b  its process is running, and was when it was written (process 1)",
+      "2 live, 2 dead, 0 uncertain",
+    ])
+
+    expect_report("clear --only gone.a", [
+      "dead  gone.a  its process has ended (process 4194304)",
+      "    set aside in .set-aside/0001-gone.a",
+      "0 live, 1 dead, 0 uncertain",
+    ])
+
+    expect run_command("clear rules locks --only here.b --container-only") == CommandResult {
+      exit_code: 3,
+      stdout: """
+        live  here.b  its process is running, and was when it was written (process 1)
+        1 live, 0 dead, 0 uncertain
+
+        """,
+    }
+  })
+}
+
+test "a time with a zone fits between dashes" with scenarios {
+  on_machine(() => {
+    write_file(
+      "rules",
+      """
+        *.a file \{host}-\{pid}-\{time}
+        *.b file \{pid}-\{host}-\{time}
+        *.c file \{host}-\{time}-\{pid}
+        """,
+    )
+    write_file("locks/s.a", "db-2.example-812-1578386225\n")
+    write_file("locks/z.a", "db-2.example-812-2020-01-07T08:37:05Z\n")
+    write_file("locks/z.b", "812-db-2.example-2020-01-07T08:37:05-05:00\n")
+    write_file("locks/z.c", "db-2.example-2020-01-07T08:37:05+01:00-812\n")
+    expect_report("clear", [
+      "uncertain  s.a  it comes from another host (process 812, host db-2.example)",
+      "uncertain  z.a  it comes from another host (process 812, host db-2.example)",
+      "uncertain  z.b  it comes from another host (process 812, host db-2.example)",
+      "uncertain  z.c  it comes from another host (process 812, host db-2.example)",
+      "0 live, 0 dead, 4 uncertain",
+    ])
+  })
+}
+
+test "a directory lock in a tree may give a time with a zone" with scenarios {
+  on_machine(() => {
+    start_process(1)
+    write_file("rules", "*.d directory/owner \{pid}:\{time}:\{*}\n")
+    write_file("locks/run/a.d/owner", "4194304:2020-01-07T08:37:05Z:db\n")
+    write_file("locks/run/a.d/cache/page", "")
+    write_file("locks/run/b.d/owner", "1:2020-01-07T08:37:05Z:web\n")
+    write_file("locks/run/b.d/cache", "")
+    expect_report("clear -r", [
+      "dead  run/a.d  its process has ended (process 4194304)",
+      "    set aside in run/.set-aside/0001-a.d",
+      "live  run/b.d  its process is running, and was when it was written (process 1)",
+      "1 live, 1 dead, 0 uncertain",
+    ])
+  })
+}
+
+test "a lock with no real time, or with two, is uncertain" with scenarios {
+  on_machine(() => {
+    write_file("rules", "*.a file \{pid}:\{time}:\{*}\n*.b file \{*}:\{pid}:\{time}:\{*}\n")
+    write_file("locks/month.a", "4194304:2020-13-07T08:37:05Z:x\n")
+    write_file("locks/naive.a", "4194304:2020-01-07T08:37:05:x\n")
+    write_file("locks/twice.a", "4194304:2020-01-07T08:37:05+01:00:x\n")
+    write_file("locks/twice.b", "x:4194304:1578386225:1:1578386226:x\n")
+    expect_report("clear", [
+      "uncertain  month.a  it isn't what its rule describes",
+      "uncertain  naive.a  it isn't what its rule describes",
+      "uncertain  twice.a  it isn't what its rule describes",
+      "uncertain  twice.b  it isn't what its rule describes",
+      "0 live, 0 dead, 4 uncertain",
+    ])
+  })
+}
