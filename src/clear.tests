@@ -120,3 +120,25 @@ test "an archive that someone else could have written to is refused" with scenar
     expect read_file("locks/a.pid") == "8\n"
   })
 }
+
+test "nothing is cleared beside a pending case whose evidence is damaged" with scenarios {
+  on_machine(() => {
+    scene.write_locks(["a.pid", ".set-aside/pending/lock"], no_such_pid)
+    write_file("locks/.set-aside/pending/evidence.json", "\{")
+    expect run_command("clear rules locks --container-only")
+      == failure("locks/.set-aside/pending: its evidence is damaged, so move it by hand")
+    expect read_file("locks/a.pid") == no_such_pid
+    expect read_file("locks/.set-aside/pending/lock") == no_such_pid
+  })
+}
+
+test "nothing is cleared if a later rule or the margin is wrong" with scenarios {
+  on_machine(() => {
+    write_file("locks/a.pid", no_such_pid)
+    write_file("bad", "*.pid file \{pid}\n# a mistake follows\n*.own file \{host}\{pid}\n")
+    (arguments, complaint) = each(("bad locks", "bad:3:"), ("rules locks --margin 1s", "2s"))
+    result = run_command("clear {arguments} --container-only")
+    expect result.exit_code == 2 and result.stdout == "" and result.stderr.contains(complaint)
+    expect names_in("locks") == ["a.pid", "notes.txt"]
+  })
+}

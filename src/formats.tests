@@ -1,7 +1,68 @@
 // Reads each kind of lock by its rule, from the rules' file to the report.
 import server/scenarios { CommandResult, run_command, write_file }
 import ./reports { expect_report, verdicts }
-import ./scene { make_link, no_such_pid, on_machine, reboot, start_process }
+import ./scene { make_link, no_such_pid, on_machine, reboot, start_process, write_locks }
+
+test "a file names its owner only if all of it fits its template" with scenarios {
+  on_machine(() => {
+    start_process(1)
+    write_file(
+      "rules",
+      """
+        # name kind contents
+
+        postmaster.pid file \{pid} \{*}
+        *.pid file \{pid}
+        *.json file \{"pid": \{pid}, \{*}}
+        """,
+    )
+    write_file("locks/app.json", `{"pid": 1, "port": 80}` + "\n")
+    write_file("locks/over.pid", "4194305\n")
+    write_file("locks/padded.pid", "   4194304\n")
+    write_file("locks/postmaster.pid", "4194304\n/var/lib/db\n1578386225\n5432\n")
+    write_file("locks/two.pid", "4194304\n5432\n")
+    write_file("locks/zero.pid", "0\n")
+    expect_report("clear", [
+      "live       app.json        its process is running, and was when it was written (process 1)",
+      "uncertain  over.pid        it isn't what its rule describes",
+      "dead       padded.pid      its process has ended (process 4194304)",
+      "    set aside in .set-aside/0001-padded.pid",
+      "dead       postmaster.pid  its process has ended (process 4194304)",
+      "    set aside in .set-aside/0002-postmaster.pid",
+      "uncertain  two.pid         it isn't what its rule describes",
+      "uncertain  zero.pid        it isn't what its rule describes",
+      "1 live, 2 dead, 3 uncertain",
+    ])
+  })
+}
+
+test "a lock is read by the rule for its name and its kind" with scenarios {
+  on_machine(() => {
+    start_process(1)
+    write_file(
+      "rules",
+      """
+        *.mutex directory
+        *.d directory/pid \{pid}
+        *.lnk link \{pid}
+        *.both file \{pid}
+        *.both directory/owner \{pid}
+        """,
+    )
+    write_locks(["a.mutex/pid", "b.d/other", "c.lnk", "d.d", "e.both/owner"], no_such_pid)
+    write_file("locks/f.both", "1\n")
+    expect_report("clear", [
+      "uncertain  a.mutex  it names no process, and no reboot rules its owner out",
+      "uncertain  b.d      it's empty, and may still be getting written",
+      "uncertain  c.lnk    it isn't what its rule describes",
+      "uncertain  d.d      it isn't what its rule describes",
+      "dead       e.both   its process has ended (process 4194304)",
+      "    set aside in .set-aside/0001-e.both",
+      "live       f.both   its process is running, and was when it was written (process 1)",
+      "1 live, 1 dead, 4 uncertain",
+    ])
+  })
+}
 
 test "a lock of the wrong kind is uncertain, even after a reboot" with scenarios {
   on_machine(() => {

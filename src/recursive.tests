@@ -4,7 +4,7 @@ import io
 import system
 import server/scenarios { main_host, read_file, run_command, write_file }
 import ./report { Entry }
-import ./reports { expect_report, failure, findings }
+import ./reports { answer, expect_report, failure, findings }
 import ./scene { inode_of, names_in, no_such_pid, on_machine, stale, with_stale_locks, write_locks }
 import ./stalls { kill_after_move }
 
@@ -241,6 +241,37 @@ test "an archive that can't be used is an error only where it's needed" with sce
     expect result.stdout.contains("error: it couldn't be set aside: ") == is_needed
     expect read_file("locks/{place}a.pid") is not none
     expect read_file("locks/x/y/.set-aside/0001-a.pid/lock") == stale
+  })
+}
+
+test "a file in an archive's place stops only the dead lock beside it" with scenarios {
+  on_machine(() => {
+    scene.start_process(1)
+    write_locks(["x/.set-aside", "z/.set-aside"], "")
+    write_locks(["x/a.pid", "y/a.pid", "z/c.d/in.pid"], no_such_pid)
+    write_locks(["x/b.pid", "z/c.d/pid"], "1\n")
+    result = run_command("clear rules locks -r --container-only")
+    expect result.exit_code == 1 and result.stderr.contains("x/.set-aside")
+    expect result.stdout == """
+      dead  x/a.pid  its process has ended (process 4194304)
+          error: it couldn't be set aside: locks/x/.set-aside: it isn't a folder
+      live  x/b.pid  its process is running, and was when it was written (process 1)
+      dead  y/a.pid  its process has ended (process 4194304)
+          set aside in y/.set-aside/0001-a.pid
+      live  z/c.d    its process is running, and was when it was written (process 1)
+      2 live, 2 dead, 0 uncertain
+
+      """
+
+    before = scene.changes_tried()
+    expect run_command("clear rules locks --only x/b.pid --container-only") == answer(3, [
+      "live  x/b.pid  its process is running, and was when it was written (process 1)",
+      "1 live, 0 dead, 0 uncertain",
+    ])
+
+    expect run_command("clear rules locks --only z/c.d/in.pid --container-only")
+      == failure("no rule fits \"z/c.d/in.pid\", since it's in a directory lock or an archive")
+    expect scene.changes_tried() == before
   })
 }
 
