@@ -288,7 +288,7 @@ spec fn is_unheld(lock: Fingerprint, held: LockTable) -> Bool {
   }
 }
 
-spec fn is_closed(lock: Fingerprint) -> Bool {
+spec fn is_closed_by_fresh_search(lock: Fingerprint) -> Bool {
   last Watch.holders_of(_, parts, max_age) returned holders
     and parts == lock.parts
     and max_age < 2s
@@ -310,7 +310,7 @@ fn Archive.move_if_unchanged(self, lock: Lock, pending: io.Folder, edit watch: W
 
   // After that look, a search that was under two seconds old showed no part of it open.
   claim before io.Folder.rename(_, _, _, _, _) {
-    is_closed(lock.snapshot.fingerprint)
+    is_closed_by_fresh_search(lock.snapshot.fingerprint)
       and after snapshot.look_again returned _ { Watch.holders_of returned _ }
   }
 
@@ -366,7 +366,7 @@ fn Archive.settle(
       and last snapshot.look_again(pending, "lock", _) returned :idle(_)
       and last kernel.lock_table returned held
       and is_unheld(judged, held)
-      and is_closed(judged)
+      and is_closed_by_fresh_search(judged)
   }
 
   // Any other goes back to its name. Only if that's taken does it stay, and then the run says so.

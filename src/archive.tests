@@ -26,7 +26,7 @@ fn terms() -> Terms {
   Terms { rules: rules.parse(`*.pid file {pid}`), margin: 60s, is_container_only: false }
 }
 
-fn run_cleaner() -> List<Entry> { clear.run("locks", terms()) }
+fn run_cleaner() -> List<Entry> { clear.run("locks", terms()).into_entries() }
 
 // What the application does when it takes the lock, whether or not that's free.
 fn replace_lock(contents: Str) {

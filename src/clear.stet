@@ -26,7 +26,13 @@ spec fn has_tried_each_dead_lock() -> Bool {
   }
 }
 
-pub fn run(folder: Path, terms: Terms) -> List<Entry> {
+pub fn run(folder: Path, terms: Terms) -> Report {
+  if terms.scope.is_in_tree() { return run_in_rounds(folder, terms) }
+  Report { entries: run_in_one_turn(folder, terms) }
+}
+
+// Clears a folder without its subfolders.
+fn run_in_one_turn(folder: Path, terms: Terms) -> List<Entry> {
   // It takes one turn, before it reads any lock.
   claim Archive.open.calls.size <= 1
   claim before survey.of(_, _, _) { Archive.open returned _ }
@@ -45,9 +51,11 @@ spec fn is_within(scope: Scope, locks: Map<Text, List<Text>>) -> Bool {
   }
 }
 
+// Clears a tree, or just one lock in it.
+//
 // A survey searches every process's open files, which is too slow to do in each folder's turn. So
 // one survey covers all the folders, and any that can't be cleared by it is left for the next.
-pub fn run_on_tree(folder: Path, terms: Terms) -> Report {
+fn run_in_rounds(folder: Path, terms: Terms) -> Report {
   // It keeps to what it was asked about.
   claim before survey.of(_, paths, _) {
     every path in paths { terms.scope.covers(path) }

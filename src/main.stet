@@ -47,7 +47,7 @@ claim never uses io.File.lock except [archive.Archive.open]
 claim never uses io.Folder.lock except [archive.Archive.open]
 
 // Each of these takes one turn at most, and ends it. So no cleaner waits while it has a turn.
-claim never uses archive.Archive.open except [clear.run, clear.Cleaner.visit]
+claim never uses archive.Archive.open except [clear.run_in_one_turn, clear.Cleaner.visit]
 
 // No lock is destroyed. These are the only ways in which anything on the disk is changed, and the
 // rules below keep each one that could do harm away from the locks.
@@ -164,11 +164,6 @@ fn check(folder: Path, terms: Terms) -> Report {
   Report { entries: report.entries_of(found), notices: searched.notices }
 }
 
-fn clean(folder: Path, terms: Terms) -> Report {
-  if terms.scope.is_in_tree() { return clear.run_on_tree(folder, terms) }
-  Report { entries: clear.run(folder, terms) }
-}
-
 // The exit code of a run that was asked about the lock at `path`.
 fn answer_for(folder: Path, path: Str, is_check: Bool, edit found: Report) -> u8 {
   // Nobody is told to go ahead unless the lock is dead and dealt with, or was seen not to be there.
@@ -233,7 +228,7 @@ fn run(options: Options) -> u8 {
   :check(rules_file, folder) | :clear(rules_file, folder) = options.command
   is_check = options.command is :check(_, _)
   terms = load_terms(rules_file, options)
-  var found = if is_check { check(folder.path(), terms) } else { clean(folder.path(), terms) }
+  var found = if is_check { check(folder.path(), terms) } else { clear.run(folder.path(), terms) }
   exit_code = match terms.scope {
     :lock(path) => answer_for(folder.path(), path, is_check, edit found)
     :folder | :tree => if found.has_error() { exit_incomplete } else { 0 }

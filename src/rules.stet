@@ -20,12 +20,12 @@ pub data Mistake { line_number: Int, message: Text }
 
 type Invalid { message: Text }
 
-// Only the search of a tree takes patterns for paths.
-pub fn parse(text: Str, is_recursive: Bool = false) -> List<Rule> {
+// A pattern may have a slash only if `allows_paths`, as it is for `-r` and `--only`.
+pub fn parse(text: Str, allows_paths: Bool = false) -> List<Rule> {
   var rules = List<Rule>()
   for index, line in text.lines() {
     if line.is_blank() or line.trim().starts_with("#") { continue }
-    rule = parse_rule(line.trim(), is_recursive) catch e {
+    rule = parse_rule(line.trim(), allows_paths) catch e {
       message = match e {
         Invalid(invalid) => invalid.message
         template.Problem(problem) => copy problem.message
@@ -41,18 +41,18 @@ pub fn parse(text: Str, is_recursive: Bool = false) -> List<Rule> {
   rules
 }
 
-fn parse_rule(line: Str, is_recursive: Bool) -> Rule {
+fn parse_rule(line: Str, allows_paths: Bool) -> Rule {
   (names, rest) = first_word(line)
   (kind, contents) = first_word(rest)
   Rule {
     text: line.words().list().join(" "),
-    patterns: parse_pattern(names, is_recursive),
+    patterns: parse_pattern(names, allows_paths),
     shape: parse_shape(kind, contents),
   }
 }
 
-fn parse_pattern(text: Str, is_recursive: Bool) -> List<glob.Pattern> {
-  if is_recursive {
+fn parse_pattern(text: Str, allows_paths: Bool) -> List<glob.Pattern> {
+  if allows_paths {
     check_parts(text)
   } else if text.contains("/") {
     fail Invalid { message: "a pattern is for a name, and has no slash" }

@@ -52,7 +52,7 @@ test "any text is read or refused" (text: Text) {
 test "any pattern for a tree is read or refused" (pieces: List<u8>) {
   symbols = ["a", "/", "*", "**", ".", "\{", ",", "}", "[", "]", "!", `\`, "?"]
   pattern = pieces.first_items(12).map(piece => symbols[piece % symbols.size]).join("")
-  _ = parse("{pattern} file", is_recursive: true) catch Mistake(_) { [] }
+  _ = parse("{pattern} file", allows_paths: true) catch Mistake(_) { [] }
 }
 
 test "a pattern fits a name at any depth, or with a slash the whole path" {
@@ -76,13 +76,13 @@ test "a pattern fits a name at any depth, or with a slash the whole path" {
     (`a/{**,b/c}`, "a/x a/b/c", "a/x/y"),
   )
 
-  rules = parse("{pattern} file", is_recursive: true)
+  rules = parse("{pattern} file", allows_paths: true)
   for path in fitting.words() { expect find(rules, path, :file) is not none }
   for path in others.words() { expect find(rules, path, :file) is none }
 }
 
 test "the first line that fits applies, whichever sort of pattern it has" {
-  rules = parse("db/* link\ndb/*.pid file\n*.pid file\nweb/*.pid file", is_recursive: true)
+  rules = parse("db/* link\ndb/*.pid file\n*.pid file\nweb/*.pid file", allows_paths: true)
   expect find(rules, "db/a.pid", :file)?.text == "db/*.pid file"
   expect find(rules, "web/a.pid", :file)?.text == "*.pid file"
 }
@@ -104,5 +104,5 @@ test "a pattern that isn't a plain path below the folder is a mistake" {
     `{a,}/b`,
   )
 
-  expect parse("a file\n{pattern} file", is_recursive: true) fails Mistake { line_number: 2, .. }
+  expect parse("a file\n{pattern} file", allows_paths: true) fails Mistake { line_number: 2, .. }
 }

@@ -12,7 +12,7 @@ pub const max_lock_bytes = 65_536
 
 // Nor is a directory that's larger or deeper than this, which could keep a cleaner busy for hours.
 pub const max_entries = 10_000
-pub const max_levels = 32
+pub const max_lock_levels = 32
 
 // How often to look at a lock that keeps changing.
 const max_attempts = 3
@@ -122,7 +122,7 @@ pub fn look_again(folder: io.Folder, name: Str, seen: Snapshot, leases: Leases) 
     }
 
     if part.kind is not :file { continue }
-    has_writer = folder.is_open_for_writing(path_in(name, part.name))
+    has_writer = folder.is_open_for_writing(part_path(name, part.name))
     if has_writer == true { return :being_written }
     if has_writer is none { is_sure = false }
   }
@@ -182,9 +182,9 @@ fn list_parts(folder: io.Folder, name: Str, leases: Leases) -> (List<Part>, File
       invariant every part in parts[..next] { was_searched(folder, name, part) }
       invariant every done in entries[..at] { was_examined(folder, name, done) }
 
-      path = path_in(name, entry)
+      path = part_path(name, entry)
       inner = file_details.metadata_in(folder, path) else continue
-      if parts.size > max_entries or entry.count("/") >= max_levels {
+      if parts.size > max_entries or entry.count("/") >= max_lock_levels {
         fail folder.error(name, :too_large)
       }
 
@@ -244,7 +244,7 @@ fn entries_of(folder: io.Folder, lock: Str, part: Part) -> List<Text> {
   }
 
   if part.kind is not :folder { return [] }
-  names = folder.list_names(path_in(lock, part.name)) catch io.Error { reason: :missing, .. } {
+  names = folder.list_names(part_path(lock, part.name)) catch io.Error { reason: :missing, .. } {
     return []
   }
 
@@ -256,11 +256,11 @@ fn Part.of(name: Str, metadata: Metadata) -> Part {
   Part { name, kind, inode, size, modified }
 }
 
-fn path_in(lock: Str, name: Str) -> Text {
+fn part_path(lock: Str, name: Str) -> Text {
   if name.is_empty() { lock } else { "{lock}/{name}" }
 }
 
-spec fn was_read(folder: io.Folder, path: [u8], bytes: [u8]) -> Bool {
+spec fn was_file_read(folder: io.Folder, path: [u8], bytes: [u8]) -> Bool {
   any io.Folder.read(asked, file, _) returned contents {
     asked == folder and file.bytes == path and contents == bytes
   }
@@ -278,11 +278,11 @@ fn read_contents(
     match parts[0].kind {
       :link => file_details.link_target_in(folder, name) returned bytes
       :folder => if parts.any(part => owner_file == part.name) {
-        owner_file is some(file) and was_read(folder, path_of(name, file), bytes)
+        owner_file is some(file) and was_file_read(folder, path_of(name, file), bytes)
       } else {
         bytes.is_empty()
       }
-      else => was_read(folder, path_of(name, parts[0].name), bytes)
+      else => was_file_read(folder, path_of(name, parts[0].name), bytes)
     }
   }
 
@@ -299,7 +299,7 @@ fn read_contents(
 
 fn read_file(folder: io.Folder, lock: Str, part: Part) -> List<u8>? {
   if part.kind is not :file or part.size > max_lock_bytes { return none }
-  folder.read(path_in(lock, part.name), max_lock_bytes)
+  folder.read(part_path(lock, part.name), max_lock_bytes)
 }
 
 pub fn Snapshot.kind(self) -> FileKind { @fingerprint.parts[0].kind }

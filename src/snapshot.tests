@@ -88,10 +88,10 @@ test "a directory's links aren't followed, and only its own file names its owner
 
 test "a directory that can't be seen whole isn't judged" {
   folder = io.Folder.open_or_create("locks")
-  folder.make_folders("deepest" + "/a".repeat(max_levels))
-  expect look(folder, "deepest").fingerprint.parts.size == max_levels + 1
+  folder.make_folders("deepest" + "/a".repeat(max_lock_levels))
+  expect look(folder, "deepest").fingerprint.parts.size == max_lock_levels + 1
 
-  folder.make_folders("deeper" + "/a".repeat(max_levels + 1))
+  folder.make_folders("deeper" + "/a".repeat(max_lock_levels + 1))
   expect look(folder, "deeper") fails io.Error { reason: :too_large, .. }
 
   folder.make_folders("mounted/a/disk")

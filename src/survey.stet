@@ -91,7 +91,7 @@ spec fn describes(evidence: Evidence, lock: Lock) -> Bool {
 
 // The lock is what was seen under its name, and its contents are what a rule for that name made of
 // those very bytes.
-spec fn was_read(folder: io.Folder, lock: Lock) -> Bool {
+spec fn was_read_by_its_rule(folder: io.Folder, lock: Lock) -> Bool {
   snapshot.of(folder, lock.path, _) returned some(lock.snapshot)
     and any rules.find(_, path, _) returned some(rule) {
       path == lock.path
@@ -102,10 +102,10 @@ spec fn was_read(folder: io.Folder, lock: Lock) -> Bool {
 
 // Each part of the lock was looked for among other processes' open files, and none was found.
 pub spec fn was_found_closed(lock: Lock) -> Bool {
-  any open_files.find(inodes, _) returned open { is_closed(lock, inodes, open) }
+  any open_files.find(inodes, _) returned open { search_shows_closed(lock, inodes, open) }
 }
 
-spec fn is_closed(lock: Lock, sought: Set<Int>, open: OpenFiles) -> Bool {
+spec fn search_shows_closed(lock: Lock, sought: Set<Int>, open: OpenFiles) -> Bool {
   every part in lock.snapshot.fingerprint.parts {
     sought.has(part.inode) and not open.is_held(part.inode)
   }
@@ -116,7 +116,7 @@ spec fn is_closed(lock: Lock, sought: Set<Int>, open: OpenFiles) -> Bool {
 // weighed.
 pub spec fn was_gathered(folder: io.Folder, case: Case) -> Bool {
   evidence = case.evidence
-  was_read(folder, case.lock)
+  was_read_by_its_rule(folder, case.lock)
     and kernel.describe_machine returned evidence.machine
     and any Surroundings.of returned surroundings {
       held = surroundings.held
@@ -233,7 +233,7 @@ pub fn of(folder: io.Folder, paths: [Text], terms: Terms) -> Survey {
     invariant every done in paths[..at] { is_accounted_for(folder, done, found, locks) }
     invariant every lock in locks { terms.scope.covers(lock.path) }
     invariant found.cases.is_empty()  // Nothing is judged until every lock has been read.
-    invariant every lock in locks { was_read(folder, lock) }
+    invariant every lock in locks { was_read_by_its_rule(folder, lock) }
 
     lock = read_lock(folder, path, terms.rules, leases) catch error {
       found.unreadable.push(Unreadable { path, error })
@@ -258,7 +258,7 @@ pub fn of(folder: io.Folder, paths: [Text], terms: Terms) -> Survey {
         and identical(seen, watch.found)
     }
 
-    invariant every lock in locks { was_read(folder, lock) }
+    invariant every lock in locks { was_read_by_its_rule(folder, lock) }
     invariant every case in found.cases { terms.scope.covers(case.lock.path) }
     invariant every case in found.cases {
       was_gathered(folder, case) and case.margin == terms.margin
@@ -266,7 +266,7 @@ pub fn of(folder: io.Folder, paths: [Text], terms: Terms) -> Survey {
 
     invariant every case in found.cases {
       case.reason.verdict != :dead
-        or (watch.searched_at is not none and is_closed(case.lock, inodes, watch.found))
+        or (watch.searched_at is not none and search_shows_closed(case.lock, inodes, watch.found))
     }
 
     evidence = surroundings.evidence_on(lock, leases)
@@ -287,7 +287,7 @@ pub fn of(folder: io.Folder, paths: [Text], terms: Terms) -> Survey {
     }
 
     if weighed is some(case) {
-      prove was_read(folder, case.lock)
+      prove was_read_by_its_rule(folder, case.lock)
       prove was_gathered(folder, case)
       found.cases.push(case)
     } else {

@@ -10,7 +10,7 @@ import ./archive
 import ./kernel
 import ./rules { Rule }
 
-pub const max_levels = 100
+pub const max_search_levels = 100
 
 // Something to say about a folder, on standard error.
 pub data Notice { message: Text, is_error: Bool = true }
@@ -86,8 +86,8 @@ fn list_subfolder(
 
   // A known mount point isn't even opened, which could be denied, or hang if its server is down.
   if mount_points.has(place) { fail Notice.of_mount(top, place) }
-  if place.count("/") >= max_levels {
-    fail Notice { message: "{top.name_of(place)}: it's over {max_levels} levels down" }
+  if place.count("/") >= max_search_levels {
+    fail Notice { message: "{top.name_of(place)}: it's over {max_search_levels} levels down" }
   }
 
   folder = top.subfolder(place)

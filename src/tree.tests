@@ -12,7 +12,7 @@ fn make(paths: [Str]) -> io.Folder {
 }
 
 fn all_rules() -> List<Rule> {
-  rules.parse("*.pid file\n*.d directory\nlock link\n.set-* file", is_recursive: true)
+  rules.parse("*.pid file\n*.d directory\nlock link\n.set-* file", allows_paths: true)
 }
 
 fn look(top: io.Folder) -> Tree { search(top, all_rules()) }
