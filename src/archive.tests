@@ -215,3 +215,18 @@ test "nothing is changed in a folder that has left the tree during the turn" {
   expect store.set_aside(found.cases[0], edit watch) fails io.Error { reason: :changed, .. }
   expect Fs.changes_tried == changes
 }
+
+test "evidence that an earlier release wrote is read, and would be written the same" {
+  saved = [
+    `{"set_aside_at":"2027-01-07T11:13:15.967849Z","finding":{"name":"a.d","verdict":"dead",`,
+    `"reason":"process_gone","explanation":"its process has ended (process 8)",`,
+    `"evidence":["the disk is local"]},"fingerprint":{"parts":[`,
+    `{"name":"","kind":"folder","inode":163,"size":4096,"modified":"1799320395945677775"},`,
+    `{"name":"pid","kind":"file","inode":209,"size":2,"modified":"1799320395945677775"}],`,
+    `"owner_file":"pid","contents":"OAo="}}`,
+  ].join("")
+
+  dossier = json.decode_saved<Dossier>(saved)
+  expect dossier.fingerprint.parts.map(part => part.path) == ["", "pid"]
+  expect json.encode(dossier) == saved
+}

@@ -121,7 +121,7 @@ test "a watch searches only when its last search is too old, however long a sear
   _ = look()
   parts = [
     Part {
-      name: "",
+      path: "",
       kind: :file,
       inode: lock,
       size: 0,

@@ -1,6 +1,9 @@
 // Looks at one lock on the disk. Others may write its folder, so no link is ever followed.
+//
+// Throughout, `lock` is the lock's path from `folder`, which may lead through subfolders.
 import file_details
 import io
+import json { Json }
 import system { FileKind, FileTime }
 import unix { FileInfo, Metadata }
 import ./kernel
@@ -17,8 +20,10 @@ pub const max_lock_levels = 32
 // How often to look at a lock that keeps changing.
 const max_attempts = 3
 
-// The lock itself, whose `name` is empty, or something at any depth in a lock that's a directory.
-pub data Part { name: Text, kind: FileKind, inode: Int, size: Int, modified: FileTime }
+// The lock itself, whose `path` is empty, or something at that path in a lock that's a directory.
+pub data Part { path: Text, kind: FileKind, inode: Int, size: Int, modified: FileTime }
+
+pub Part is Json { path as "name" }  // That's the key in the archives that already exist.
 
 // What tells a lock from one that has replaced it, and stays the same when it's moved. The inode
 // isn't enough, since a new file often gets the number of one that was just removed. The device is
@@ -40,54 +45,54 @@ pub type SecondLook =
 
 // Returns none if there's no such lock, or its folder has vanished. Fails with `changed` if it
 // won't keep still.
-pub fn of(folder: io.Folder, name: Str, owner_file: Text?, leases: Leases) -> Snapshot? {
+pub fn of(folder: io.Folder, lock: Str, owner_file: Text?, leases: Leases) -> Snapshot? {
   // Nothing is read from a lock that has a write lease on any of its parts.
   claim before io.Folder.read(_, _, _) {
-    last list_parts(folder, name) returned some((parts, _))
+    last list_parts(folder, lock) returned some((parts, _))
       and every part in parts { not leases.here.has(part.inode) }
   }
 
   // The contents were read from these parts, which were still the same afterward.
   claim if succeeds and result is some(seen) {
-    last list_parts(folder, name) returned some((parts, changed))
+    last list_parts(folder, lock) returned some((parts, changed))
       and parts == seen.fingerprint.parts
       and changed == seen.changed
       and seen.fingerprint.owner_file == owner_file
-      and last read_contents(folder, name, owner_file, parts) returned contents
+      and last read_contents(folder, lock, owner_file, parts) returned contents
       and contents == seen.fingerprint.contents
   }
 
   for _ in 0..max_attempts {
     {
-      (parts, changed) = try list_parts(folder, name, leases)
-      contents = read_contents(folder, name, owner_file, parts, leases) catch e {
-        if list_parts(folder, name, leases) == (parts, changed) { fail e }
+      (parts, changed) = try list_parts(folder, lock, leases)
+      contents = read_contents(folder, lock, owner_file, parts, leases) catch e {
+        if list_parts(folder, lock, leases) == (parts, changed) { fail e }
         continue
       }
 
-      if list_parts(folder, name, leases) == (parts, changed) {
+      if list_parts(folder, lock, leases) == (parts, changed) {
         return Snapshot { fingerprint: Fingerprint { parts, owner_file, contents }, changed }
       }
     } catch e {
       if not tree.has_vanished(e) { fail e }
 
       // If it's only a part that has vanished, the lock has changed, and is looked at again.
-      if not e.path.starts_with("{folder.name_of(name)}/") { return none }
+      if not e.path.starts_with("{folder.name_of(lock)}/") { return none }
     }
   }
 
-  fail folder.error(name, :changed)
+  fail folder.error(lock, :changed)
 }
 
-// The path of something in a lock, where an empty name stands for the lock itself.
-spec fn path_of(lock: Str, name: Str) -> [u8] {
-  if name.is_empty() { lock.bytes } else { lock.bytes + "/".bytes + name.bytes }
+// The path of something in a lock, where an empty `inner` stands for the lock itself.
+spec fn path_of(lock: Str, inner: Str) -> [u8] {
+  if inner.is_empty() { lock.bytes } else { lock.bytes + "/".bytes + inner.bytes }
 }
 
 spec fn has_no_known_writer(folder: io.Folder, lock: Str, part: Part, is_sure: Bool) -> Bool {
   part.kind is not :file or any io.Folder.is_open_for_writing(asked, path) returned answer {
     asked == folder
-      and path.bytes == path_of(lock, part.name)
+      and path.bytes == path_of(lock, part.path)
       and (answer == false or (answer is none and not is_sure))
   }
 }
@@ -95,17 +100,17 @@ spec fn has_no_known_writer(folder: io.Folder, lock: Str, part: Part, is_sure: B
 // Linux shows whether a file has a writer only by granting a lease on it. For that instant, an
 // application's `open` for writing waits, or with O_NONBLOCK fails. So this is only for a lock that
 // looks dead, and it first makes sure that no other has taken that one's place.
-pub fn look_again(folder: io.Folder, name: Str, seen: Snapshot, leases: Leases) -> SecondLook {
+pub fn look_again(folder: io.Folder, lock: Str, seen: Snapshot, leases: Leases) -> SecondLook {
   // An idle lock is unchanged, and Linux was asked about each of its files and saw no writer.
   claim if succeeds and result is :idle(is_sure) {
-    last of(folder, name, _) returned some(now)
+    last of(folder, lock, _) returned some(now)
       and now == seen
-      and every part in seen.fingerprint.parts { has_no_known_writer(folder, name, part, is_sure) }
+      and every part in seen.fingerprint.parts { has_no_known_writer(folder, lock, part, is_sure) }
   }
 
   // A lock that has been seen to replace the judged one isn't leased.
   claim before io.Folder.is_open_for_writing(_, _) {
-    last list_parts(folder, name) returned some((parts, _)) and parts == seen.fingerprint.parts
+    last list_parts(folder, lock) returned some((parts, _)) and parts == seen.fingerprint.parts
   }
 
   // Nor is one opened that has gained a write lease.
@@ -114,21 +119,21 @@ pub fn look_again(folder: io.Folder, name: Str, seen: Snapshot, leases: Leases) 
   }
 
   if seen.is_among(leases.here) { return :changed }
-  if list_parts(folder, name, leases) != (seen.fingerprint.parts, seen.changed) { return :changed }
+  if list_parts(folder, lock, leases) != (seen.fingerprint.parts, seen.changed) { return :changed }
   var is_sure = true
   for at, part in seen.fingerprint.parts {
     invariant every done in seen.fingerprint.parts[..at] {
-      has_no_known_writer(folder, name, done, is_sure)
+      has_no_known_writer(folder, lock, done, is_sure)
     }
 
     if part.kind is not :file { continue }
-    has_writer = folder.is_open_for_writing(part_path(name, part.name))
+    has_writer = folder.is_open_for_writing(part_path(lock, part.path))
     if has_writer == true { return :being_written }
     if has_writer is none { is_sure = false }
   }
 
   // The read comes last, so that a writer who has just finished isn't missed.
-  if of(folder, name, seen.fingerprint.owner_file, leases) == seen {
+  if of(folder, lock, seen.fingerprint.owner_file, leases) == seen {
     :idle(is_sure)
   } else {
     :changed
@@ -152,7 +157,7 @@ spec fn includes_all_found(lock: Str, parts: [Part], changed: FileTime) -> Bool 
   every file_details.metadata_in(_, path) returned answer {
     if answer is some(found) {
       found.changed <= changed and any part in parts {
-        path_of(lock, part.name) == path.bytes
+        path_of(lock, part.path) == path.bytes
           and (part.kind, part.inode, part.modified) == (found.kind, found.inode, found.modified)
       }
     }
@@ -161,34 +166,34 @@ spec fn includes_all_found(lock: Str, parts: [Part], changed: FileTime) -> Bool 
 
 // Returns the lock's parts at every depth, and the last time that any of them changed. A tree that
 // can't be seen whole is a failure, since what's left out may be in use.
-fn list_parts(folder: io.Folder, name: Str, leases: Leases) -> (List<Part>, FileTime)? {
+fn list_parts(folder: io.Folder, lock: Str, leases: Leases) -> (List<Part>, FileTime)? {
   // Each folder among the parts was listed, and each entry was examined.
   claim if succeeds and result is some((parts, _)) {
-    every part in parts { was_searched(folder, name, part) }
+    every part in parts { was_searched(folder, lock, part) }
   }
 
   // All that was found is a part, and changed no later than the time that's returned.
   claim if succeeds and result is some((parts, changed)) {
-    includes_all_found(name, parts, changed)
+    includes_all_found(lock, parts, changed)
   }
 
-  top = try file_details.metadata_in(folder, name)
-  if is_mounted(folder, name, name, top, leases) { fail folder.error(name, :cross_device) }
+  top = try file_details.metadata_in(folder, lock)
+  if is_mounted(folder, lock, lock, top, leases) { fail folder.error(lock, :cross_device) }
   var parts: List<Part> = [Part.of("", top)], changed = top.changed, next = 0
   while next < parts.size {
-    entries = entries_of(folder, name, parts[next])
+    entries = entries_of(folder, lock, parts[next])
     for at, entry in entries {
-      invariant includes_all_found(name, parts, changed)
-      invariant every part in parts[..next] { was_searched(folder, name, part) }
-      invariant every done in entries[..at] { was_examined(folder, name, done) }
+      invariant includes_all_found(lock, parts, changed)
+      invariant every part in parts[..next] { was_searched(folder, lock, part) }
+      invariant every done in entries[..at] { was_examined(folder, lock, done) }
 
-      path = part_path(name, entry)
+      path = part_path(lock, entry)
       inner = file_details.metadata_in(folder, path) else continue
       if parts.size > max_entries or entry.count("/") >= max_lock_levels {
-        fail folder.error(name, :too_large)
+        fail folder.error(lock, :too_large)
       }
 
-      if is_mounted(folder, name, path, inner, leases) { fail folder.error(path, :cross_device) }
+      if is_mounted(folder, lock, path, inner, leases) { fail folder.error(path, :cross_device) }
       parts.push(Part.of(entry, inner))
       if inner.changed > changed { changed = inner.changed }
     }
@@ -228,7 +233,7 @@ fn is_in_subvolume(folder: io.Folder, place: Str, found: Metadata) -> Bool {
 }
 
 spec fn entry_of(part: Part, name: Str) -> [u8] {
-  if part.name.is_empty() { name.bytes } else { part.name.bytes + "/".bytes + name.bytes }
+  if part.path.is_empty() { name.bytes } else { part.path.bytes + "/".bytes + name.bytes }
 }
 
 // Returns the paths, from the top of the lock, of what's directly in `part`.
@@ -237,27 +242,27 @@ fn entries_of(folder: io.Folder, lock: Str, part: Part) -> List<Text> {
     io.Folder.list_names failed io.Error { reason: :missing, .. }
       or any io.Folder.list_names(asked, path) returned names {
         asked == folder
-          and path.bytes == path_of(lock, part.name)
+          and path.bytes == path_of(lock, part.path)
           and result.size == names.size
           and every at, name in names { result[at].bytes == entry_of(part, name) }
       }
   }
 
   if part.kind is not :folder { return [] }
-  names = folder.list_names(part_path(lock, part.name)) catch io.Error { reason: :missing, .. } {
+  names = folder.list_names(part_path(lock, part.path)) catch io.Error { reason: :missing, .. } {
     return []
   }
 
-  if part.name.is_empty() { names } else { names.map(name => "{part.name}/{name}") }
+  if part.path.is_empty() { names } else { names.map(name => "{part.path}/{name}") }
 }
 
-fn Part.of(name: Str, metadata: Metadata) -> Part {
+fn Part.of(path: Str, metadata: Metadata) -> Part {
   Metadata { kind, inode, size, modified, .. } = metadata
-  Part { name, kind, inode, size, modified }
+  Part { path, kind, inode, size, modified }
 }
 
-fn part_path(lock: Str, name: Str) -> Text {
-  if name.is_empty() { lock } else { "{lock}/{name}" }
+fn part_path(lock: Str, inner: Str) -> Text {
+  if inner.is_empty() { lock } else { "{lock}/{inner}" }
 }
 
 spec fn was_file_read(folder: io.Folder, path: [u8], bytes: [u8]) -> Bool {
@@ -268,7 +273,7 @@ spec fn was_file_read(folder: io.Folder, path: [u8], bytes: [u8]) -> Bool {
 
 fn read_contents(
   folder: io.Folder,
-  name: Str,
+  lock: Str,
   owner_file: Text?,
   parts: [Part],
   leases: Leases,
@@ -276,30 +281,30 @@ fn read_contents(
   // They're read from this very lock, unless it's a directory that lacks its file.
   claim if succeeds and result is some(bytes) {
     match parts[0].kind {
-      :link => file_details.link_target_in(folder, name) returned bytes
-      :folder => if parts.any(part => owner_file == part.name) {
-        owner_file is some(file) and was_file_read(folder, path_of(name, file), bytes)
+      :link => file_details.link_target_in(folder, lock) returned bytes
+      :folder => if parts.any(part => owner_file == part.path) {
+        owner_file is some(file) and was_file_read(folder, path_of(lock, file), bytes)
       } else {
         bytes.is_empty()
       }
-      else => was_file_read(folder, path_of(name, parts[0].name), bytes)
+      else => was_file_read(folder, path_of(lock, parts[0].path), bytes)
     }
   }
 
   if parts.any(part => leases.here.has(part.inode)) { return none }
   match parts[0].kind {
-    :link => file_details.link_target_in(folder, name)
-    :folder => match parts.first_where(part => owner_file == part.name) {
-      some(part) => read_file(folder, name, part)
+    :link => file_details.link_target_in(folder, lock)
+    :folder => match parts.first_where(part => owner_file == part.path) {
+      some(part) => read_file(folder, lock, part)
       none => List<u8>()
     }
-    else => read_file(folder, name, parts[0])
+    else => read_file(folder, lock, parts[0])
   }
 }
 
 fn read_file(folder: io.Folder, lock: Str, part: Part) -> List<u8>? {
   if part.kind is not :file or part.size > max_lock_bytes { return none }
-  folder.read(part_path(lock, part.name), max_lock_bytes)
+  folder.read(part_path(lock, part.path), max_lock_bytes)
 }
 
 pub fn Snapshot.kind(self) -> FileKind { @fingerprint.parts[0].kind }

@@ -4,12 +4,12 @@ import unix { FileInfo }
 
 with Fs, Disk, FileInfo, FileControl = FakeDisk.new()
 
-fn look(folder: io.Folder, name: Str) -> Snapshot {
-  of(folder, name, "pid", Leases {}) else panic("{name} is missing")
+fn look(folder: io.Folder, lock: Str) -> Snapshot {
+  of(folder, lock, "pid", Leases {}) else panic("{lock} is missing")
 }
 
-fn text_of(folder: io.Folder, name: Str) -> Text? {
-  (try look(folder, name).fingerprint.contents).utf8_lossy()
+fn text_of(folder: io.Folder, lock: Str) -> Text? {
+  (try look(folder, lock).fingerprint.contents).utf8_lossy()
 }
 
 test "each kind of lock has its contents" {
@@ -81,7 +81,7 @@ test "a directory's links aren't followed, and only its own file names its owner
   folder.make_folders("lock/sub")
   folder.save("lock/sub/pid", "8\n")
   file_details.make_symlink_below(folder, "lock/sub/loop", ".")
-  expect look(folder, "lock").fingerprint.parts.map(part => part.name)
+  expect look(folder, "lock").fingerprint.parts.map(part => part.path)
     == ["", "sub", "sub/loop", "sub/pid"]
   expect text_of(folder, "lock") == ""
 }
