@@ -1,17 +1,11 @@
 // Templates such as `{host}:{pid}`, which say what an application writes in its lock.
-import time
+import ./stated_time
 import ./verdict { Pid, Signature }
 
 const max_host_bytes = 255  // The limit of a name in the DNS.
-const max_time_bytes = 35   // RFC 3339, with nanoseconds and an offset.
-
-// A time that's too long only by its zone's minutes isn't read, but still counts as a way to fit.
-// Otherwise its shorter form would seem the only way, and those minutes could pass for a process.
-const max_counted_time_bytes = max_time_bytes + ":00".size
 
 const blanks = ascii_set(" \t\r\n")
 const digits = ascii_set("0123456789")
-const time_bytes = ascii_set("0123456789.:+-TZ")
 const host_bytes = ascii_set_where(c => c.is_letter() or c.is_digit() or c is '-' | '.' | '_')
 
 type Field = pid | host | time | anything
@@ -78,8 +72,7 @@ pub fn Template.read(self, contents: [u8]) -> Signature? {
     match @pieces[index] {
       :field(:pid) => signature.pid = some(try Pid.of(try part.parse_digits(10)))
       :field(:host) => signature.host = part.utf8_lossy()
-      :field(:time) if part.size > max_time_bytes => return none
-      :field(:time) => signature.time = some(try parse_time(part))
+      :field(:time) => signature.time = some(try stated_time.read(part))
       :field(:anything) | :literal(_) | :blank => {}
     }
 
@@ -87,14 +80,6 @@ pub fn Template.read(self, contents: [u8]) -> Signature? {
   }
 
   signature
-}
-
-// Reads seconds since 1970, or RFC 3339. A fraction of a second is within any margin.
-fn parse_time(text: [u8]) -> Moment? {
-  (whole, fraction) = text.cut('.')
-  seconds = whole.parse_digits(10) else return time.parse(text)
-  if fraction is some(part) and not part.all(c => c.is_digit()) { return none }
-  if seconds > time.max_millis / 1000 { none } else { Moment.from_seconds(seconds) }
 }
 
 // Returns where each piece ends, if there's just one way to divide `text` among the pieces. Anyone
@@ -106,18 +91,14 @@ fn Template.only_division(self, text: [u8]) -> List<Size>? {
   var ways = List.filled(@pieces.size + 1, List.filled(text.size + 1, u8(0)))
   ways[@pieces.size][text.size] = 1
   for index, piece in reverse @pieces {
-    var ways_before: List<Int> = [0]
-    for at, count in ways[index + 1] { ways_before.push(ways_before[at] + count) }
-    for at in 0..=text.size {
+    next_fit = next_fits(ways[index + 1])
+    latest_start = if index == 0 { 0 } else { text.size }  // Nothing precedes the first piece.
+    for at in 0..=latest_start {
       (first, last) = piece.ends(text, at) else continue
-      var count = 0
-      if piece is :field(:time) {
-        for end in first..=last {
-          rest = ways[index + 1][end]
-          if count < 2 and rest > 0 and piece.accepts(text[at..end]) { count += rest }
-        }
-      } else {
-        count = ways_before[last + 1] - ways_before[first]
+      var count = 0, end = next_fit[first]
+      while end <= last and count < 2 {
+        if piece.accepts(text[at..end]) { count += ways[index + 1][end] }
+        end = next_fit[end + 1]
       }
 
       ways[index][at] = u8(min(count, 2))
@@ -137,9 +118,24 @@ fn Template.only_division(self, text: [u8]) -> List<Size>? {
   ends
 }
 
-// Any other piece can end at each place that `ends` allows.
+// For each place, returns the first one from there on that has any ways, or else `ways.size`.
+fn next_fits(ways: [u8]) -> List<Int> {
+  var fits = List.filled(ways.size + 1, ways.size), nearest = ways.size
+  for at, count in reverse ways {
+    if count > 0 { nearest = at }
+    fits[at] = nearest
+  }
+
+  fits
+}
+
+// Whether the piece can be just `part`, which ends where `ends` allows. That says all there is to
+// say of most pieces, but not every run of a time's bytes is a time.
 fn Piece.accepts(self, part: [u8]) -> Bool {
-  self is not :field(:time) or parse_time(part) is not none
+  match self {
+    :field(:time) => stated_time.is_time(part)
+    :field(:pid | :host | :anything) | :literal(_) | :blank => true
+  }
 }
 
 // Returns the first and the last place where the piece may end, if it can start at `at`.
@@ -149,7 +145,7 @@ fn Piece.ends(self, text: [u8], at: Size) -> (Size, Size)? {
     :blank => whole_run(text, at, blanks)
     :field(:pid) => whole_run(text, at, digits)
     :field(:host) => part_of_run(text, at, host_bytes, max_host_bytes)
-    :field(:time) => part_of_run(text, at, time_bytes, max_counted_time_bytes)
+    :field(:time) => part_of_run(text, at, stated_time.bytes, stated_time.max_bytes)
     :field(:anything) => (at, text.size)
   }
 }

@@ -1,3 +1,5 @@
+import time
+
 fn reading(template: Str, contents: Str) -> Signature? { Template.parse(template).read(contents) }
 
 const noon = Moment.from_seconds(1_799_236_800)
