@@ -23,13 +23,6 @@ pub const folder_name = ".set-aside"
 // Leaves room for a case's number in the 255 bytes that a name may have.
 const max_name_bytes = 200
 
-// A lock stays if it has been open for two seconds, of which this leaves a little for the search.
-const max_search_age = 1900ms
-
-// A search that's nearly too old is repeated early, so that it seldom has to come between the last
-// look at a lock and its move.
-const early_search_age = 1800ms
-
 // Its finding has the lock's name and not its path, since a run from any folder may read it.
 data Dossier { set_aside_at: Moment, finding: Entry, fingerprint: Fingerprint }
 
@@ -191,7 +184,7 @@ pub fn Archive.recover(edit self) -> (Entry, Outcome)? {
   // A process may have opened the lock between that cleaner's search and its move.
   inodes = Set.of(dossier.fingerprint.parts.map(part => part.inode))
   var watch = Watch(inodes, @mount)
-  holders = watch.holders_of(dossier.fingerprint.parts, max_search_age)
+  holders = watch.holders_of(dossier.fingerprint.parts)
   tree.check_in_place(@top, @place, @locks)
   outcome = if holders.is_empty() {
     @settle(pending, dossier.finding.name, dossier.fingerprint, edit watch)
@@ -320,10 +313,10 @@ fn Archive.move_if_unchanged(self, lock: Lock, pending: io.Folder, edit watch: W
   }
 
   parts = lock.snapshot.fingerprint.parts
-  var holders = watch.holders_of(parts, early_search_age)
+  var holders = watch.holders_of(parts, open_files.early_search_age)
   if holders.is_empty() {
     if not @is_unchanged(lock) { return :changed }
-    holders = watch.holders_of(parts, max_search_age)  // That look can take seconds.
+    holders = watch.holders_of(parts)  // That look can take seconds.
   }
 
   // So can a search, and a lock's successor may be open under the same inode's number.
@@ -401,7 +394,7 @@ fn Archive.reason_to_put_back(
   edit watch: Watch,
 ) -> Outcome? {
   if not @holds_judged_lock(pending, judged) { return :changed }
-  holders = watch.holders_of(judged.parts, max_search_age)
+  holders = watch.holders_of(judged.parts)
   if holders.is_empty() { none } else { :held_open(holders) }
 }
 

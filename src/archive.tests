@@ -5,7 +5,7 @@ import ./clear
 import ./rules
 import ./scene { fresh, stale }
 import ./stalls { make_first_case_pending }
-import ./survey { Survey, Terms }
+import ./survey { Terms }
 
 with Fs, Disk, FileInfo, FileControl = FakeDisk.new(), Process = FakeProcess.new()
 
@@ -172,20 +172,19 @@ test "a lock that was left with both its names keeps the one outside" {
   expect io.list_names("locks/.set-aside") == ["turn"]
 }
 
-fn judge_lock_in_subfolder() -> (io.Folder, Survey) {
+fn judge_lock_in_subfolder() -> (io.Folder, Case, Watch) {
   leave_stale_lock()
   top = io.Folder.open_to_edit("locks")
   top.make_folders("x/y")
   top.rename("a.pid", "x/y/a.pid")
-  found = survey.of(top, ["x/y/a.pid"], terms())
-  (top, found)
+  (found, watch) = survey.of(top, ["x/y/a.pid"], terms())
+  (top, found.cases[0], watch)
 }
 
 test "a subfolder's case can be finished from any folder above it" {
-  (top, found) = judge_lock_in_subfolder()
-  var watch = copy found.watch
+  var (top, case, watch) = judge_lock_in_subfolder()
   var first = Archive.open("locks", top, "x/y")
-  expect first.set_aside(found.cases[0], edit watch) == :set_aside("x/y/.set-aside/0001-a.pid")
+  expect first.set_aside(case, edit watch) == :set_aside("x/y/.set-aside/0001-a.pid")
   _ = take first
 
   make_first_case_pending("locks/x/y")
@@ -197,8 +196,7 @@ test "a subfolder's case can be finished from any folder above it" {
 }
 
 test "nothing is changed in a folder that has left the tree during the turn" {
-  (top, found) = judge_lock_in_subfolder()
-  var watch = copy found.watch
+  var (top, case, watch) = judge_lock_in_subfolder()
   var store = Archive.open("locks", top, "x/y")
   moved = each("x", "x/y")
   top.rename(moved, "outside", into: io.Folder.open_or_create("other"))
@@ -212,7 +210,7 @@ test "nothing is changed in a folder that has left the tree during the turn" {
   }
 
   changes = Fs.changes_tried
-  expect store.set_aside(found.cases[0], edit watch) fails io.Error { reason: :changed, .. }
+  expect store.set_aside(case, edit watch) fails io.Error { reason: :changed, .. }
   expect Fs.changes_tried == changes
 }
 

@@ -14,13 +14,13 @@ const max_rounds = 3
 type Cleaner { path: Path, top: io.Folder, terms: Terms }
 
 spec fn was_surveyed(top: io.Folder, case: Case) -> Bool {
-  any survey.of(surveyed, _, _) returned found { surveyed == top and found.cases.has(case) }
+  any survey.of(surveyed, _, _) returned (found, _) { surveyed == top and found.cases.has(case) }
 }
 
 // No dead lock is passed over, unless the archive has failed.
 spec fn has_tried_each_dead_lock() -> Bool {
   if Archive.set_aside never failed {
-    last survey.of returned surveyed and every case in surveyed.cases {
+    last survey.of returned (surveyed, _) and every case in surveyed.cases {
       if case.reason.verdict == :dead { Archive.set_aside(_, case) returned _ }
     }
   }
@@ -72,7 +72,11 @@ fn run_in_rounds(folder: Path, terms: Terms) -> Report {
     invariant is_within(terms.scope, left)
 
     if left.is_empty() { break }
-    found = survey.of(cleaner.top, left.values().join([]), terms) catch io.Error(error) {
+    var (found, watch) = survey.of(
+      cleaner.top,
+      left.values().join([]),
+      terms,
+    ) catch io.Error(error) {
       if round == 1 { fail error }
 
       // What has moved is still reported, and so is what's left.
@@ -90,7 +94,7 @@ fn run_in_rounds(folder: Path, terms: Terms) -> Report {
       every case in part.cases { terms.scope.covers(case.lock.path) }
     }
 
-    var later = Map<Text, List<Text>>(), watch = found.watch
+    var later = Map<Text, List<Text>>()
     for place, paths in left {
       invariant is_within(terms.scope, later)
 
@@ -235,8 +239,7 @@ fn Cleaner.clear_afresh(self, place: Str, edit done: Report) {
     :lock(path) => [path]
   }
 
-  found = survey.of(@top, paths, @terms)
-  var watch = copy found.watch
+  var (found, watch) = survey.of(@top, paths, @terms)
   @set_dead_aside(edit store, found, edit watch, edit done)
 }
 

@@ -160,7 +160,7 @@ fn check(folder: Path, terms: Terms) -> Report {
 
   top = io.Folder.open_to_read(folder)
   searched = terms.find_locks(top)
-  found = survey.of(top, searched.locks.values().join([]), terms)
+  (found, _) = survey.of(top, searched.locks.values().join([]), terms)
   Report { entries: report.entries_of(found), notices: searched.notices }
 }
 

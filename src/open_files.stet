@@ -16,6 +16,13 @@ const enough_descriptors = 1000
 // How often to search a process, if its threads end as they're read.
 const max_passes = 5
 
+// A lock stays if it has been open for two seconds, of which this leaves a little for the search.
+const max_search_age = 1900ms
+
+// A search that's nearly too old is repeated early, so that it seldom has to come between the last
+// look at a lock and its move.
+pub const early_search_age = 1800ms
+
 pub data OpenFiles {
   holders: Map<Int, List<Pid>> = Map(),  // by inode
   blind_spots: List<BlindSpot> = [],
@@ -75,7 +82,7 @@ fn processor_time() -> Duration { Duration.from_ms(Process.read_clock(:thread) /
 
 // Returns each process that has any of these parts open, by a search that's no older than
 // `max_age`.
-pub fn Watch.holders_of(edit self, parts: [Part], max_age: Duration) -> List<Pid> {
+pub fn Watch.holders_of(edit self, parts: [Part], max_age: Duration = max_search_age) -> List<Pid> {
   require parts.all(part => @inodes.has(part.inode))
   claim if succeeds {
     @searched_at is some(time)

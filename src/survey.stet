@@ -143,7 +143,6 @@ pub data Survey {
   cases: List<Case> = [],
   changed: List<Text> = [],  // the paths of locks that changed while they were being judged
   unreadable: List<Unreadable> = [],
-  watch: Watch = Watch(Set(), none),  // on the inodes of all the locks that were read
 }
 
 spec fn Survey.lists(self, path: Str) -> Bool {
@@ -189,20 +188,21 @@ spec fn is_accounted_for(folder: io.Folder, path: Str, found: Survey, locks: [Lo
 // What the kernel says, apart from the locks themselves.
 data Surroundings { machine: Machine, census: kernel.Census, held: LockTable }
 
-// The paths are all in the folder's own mount, so the kernel is asked once for all of them.
-pub fn of(folder: io.Folder, paths: [Text], terms: Terms) -> Survey {
+// The paths are all in the folder's own mount, so the kernel is asked once for all of them. The
+// watch is on every lock that was read, and lets a cleaner go on from this search of open files.
+pub fn of(folder: io.Folder, paths: [Text], terms: Terms) -> (Survey, Watch) {
   claim if succeeds {
-    every case in result.cases { was_gathered(folder, case) and case.margin == terms.margin }
+    every case in result.0.cases { was_gathered(folder, case) and case.margin == terms.margin }
   }
 
   claim if succeeds {
-    every case in result.cases { case.reason.verdict != :dead or was_found_closed(case.lock) }
+    every case in result.0.cases { case.reason.verdict != :dead or was_found_closed(case.lock) }
   }
 
   // No failure can leave a lock out.
   claim if succeeds {
     every path in paths {
-      result.lists(path) or read_lock(folder, path, _, _) returned none
+      result.0.lists(path) or read_lock(folder, path, _, _) returned none
     }
   }
 
@@ -210,7 +210,7 @@ pub fn of(folder: io.Folder, paths: [Text], terms: Terms) -> Survey {
   proved require every path in paths { terms.scope.covers(path) }
   claim before read_lock(_, path, _, _) { terms.scope.covers(path) }
   claim if succeeds {
-    every case in result.cases { terms.scope.covers(case.lock.path) }
+    every case in result.0.cases { terms.scope.covers(case.lock.path) }
   }
 
   // The locks are read first, so that each one's owner, if it's alive, is among what's seen later.
@@ -295,7 +295,7 @@ pub fn of(folder: io.Folder, paths: [Text], terms: Terms) -> Survey {
     }
   }
 
-  Survey { ..found, watch }
+  (found, watch)
 }
 
 fn inodes_of(locks: [Lock]) -> Set<Int> {
