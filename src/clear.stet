@@ -4,7 +4,8 @@ import ./archive { Archive, Outcome }
 import ./kernel
 import ./open_files { Watch }
 import ./report { Entry, Report }
-import ./survey { Case, Scope, Survey, Terms, Unreadable }
+import ./scopes { Scope }
+import ./survey { Case, Survey, Terms, Unreadable }
 import ./tree { Notice }
 
 // The first round clears nearly all of a tree, and the second what other cleaners have touched.
@@ -66,7 +67,7 @@ fn run_in_rounds(folder: Path, terms: Terms) -> Report {
   claim if terms.scope is :lock(_) { tree.search never called and tree.locks_in never called }
 
   cleaner = Cleaner { path: folder, top: io.Folder.open_to_read(folder), terms }
-  searched = terms.find_locks(cleaner.top)
+  searched = terms.scope.find_locks(cleaner.top, terms.rules)
   var done = Report { notices: searched.notices }, left = searched.locks
   for round in 1..=max_rounds {
     invariant is_within(terms.scope, left)
@@ -233,12 +234,7 @@ fn Cleaner.clear_afresh(self, place: Str, edit done: Report) {
 
   var store = Archive.open(@path, @top, place)
   recover(edit store, edit done)
-  paths: List<Text> = match @terms.scope {
-    :folder => tree.names_in(@top)
-    :tree => tree.locks_in(store.locks, place, @terms.rules)
-    :lock(path) => [path]
-  }
-
+  paths = @terms.scope.locks_in(store.locks, place, @terms.rules)
   var (found, watch) = survey.of(@top, paths, @terms)
   @set_dead_aside(edit store, found, edit watch, edit done)
 }

@@ -11,8 +11,9 @@ import ./kernel
 import ./procfs { Leases }
 import ./report { Report }
 import ./rules
+import ./scopes { Scope }
 import ./snapshot
-import ./survey { Scope, Terms }
+import ./survey { Terms }
 import ./tree
 import ./verdict { Margin }
 
@@ -159,7 +160,7 @@ fn check(folder: Path, terms: Terms) -> Report {
   claim never uses FileInfo.has_writer_in except [survey.weigh]
 
   top = io.Folder.open_to_read(folder)
-  searched = terms.find_locks(top)
+  searched = terms.scope.find_locks(top, terms.rules)
   (found, _) = survey.of(top, searched.locks.values().join([]), terms)
   Report { entries: report.entries_of(found), notices: searched.notices }
 }

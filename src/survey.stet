@@ -5,14 +5,10 @@ import ./kernel
 import ./open_files { OpenFiles, Watch }
 import ./procfs { Leases, LockTable, Mount }
 import ./rules { Rule, Shape }
+import ./scopes { Scope }
 import ./snapshot { Snapshot }
-import ./tree { Tree }
+import ./tree
 import ./verdict { Contents, Evidence, Machine, Margin, Pid, Reason, Signature, judge }
-
-pub type Scope =
-  | folder
-  | tree
-  | lock(path: Text)  // just one of the tree's locks
 
 // What the administrator has said about the locks.
 pub data Terms {
@@ -20,26 +16,6 @@ pub data Terms {
   margin: Margin,
   is_container_only: Bool,
   scope: Scope = :folder,
-}
-
-// Whether locks are known by their paths in a tree, whose subfolders may come and go.
-pub fn Scope.is_in_tree(self) -> Bool { self is not :folder }
-
-pub spec fn Scope.covers(self, path: Str) -> Bool {
-  if self is :lock(only) { path == only }
-}
-
-pub spec fn Scope.reaches(self, place: Str) -> Bool {
-  if self is :lock(path) { place == tree.place_of(path) }
-}
-
-// The paths to judge. Fails if `top` itself can't be listed.
-pub fn Terms.find_locks(self, top: io.Folder) -> Tree {
-  match @scope {
-    :folder => Tree { locks: Map.of_pairs([("", tree.names_in(top))]) }
-    :tree => tree.search(top, @rules)
-    :lock(path) => tree.go_to(top, path, @rules)
-  }
 }
 
 pub data Lock { path: Text, rule: Text, snapshot: Snapshot, contents: Contents, could_go_on: Bool }
