@@ -59,13 +59,12 @@ pub type Watch {
 
 pub fn Watch.new(take inodes: Set<Int>, take mount: Mount?) -> Watch { Watch { inodes, mount } }
 
+pub spec fn Watch.holds_last_search(self) -> Bool {
+  last find(sought, _) returned seen and identical(sought, @inodes) and identical(seen, @found)
+}
+
 pub fn Watch.search(edit self) {
-  claim if succeeds {
-    @searched_at is not none
-      and last find(sought, _) returned seen
-      and identical(sought, @inodes)
-      and identical(seen, @found)
-  }
+  claim if succeeds { @searched_at is not none and @holds_last_search() }
 
   (began, work_before) = (Clock.monotonic(), processor_time())
   @found = find(copy @inodes, copy @mount)

@@ -88,29 +88,34 @@ spec fn search_shows_closed(lock: Lock, sought: Set<Int>, open: OpenFiles) -> Bo
 }
 
 // The rest of the evidence is what the kernel said of this lock's inodes and of the number in it.
-// If it's dead, it was then seen again, unchanged and with no writer, and any doubt about that was
-// weighed.
 pub spec fn was_gathered(folder: io.Folder, case: Case) -> Bool {
-  evidence = case.evidence
   was_read_by_its_rule(folder, case.lock)
-    and kernel.describe_machine returned evidence.machine
-    and any Surroundings.of returned surroundings {
-      held = surroundings.held
-      parts = case.lock.snapshot.fingerprint.parts
-      evidence.has_kernel_lock == (any part in parts { held.locked.has(part.inode) })
-        and (evidence.has_write_lease
-          or every part in parts { not held.leases.here.has(part.inode) })
-    }
-    and match evidence.contents {
-      :signed(Signature { pid: some(pid), .. }) =>
-        kernel.Census.suspects(_, pid) returned evidence.suspects
-      else => evidence.suspects.is_empty()
-    }
-    and if case.reason.verdict == :dead {
-      snapshot.look_again(folder, case.lock.path, case.lock.snapshot) returned :idle(true)
-        or (snapshot.look_again(folder, case.lock.path, case.lock.snapshot) returned :idle(false)
-          and evidence.may_be_unfinished == case.lock.could_go_on)
-    }
+    and kernel.describe_machine returned case.evidence.machine
+    and any Surroundings.of returned surroundings { agrees_with(case, surroundings.held) }
+    and were_suspects_sought(case.evidence)
+    and if case.reason.verdict == :dead { was_seen_idle(folder, case) }
+}
+
+spec fn agrees_with(case: Case, held: LockTable) -> Bool {
+  parts = case.lock.snapshot.fingerprint.parts
+  case.evidence.has_kernel_lock == (any part in parts { held.locked.has(part.inode) })
+    and (case.evidence.has_write_lease
+      or every part in parts { not held.leases.here.has(part.inode) })
+}
+
+spec fn were_suspects_sought(evidence: Evidence) -> Bool {
+  match evidence.contents {
+    :signed(Signature { pid: some(pid), .. }) =>
+      kernel.Census.suspects(_, pid) returned evidence.suspects
+    else => evidence.suspects.is_empty()
+  }
+}
+
+// The lock was seen again, unchanged and with no writer, and any doubt about that was weighed.
+spec fn was_seen_idle(folder: io.Folder, case: Case) -> Bool {
+  snapshot.look_again(folder, case.lock.path, case.lock.snapshot) returned :idle(true)
+    or (snapshot.look_again(folder, case.lock.path, case.lock.snapshot) returned :idle(false)
+      and case.evidence.may_be_unfinished == case.lock.could_go_on)
 }
 
 pub data Unreadable { path: Text, error: io.Error }
@@ -153,12 +158,6 @@ pub fn Survey.by_place(self) -> Map<Text, Survey> {
   }
 
   parts
-}
-
-spec fn is_accounted_for(folder: io.Folder, path: Str, found: Survey, locks: [Lock]) -> Bool {
-  (any lock in found.unreadable { lock.path == path })
-    or (any lock in locks { lock.path == path })
-    or read_lock(folder, path, _, _) returned none
 }
 
 // What the kernel says, apart from the locks themselves.
@@ -204,48 +203,87 @@ pub fn of(folder: io.Folder, paths: [Text], terms: Terms) -> (Survey, Watch) {
 
   mount = kernel.mount_of(folder)
   leases = kernel.lock_table(mount).leases
-  var locks = List<Lock>(), found = Survey {}
-  for at, path in paths {
-    invariant every done in paths[..at] { is_accounted_for(folder, done, found, locks) }
-    invariant every lock in locks { terms.scope.covers(lock.path) }
-    invariant found.cases.is_empty()  // Nothing is judged until every lock has been read.
-    invariant every lock in locks { was_read_by_its_rule(folder, lock) }
+  (locks, unreadable) = read_locks(folder, paths, terms.rules, leases)
+  prove every lock in locks { terms.scope.covers(lock.path) }
+  surroundings = Surroundings.of(mount, terms)
+  var watch = Watch(inodes_of(locks), mount)
+  judged = judge_locks(folder, locks, terms, surroundings, leases, edit watch)
+  (Survey { ..judged, unreadable: unreadable + judged.unreadable }, watch)
+}
 
-    lock = read_lock(folder, path, terms.rules, leases) catch error {
-      found.unreadable.push(Unreadable { path, error })
+// Returns the locks that are at these paths, and those that can't be read.
+fn read_locks(
+  folder: io.Folder,
+  paths: [Text],
+  all_rules: [Rule],
+  leases: Leases,
+) -> (List<Lock>, List<Unreadable>) {
+  claim every lock in result.0 { paths.has(lock.path) and was_read_by_its_rule(folder, lock) }
+  claim every path in paths { is_accounted_for(folder, path, result.0, result.1) }
+
+  var locks = List<Lock>(), unreadable = List<Unreadable>()
+  for at, path in paths {
+    invariant every lock in locks { paths.has(lock.path) and was_read_by_its_rule(folder, lock) }
+    invariant every done in paths[..at] { is_accounted_for(folder, done, locks, unreadable) }
+
+    lock = read_lock(folder, path, all_rules, leases) catch error {
+      unreadable.push(Unreadable { path, error })
       continue
     }
 
     locks.push(lock else continue)
   }
 
-  surroundings = Surroundings.of(mount, terms)
-  inodes = inodes_of(locks)
+  (locks, unreadable)
+}
 
-  // The search of every process is slow, so it waits for the first lock that looks dead.
-  var watch = Watch(copy inodes, mount)
+spec fn is_accounted_for(
+  folder: io.Folder,
+  path: Str,
+  locks: [Lock],
+  unreadable: [Unreadable],
+) -> Bool {
+  (any lock in unreadable { lock.path == path })
+    or (any lock in locks { lock.path == path })
+    or read_lock(folder, path, _, _) returned none
+}
+
+// Gives each lock a verdict, unless it has changed or can't be read again.
+fn judge_locks(
+  folder: io.Folder,
+  locks: [Lock],
+  terms: Terms,
+  surroundings: Surroundings,
+  first_leases: Leases,
+  edit watch: Watch,
+) -> Survey {
+  proved require watch.searched_at is none
+  proved require every lock in locks {
+    every part in lock.snapshot.fingerprint.parts { watch.inodes.has(part.inode) }
+  }
+
+  claim if succeeds {
+    every lock in locks { result.lists(lock.path) }
+  }
+
+  claim if succeeds {
+    every case in result.cases {
+      locks.has(case.lock) and is_soundly_judged(folder, case, surroundings, terms.margin)
+    }
+  }
+
+  var found = Survey {}
   for at, lock in locks {
-    invariant every path in paths { is_accounted_for(folder, path, found, locks) }
     invariant every done in locks[..at] { found.lists(done.path) }
-    invariant identical(watch.inodes, inodes)
-    invariant if watch.searched_at is not none {
-      last open_files.find(sought, _) returned seen
-        and identical(sought, inodes)
-        and identical(seen, watch.found)
-    }
-
-    invariant every lock in locks { was_read_by_its_rule(folder, lock) }
-    invariant every case in found.cases { terms.scope.covers(case.lock.path) }
     invariant every case in found.cases {
-      was_gathered(folder, case) and case.margin == terms.margin
+      locks.has(case.lock) and is_soundly_judged(folder, case, surroundings, terms.margin)
     }
 
-    invariant every case in found.cases {
-      case.reason.verdict != :dead
-        or (watch.searched_at is not none and search_shows_closed(case.lock, inodes, watch.found))
-    }
+    invariant identical(watch.inodes, old watch.inodes)
+    invariant if watch.searched_at is not none { watch.holds_last_search() }
 
-    evidence = surroundings.evidence_on(lock, leases)
+    // The search of every process is slow, so it waits for the first lock that looks dead.
+    evidence = surroundings.evidence_on(lock, first_leases)
     if watch.searched_at is none and judge(evidence, terms.margin).verdict == :dead {
       watch.search()
     }
@@ -253,25 +291,41 @@ pub fn of(folder: io.Folder, paths: [Text], terms: Terms) -> (Survey, Watch) {
     weighed = weigh(
       folder, lock, evidence, terms.margin, surroundings.held.leases, watch.found,
     ) catch error {
-      if terms.scope.is_in_tree() and tree.has_vanished(error) {
-        found.changed.push(lock.path)
-      } else {
-        found.unreadable.push(Unreadable { path: lock.path, error })
-      }
-
+      found.add_failure(lock.path, error, terms.scope)
       continue
     }
 
-    if weighed is some(case) {
-      prove was_read_by_its_rule(folder, case.lock)
-      prove was_gathered(folder, case)
-      found.cases.push(case)
-    } else {
-      found.changed.push(lock.path)
+    match weighed {
+      some(case) => found.cases.push(case)
+      none => found.changed.push(lock.path)
     }
   }
 
-  (found, watch)
+  found
+}
+
+spec fn is_soundly_judged(
+  folder: io.Folder,
+  case: Case,
+  surroundings: Surroundings,
+  margin: Margin,
+) -> Bool {
+  case.margin == margin
+    and case.evidence.machine == surroundings.machine
+    and agrees_with(case, surroundings.held)
+    and were_suspects_sought(case.evidence)
+    and if case.reason.verdict == :dead {
+      was_seen_idle(folder, case) and was_found_closed(case.lock)
+    }
+}
+
+// In a tree, it's no error if a lock's folder has vanished since the lock was read.
+fn Survey.add_failure(edit self, path: Str, take error: io.Error, scope: Scope) {
+  if scope.is_in_tree() and tree.has_vanished(error) {
+    @changed.push(path)
+  } else {
+    @unreadable.push(Unreadable { path, error })
+  }
 }
 
 fn inodes_of(locks: [Lock]) -> Set<Int> {
