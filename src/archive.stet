@@ -62,10 +62,12 @@ pub type Outcome =
 // The archive's folder could have been planted, or tampered with, by another user.
 pub data Untrusted { path: Text, other_owner: Int? = none }
 
-pub fn Untrusted.message(self) -> Text {
-  user = @other_owner else return "{@path}: another user owns it or can write to it"
-  "{@path}: it belongs to user {user}, so the folder must be cleared as that user, "
-    + "or the archive moved away while no cleaner runs"
+pub Untrusted is Shown {
+  fn text(self) -> Text {
+    user = @other_owner else return "{@path}: another user owns it or can write to it"
+    "{@path}: it belongs to user {user}, so the folder must be cleared as that user, "
+      + "or the archive moved away while no cleaner runs"
+  }
 }
 
 fn check_owner(path: Str, archive: Metadata) {
@@ -75,7 +77,9 @@ fn check_owner(path: Str, archive: Metadata) {
 // The pending case has a lock, but nothing says where it came from.
 pub data Damaged { path: Text }
 
-pub fn Damaged.message(self) -> Text { "{@path}: its evidence is damaged, so move it by hand" }
+pub Damaged is Shown {
+  fn text(self) -> Text { "{@path}: its evidence is damaged, so move it by hand" }
+}
 
 pub type State =
   | absent  // There's no archive, or none that this user could have worked in.

@@ -1,7 +1,6 @@
 // Judges locks, and sets the dead ones aside during this cleaner's turn in their folder.
 import io
 import ./archive { Archive, Outcome }
-import ./kernel
 import ./open_files { Watch }
 import ./report { Entry, Report }
 import ./scopes { Scope }
@@ -169,10 +168,8 @@ fn Cleaner.visit(
     }
   } catch e {
     cause: Text? = match e {
-      archive.Untrusted(untrusted) => untrusted.message()
-      archive.Damaged(damaged) => damaged.message()
-      kernel.Unavailable(what) => copy what.message
       io.Error(error) => if @is_moot(place, found.cases, error) { none } else { error.unquoted() }
+      else => "{e}"
     }
 
     give_up(found, cause, edit done)

@@ -20,6 +20,10 @@ pub table Unavailable | message: Str {
   foreign_proc        | "/proc belongs to another PID namespace, so its process numbers aren't ours"
 }
 
+pub Unavailable is Shown {
+  fn text(self) -> Text { @message }
+}
+
 // Returns the mount that holds `folder`, or none if it isn't listed, as in a chroot.
 pub fn mount_of(folder: io.Folder) -> Mount? {
   mounts = procfs.mounts(io.read("/proc/self/mountinfo"))

@@ -130,6 +130,10 @@ const exit_uncertain: u8 = 4
 
 type BadRules { message: Text }
 
+BadRules is Shown {
+  fn text(self) -> Text { @message }
+}
+
 fn Options.scope(self) -> Scope {
   if @only is some(text) { return :lock(text.trim_prefix("./").trim_suffix("/")) }
   if @recursive { :tree } else { :folder }
@@ -259,12 +263,8 @@ fn main() -> u8 {
   options = read_options() catch e { return cli.report(e) }
   run(options) catch e {
     message = match e {
-      BadRules(bad) => bad.message
-      tree.Refusal(refusal) => printf.replace_control_chars(refusal.message)
-      archive.Untrusted(untrusted) => untrusted.message()
-      archive.Damaged(damaged) => damaged.message()
-      kernel.Unavailable(what) => copy what.message
       io.Error(error) => error.unquoted()
+      else => "{e}"
     }
 
     io.report(exit_failed, "lockjudge: {system.unquoted_line(message)}")

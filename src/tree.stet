@@ -4,6 +4,7 @@
 // Each use of a path starts again from the top and follows no link, so it can't lead out of the
 // tree, and no subfolder has to be kept open.
 import io
+import printf
 import system { FileKind }
 import unix { FileInfo }
 import ./archive
@@ -144,6 +145,10 @@ fn role_of(name: Str, kind: FileKind, described: FileKind?) -> Role {
 
 // The path that was asked about isn't one at which a search would find a lock.
 pub data Refusal { message: Text }
+
+pub Refusal is Shown {
+  fn text(self) -> Text { printf.replace_control_chars(@message) }
+}
 
 fn Refusal.no_rule(path: Str, detail: Str) -> Refusal {
   Refusal { message: "no rule fits \"{path}\"{detail}" }
