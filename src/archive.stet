@@ -163,6 +163,13 @@ pub fn Archive.open(
 
 pub fn Archive.error(self, reason: FsError) -> io.Error { @store.error("", reason) }
 
+// An interrupted cleaner may have made its last change, and not synced it.
+pub fn Archive.sync(self) {
+  claim never uses files except [io.Folder.sync]
+
+  @store.sync()
+}
+
 fn case_number(name: Text) -> Int? { Int(try u32.of(try name.cut('-').0.parse_digits(10))) }
 
 // Finishes or undoes the case that an interrupted cleaner left. If that cleaner had moved a lock,
@@ -173,7 +180,7 @@ pub fn Archive.recover(edit self) -> (Entry, Outcome)? {
     last Watch.holders_of returned holders and holders.is_empty()
   }
 
-  @store.sync()  // That cleaner may have made its last change, and not synced it.
+  @sync()
   if not @store.exists("pending") { return none }
   pending = @store.subfolder("pending")
   if not pending.exists("lock") {

@@ -13,6 +13,16 @@ const max_rounds = 3
 
 type Cleaner { path: Path, top: io.Folder, terms: Terms }
 
+// What to do about one folder in this round.
+type Plan =
+  | put_off
+  | just_report
+  | sync  // Its archive isn't needed, but an interrupted run may have left that to do.
+  | clear_as_surveyed
+  | clear_afresh
+
+type Progress = finished | put_off
+
 spec fn was_surveyed(top: io.Folder, case: Case) -> Bool {
   any survey.of(surveyed, _, _) returned (found, _) { surveyed == top and found.cases.has(case) }
 }
@@ -98,15 +108,9 @@ fn run_in_rounds(folder: Path, terms: Terms) -> Report {
     for place, paths in left {
       invariant is_within(terms.scope, later)
 
-      if not cleaner.visit(
-        place,
-        surveys.get(place) else Survey {},
-        round == max_rounds,
-        edit watch,
-        edit done,
-      ) {
-        later[place] = paths
-      }
+      part = surveys.get(place) else Survey {}
+      progress = cleaner.visit(place, part, round == max_rounds, edit watch, edit done)
+      if progress == :put_off { later[place] = paths }
     }
 
     left = later
@@ -115,8 +119,7 @@ fn run_in_rounds(folder: Path, terms: Terms) -> Report {
   done
 }
 
-// Takes a turn only if the folder needs one, and returns false if it's left for the next round.
-// Whatever fails here, the other folders are still done.
+// Does what one folder needs. Whatever fails here, the other folders are still done.
 fn Cleaner.visit(
   self,
   place: Str,
@@ -124,8 +127,8 @@ fn Cleaner.visit(
   is_last_round: Bool,
   edit watch: Watch,
   edit done: Report,
-) -> Bool {
-  claim if is_last_round { result }
+) -> Progress {
+  claim if is_last_round { result == :finished }
   claim before survey.of(_, paths, _) {
     every path in paths { @terms.scope.covers(path) }
   }
@@ -146,39 +149,53 @@ fn Cleaner.visit(
   // It takes one turn at most, which ends with this call.
   claim Archive.open.calls.size <= 1
 
-  if not is_last_round and found.is_out_of_date(@top) { return false }
   {
-    state = archive.state_at(@top, place)
-
-    // Another cleaner may have moved the locks that changed, which only a turn can settle.
-    if found.has_dead() or state == :pending or (state == :idle and not found.changed.is_empty()) {
-      if not is_last_round {
-        return @clear_as_surveyed(place, found, edit watch, edit done)
+    match @plan(place, found, is_last_round) {
+      :put_off => return :put_off
+      :just_report => done.entries.append(report.entries_of(found))
+      :sync => {
+        @sync_if_possible(place)
+        done.entries.append(report.entries_of(found))
       }
-
-      @clear_afresh(place, edit done)
-    } else {
-      // An interrupted run may have left just a sync to do. The archive isn't needed for anything
-      // else, so it's no error if it can't be used.
-      if state == :idle {
-        _ = @clear_as_surveyed(place, Survey {}, edit watch, edit done) catch _ { false }
-      }
-
-      done.entries.append(report.entries_of(found))
+      :clear_as_surveyed => return @clear_as_surveyed(place, found, edit watch, edit done)
+      :clear_afresh => @clear_afresh(place, edit done)
     }
   } catch e {
     cause: Text? = match e {
-      io.Error(error) => if @is_moot(place, found.cases, error) { none } else { error.unquoted() }
+      io.Error(error) => @cause_of(error, place, found.cases)
       else => "{e}"
     }
 
-    give_up(found, cause, edit done)
+    give_up(found.cases, cause, edit done)
+    done.entries.append(report.unjudged(found))
   }
 
-  true
+  :finished
 }
 
-// Whether a failure to clear these only means that their folder has vanished, or is being removed.
+fn Cleaner.plan(self, place: Str, found: Survey, is_last_round: Bool) -> Plan {
+  if not is_last_round and found.is_out_of_date(@top) { return :put_off }
+  state = archive.state_at(@top, place)
+
+  // Another cleaner may have moved the locks that changed, which only a turn can settle.
+  if found.has_dead() or state == :pending or (state == :idle and not found.changed.is_empty()) {
+    return if is_last_round { :clear_afresh } else { :clear_as_surveyed }
+  }
+
+  if state == :idle { :sync } else { :just_report }
+}
+
+// No lock here needs the archive, so it's no error if that's busy or can't be used.
+fn Cleaner.sync_if_possible(self, place: Str) {
+  Archive.open(@path, @top, place, 0s).sync() catch _ {}
+}
+
+// Puts a failure to clear these locks into words. It's none if it only means that their folder has
+// vanished, or is being removed.
+fn Cleaner.cause_of(self, failure: io.Error, place: Str, cases: [Case]) -> Text? {
+  if @is_moot(place, cases, failure) { none } else { failure.unquoted() }
+}
+
 fn Cleaner.is_moot(self, place: Str, cases: [Case], failure: io.Error) -> Bool {
   if not @terms.scope.is_in_tree() { return false }
   if failure == @top.error(place, :changed) { return true }
@@ -187,39 +204,39 @@ fn Cleaner.is_moot(self, place: Str, cases: [Case], failure: io.Error) -> Bool {
     and cases.all(case => not case.is_dead() or case.lock.has_left(@top))
 }
 
-// Reports a folder's locks with none moved. There's no cause if the folder has vanished.
-fn give_up(found: Survey, cause: Text?, edit done: Report) {
+// Reports these locks with none moved, and what stopped that.
+fn give_up(cases: [Case], cause: Text?, edit done: Report) {
   if cause is some(message) { done.notices.push(Notice { message }) }
-  for case in found.cases {
-    done.entries.push(match cause {
-      _ if not case.is_dead() => Entry.of(case)
-      some(message) => with_refusal(Entry.of(case), message)
-      none => Entry.of_changed(case.lock.path)
-    })
-  }
-
-  done.entries.append(report.unjudged(found))
+  for case in cases { done.entries.push(unmoved_entry(case, cause)) }
 }
 
-// Returns false, having moved nothing, if another cleaner is at work there or has been.
+fn unmoved_entry(case: Case, cause: Text?) -> Entry {
+  match cause {
+    _ if not case.is_dead() => Entry.of(case)
+    some(message) => with_refusal(Entry.of(case), message)
+    none => Entry.of_changed(case.lock.path)
+  }
+}
+
+// Puts the folder off, having moved nothing, if another cleaner is at work there or has been.
 fn Cleaner.clear_as_surveyed(
   self,
   place: Str,
   found: Survey,
   edit watch: Watch,
   edit done: Report,
-) -> Bool {
+) -> Progress {
   // The evidence never grows old in a wait for a turn.
   claim before Archive.open(_, _, _, wait) { wait == 0s }
 
   var store = Archive.open(@path, @top, place, 0s) catch io.Error { reason: :busy, .. } {
-    return false
+    return :put_off
   }
 
-  if archive.state_at(@top, place) == :pending or found.is_out_of_date(@top) { return false }
+  if archive.state_at(@top, place) == :pending or found.is_out_of_date(@top) { return :put_off }
   recover(edit store, edit done)
   @set_dead_aside(edit store, found, edit watch, edit done)
-  true
+  :finished
 }
 
 // Waits for the folder's turn, and does all the work in it.

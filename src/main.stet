@@ -28,6 +28,7 @@ claim before archive.Archive.set_aside(_, case) { survey.was_found_closed(case.l
 claim never uses files except [
   files.read,
   archive.Archive.open,
+  archive.Archive.sync,
   archive.Archive.recover,
   archive.Archive.set_aside,
 ]
