@@ -7,7 +7,6 @@
 import file_details
 import io
 import json { Json }
-import system { FsError }
 import unix { Metadata, Process }
 import ./kernel
 import ./open_files { Watch }
@@ -161,7 +160,12 @@ pub fn Archive.open(
   Archive { top, place, locks, store, store_lock, turn, mount, last_number }
 }
 
-pub fn Archive.error(self, reason: FsError) -> io.Error { @store.error("", reason) }
+// What's wrong with the archive itself, if that's why a lock stayed. No lock can move into one
+// that's another mount.
+pub fn Archive.fault_behind(self, outcome: Outcome) -> io.Error? {
+  :refused(error) = outcome else return none
+  if error.reason is :cross_device { @store.error("", :cross_device) } else { none }
+}
 
 // An interrupted cleaner may have made its last change, and not synced it.
 pub fn Archive.sync(self) {
@@ -200,7 +204,7 @@ pub fn Archive.recover(edit self) -> (Entry, Outcome)? {
   outcome = if holders.is_empty() {
     @settle(pending, dossier.finding.name, dossier.fingerprint, edit watch)
   } else {
-    @put_back(pending, dossier.finding.name, :changed)
+    @put_back(pending, dossier.finding.name, :held_open(holders))
   }
 
   (Entry { ..dossier.finding, name: tree.path_in(@place, dossier.finding.name) }, outcome)

@@ -1,5 +1,5 @@
 // Has things happen in the middle of a move, where a paused cleaner can't be caught.
-import system { At, FakeDisk, Fs, OpenFile }
+import system { At, FakeDisk, Fs, FsError, OpenFile }
 import unix { FakeProcess, FileControl }
 import ./clear
 import ./rules

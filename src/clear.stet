@@ -254,7 +254,17 @@ fn Cleaner.clear_afresh(self, place: Str, edit done: Report) {
 }
 
 fn recover(edit store: Archive, edit done: Report) {
-  if store.recover() is some((entry, outcome)) { done.recovered.push(with_outcome(entry, outcome)) }
+  (finding, outcome) = store.recover() else return
+  done.recovered.push(match outcome {
+    :set_aside(path) => Entry { ..finding, set_aside_in: path }
+    :refused(error) => with_refusal(finding, error.unquoted())
+    :displaced(path) => Entry.of_displaced(finding.name, path)
+
+    // The interrupted run saved only the words of its evidence, so there's no case to judge again
+    // with the holders. This line just says that its verdict no longer stands. The lock is back in
+    // its place, where a later look gives the reason.
+    :changed | :held_open(_) => Entry.of_changed(finding.name)
+  })
 }
 
 fn Cleaner.set_dead_aside(
@@ -271,65 +281,47 @@ fn Cleaner.set_dead_aside(
     }
   }
 
-  // After a failure in the archive itself, a case may be half made, so no other is begun.
-  var failure: Outcome? = none
   for at, case in found.cases {
     invariant store.top == old store.top
     invariant if Archive.set_aside never failed {
-      failure is none and every tried in found.cases[..at] {
+      every tried in found.cases[..at] {
         if tried.reason.verdict == :dead { Archive.set_aside(_, tried) returned _ }
       }
     }
 
-    entry = Entry.of(case)
     if not case.is_dead() {
-      done.entries.push(entry)
-    } else if failure is some(outcome) {
-      done.entries.push(with_outcome(entry, outcome))
-    } else {
-      var outcome = store.set_aside(case, edit watch) catch e {
-        refusal: Outcome = if @is_moot(store.place, found.cases[at..], e) {
-          :changed
-        } else {
-          :refused(e)
-        }
-
-        failure = refusal
-        refusal
-      }
-
-      if failure is none and outcome is :refused(error) {
-        // No lock can move into an archive that's another mount.
-        if error.reason is :cross_device {
-          done.notices.push_unique(Notice { message: store.error(:cross_device).unquoted() })
-        }
-
-        if @is_moot(store.place, found.cases[at..at + 1], error) { outcome = :changed }
-      }
-
-      done.entries.push(match outcome {
-        :held_open(holders) => Entry.of(case.with_holders(holders))
-        else => with_outcome(entry, outcome)
-      })
+      done.entries.push(Entry.of(case))
+      continue
     }
+
+    outcome = store.set_aside(case, edit watch) catch error {
+      // After a failure in the archive itself, a case may be half made, so no other is begun.
+      rest = found.cases[at..]
+      give_up(rest, @cause_of(error, store.place, rest), edit done)
+      break
+    }
+
+    if store.fault_behind(outcome) is some(fault) {
+      done.notices.push_unique(Notice { message: fault.unquoted() })
+    }
+
+    done.entries.push(@entry_after(outcome, store.place, case))
   }
 
-  if failure is some(:refused(error)) { done.notices.push(Notice { message: error.unquoted() }) }
   done.entries.append(report.unjudged(found))
+}
+
+// The line for a dead lock that this run has tried to set aside.
+fn Cleaner.entry_after(self, outcome: Outcome, place: Str, case: Case) -> Entry {
+  match outcome {
+    :set_aside(path) => Entry { ..Entry.of(case), set_aside_in: path }
+    :refused(error) => unmoved_entry(case, @cause_of(error, place, [case]))
+    :displaced(path) => Entry.of_displaced(case.lock.path, path)
+    :changed => Entry.of_changed(case.lock.path)
+    :held_open(holders) => Entry.of(case.with_holders(holders))
+  }
 }
 
 fn with_refusal(take entry: Entry, cause: Str) -> Entry {
   Entry { ..entry, error: "it couldn't be set aside: {cause}" }
-}
-
-fn with_outcome(take entry: Entry, outcome: Outcome) -> Entry {
-  match outcome {
-    :set_aside(path) => Entry { ..entry, set_aside_in: path }
-    :refused(error) => with_refusal(entry, error.unquoted())
-    :changed | :held_open(_) => Entry.of_changed(entry.name)
-    :displaced(path) => Entry {
-      ..Entry.of_changed(entry.name),
-      error: "a fresh lock was moved to {path}, and another took its name before it could go back",
-    }
-  }
 }

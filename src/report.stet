@@ -62,6 +62,13 @@ pub fn Entry.of_changed(name: Str) -> Entry {
   }
 }
 
+pub fn Entry.of_displaced(name: Str, kept_in: Str) -> Entry {
+  Entry {
+    ..Entry.of_changed(name),
+    error: "a fresh lock was moved to {kept_in}, and another took its name before it could go back",
+  }
+}
+
 pub fn entries_of(found: Survey) -> List<Entry> { found.cases.map(Entry.of) + unjudged(found) }
 
 // The locks that the survey couldn't make a case of.
