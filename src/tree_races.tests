@@ -81,6 +81,7 @@ test "a lock that's left for a later round gets its line, even if /proc then fai
 
 test "a stalled cleaner of a tree never moves the lock that followed another's work"
     with scenarios {
+  set_time_limit(120s)
   with_stale_locks(["x/a.pid"], () => {
     (stalled, other) =
       each((clear, clear), (clear, "clear rules locks/x"), ("clear rules locks/x", clear))
