@@ -1,9 +1,19 @@
 # lockjudge
 
-Rules each leftover lock in a folder or a tree **live**, **dead** or **uncertain**, and sets the
-dead ones aside with the evidence. It runs on Linux. Build it with `stet release -o out/lockjudge`.
+After a crash, programs leave lock files behind, and then refuse to start until someone removes
+them. Removing one by hand is risky, since its owner may still be running, here or on another host.
+lockjudge compares each lock with the machine's boot and its processes, and rules it **live**,
+**dead** or **uncertain**. It sets only the dead ones aside, and keeps the evidence with them. It
+runs on Linux.
 
-Describe how each application writes its locks, with a line for each:
+## Clearing a folder
+Build the program, and go to an empty folder to try it:
+
+    stet release -o out/lockjudge
+    PATH="$PWD/out:$PATH"
+    cd "$(mktemp -d)"
+
+Write a rule for each way in which your applications write their locks:
 
     cat > rules <<'END'
     # name         kind           what it holds
@@ -14,31 +24,26 @@ Describe how each application writes its locks, with a line for each:
     *.mutex        directory
     END
 
-Then check a folder, which changes nothing, or clear it:
+Then make three locks and clear their folder. Process 1 is always running, and 4194304 never is.
 
     mkdir locks
-    echo $$ > locks/shell.pid
-    sh -c 'echo $$' > locks/crashed.pid
+    echo 1 > locks/init.pid
+    echo 4194304 > locks/crashed.pid
     ln -s laptop-812 locks/SingletonLock
-    out/lockjudge check rules locks --evidence
-    out/lockjudge clear rules locks
+    lockjudge clear rules locks --container-only
 
-The last command prints, with your own process numbers:
+That prints:
 
     uncertain  SingletonLock  it comes from another host (process 812, host laptop)
-    dead       crashed.pid    its process has ended (process 4107)
+    dead       crashed.pid    its process has ended (process 4194304)
         set aside in .set-aside/0001-crashed.pid
-    live       shell.pid      its process is running, and was when it was written (process 4001)
+    live       init.pid       its process is running, and was when it was written (process 1)
     1 live, 1 dead, 1 uncertain
 
-That folder holds the lock, as `lock`, and `evidence.json`. To undo it, move the lock back. Any
-number of cleaners may run at once, as one user, and they take turns. Don't rename `.set-aside`
-while one is running. Root on the host sees the most evidence, and in a container nothing is dead
-without `--container-only`.
-
-To see whether a lock that looks dead has a writer, both commands take a lease on it for an instant.
-An application that opens it for writing just then waits, or with `O_NONBLOCK` gets `EAGAIN`. That
-includes a lock that then stays because it's open or has a socket. Any other is at most read.
+The folder that it names holds the lock, as `lock`, and `evidence.json`. To undo the clearing, move
+the lock back. `lockjudge check rules locks` gives the verdicts and changes nothing. Any number of
+cleaners may run at once, and they take turns. The example has `--container-only` just so that it
+works in a container too, so leave that out on a real host.
 
 | Option | Effect |
 |-|-|
@@ -46,97 +51,18 @@ includes a lock that then stays because it's open or has a socket. Any other is 
 | `--only PATH` | Judges just that lock, and gives the answer as the exit code |
 | `-e`, `--evidence` | Shows the evidence below each verdict |
 | `--json` | Prints a line of JSON for each lock |
-| `--margin 60s` | How far apart two times must be for their order to count, from `2s` up. Keep it longer than the kernel takes to boot |
-| `--container-only` | In a container, or if /proc hides processes, trusts that none out of sight uses the folder |
+| `--margin 60s` | Sets how far apart two times must be for their order to count, from `2s` up. Keep it longer than the kernel takes to boot |
+| `--container-only` | In a container, or if /proc hides processes, trusts that none out of sight uses the folder. Without it, nothing is dead there |
 
-It exits with 1 if a lock couldn't be read or moved or a part of a tree couldn't be done, and with 2
-if the run as a whole failed. Otherwise, without `--only`, it exits with 0 whatever the verdicts.
-
-- **`check` ignores an interrupted `clear`'s work.** A lock that was left in `.set-aside/pending`
-  gets no line until the next `clear` files it or puts it back.
-- **A hard-linked lock** has just one of its names cleared in each run.
-- **In a name that isn't UTF-8,** the table shows each stray byte as U+FFFD, and `--json` gives byte
-  B as the character U+10FE00 + B. `--only` needs the real bytes. Given either of those forms, it
-  finds nothing and exits with 0.
-
-## A whole tree
-With the same rules:
-
-    echo '**/.git/index.lock file' >> rules
-    mkdir -p tree/run tree/src/app/.git
-    sh -c 'echo $$' > tree/run/a.pid
-    touch tree/src/app/.git/index.lock
-    out/lockjudge clear -r rules tree
-
-That prints each lock by its path, in byte order:
-
-    dead       run/a.pid                its process has ended (process 4120)
-        set aside in run/.set-aside/0001-a.pid
-    uncertain  src/app/.git/index.lock  it names no process, and no reboot rules its owner out
-    0 live, 1 dead, 1 uncertain
-
-- **The search** includes hidden folders, and those that only `file` or `link` rules name. It never
-  enters a link, a `.set-aside`, a folder that a `directory` rule fits, or a mount point. It names
-  the mount points on standard error, and they aren't errors.
-- **A pattern** with no slash fits a name at any depth, and one with a slash fits the whole path.
-  There `**/` stands for any number of folders, even none, and no other wildcard matches a slash. A
-  pattern can't begin or end with a slash, or have an empty, `.` or `..` part.
-- **A dead lock** goes to its own folder's `.set-aside`, which is made only where a lock is found
-  dead. Runs with and without `-r` share these and finish each other's work, wherever they start,
-  and any number may run at once.
-- **A failure** in a subfolder or an archive is named on standard error, as is a subfolder that's
-  over 100 levels down. The rest of the tree is still done, and the run exits with 1.
-- **A lock that keeps changing** still gets its line. If it can't be read, it's uncertain, and the
-  run exits with 1.
-
-| 20,000 folders with a dead lock in each, allowed 1,024 open files | Measured, on ext4 |
-|-|-|
-| `check -r` | 1.0 to 1.2 s |
-| `check -r`, beside 100,000 open files | 1.9 s |
-| `clear -r`, beside 100,000 open files | about 50 s |
-| `clear -r` again, with nothing left to move | 8 s |
-
-## Just one lock
-A start script cares only about its own lock:
-
-    #!/bin/sh
-    lockjudge clear rules locks --only run/db.pid
-    case $? in
-      0) exec start-db ;;
-      3) echo "the database is already running" ;;
-      4) echo "the database may be running, so look at its lock" >&2; exit 1 ;;
-      *) exit 1 ;;
-    esac
-
-Every cleaner of a folder must be the same user, since an archive that another user owns is refused.
-So run the script, and any `clear` by hand, as the service's user. After a `clear` by root, the
-script fails on each dead lock until root's `.set-aside` is moved away, while no cleaner runs.
-
-| Exit code | Meaning |
-|-|-|
-| 0 | The lock is dead, and for `clear` was set aside. Or nothing is at PATH, and it gets no line |
-| 3 | It's live |
-| 4 | It's uncertain |
-| 1, 2 | A failure, as above, which comes first |
-
-- **PATH** is the lock's path from the folder, and isn't a pattern. A leading `./` or a trailing
-  slash is dropped.
-- **The run** goes straight to that lock, and treats it and the rules as `-r` does. `clear` first
-  finishes or undoes an interrupted run's work in that lock's folder, which gets its own line.
-- **"No rule"** is said on standard error, with exit code 2 and nothing changed, if no pattern fits
-  PATH, whether or not anything is there. So it is for a folder that only `file` or `link` rules
-  name, and for something inside a directory lock or an archive.
-- **A link or a mount point** on the way to PATH exits with 2 as well. Give the lock's own folder as
-  the folder instead.
-- **0 doesn't reserve the name.** Two scripts can both get it, so the program still has to take its
-  lock as usual.
+A run exits with 1 if a lock couldn't be read or moved or a part of a tree couldn't be done, and
+with 2 if it failed as a whole. Otherwise it exits with 0 whatever the verdicts, unless it has
+`--only`.
 
 ## Rules
-A line has a shell pattern, a kind and a template. The first line that fits a name and its kind
-applies. Other names are ignored. Without `-r`, subfolders aren't searched, and without that or
-`--only`, a pattern can't have a slash. The template describes a `file`'s contents, a `link`'s
-target, or the file NAME in a `directory/NAME`. Leave it out if the lock says nothing about its
-owner.
+A rule has a shell pattern, a kind and a template. The first rule that fits a name and its kind
+applies, and names that none fits are ignored. The template describes a `file`'s contents, a
+`link`'s target, or the file NAME in a `directory/NAME`. Leave it out if the lock says nothing about
+its owner.
 
 | In a template | Matches |
 |-|-|
@@ -146,10 +72,7 @@ owner.
 | `{*}` | Anything, as in `{pid} {*}` for PostgreSQL's many lines |
 | A space | Any run of spaces, tabs and line breaks |
 
-Contents name an owner only if they fit in exactly one way, and a way counts only if its `{time}`
-really is a time. Otherwise the lock is uncertain. So it is with `812:2027-01-07T08:37:05+01:00:x`
-under `{pid}:{time}:{*}`, since `+01` is a zone too. A bare number is also a time, so don't describe
-a date that has no zone as `{time}`: a part of it may fit.
+A lock is uncertain unless its contents fit in exactly one way.
 
 ## Verdicts
 A lock is **dead** if it was made on this machine, nobody is seen to have it open or to hold a
@@ -161,139 +84,82 @@ kernel lock or a write lease on it, and one of these is so:
 For a directory with a socket in it, only the first counts.
 
 A lock is **live** if it was made here, has no write lease, and has a kernel lock (flock or fcntl)
-or names a process that was already running when it was written. Anything else is **uncertain**, and
-stays. NOTES.md has the fine points, and the cases that no evidence can settle.
+or names a process that was already running when it was written. Any other lock is **uncertain**,
+and stays.
 
-### Locks that something may still hold
-These are uncertain, and aren't errors. The first reason that fits is given, and each covers all
-that's in a directory, at any depth.
+## A whole tree
+With `-r`, each lock is listed by its path, and a dead one goes to its own folder's `.set-aside`.
+The search includes hidden folders, but never enters a link, a `.set-aside`, a directory lock or a
+mount point. If a subfolder can't be done, it's named on standard error and the rest still are.
 
-| Reason | When |
-|-|-|
-| `leased` | It has a write lease. It goes unread, so the holder gets no signal and the run doesn't wait |
-| `being_written` | It would be dead, but a process has it open for writing |
-| `held_open` | It would be dead, but another process has it open, under any name. The evidence gives each one's number |
-| `has_socket` | It would be dead, but has a socket and doesn't predate the boot |
+With `-r` or `--only`, a pattern may have a slash, and then fits the whole path. There `**/` stands
+for any number of folders, as in the rule `**/.git/index.lock file`. A pattern with no slash fits a
+name at any depth.
 
-They have these limits:
-- A write lease is covered if it was held when the run began to read the locks. The holder of a
-  later one may still get SIGIO, and make the run wait.
-- `check` searches open files once, after the locks are read. `clear` searches again as it goes, so
-  a lock that has been open for the last two seconds stays, as `held_open`. A later reader may be
-  missed.
-- Where the machine has very many open files, those two seconds may grow by the time that searching
-  them takes, and clearing may take up to twice as long. It can take longer still if one search
-  takes over about 2 s, as it does from some 300,000 files.
-- A reader that hands the lock on by `fork` and then ends can be missed, however long the lock has
-  been open.
-- A working directory, the locks' folder, a link's target, a removed file and one that's only mapped
-  into memory don't count as open.
-- Where Linux won't show a process's open files, locks are judged without them, and each dead lock's
-  evidence says so. That goes for other users' processes unless you're root, for those outside a
-  container, and for all of them before Linux 5.14.
-- Nothing ever connects to a socket. So one that nobody listens on keeps its directory too, until
-  the next boot or until you remove it.
+## Just one lock
+A start script cares only about its own lock, which it names by its path from the folder:
 
-## What's proved, and what's tested
-All that follows takes the command, the options and PATH as given. That they're read from the
-command line and passed on correctly is only tested.
+    #!/bin/sh
+    lockjudge clear rules locks --only run/db.pid
+    case $? in
+      0) exec start-db ;;
+      3) echo "the database is already running" ;;
+      4) echo "the database may be running, so look at its lock" >&2; exit 1 ;;
+      *) exit 1 ;;
+    esac
 
-**The verdict** is proved for any evidence:
-- A lock is ruled dead exactly when the evidence shows what's listed above, allowing for the margin,
-  and for the doubts that NOTES.md gives about network disks, containers, the clock and half-written
-  locks. Which names count as `localhost`, and which contents as half written, is only tested.
-- It's ruled live exactly when the evidence shows what's said above, give or take 2 s, of a process
-  outside any container. Every other lock is uncertain, including any that names another host.
-- A lock with a write lease is always `leased`. One that's held open is never dead, and one with a
-  socket is dead only if it predates the boot.
-- However old it is, a lock isn't ruled dead if a process with its number has been running since it
-  was last touched. Nor is one that names no process, such as an empty one, if it was touched since
-  the boot.
+The exit code is 0 if nothing is at that path, or if the lock is dead and, for `clear`, has been set
+aside. It's 3 if the lock is live and 4 if it's uncertain, but a failure comes first. It's 2 if no
+rule fits the path, or if a link or a mount point is on the way, in which case you should give the
+lock's own folder as the folder. A 0 doesn't reserve the name. Two scripts can both get it, so the
+program still has to take its lock as usual.
 
-**The evidence** is proved to be about the lock that's judged and moved:
-- Its times and contents were read under that lock's name. In a directory, the times cover all that
-  the listings showed, at every depth.
-- The kernel locks are those on its inodes, and the processes are those with the number in it. Both
-  were looked up after it was read.
-- A dead lock was then seen again, unchanged, and Linux reported no writer. If Linux couldn't tell,
-  the verdict allows for a half-written lock.
-- Each part of a dead lock was looked for among other processes' open files, after it was read, and
-  the search reported none. Nor did the kernel then list a write lease on one.
-- The judge takes all processes to be in sight only if it saw a kernel thread, or was told so.
-- Blank contents never name an owner, and a lock whose rule has a `{host}` is never judged as one
-  that needs none.
+## Limits
+- **Every cleaner of a folder must be the same user,** since a `.set-aside` that another user owns
+  is refused, even by root. After a `clear` by root, a service's start script fails on each dead
+  lock until root's `.set-aside` is moved away. Never move one while a cleaner is running.
+- **Don't describe a date that has no zone as `{time}`.** A bare number is a time too, so a part of
+  the date may fit, and the lock may then name the wrong process.
+- **A process that has a lock open can be missed** if it opened the lock in the last two seconds, or
+  hands it on by `fork` and then ends. So can one whose open files Linux won't show, and the
+  evidence then says so. That goes for other users' processes unless you're root, for those outside
+  a container, and for all of them before Linux 5.14. A working directory doesn't count as open.
+- **An application can notice a run,** even a `check`. If a lock looks dead, opening it for writing
+  may wait for an instant, or with `O_NONBLOCK` fail with `EAGAIN`. A process that takes a write
+  lease after the run has begun may get SIGIO, which ends it if it has no handler.
+- **A socket keeps its directory lock** until the next boot or until you remove it, even if nobody
+  listens on it.
+- **`check` ignores an interrupted `clear`'s work.** A lock that was left in `.set-aside/pending`
+  gets no line until the next `clear` files it or puts it back.
+- **A hard-linked lock** has just one of its names cleared in each run.
+- **`--only` needs the real bytes of a name that isn't UTF-8.** Given the name as it was reported,
+  it finds nothing and exits with 0.
+- **A busy machine slows clearing.** Each 100,000 open files add about a second to a search for
+  readers, and to the two seconds above. `clear` keeps repeating that search, so from some 300,000
+  it can take over twice as long. Other programs' shared kernel locks slow each move, to about 5 s
+  beside 19,000.
 
-Finding every lock, choosing its rule, matching its template, reading /proc and the clock, and
-wording the report are only tested. That includes finding the leases and the open files. Reboots,
-changes of the clock, mounts, network disks, containers, unseen writers and hidden open files are
-simulated. The rest is also tried on real processes, and while other kernel locks come and go. That
-a running process is never taken for a zombie is tested on one that keeps calling `exec`, and that
-contents fit in just one way is tested against a plain search.
+NOTES.md has the finer rules, and the rare ways in which a live lock can still be moved, as on an
+exported disk or after the clock was set back and forth.
 
-**A write lease** is proved to keep a lock's files from being read, or opened to look for a writer,
-if it was in the last list of leases that the run read. That its holder gets no signal is tested on
-real leases.
+## What's proved, and what's only tested
+The proofs start from the options and the evidence. So these are only tested: reading the command
+line, finding every lock, choosing its rule, matching its template, reading /proc and the clock, and
+wording the report. The first six rows are SPEC.md's promises.
 
-**A fresh lock** is protected by three things, which are proved of each cleaner:
-- It takes a turn in a folder, by locking `.set-aside` and `.set-aside/turn` for itself alone until
-  it has finished there. Without `-r` or `--only`, it reads no lock before it has its turn.
-- It moves only a lock that it ruled dead, and only if a last look, in that turn, found it unchanged
-  and saw no writer, kernel lock or write lease. Once it begins on a folder's dead locks, it tries
-  each, unless the archive fails.
-- It then looks at what it moved, and files it as dead only if it's that same lock. Anything else
-  goes back, unless its name has been taken or the disk fails.
+| Promise | Proved | Only tested |
+|-|-|-|
+| Only a lock whose owner is gone is cleared | The verdict is just as given above, allowing for the margin and for NOTES.md's doubts. A lock is set aside only if it was ruled dead, by evidence that was gathered on that very lock. | That reboots, reused numbers, zombies and containers are recognized, and which contents count as half written |
+| Age alone never condemns a lock | A lock isn't dead if a process with its number has been running since it was last touched. Nor is one that names no process, if it was touched since the boot. | That those times are read correctly |
+| A lock from another host is uncertain | It is, whatever the other evidence. A lock whose rule has a `{host}` is never judged as one that needs none. | Which names count as `localhost` |
+| An empty lock that may be getting written is left alone | Blank contents name no owner, so such a lock isn't dead if it was touched since the boot. No lock is dead if Linux reports a writer. | That a real writer is reported |
+| Two cleaners never remove a fresh lock | Only each cleaner's steps. It locks the archive for itself alone, and moves a lock only if a last look in that turn found it unchanged. It files what it moved as dead only if that's the same lock, and otherwise puts it back, unless the name is taken or the disk fails. | The promise itself, by races, both simulated and real. It rests on flock(2), and on a fresh lock having other contents, times or inodes |
+| A dead lock is set aside with its evidence | No step destroys a lock, wherever the cleaner is killed. A lock moves only after `evidence.json` has been written and synced. | That the file gives the reasons, that no lock is lost in a power cut or on a failing disk, and that the next run finishes the work |
+| An open or leased lock stays | A lock is set aside only if the latest search showed it closed, and was reckoned to be under two seconds old. One that's in the last list of write leases isn't read or moved. | Finding the open files and the leases, reckoning that age, and that a lease's holder gets no signal |
+| `check` changes nothing | It writes, moves and removes nothing. | That the owner of a lock which doesn't look dead notices nothing |
+| `-r` keeps to its tree, and misses no lock | The choice of subfolders leaves out archives and directory locks, and one is listed only if it was found in the same mount. Each lock that's to be judged gets a verdict or an error, unless reading it found nothing. | That nothing outside the tree or inside a lock is judged or moved, that each verdict reaches the report, and that cleaners never wait on each other for ever |
+| `--only` answers for one lock | No other lock is judged or set aside, apart from an interrupted run's work. It exits with 0 only if its report has no failure, and has the lock as dead (and for `clear`, set aside) or a last look found nothing there. | That the report says what became of the lock, and that a path which `-r` wouldn't reach is refused |
 
-That cleaners therefore can't harm each other's successors rests on flock(2), and on a replacement
-having other contents, times or inodes. It's tested by racing them, in simulation and for real.
-
-**An open lock** is proved to be moved, and then filed, only if the latest search of open files
-showed no part of it open, and was reckoned to be under two seconds old. Reckoning that age is only
-tested, by opening a lock at each step of a run, and so is that the lock then gets `held_open`.
-
-**In a tree**, these are proved too:
-- A folder's archive is opened only if a lock was found dead, or the archive was seen to exist. Each
-  visit to a folder takes one turn at most.
-- A lock moves only if its folder was seen in its place after the last look. That it's the folder
-  where the lock was judged is checked on every call.
-- The search picks just the subfolders that aren't named `.set-aside` and have no `directory` rule.
-  It lists one only if it was found to be in the same mount as the top folder.
-
-Recognizing a folder's place and its mount, matching each lock to its folder, and reaching every
-folder are only tested. So are the rules that these serve: that nothing outside the tree, or inside
-a lock or an archive, is judged or moved, and that cleaners never wait on each other for ever.
-That every lock gets a line is partly proved: each lock that's to be judged gets a verdict or an
-error, unless reading it found nothing there. Telling when nothing is there, and carrying each
-verdict to the report, are only tested.
-
-**With `--only`**, these are proved too:
-- It never searches the tree. It judges and sets aside no other lock, apart from finishing an
-  interrupted run's work, and opens no archive but the one in its lock's folder.
-- It exits with 0 only if its report has no failure, and either has the lock as dead, and for
-  `clear` as set aside, or has no verdict on it and a last look found nothing at PATH. It exits with
-  3 only if the report has the lock as live, and no failure.
-
-It's only tested that a PATH which `-r` wouldn't reach is refused, and that the report says what
-became of the lock. So the rule that a run never exits with 0 while a lock that it found stays,
-unless `check` ruled it dead, is only partly proved. It's tried with races, crashes and failing
-disks.
-
-**That no lock is lost** is proved of each step, and so holds wherever a cleaner is killed:
-- It writes only to files that it has created. Each rename either refuses to replace anything,
-  or is the one move into a folder that wasn't there before.
-- It removes only the pending case's empty folder, evidence whose lock isn't there, or the second
-  name of a lock that's back in its place.
-- A lock moves only after `evidence.json` has been written and synced, with the lock's name and a
-  way to recognize it.
-
-It's only tested that this file gives the reasons for the verdict, that no lock is lost in a power
-cut or on a failing disk, and that the next run finishes the work.
-
-**Checking** is proved to write, move and remove nothing. It takes its instant's lease only on a
-lock that's dead, or would be if it weren't open and had no socket. That the owner of any other lock
-notices nothing, from `check` or `clear`, is tested on real files.
-
-**Size** is only tested. Checking 20,000 locks takes under a second, even if all are open or leased,
-and clearing 1,000 under two. If any lock looks dead, each 100,000 open files on the machine add
-about a second to each search. Other programs' shared kernel locks slow each move, to about 0.2 s
-beside 3,000 and about 5 s beside 19,000. With `--only`, the size of the tree doesn't count.
-test/large_tree.sh tries the tree above in part, and slow/largest_tree.sh in full.
+Speed is only tested. Checking 20,000 locks takes about a second. Clearing 20,000 folders beside
+100,000 open files takes about 50 s, which slow/largest_tree.sh tries. To run all the other checks,
+use `stet prove --thorough` and `stet test --thorough --scripts`.
